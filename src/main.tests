@@ -1,10 +1,25 @@
 // These tests run the real server on a simulated network, disk and clock.
+import json
+import server/access_test { Customer }
+import server/request_search
 import server/scenarios { TestClient, anonymous, as_user, kill, start }
 
 fn with_server(scenario: fn()) { scenarios.run(main, scenario) }
 
 fn sign_up(name: Str) -> TestClient {
   as_user(name).with_login(anonymous().post("/join", "name={name}&password={name}+password", :form))
+}
+
+// Creates a competition, and returns its path.
+fn found(chief: TestClient, name: Str) -> Text {
+  "/competitions/{chief.post("/competitions", json.object().put("name", name).finish()).text_at("id")}"
+}
+
+// Signs up a new setter, and has the chief add them to the competition at `path`.
+fn hire(chief: TestClient, path: Str, name: Str) -> TestClient {
+  setter = sign_up(name)
+  expect chief.put("{path}/setters/{name}", "").status() == 204
+  setter
 }
 
 test "a competition is created once for each idempotency key, even across a crash" with scenarios {
@@ -16,4 +31,72 @@ test "a competition is created once for each idempotency key, even across a cras
     expect ann.post("/competitions", `{"name":"Cup"}`).text_at("id") == id
     expect anonymous().post("/competitions", `{"name":"Cup"}`).status() == 401
   })
+}
+
+test "the chief chooses the team, and a setter may leave it" with scenarios {
+  with_server(() => {
+    (ann, cy) = (sign_up("ann"), sign_up("cy"))
+    cup = found(ann, "Cup")
+    bo = hire(ann, cup, "bo")
+    expect bo.get("/competitions").text_at("competitions.0.role") == "setter"
+    expect bo.get(cup).int_at("team.size") == 2
+    expect cy.get(cup).status() == 404
+    expect bo.put("{cup}/setters/cy", "").status() == 403
+    expect bo.delete("{cup}/setters/ann").status() == 403
+    expect ann.put("{cup}/setters/nobody", "").status() == 404
+
+    // The chief can't give up the role, even by naming themselves as a setter.
+    expect ann.delete("{cup}/setters/ann").status() == 409
+    expect ann.put("{cup}/setters/ann", "").status() == 204
+    expect ann.get("/competitions").text_at("competitions.0.role") == "chief"
+
+    expect bo.delete("{cup}/setters/bo").status() == 204
+    expect bo.get(cup).status() == 404
+  })
+}
+
+test "only the chief deletes a competition" with scenarios {
+  with_server(() => {
+    ann = sign_up("ann")
+    cup = found(ann, "Cup")
+    bo = hire(ann, cup, "bo")
+    expect bo.delete(cup).status() == 403
+    expect ann.delete(cup).status() == 204
+    expect ann.get(cup).status() == 404 and bo.get("/competitions").int_at("competitions.size") == 0
+  })
+}
+
+test "a chief has at most 100 competitions, which are listed in pages" with scenarios {
+  with_server(() => {
+    ann = sign_up("ann")
+    for i in 0..100 { _ = found(ann, "Cup {i}") }
+    expect ann.post("/competitions", `{"name":"Cup"}`).text_at("error") == "over_quota"
+    next = ann.get("/competitions").text_at("next")
+    expect ann.get("/competitions?from={next}").text_at("competitions.49.name") == "Cup 99"
+  })
+}
+
+// One customer is a competition's team. The next two tests find each route by themselves. If they
+// can't make a request work, send that route one here.
+fn set_up_customer(name: Str) -> Customer {
+  chief = sign_up(name)
+  cup = found(chief, "{name}'s cup")
+  (setter, spare) = (hire(chief, cup, "{name}-setter"), hire(chief, cup, "{name}-spare"))
+  Customer {
+    people: [chief, setter],
+    leavers: [(spare, chief.new_request("DELETE", "{cup}/setters/{name}-spare", ""))],
+  }
+}
+
+test "each route keeps teams apart" with scenarios {
+  set_time_limit(5m)
+
+  // A setter may work on several teams, so a chief may name anyone's account.
+  access_test.run(with_server, set_up_customer, [
+    :shared_input("PUT /competitions/:id/setters/:name", "name"),
+  ])
+}
+
+test "no sequence of requests breaks a rule" (seed: request_search.Seed) with scenarios {
+  request_search.run(with_server, seed, set_up_customer)
 }

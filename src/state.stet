@@ -3,25 +3,64 @@ import server/private_rows { Private }
 import server/saved_state { Tx }
 import server/store
 
+pub const max_competitions_per_chief = 100
+pub const max_team_size = 100
+
 pub type Title = Text where 1 <= it.size <= 200
 
 pub data Competition { name: Title }
 
-// The owner of each `Private` row is its competition's id.
-pub type State { pub competitions: store.Table<Text, Private<Competition>> = store.Table() }
+pub type Role = chief | setter
+
+pub data RoleIndexes { member: store.Index<Text>, chief: store.Index<Text> }
+
+pub RoleIndexes is store.Indexes<(Text, Text), Role> {
+  fn add_keys(edit self, key: (Text, Text), role: Role) {
+    @member.add(key.1)
+    if role is :chief { @chief.add(key.1) }
+  }
+}
+
+// The owner of each `Private` row is its competition's id. Handlers can look inside one only
+// through access.stet.
+pub type State {
+  pub competitions: store.Table<Text, Private<Competition>> = store.Table(),
+
+  // By competition and member.
+  pub roles: store.Table<(Text, Text), Role, store.InMemory, RoleIndexes> = store.Table(),
+}
+
 pub State is store.Tables
 
 pub const database = saved_state.Database<State>.new()
+
+pub fn State.role(self, competition_id: Str, member_id: Str) -> Role? {
+  @roles.get((competition_id, member_id))
+}
 
 pub State is saved_state.Stored {
   keeps_members = true
 
   fn rules(before: State, after: State, edit tx: Tx) {
     // A new table won't compile until it's listed here.
-    State { competitions } = after
+    State { competitions, roles } = after
 
     true_owner =
       competitions.all_changes(before.competitions, (id, _, row) => (row?.owner else id) == id)
     tx.guard_rule("a row belongs to the competition in its key", true_owner)
+
+    by_team = competitions.all_changes(before.competitions, (id, old_row, _) => {
+      old_row is none or before.role(id, tx.user_id) is not none
+    })
+
+    tx.guard_rule("only its team changes a competition", by_team)
+
+    by_chief = roles.all_changes(before.roles, ((id, member), _, role) => {
+      is_founding = not before.competitions.has(id) and member == tx.user_id
+      is_leaving = role is none and member == tx.user_id
+      before.role(id, tx.user_id) == :chief or is_founding or is_leaving
+    })
+
+    tx.guard_rule("only the chief chooses the team", by_chief)
   }
 }

@@ -1,8 +1,15 @@
 // These tests break each rule in `State.rules` on purpose. The routes never do, so nothing else
 // would notice if a rule were weakened or removed.
 
+fn competition(id: Str, name: Title) -> Private<Competition> { Private(id, Competition { name }) }
+
+// Returns whether the rules let `user_id` make this edit, starting from a State in which Ann is the
+// chief of "cup", and Bo is a setter there.
 fn is_allowed(user_id: Str, make_edit: fn(edit State)) -> Bool {
-  before = State {}
+  var before = State {}
+  before.competitions.put("cup", competition("cup", "Cup"))
+  before.roles.put(("cup", "ann"), :chief)
+  before.roles.put(("cup", "bo"), :setter)
   var after = copy before, tx = saved_state.fake_tx(user_id, Moment.epoch())
   make_edit(edit after)
   saved_state.run_rules(before, after, edit tx)
@@ -10,7 +17,20 @@ fn is_allowed(user_id: Str, make_edit: fn(edit State)) -> Bool {
 }
 
 test "a row belongs to the competition in its key" {
-  row = Private("cup", Competition { name: "Cup" })
-  expect is_allowed("ann", state => state.competitions.put("cup", row))
-  expect not is_allowed("ann", state => state.competitions.put("open", row))
+  expect is_allowed("ann", state => state.competitions.put("open", competition("open", "Open")))
+  expect not is_allowed("ann", state => state.competitions.put("open", competition("cup", "Open")))
+}
+
+test "only its team changes a competition" {
+  expect is_allowed("bo", state => state.competitions.put("cup", competition("cup", "Final")))
+  expect not is_allowed("cy", state => state.competitions.put("cup", competition("cup", "Final")))
+}
+
+test "only the chief chooses the team" {
+  expect is_allowed("ann", state => state.roles.put(("cup", "cy"), :setter))
+  expect is_allowed("bo", state => state.roles.remove(("cup", "bo")))
+  expect not is_allowed("bo", state => state.roles.put(("cup", "cy"), :setter))
+  expect not is_allowed("bo", state => state.roles.put(("cup", "bo"), :chief))
+  expect not is_allowed("bo", state => state.roles.remove(("cup", "ann")))
+  expect not is_allowed("cy", state => state.roles.put(("cup", "cy"), :chief))
 }
