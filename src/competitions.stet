@@ -1,10 +1,11 @@
-// The routes for competitions and their teams.
+// The routes for competitions, their teams and their stock of pieces.
 import error
 import json { Json }
 import server/http { Created, Request, Response, SignedIn }
 import server/private_rows { Private }
 import server/verbs { Verbs }
 import ./access
+import ./kit { Kit, Reach, Stock, StockRefusal, Wall }
 import ./state { Competition, database, max_competitions_per_chief, max_team_size, Role, Title }
 
 pub fn add_routes(edit router: http.Router<Text>) {
@@ -14,9 +15,13 @@ pub fn add_routes(edit router: http.Router<Text>) {
   router.write("DELETE /competitions/:id", delete)
   router.write("PUT /competitions/:id/setters/:name", add_setter)
   router.write("DELETE /competitions/:id/setters/:name", remove_setter)
+  router.read("GET /competitions/:id/pieces", list_pieces)
+  router.with(http.Options { max_body: 2 << 20 }, group => {
+    group.write("POST /competitions/:id/pieces", add_pieces)
+  })
 }
 
-data NewCompetition is Json { name: Title }
+data NewCompetition is Json { name: Title, wall: Wall, reach: Reach = 2_000 }
 data Summary is Json { id: Text, name: Text, role: Role }
 
 fn create(caller: SignedIn<Text>, request: Request, new: NewCompetition) -> Response {
@@ -26,7 +31,8 @@ fn create(caller: SignedIn<Text>, request: Request, new: NewCompetition) -> Resp
     }
 
     id = tx.new_id()
-    state.competitions.insert(id, Private(id, Competition { name: new.name }))
+    competition = Competition { name: new.name, kit: Kit(new.wall, new.reach) }
+    state.competitions.insert(id, Private(id, competition))
     state.roles.insert((id, tx.user_id), :chief)
     Created(Summary { id, name: new.name, role: :chief }).respond()
   })
@@ -47,19 +53,19 @@ fn list(caller: SignedIn<Text>, request: Request, paging: Paging) -> Summaries {
 }
 
 data Teammate is Json { name: Text, role: Role }
-data Details is Json { id: Text, name: Text, team: List<Teammate> }
+data Details is Json { id: Text, name: Text, wall: Wall, reach: Reach, team: List<Teammate> }
 
 fn show(caller: SignedIn<Text>, request: Request, id: Str) -> Details {
   accounts = database.members()
   database.read(request, state => {
-    competition = access.viewer_for(state, caller, id).competition(state)
+    Competition { name, kit } = access.viewer_for(state, caller, id).competition(state)
 
     // An account that's newer than `accounts` is left out, as it would have been a moment earlier.
     team = state.roles.all().under(id).to_list().filter_map((((_, member_id), role)) => {
       Teammate { name: (try accounts.get(member_id)).name, role }
     })
 
-    Details { id, name: competition.name, team }
+    Details { id, name, wall: kit.wall, reach: kit.reach, team }
   })
 }
 
@@ -101,4 +107,31 @@ fn remove_setter(caller: SignedIn<Text>, request: Request, id: Str, name: Str) -
     tx.withhold_stored_responses(member.id)
     http.empty(204)
   })
+}
+
+data Pieces is Json { pieces: Stock }
+
+fn list_pieces(caller: SignedIn<Text>, request: Request, id: Str) -> Pieces {
+  database.read(request, state => {
+    Pieces { pieces: access.viewer_for(state, caller, id).competition(state).kit.pieces }
+  })
+}
+
+fn add_pieces(caller: SignedIn<Text>, request: Request, id: Str, added: Pieces) -> Response {
+  database.write(request, caller, (state, tx) => {
+    var competition = access.writer_for(state, tx, id).competition(state)
+    competition.kit.add_pieces(added.pieces) catch refusal { fail stock_error(refusal) }
+    state.competitions.put(id, Private(id, competition))
+    http.empty(204)
+  })
+}
+
+fn stock_error(refusal: StockRefusal) -> error.Error {
+  match refusal {
+    :label_taken(label) => {
+      taken = error.conflict("another piece has that label", code: "label_taken")
+      error.with_field(taken, "pieces.{label}")
+    }
+    :too_many => error.conflict("the competition has too many pieces", code: "over_quota")
+  }
 }

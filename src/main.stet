@@ -17,7 +17,11 @@ import ./state { database }
 
 // A competition's rows can only be read for a member of its team. That takes this claim and the two
 // in access.stet.
-claim never uses private_rows.read_as except [access.viewer_for, access.writer_for]
+claim never uses private_rows.read_as except [
+  access.viewer_for,
+  access.writer_for,
+  state.State.rules,
+]
 
 fn add_routes(edit router: http.Router<Text>) {
   accounts.add_routes(edit router)

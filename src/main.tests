@@ -10,10 +10,19 @@ fn sign_up(name: Str) -> TestClient {
   as_user(name).with_login(anonymous().post("/join", "name={name}&password={name}+password", :form))
 }
 
+// The wall is 10 m by 4 m, with a hole every 100 mm, and reach is half a metre.
+fn new_competition(name: Str) -> Text {
+  wall = json.object().put("columns", 100).put("rows", 40).put("spacing", 100)
+  json.object().put("name", name).object("wall", wall).put("reach", 500).finish()
+}
+
 // Creates a competition, and returns its path.
 fn found(chief: TestClient, name: Str) -> Text {
-  "/competitions/{chief.post("/competitions", json.object().put("name", name).finish()).text_at("id")}"
+  "/competitions/{chief.post("/competitions", new_competition(name)).text_at("id")}"
 }
+
+const stock = `{"pieces":{"jug":{"kind":"hold"},"crimp":{"kind":"hold"},"sloper":{"kind":"hold"},`
+  + `"box":{"kind":"block","width":600,"height":200,"holes":[{"x":250,"y":0},{"x":0,"y":50}]}}}`
 
 // Signs up a new setter, and has the chief add them to the competition at `path`.
 fn hire(chief: TestClient, path: Str, name: Str) -> TestClient {
@@ -25,11 +34,11 @@ fn hire(chief: TestClient, path: Str, name: Str) -> TestClient {
 test "a competition is created once for each idempotency key, even across a crash" with scenarios {
   with_server(() => {
     ann = sign_up("ann").with_header("idempotency-key", "k")
-    id = ann.post("/competitions", `{"name":"Cup"}`).text_at("id")
+    id = ann.post("/competitions", new_competition("Cup")).text_at("id")
     kill()
     start([])
-    expect ann.post("/competitions", `{"name":"Cup"}`).text_at("id") == id
-    expect anonymous().post("/competitions", `{"name":"Cup"}`).status() == 401
+    expect ann.post("/competitions", new_competition("Cup")).text_at("id") == id
+    expect anonymous().post("/competitions", new_competition("Cup")).status() == 401
   })
 }
 
@@ -70,9 +79,22 @@ test "a chief has at most 100 competitions, which are listed in pages" with scen
   with_server(() => {
     ann = sign_up("ann")
     for i in 0..100 { _ = found(ann, "Cup {i}") }
-    expect ann.post("/competitions", `{"name":"Cup"}`).text_at("error") == "over_quota"
+    expect ann.post("/competitions", new_competition("Cup")).text_at("error") == "over_quota"
     next = ann.get("/competitions").text_at("next")
     expect ann.get("/competitions?from={next}").text_at("competitions.49.name") == "Cup 99"
+  })
+}
+
+test "setters share one stock of pieces" with scenarios {
+  with_server(() => {
+    ann = sign_up("ann")
+    cup = found(ann, "Cup")
+    expect hire(ann, cup, "bo").post("{cup}/pieces", stock).status() == 204
+    expect ann.get("{cup}/pieces").int_at("pieces.box.holes.0.x") == 250
+
+    taken = ann.post("{cup}/pieces", `{"pieces":{"box":{"kind":"hold"}}}`)
+    expect taken.status() == 409 and taken.text_at("field") == "pieces.box"
+    expect ann.post("{cup}/pieces", `{"pieces":{"a b":{"kind":"hold"}}}`).status() == 400
   })
 }
 
@@ -82,6 +104,10 @@ fn set_up_customer(name: Str) -> Customer {
   chief = sign_up(name)
   cup = found(chief, "{name}'s cup")
   (setter, spare) = (hire(chief, cup, "{name}-setter"), hire(chief, cup, "{name}-spare"))
+  for pieces in [stock, stock.replace("jug", name)] {
+    expect setter.post("{cup}/pieces", pieces).status() == 204
+  }
+
   Customer {
     people: [chief, setter],
     leavers: [(spare, chief.new_request("DELETE", "{cup}/setters/{name}-spare", ""))],

@@ -2,13 +2,14 @@
 import server/private_rows { Private }
 import server/saved_state { Tx }
 import server/store
+import ./kit { Kit }
 
 pub const max_competitions_per_chief = 100
 pub const max_team_size = 100
 
 pub type Title = Text where 1 <= it.size <= 200
 
-pub data Competition { name: Title }
+pub data Competition { name: Title, kit: Kit }
 
 pub type Role = chief | setter
 
@@ -54,6 +55,15 @@ pub State is saved_state.Stored {
     })
 
     tx.guard_rule("only its team changes a competition", by_team)
+
+    kit_only_grows = competitions.all_changes(before.competitions, (id, old_row, new_row) => {
+      reader = private_rows.read_as(id)
+      was = old_row?.read(reader) else return true
+      now = new_row?.read(reader) else return true
+      now.kit.extends(was.kit)
+    })
+
+    tx.guard_rule("the wall, the reach and the pieces' shapes never change", kit_only_grows)
 
     by_chief = roles.all_changes(before.roles, ((id, member), _, role) => {
       is_founding = not before.competitions.has(id) and member == tx.user_id

@@ -1,7 +1,18 @@
 // These tests break each rule in `State.rules` on purpose. The routes never do, so nothing else
 // would notice if a rule were weakened or removed.
 
-fn competition(id: Str, name: Title) -> Private<Competition> { Private(id, Competition { name }) }
+import ./kit { Hold, Radius, Reach, Wall }
+
+fn competition(
+  id: Str,
+  name: Title,
+  reach: Reach = 500,
+  radius: Radius = 0,
+) -> Private<Competition> {
+  var kit = Kit(Wall { columns: 10, rows: 10, spacing: 100 }, reach)
+  kit.add_pieces(Map.of_pairs([("jug", :hold(Hold { radius }))]))
+  Private(id, Competition { name, kit })
+}
 
 // Returns whether the rules let `user_id` make this edit, starting from a State in which Ann is the
 // chief of "cup", and Bo is a setter there.
@@ -33,4 +44,9 @@ test "only the chief chooses the team" {
   expect not is_allowed("bo", state => state.roles.put(("cup", "bo"), :chief))
   expect not is_allowed("bo", state => state.roles.remove(("cup", "ann")))
   expect not is_allowed("cy", state => state.roles.put(("cup", "cy"), :chief))
+}
+
+test "the wall, the reach and the pieces' shapes never change" {
+  changed = each(competition("cup", "Cup", reach: 400), competition("cup", "Cup", radius: 1))
+  expect not is_allowed("ann", state => state.competitions.put("cup", changed))
 }

@@ -1,0 +1,69 @@
+// What a competition has to set with: its wall, and its stock of holds and blocks. Lengths are in
+// millimetres.
+import json { Json }
+import server/store
+
+pub const max_pieces = 2_000
+
+const label_bytes = ascii_set_where(c => c is 'a'..='z' | 'A'..='Z' | '0'..='9' | '-' | '_')
+
+// The name of a piece, a round or a route.
+pub type Label = Text
+  where 1 <= it.size <= 32 and it.bytes.all(b => label_bytes.has(b)),
+    "must be 1 to 32 letters, digits, - or _"
+
+pub type Count = Int where 1 <= it <= 1_000
+pub type Spacing = Int where 10 <= it <= 1_000
+pub type Reach = Int where 1 <= it <= 10_000
+
+// A grid of holes. Column 0 and row 0 are at the bottom left, as a climber sees it.
+pub data Wall is Json { columns: Count, rows: Count, spacing: Spacing }
+
+pub type Radius = Int where 0 <= it <= 2_000
+pub type Side = Int where 1 <= it <= 10_000
+pub type Offset = Int where -5_000 <= it <= 5_000
+
+// `radius` is how far the hold extends from its bolt.
+pub data Hold { radius: Radius = 0 }
+
+// Where a hole is, measured from its block's bolt while the block isn't turned.
+pub data BlockHole { x: Offset, y: Offset }
+
+// A rectangle with its bolt in the middle.
+pub data Block { width: Side, height: Side, holes: List<BlockHole> = [] }
+  where holes.size <= 100, "can have at most 100 holes",
+    holes.all(hole => 2 * hole.x.abs() <= width and 2 * hole.y.abs() <= height),
+    "has a hole outside its edges",
+    holes.all(hole => holes.count(other => other == hole) == 1), "has the same hole twice"
+
+pub type Shape = hold(Hold) | block(Block)
+pub Shape is Json { tag = :member("kind") }
+
+pub type Stock = Map<Label, Shape>
+
+// Nothing in a Kit changes once it's there, since plans and tests were made with it.
+pub type Kit { pub readonly wall: Wall, pub readonly reach: Reach, pub readonly pieces: Stock }
+pub Kit is store.Row
+
+pub fn Kit.new(wall: Wall, reach: Reach) -> Kit { Kit { wall, reach, pieces: Map() } }
+
+pub type StockRefusal = label_taken(Label) | too_many
+
+// Adds all of the pieces, or none. A piece that's already there with the same shape is skipped.
+pub fn Kit.add_pieces(edit self, added: Stock) {
+  for label, shape in added {
+    if @pieces.get(label) is some(known) and known != shape { fail StockRefusal.label_taken(label) }
+  }
+
+  if @pieces.size + added.count((label, _) => not @pieces.has(label)) > max_pieces {
+    fail StockRefusal.too_many
+  }
+
+  for label, shape in added { @pieces[label] = shape }
+}
+
+pub fn Kit.extends(self, earlier: Kit) -> Bool {
+  @wall == earlier.wall
+    and @reach == earlier.reach
+    and earlier.pieces.all((label, shape) => @pieces.get(label) == shape)
+}

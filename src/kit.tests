@@ -1,0 +1,35 @@
+fn empty_kit() -> Kit { Kit(Wall { columns: 10, rows: 10, spacing: 100 }, 500) }
+
+fn holds(from: Int, to: Int) -> Stock {
+  Map.of_pairs(List.filled_by(to - from, i => ("h{from + i}", Shape.hold(Hold {}))))
+}
+
+test "a label never comes to mean another piece" {
+  var kit = empty_kit()
+  kit.add_pieces(holds(0, 2))
+  kit.add_pieces(holds(1, 3))
+
+  var clashing = holds(3, 4)
+  clashing["h0"] = :hold(Hold { radius: 5 })
+  expect kit.add_pieces(clashing) fails :label_taken("h0")
+  expect kit.pieces == holds(0, 3)
+}
+
+test "a kit has at most 2,000 pieces" {
+  var kit = empty_kit()
+  kit.add_pieces(holds(0, 1_999))
+  kit.add_pieces(holds(0, 2_000))
+  expect kit.add_pieces(holds(2_000, 2_001)) fails :too_many
+}
+
+test "a block's holes are on it, and apart" {
+  expect is_block(`[{"x":100,"y":-50},{"x":0,"y":0}]`)
+  expect not is_block(
+    each(`[{"x":101,"y":0}]`, `[{"x":0,"y":-51}]`, `[{"x":1,"y":1},{"x":1,"y":1}]`)
+  )
+}
+
+fn is_block(holes: Str) -> Bool {
+  json.try_decode<Shape>("\{\"kind\":\"block\",\"width\":200,\"height\":100,\"holes\":{holes}}")
+    is not none
+}
