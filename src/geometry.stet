@@ -1,0 +1,57 @@
+// Points, turns and rectangles on the face of the wall. It's all in whole numbers, so that a tie at
+// a right angle is exact.
+
+// Degrees, counterclockwise.
+pub type Angle = Int where 0 <= it < 360
+
+pub type Length = Int where 0 <= it <= 20_000
+pub type Coordinate = Int where -2_000_000 <= it <= 2_000_000
+
+// Millimetres to the right, and up.
+pub data Point { x: Coordinate, y: Coordinate }
+
+// Sines and cosines are in millionths.
+const one = 1_000_000
+
+const sines: List<Int> = List.filled_by(360, degrees => {
+  (F64(degrees).to_radians().sin() * F64(one)).round().to_int() else panic("a sine is finite")
+})
+
+fn sine(angle: Angle) -> Int { sines[angle] }
+fn cosine(angle: Angle) -> Int { sines[(angle + 90) % 360] }
+
+fn nearest_whole(millionths: Int) -> Int { (millionths + one / 2).floor_div(one) }
+
+// Returns the point that's `offset` from this one, once the offset is turned by `angle`.
+pub fn Point.plus_turned(self, offset: Point, angle: Angle) -> Point {
+  Point {
+    x: @x + nearest_whole(offset.x * cosine(angle) - offset.y * sine(angle)),
+    y: @y + nearest_whole(offset.x * sine(angle) + offset.y * cosine(angle)),
+  }
+}
+
+// Returns the distance from a rectangle's middle to its corners, rounded up.
+pub fn half_diagonal(width: Length, height: Length) -> Length {
+  square = width * width + height * height
+  root = square.isqrt()
+  (if root * root == square { root } else { root + 1 }).ceil_div(2)
+}
+
+pub data Rectangle { middle: Point, width: Length, height: Length, angle: Angle }
+
+// Rectangles that only touch don't overlap.
+pub fn Rectangle.overlaps(self, other: Rectangle) -> Bool {
+  not @has_edge_facing_away(other) and not other.has_edge_facing_away(self)
+}
+
+// Returns whether `other` is wholly beyond one of this rectangle's edges. Two rectangles are apart
+// exactly if that's so of either of them.
+fn Rectangle.has_edge_facing_away(self, other: Rectangle) -> Bool {
+  (dx, dy) = (other.middle.x - @middle.x, other.middle.y - @middle.y)
+  across = (dx * cosine(@angle) + dy * sine(@angle)).abs()
+  up = (dy * cosine(@angle) - dx * sine(@angle)).abs()
+  turn = (other.angle - @angle).floor_mod(360)
+  (cos, sin) = (cosine(turn).abs(), sine(turn).abs())
+  2 * across >= @width * one + other.width * cos + other.height * sin
+    or 2 * up >= @height * one + other.width * sin + other.height * cos
+}

@@ -1,0 +1,90 @@
+// Where each piece is bolted in one round, and which pieces get in each other's way.
+import json { Json }
+import ./geometry { Angle, Point, Rectangle }
+import ./kit { Kit, Label, Shape }
+
+pub type Index = Int where 0 <= it < 1_000
+
+pub data OnWall { column: Index, row: Index }
+
+// `hole` is a position in the block's list of holes.
+pub data OnBlock { block: Label, hole: Index }
+
+pub type Mount = wall(OnWall) | block(OnBlock)
+pub Mount is Json { tag = :member("on") }
+
+// The angle is relative to what the piece is bolted to. So when a block is moved or turned, its
+// holds go along, and their placements don't change.
+pub data Placement is Json { mount: Mount, angle: Angle = 0 }
+
+// A piece is a key here, so it can't have two placements. One that's absent is in storage.
+pub type Layout = Map<Label, Placement>
+
+pub fn place(edit layout: Layout, piece: Label, placement: Placement?) {
+  if placement is some(given) { layout[piece] = given } else { layout.swap_remove(piece) }
+}
+
+pub type Misfit = unknown_piece | unknown_block | no_such_hole | block_on_block
+
+// Returns why the piece could never be placed like this, whatever else is on the wall.
+pub fn misfit(kit: Kit, piece: Label, placement: Placement?) -> Misfit? {
+  shape = kit.pieces.get(piece) else return :unknown_piece
+  has_hole = match (try placement).mount {
+    :wall(on) => on.column < kit.wall.columns and on.row < kit.wall.rows
+    :block(on) => {
+      some(:block(block)) = kit.pieces.get(on.block) else return :unknown_block
+      if shape is :block(_) { return :block_on_block }
+      on.hole < block.holes.size
+    }
+  }
+
+  if has_hole { none } else { :no_such_hole }
+}
+
+pub fn shape_of(kit: Kit, piece: Label) -> read Shape {
+  kit.pieces.get(piece) else panic("a placed piece isn't in the kit")
+}
+
+pub fn OnWall.point(self, kit: Kit) -> Point {
+  Point { x: @column * kit.wall.spacing, y: @row * kit.wall.spacing }
+}
+
+// The room that a piece needs: a hole in a block, or an area of the wall.
+pub type Footprint = hole(OnBlock) | area(Rectangle)
+
+// A hold on the wall needs only the room for its bolt.
+const bolt_width = 10
+
+pub fn footprint(kit: Kit, piece: Label, placement: Placement) -> Footprint {
+  match placement.mount {
+    :block(on) => :hole(on)
+    :wall(on) => {
+      middle = on.point(kit)
+      :area(match shape_of(kit, piece) {
+        :hold(_) => Rectangle { middle, width: bolt_width, height: bolt_width, angle: 0 }
+        :block(block) => Rectangle {
+          middle,
+          width: block.width,
+          height: block.height,
+          angle: placement.angle,
+        }
+      })
+    }
+  }
+}
+
+pub fn Footprint.collides(self, other: Footprint) -> Bool {
+  match (self, other) {
+    (:hole(a), :hole(b)) => a == b
+    (:area(a), :area(b)) => a.middle == b.middle or a.overlaps(b)
+    else => false
+  }
+}
+
+// Returns the other pieces that would have to come off for `piece` to be placed like this.
+pub fn in_the_way(kit: Kit, layout: Layout, piece: Label, placement: Placement?) -> List<Label> {
+  needed = footprint(kit, piece, placement else return [])
+  blockers =
+    layout.filter((other, its) => other != piece and needed.collides(footprint(kit, other, its)))
+  blockers.keys().sorted()
+}

@@ -1,0 +1,28 @@
+// A small kit and shorthand for placements, which the other tests share.
+import ./geometry { Angle }
+import ./kit { Block, BlockHole, Hold, Kit, Label, Shape, Wall }
+import ./layout { Index, Layout, OnBlock, OnWall, Placement }
+
+pub const holds: List<Label> = ["jug", "crimp", "sloper", "pinch"]
+pub const blocks: List<Label> = ["box", "wedge"]
+
+// The wall has a hole every 100 mm, and reach is 500 mm. Each block is 600 mm by 200 mm.
+pub fn sample_kit() -> Kit {
+  holes: List<BlockHole> = [BlockHole { x: 250, y: 0 }, BlockHole { x: 0, y: 50 }]
+  var kit = Kit(Wall { columns: 100, rows: 40, spacing: 100 }, 500)
+  kit.add_pieces(Map.of(holds, label => (label, Shape.hold(Hold {}))))
+  kit.add_pieces(
+    Map.of(blocks, label => (label, Shape.block(Block { width: 600, height: 200, holes })))
+  )
+  kit
+}
+
+pub fn on_wall(column: Index, row: Index, angle: Angle = 0) -> Placement {
+  Placement { mount: :wall(OnWall { column, row }), angle }
+}
+
+pub fn on_block(block: Label, hole: Index, angle: Angle = 0) -> Placement {
+  Placement { mount: :block(OnBlock { block, hole }), angle }
+}
+
+pub fn layout_of(take placements: List<(Label, Placement)>) -> Layout { Map.of_pairs(placements) }
