@@ -1,7 +1,8 @@
 // A small kit and shorthand for placements, which the other tests share.
+import random
 import ./geometry { Angle }
 import ./kit { Block, BlockHole, Hold, Kit, Label, Shape, Wall }
-import ./layout { Index, Layout, OnBlock, OnWall, Placement }
+import ./layout { in_the_way, Index, Layout, OnBlock, OnWall, place, Placement }
 
 pub const holds: List<Label> = ["jug", "crimp", "sloper", "pinch"]
 pub const blocks: List<Label> = ["box", "wedge"]
@@ -26,3 +27,23 @@ pub fn on_block(block: Label, hole: Index, angle: Angle = 0) -> Placement {
 }
 
 pub fn layout_of(take placements: List<(Label, Placement)>) -> Layout { Map.of_pairs(placements) }
+
+// Makes a few edits to `start`, with no collision. There are few holes, so that they often clash.
+pub fn random_layout(edit rng: random.Rng, start: Layout = Map()) -> Layout {
+  kit = sample_kit()
+  pieces = holds + blocks
+  var layout = copy start
+  for _ in 0..rng.below(if start.is_empty() { 16 } else { 5 }) {
+    piece = pieces[rng.below(pieces.size)]
+    angle = 90 * rng.below(2)
+    placement: Placement? = match rng.below(6) {
+      0 => none
+      1 | 2 if holds.has(piece) => on_block(blocks[rng.below(2)], rng.below(2), angle)
+      else => on_wall(3 * rng.below(6), 3 * rng.below(2), angle)
+    }
+
+    if in_the_way(kit, layout, piece, placement).is_empty() { place(edit layout, piece, placement) }
+  }
+
+  layout
+}
