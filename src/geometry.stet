@@ -13,12 +13,15 @@ pub data Point { x: Coordinate, y: Coordinate }
 // Sines and cosines are in millionths.
 const one = 1_000_000
 
-const sines: List<Int> = List.filled_by(360, degrees => {
-  (F64(degrees).to_radians().sin() * F64(one)).round().to_int() else panic("a sine is finite")
+type Ratio = Int where -one <= it <= one
+
+const sines: List<Ratio> = List.filled_by(360, degrees => {
+  (F64(degrees).to_radians().sin() * F64(one)).round().to_int(-one, one)
+    else panic("a sine is within 1")
 })
 
-fn sine(angle: Angle) -> Int { sines[angle] }
-fn cosine(angle: Angle) -> Int { sines[(angle + 90) % 360] }
+fn sine(angle: Angle) -> Ratio { sines[angle] }
+fn cosine(angle: Angle) -> Ratio { sines[(angle + 90) % 360] }
 
 fn nearest_whole(millionths: Int) -> Int { (millionths + one / 2).floor_div(one) }
 

@@ -21,6 +21,10 @@ pub data Placement is Json { mount: Mount, angle: Angle = 0 }
 pub type Layout = Map<Label, Placement>
 
 pub fn place(edit layout: Layout, piece: Label, placement: Placement?) {
+  claim every other: Label {
+    layout.get(other) == if other == piece { placement } else { (old layout).get(other) }
+  }
+
   if placement is some(given) { layout[piece] = given } else { layout.swap_remove(piece) }
 }
 
@@ -56,11 +60,15 @@ pub type Footprint = hole(OnBlock) | area(Rectangle)
 const bolt_width = 10
 
 pub fn footprint(kit: Kit, piece: Label, placement: Placement) -> Footprint {
+  footprint_of_shape(kit, shape_of(kit, piece), placement)
+}
+
+fn footprint_of_shape(kit: Kit, shape: Shape, placement: Placement) -> Footprint {
   match placement.mount {
     :block(on) => :hole(on)
     :wall(on) => {
       middle = on.point(kit)
-      :area(match shape_of(kit, piece) {
+      :area(match shape {
         :hold(_) => Rectangle { middle, width: bolt_width, height: bolt_width, angle: 0 }
         :block(block) => Rectangle {
           middle,
@@ -78,6 +86,20 @@ pub fn Footprint.collides(self, other: Footprint) -> Bool {
     (:hole(a), :hole(b)) => a == b
     (:area(a), :area(b)) => a.middle == b.middle or a.overlaps(b)
     else => false
+  }
+}
+
+// No two pieces need the same room.
+pub spec fn is_clear(kit: Kit, layout: Layout) -> Bool {
+  every piece, placement in layout {
+    every other, its in layout {
+      if piece != other
+          and kit.pieces.get(piece) is some(shape)
+          and kit.pieces.get(other) is some(its_shape) {
+        not footprint_of_shape(kit, shape, placement)
+          .collides(footprint_of_shape(kit, its_shape, its))
+      }
+    }
   }
 }
 
