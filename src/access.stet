@@ -2,8 +2,10 @@
 // caller themselves.
 import error
 import server/http
-import server/private_rows { Reader }
+import server/private_rows { Private, Reader }
 import server/saved_state { Tx }
+import ./kit { Kit }
+import ./round { Round, Stamp }
 import ./state { Competition, Role, State }
 
 // A member of one competition's team.
@@ -39,4 +41,27 @@ pub fn Viewer.require_chief_or_self(self, member_id: Str) {
 pub fn Viewer.competition(self, state: State) -> Competition {
   stored = state.competitions.get(@reader.owner) else panic("a role outlived its competition")
   stored.read(@reader) else panic("a row has the wrong owner")
+}
+
+pub fn Viewer.round(self, state: State, name: Str) -> Round {
+  stored = error.found(state.rounds.get((@reader.owner, name)))
+  stored.read(@reader) else panic("a row has the wrong owner")
+}
+
+// Saves the round once `change` has edited it, and returns what that does.
+pub fn Viewer.edit_round<T: Owned, E>(
+  self,
+  edit state: State,
+  name: Str,
+  change: fn(edit Round, Kit) -> T fails E,
+) -> T {
+  var round = @round(state, name)
+  outcome = change(edit round, @competition(state).kit)
+  state.rounds.put((@reader.owner, name), Private(@reader.owner, round))
+  outcome
+}
+
+pub fn stamp(tx: Tx) -> Stamp {
+  member = tx.members.get(tx.user_id) else panic("accounts are never removed")
+  Stamp { by: member.name, at: tx.now }
 }

@@ -5,7 +5,7 @@ import server/http { Created, Request, Response, SignedIn }
 import server/private_rows { Private }
 import server/verbs { Verbs }
 import ./access
-import ./kit { Kit, Reach, Stock, StockRefusal, Wall }
+import ./kit { Kit, Label, Reach, Stock, StockRefusal, Wall }
 import ./state { Competition, database, max_competitions_per_chief, max_team_size, Role, Title }
 
 pub fn add_routes(edit router: http.Router<Text>) {
@@ -53,19 +53,27 @@ fn list(caller: SignedIn<Text>, request: Request, paging: Paging) -> Summaries {
 }
 
 data Teammate is Json { name: Text, role: Role }
-data Details is Json { id: Text, name: Text, wall: Wall, reach: Reach, team: List<Teammate> }
+
+data Details is Json {
+  id: Text,
+  name: Text,
+  wall: Wall,
+  reach: Reach,
+  rounds: List<Label>,
+  team: List<Teammate>,
+}
 
 fn show(caller: SignedIn<Text>, request: Request, id: Str) -> Details {
   accounts = database.members()
   database.read(request, state => {
-    Competition { name, kit } = access.viewer_for(state, caller, id).competition(state)
+    Competition { name, kit, rounds } = access.viewer_for(state, caller, id).competition(state)
 
     // An account that's newer than `accounts` is left out, as it would have been a moment earlier.
     team = state.roles.all().under(id).to_list().filter_map((((_, member_id), role)) => {
       Teammate { name: (try accounts.get(member_id)).name, role }
     })
 
-    Details { id, name, wall: kit.wall, reach: kit.reach, team }
+    Details { id, name, wall: kit.wall, reach: kit.reach, rounds, team }
   })
 }
 
@@ -73,6 +81,7 @@ fn delete(caller: SignedIn<Text>, request: Request, id: Str) -> Response {
   database.write(request, caller, (state, tx) => {
     access.writer_for(state, tx, id).require_chief()
     state.competitions.remove(id)
+    _ = state.rounds.remove_range(:under(id))
     _ = state.roles.remove_range(:under(id))
     http.empty(204)
   })

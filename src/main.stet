@@ -13,6 +13,7 @@ import server/saved_state
 import ./access
 import ./accounts
 import ./competitions
+import ./rounds
 import ./state { database }
 
 // A competition's rows can only be read for a member of its team. That takes this claim and the two
@@ -26,6 +27,7 @@ claim never uses private_rows.read_as except [
 fn add_routes(edit router: http.Router<Text>) {
   accounts.add_routes(edit router)
   competitions.add_routes(edit router)
+  rounds.add_routes(edit router)
   router.health("/healthz", () => true)
 }
 

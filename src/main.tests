@@ -1,8 +1,13 @@
 // These tests run the real server on a simulated network, disk and clock.
 import json
+import tasks
 import server/access_test { Customer }
 import server/request_search
-import server/scenarios { TestClient, anonymous, as_user, kill, start }
+import server/scenarios { Reply, TestClient, anonymous, as_user, kill, start }
+import ./kit { Label }
+import ./layout { Placement }
+import ./merge { Change }
+import ./samples { on_block, on_wall }
 
 fn with_server(scenario: fn()) { scenarios.run(main, scenario) }
 
@@ -98,6 +103,90 @@ test "setters share one stock of pieces" with scenarios {
   })
 }
 
+// Ann is the chief and Bo is a setter. `cup` is their competition's path, and `semi` its round's.
+data Team { ann: TestClient, bo: TestClient, cup: Text, semi: Text }
+
+fn set_up_team() -> Team {
+  ann = sign_up("ann")
+  cup = found(ann, "Cup")
+  expect ann.post("{cup}/pieces", stock).status() == 204
+  expect ann.post("{cup}/rounds", `{"name":"semi"}`).status() == 201
+  Team { ann, bo: hire(ann, cup, "bo"), cup, semi: "{cup}/rounds/semi" }
+}
+
+// Each change is a piece, where the tablet last saw it, and where the tablet has it now.
+fn upload(setter: TestClient, round: Str, changes: [(Label, Placement?, Placement?)]) -> Reply {
+  by_piece = Map.of(changes, ((piece, was, now)) => (piece, Change { was, now }))
+  setter.post("{round}/uploads", "\{\"changes\":{json.encode(by_piece)}}")
+}
+
+test "the chief adds rounds, which may start as copies and then go their own ways" with scenarios {
+  with_server(() => {
+    Team { ann, bo, cup, semi } = set_up_team()
+    _ = upload(bo, semi, [("box", none, on_wall(10, 10)), ("jug", none, on_block("box", 0))])
+    expect bo.post("{cup}/rounds", `{"name":"final"}`).status() == 403
+    expect ann.post("{cup}/rounds", `{"name":"semi"}`).status() == 409
+    expect ann.post("{cup}/rounds", `{"name":"final","copy_of":"heats"}`).status() == 404
+    expect ann.post("{cup}/rounds", `{"name":"final","copy_of":"semi"}`).status() == 201
+
+    _ = upload(bo, "{cup}/rounds/final", [("jug", on_block("box", 0), on_wall(1, 1))])
+    expect bo.get("{cup}/rounds/final").text_at("placements.jug.mount.on") == "wall"
+    expect bo.get(semi).text_at("placements.jug.mount.on") == "block"
+
+    expect bo.delete(semi).status() == 403 and ann.delete(semi).status() == 204
+    expect bo.get(semi).status() == 404 and bo.get(cup).json_at("rounds") == `["final"]`
+    expect ann.delete(cup).status() == 204
+  })
+}
+
+test "an upload with a mistake in it changes nothing" with scenarios {
+  with_server(() => {
+    Team { bo, semi, .. } = set_up_team()
+    refused = upload(bo, semi, [("jug", none, on_wall(1, 1)), ("crimp", none, on_wall(100, 1))])
+    expect refused.text_at("error") == "no_such_hole"
+      and refused.text_at("field") == "changes.crimp"
+
+    here = `{"now":{"mount":{"on":"wall","column":1,"row":1}}}`
+    twice = "\{\"changes\":\{\"jug\":{here},\"jug\":{here.replace("1", "2")}}}"
+    expect bo.post("{semi}/uploads", twice).status() == 400
+    expect bo.get(semi).json_at("placements") == `{}`
+  })
+}
+
+test "when two tablets place one hold at once, one wins and the other clashes" with scenarios {
+  with_server(() => {
+    Team { ann, bo, semi, .. } = set_up_team()
+    replies = simulate(only: [], () => tasks.map_index(2, i => {
+      upload(if i == 0 { ann } else { bo }, semi, [("jug", none, on_wall(i, 0))])
+    }))
+
+    winner = ann.get(semi).int_at("placements.jug.mount.column")
+    expect replies[winner].json_at("merged") == `["jug"]`
+    expect replies[1 - winner].text_at("clashes.0.kind") == "hold"
+  })
+}
+
+test "whatever fails, an acknowledged upload is kept, and a retry opens no second clash"
+    with scenarios {
+  with_server(() => {
+    Team { bo, semi, .. } = set_up_team()
+    pieces: List<Label> = ["jug", "crimp"]
+    replies =
+      simulate(() => tasks.map(pieces, piece => upload(bo, semi, [(piece, none, on_wall(1, 1))])))
+
+    saved = bo.get(semi)
+    kept = pieces.count(piece => saved.contains(piece)) + saved.int_at("open_clashes")
+    expect kept >= replies.count(reply => reply.end is :status(200))
+
+    for piece in pieces {
+      expect upload(bo, semi, [(piece, none, on_wall(1, 1))]).status() == 200
+    }
+
+    plan = bo.get(semi)
+    expect pieces.count(piece => plan.contains(piece)) == 1 and plan.int_at("open_clashes") == 1
+  })
+}
+
 // One customer is a competition's team. The next two tests find each route by themselves. If they
 // can't make a request work, send that route one here.
 fn set_up_customer(name: Str) -> Customer {
@@ -107,6 +196,11 @@ fn set_up_customer(name: Str) -> Customer {
   for pieces in [stock, stock.replace("jug", name)] {
     expect setter.post("{cup}/pieces", pieces).status() == 204
   }
+
+  round = "{cup}/rounds/{name}-semi"
+  expect chief.post("{cup}/rounds", json.object().put("name", "{name}-semi").finish()).status()
+    == 201
+  expect upload(setter, round, [(name, none, on_wall(1, 1))]).status() == 200
 
   Customer {
     people: [chief, setter],

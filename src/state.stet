@@ -2,14 +2,17 @@
 import server/private_rows { Private }
 import server/saved_state { Tx }
 import server/store
-import ./kit { Kit }
+import ./kit { Kit, Label }
+import ./round { Round }
 
 pub const max_competitions_per_chief = 100
 pub const max_team_size = 100
+pub const max_rounds = 30
 
 pub type Title = Text where 1 <= it.size <= 200
 
-pub data Competition { name: Title, kit: Kit }
+// `rounds` has the rounds' names, in the order that they're climbed.
+pub data Competition { name: Title, kit: Kit, rounds: List<Label> = [] }
 
 pub type Role = chief | setter
 
@@ -26,6 +29,9 @@ pub RoleIndexes is store.Indexes<(Text, Text), Role> {
 // through access.stet.
 pub type State {
   pub competitions: store.Table<Text, Private<Competition>> = store.Table(),
+
+  // By competition and name.
+  pub rounds: store.Table<(Text, Text), Private<Round>> = store.Table(),
 
   // By competition and member.
   pub roles: store.Table<(Text, Text), Role, store.InMemory, RoleIndexes> = store.Table(),
@@ -44,10 +50,12 @@ pub State is saved_state.Stored {
 
   fn rules(before: State, after: State, edit tx: Tx) {
     // A new table won't compile until it's listed here.
-    State { competitions, roles } = after
+    State { competitions, rounds, roles } = after
 
-    true_owner =
-      competitions.all_changes(before.competitions, (id, _, row) => (row?.owner else id) == id)
+    true_owner = competitions.all_changes(
+      before.competitions,
+      (id, _, row) => (row?.owner else id) == id,
+    ) and rounds.all_changes(before.rounds, ((id, _), _, row) => (row?.owner else id) == id)
     tx.guard_rule("a row belongs to the competition in its key", true_owner)
 
     by_team = competitions.all_changes(before.competitions, (id, old_row, _) => {
@@ -55,6 +63,16 @@ pub State is saved_state.Stored {
     })
 
     tx.guard_rule("only its team changes a competition", by_team)
+
+    rounds_by_team =
+      rounds.all_changes(before.rounds, ((id, _), _, _) => before.role(id, tx.user_id) is not none)
+    tx.guard_rule("only its team changes a round", rounds_by_team)
+
+    none_left = competitions.all_changes(before.competitions, (id, _, row) => {
+      row is not none or (rounds.count_under(id) == 0 and roles.count_under(id) == 0)
+    })
+
+    tx.guard_rule("a competition's rows are deleted with it", none_left)
 
     kit_only_grows = competitions.all_changes(before.competitions, (id, old_row, new_row) => {
       reader = private_rows.read_as(id)

@@ -50,3 +50,13 @@ test "the wall, the reach and the pieces' shapes never change" {
   changed = each(competition("cup", "Cup", reach: 400), competition("cup", "Cup", radius: 1))
   expect not is_allowed("ann", state => state.competitions.put("cup", changed))
 }
+
+test "only its team changes a round" {
+  expect is_allowed("bo", state => state.rounds.put(("cup", "final"), Private("cup", Round())))
+  expect not is_allowed("cy", state => state.rounds.put(("cup", "final"), Private("cup", Round())))
+  expect not is_allowed("bo", state => state.rounds.put(("cup", "final"), Private("open", Round())))
+}
+
+test "a competition's rows are deleted with it" {
+  expect not is_allowed("ann", state => state.competitions.remove("cup"))
+}

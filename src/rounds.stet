@@ -1,0 +1,90 @@
+// The routes for rounds, and for the uploads that edit them.
+import error
+import json { Json }
+import server/http { Created, Request, Response, SignedIn }
+import server/private_rows { Private }
+import server/verbs { Verbs }
+import ./access
+import ./kit { Label }
+import ./layout { Layout }
+import ./merge { Upload }
+import ./round { Round }
+import ./state { database, max_rounds }
+
+pub fn add_routes(edit router: http.Router<Text>) {
+  router.write("POST /competitions/:id/rounds", create)
+  router.read("GET /competitions/:id/rounds/:name", show)
+  router.write("DELETE /competitions/:id/rounds/:name", delete)
+  router.with(http.Options { max_body: 2 << 20 }, group => {
+    group.write("POST /competitions/:id/rounds/:name/uploads", upload)
+  })
+}
+
+data Plan is Json { name: Text, placements: Layout, open_clashes: Int }
+
+fn plan_of(name: Str, round: Round) -> Plan {
+  Plan { name, placements: round.layout, open_clashes: round.clashes.size }
+}
+
+data NewRound is Json { name: Label, copy_of: Label? }
+
+fn create(caller: SignedIn<Text>, request: Request, id: Str, new: NewRound) -> Response {
+  database.write(request, caller, (state, tx) => {
+    viewer = access.writer_for(state, tx, id)
+    viewer.require_chief()
+    var competition = viewer.competition(state)
+    if competition.rounds.has(new.name) {
+      fail error.conflict("another round has that name", code: "name_taken")
+    }
+
+    if competition.rounds.size >= max_rounds {
+      fail error.conflict("the competition has too many rounds", code: "over_quota")
+    }
+
+    round = if new.copy_of is some(source) {
+      viewer.round(state, source).successor()
+    } else {
+      Round()
+    }
+
+    competition.rounds.push(new.name)
+    state.competitions.put(id, Private(id, competition))
+    state.rounds.insert((id, new.name), Private(id, round))
+    Created(plan_of(new.name, round)).respond()
+  })
+}
+
+fn show(caller: SignedIn<Text>, request: Request, id: Str, name: Str) -> Plan {
+  database.read(
+    request,
+    state => plan_of(name, access.viewer_for(state, caller, id).round(state, name)),
+  )
+}
+
+fn delete(caller: SignedIn<Text>, request: Request, id: Str, name: Str) -> Response {
+  database.write(request, caller, (state, tx) => {
+    viewer = access.writer_for(state, tx, id)
+    viewer.require_chief()
+    var competition = viewer.competition(state)
+    _ = competition.rounds.remove(
+      error.found(competition.rounds.find_where(round => round == name))
+    )
+    state.competitions.put(id, Private(id, competition))
+    state.rounds.remove((id, name))
+    http.empty(204)
+  })
+}
+
+data Changes is Json { changes: Upload }
+
+fn upload(caller: SignedIn<Text>, request: Request, id: Str, name: Str, sent: Changes) -> Response {
+  database.write(request, caller, (state, tx) => {
+    viewer = access.writer_for(state, tx, id)
+    upload_id = tx.new_id()
+    receipt = viewer.edit_round(edit state, name, (round, kit) => {
+      round.upload(kit, sent.changes, upload_id, access.stamp(tx))
+    })
+
+    http.json_of(200, receipt)
+  })
+}
