@@ -105,8 +105,29 @@ pub spec fn is_clear(kit: Kit, layout: Layout) -> Bool {
 
 // Returns the other pieces that would have to come off for `piece` to be placed like this.
 pub fn in_the_way(kit: Kit, layout: Layout, piece: Label, placement: Placement?) -> List<Label> {
+  claim every other, its in layout {
+    result.has(other)
+      == (placement is some(wanted)
+        and other != piece
+        and footprint(kit, piece, wanted).collides(footprint(kit, other, its)))
+  }
+
   needed = footprint(kit, piece, placement else return [])
   blockers =
     layout.filter((other, its) => other != piece and needed.collides(footprint(kit, other, its)))
   blockers.keys().sorted()
+}
+
+// Returns the layout with `piece` placed like this, and whatever was in its way put into storage.
+pub fn with_room_made(kit: Kit, layout: Layout, piece: Label, placement: Placement?) -> Layout {
+  claim if is_clear(kit, layout) { is_clear(kit, result) }
+
+  blockers = in_the_way(kit, layout, piece, placement)
+  var cleared = layout.filter((other, _) => not blockers.has(other))
+  place(edit cleared, piece, placement)
+  prove every other, its in cleared {
+    other == piece or (layout.get(other) == its and not blockers.has(other))
+  }
+
+  cleared
 }

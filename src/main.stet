@@ -12,6 +12,7 @@ import server/private_rows
 import server/saved_state
 import ./access
 import ./accounts
+import ./clashes
 import ./competitions
 import ./rounds
 import ./state { database }
@@ -28,6 +29,7 @@ fn add_routes(edit router: http.Router<Text>) {
   accounts.add_routes(edit router)
   competitions.add_routes(edit router)
   rounds.add_routes(edit router)
+  clashes.add_routes(edit router)
   router.health("/healthz", () => true)
 }
 

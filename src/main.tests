@@ -7,7 +7,7 @@ import server/scenarios { Reply, TestClient, anonymous, as_user, kill, start }
 import ./kit { Label }
 import ./layout { Placement }
 import ./merge { Change }
-import ./samples { on_block, on_wall }
+import ./samples { layout_of, on_block, on_wall }
 
 fn with_server(scenario: fn()) { scenarios.run(main, scenario) }
 
@@ -187,6 +187,37 @@ test "whatever fails, an acknowledged upload is kept, and a retry opens no secon
   })
 }
 
+test "the chief gets clashes over holds and holes, and settles them" with scenarios {
+  with_server(() => {
+    Team { ann, bo, semi, .. } = set_up_team()
+    _ = upload(ann, semi, [("jug", none, on_wall(1, 1))])
+    _ = upload(bo, semi, [("jug", none, on_wall(2, 2)), ("crimp", none, on_wall(1, 1))])
+
+    open = ann.get("{semi}/clashes")
+    expect open.text_at("clashes.0.kind") == "hold"
+      and open.text_at("clashes.0.uploaded.by") == "bo"
+    expect open.json_at("clashes.0.current") == json.encode(on_wall(1, 1))
+    expect open.text_at("clashes.1.kind") == "hole"
+      and open.json_at("clashes.1.in_the_way") == `["jug"]`
+    expect ann.get("{semi}/clashes?skip=1").text_at("clashes.0.piece") == "crimp"
+
+    (hold, hole) = (
+      "{semi}/clashes/{open.text_at("clashes.0.id")}",
+      "{semi}/clashes/{open.text_at("clashes.1.id")}",
+    )
+    expect bo.get("{semi}/clashes").status() == 403
+    expect bo.post("{hold}/reject", "").status() == 403
+      and bo.post("{hold}/accept", `{}`).status() == 403
+    expect ann.post("{hold}/reject", "").status() == 204
+    expect ann.post("{hole}/accept", `{}`).text_at("field") == "placements.jug"
+    expect ann.post("{hole}/accept", `{"remove":["jug"]}`).json_at("removed") == `["jug"]`
+
+    plan = bo.get(semi)
+    expect plan.json_at("placements") == json.encode(layout_of([("crimp", on_wall(1, 1))]))
+    expect plan.int_at("open_clashes") == 0
+  })
+}
+
 // One customer is a competition's team. The next two tests find each route by themselves. If they
 // can't make a request work, send that route one here.
 fn set_up_customer(name: Str) -> Customer {
@@ -197,13 +228,21 @@ fn set_up_customer(name: Str) -> Customer {
     expect setter.post("{cup}/pieces", pieces).status() == 204
   }
 
+  first = json.object().put("name", "{name}-semi").finish()
+  second = json.object().put("name", "{name}-final").put("copy_of", "{name}-semi").finish()
+  for new in [first, second] { expect chief.post("{cup}/rounds", new).status() == 201 }
+
   round = "{cup}/rounds/{name}-semi"
-  expect chief.post("{cup}/rounds", json.object().put("name", "{name}-semi").finish()).status()
-    == 201
-  expect upload(setter, round, [(name, none, on_wall(1, 1))]).status() == 200
+  expect upload(setter, round, [(name, none, on_wall(9, 9))]).status() == 200
+
+  // The later ones clash with the first.
+  for placement in [on_wall(1, 1), on_wall(2, 1), on_wall(3, 1), on_block("box", 0)] {
+    expect upload(setter, round, [("jug", none, placement)]).status() == 200
+  }
 
   Customer {
     people: [chief, setter],
+    refused: [(setter, "/competitions/:id/rounds/:name/clashes/*")],
     leavers: [(spare, chief.new_request("DELETE", "{cup}/setters/{name}-spare", ""))],
   }
 }

@@ -3,7 +3,7 @@ import error
 import json { Json }
 import server/store
 import ./kit { Kit, Label }
-import ./layout { is_clear, Layout, misfit, Placement }
+import ./layout { in_the_way, is_clear, Layout, misfit, Placement, with_room_made }
 import ./merge { ClashKind, merge, Upload }
 
 pub const max_clashes = 2_000
@@ -66,6 +66,30 @@ pub fn Round.upload(edit self, kit: Kit, upload: Upload, upload_id: Str, stamp: 
   @layout = outcome.layout
   Receipt { merged: upload.keys().filter(piece => not outcome.held_back.has(piece)), clashes }
 }
+
+// Closes a clash, and leaves the plan as it is.
+pub fn Round.reject(edit self, clash_id: Str) { _ = @clashes.remove(@find_clash(clash_id)) }
+
+// Closes a clash by making its change, and puts the pieces that are in the way into storage. The
+// plan may have changed since the chief looked, so those have to be among `may_remove`.
+pub fn Round.accept(edit self, kit: Kit, clash_id: Str, may_remove: [Label]) -> List<Label> {
+  claim if is_clear(kit, old @layout) { is_clear(kit, @layout) }
+
+  position = @find_clash(clash_id)
+  Clash { piece, wanted, .. } = @clashes[position]
+  removed = in_the_way(kit, @layout, piece, wanted)
+  if removed.first_where(other => not may_remove.has(other)) is some(other) {
+    refusal = error.conflict("is in the way, and isn't listed in remove", code: "in_the_way")
+    fail error.with_field(refusal, "placements.{other}")
+  }
+
+  layout = with_room_made(kit, @layout, piece, wanted)
+  _ = @clashes.remove(position)
+  @layout = layout
+  removed
+}
+
+fn Round.find_clash(self, id: Str) -> Int { error.found(@clashes.find_where(it => it.id == id)) }
 
 fn check_fits(kit: Kit, piece: Label, placement: Placement?, field: Str) {
   problem = misfit(kit, piece, placement) else return

@@ -68,6 +68,16 @@ pub State is saved_state.Stored {
       rounds.all_changes(before.rounds, ((id, _), _, _) => before.role(id, tx.user_id) is not none)
     tx.guard_rule("only its team changes a round", rounds_by_team)
 
+    settled_by_chief = rounds.all_changes(before.rounds, ((id, _), old_row, new_row) => {
+      if before.role(id, tx.user_id) == :chief { return true }
+      reader = private_rows.read_as(id)
+      was = old_row?.read(reader) else return true
+      now = new_row?.read(reader) else return false
+      was.clashes == now.clashes.first_items(was.clashes.size)
+    })
+
+    tx.guard_rule("only the chief closes a clash or deletes a round", settled_by_chief)
+
     none_left = competitions.all_changes(before.competitions, (id, _, row) => {
       row is not none or (rounds.count_under(id) == 0 and roles.count_under(id) == 0)
     })

@@ -2,6 +2,9 @@
 // would notice if a rule were weakened or removed.
 
 import ./kit { Hold, Radius, Reach, Wall }
+import ./merge { Change }
+import ./round { Stamp }
+import ./samples { holds, on_wall, sample_kit }
 
 fn competition(
   id: Str,
@@ -14,11 +17,20 @@ fn competition(
   Private(id, Competition { name, kit })
 }
 
+// Every hold wants the same hole.
+fn round_with_clashes() -> Round {
+  var round = Round()
+  upload = Map.of(holds, piece => (piece, Change { was: none, now: on_wall(1, 1) }))
+  _ = round.upload(sample_kit(), upload, "1", Stamp { by: "bo", at: Moment.epoch() })
+  round
+}
+
 // Returns whether the rules let `user_id` make this edit, starting from a State in which Ann is the
 // chief of "cup", and Bo is a setter there.
 fn is_allowed(user_id: Str, make_edit: fn(edit State)) -> Bool {
   var before = State {}
   before.competitions.put("cup", competition("cup", "Cup"))
+  before.rounds.put(("cup", "semi"), Private("cup", round_with_clashes()))
   before.roles.put(("cup", "ann"), :chief)
   before.roles.put(("cup", "bo"), :setter)
   var after = copy before, tx = saved_state.fake_tx(user_id, Moment.epoch())
@@ -59,4 +71,13 @@ test "only its team changes a round" {
 
 test "a competition's rows are deleted with it" {
   expect not is_allowed("ann", state => state.competitions.remove("cup"))
+}
+
+test "only the chief closes a clash or deletes a round" {
+  var settled = round_with_clashes()
+  settled.reject("1-jug")
+  (user, is_chief) = each(("ann", true), ("bo", false))
+  expect is_allowed(user, state => state.rounds.put(("cup", "semi"), Private("cup", settled)))
+    == is_chief
+  expect is_allowed(user, state => state.rounds.remove(("cup", "semi"))) == is_chief
 }

@@ -1,0 +1,89 @@
+// The routes by which the chief setter sees and settles clashes.
+import json { Json }
+import server/http { Request, Response, SignedIn }
+import server/verbs { Verbs }
+import ./access
+import ./kit { Label }
+import ./layout { in_the_way, Placement }
+import ./merge { ClashKind }
+import ./round { Stamp }
+import ./state { database }
+
+pub fn add_routes(edit router: http.Router<Text>) {
+  router.read("GET /competitions/:id/rounds/:name/clashes", list)
+  router.write("POST /competitions/:id/rounds/:name/clashes/:clash/reject", reject)
+  router.with(http.Options { max_body: 2 << 20 }, group => {
+    group.write("POST /competitions/:id/rounds/:name/clashes/:clash/accept", accept)
+  })
+}
+
+// `current` and `in_the_way` describe the plan as it is now, and not as it was at the upload.
+data OpenClash {
+  id: Text,
+  kind: ClashKind,
+  piece: Label,
+  wanted: Placement?,
+  current: Placement?,
+  in_the_way: List<Label>,
+  uploaded: Stamp,
+}
+
+data OpenClashes is Json { clashes: List<OpenClash>, total: Int }
+data Paging is http.Query { skip: Size = 0 }
+
+const page_size = 100
+
+fn list(
+  caller: SignedIn<Text>,
+  request: Request,
+  id: Str,
+  name: Str,
+  paging: Paging,
+) -> OpenClashes {
+  database.read(request, state => {
+    viewer = access.viewer_for(state, caller, id)
+    viewer.require_chief()
+    (round, kit) = (viewer.round(state, name), viewer.competition(state).kit)
+    page = round.clashes[min(paging.skip, round.clashes.size)..].first_items(page_size)
+    clashes = page.map(clash => OpenClash {
+      id: clash.id,
+      kind: clash.kind,
+      piece: clash.piece,
+      wanted: clash.wanted,
+      current: round.layout.get(clash.piece),
+      in_the_way: in_the_way(kit, round.layout, clash.piece, clash.wanted),
+      uploaded: clash.uploaded,
+    })
+
+    OpenClashes { clashes, total: round.clashes.size }
+  })
+}
+
+fn reject(caller: SignedIn<Text>, request: Request, id: Str, name: Str, clash: Str) -> Response {
+  database.write(request, caller, (state, tx) => {
+    viewer = access.writer_for(state, tx, id)
+    viewer.require_chief()
+    viewer.edit_round(edit state, name, (round, _) => round.reject(clash))
+    http.empty(204)
+  })
+}
+
+data Consent is Json { remove: List<Label> = [] }
+data Settled is Json { removed: List<Label> }
+
+fn accept(
+  caller: SignedIn<Text>,
+  request: Request,
+  id: Str,
+  name: Str,
+  clash: Str,
+  consent: Consent,
+) -> Response {
+  database.write(request, caller, (state, tx) => {
+    viewer = access.writer_for(state, tx, id)
+    viewer.require_chief()
+    removed =
+      viewer.edit_round(edit state, name, (round, kit) => round.accept(kit, clash, consent.remove))
+    http.json_of(200, Settled { removed })
+  })
+}
