@@ -139,6 +139,23 @@ test "the chief adds rounds, which may start as copies and then go their own way
   })
 }
 
+test "a hold that's added offline goes along with a block that someone else has moved"
+    with scenarios {
+  with_server(() => {
+    Team { ann, bo, semi, .. } = set_up_team()
+    _ = upload(ann, semi, [("box", none, on_wall(10, 10))])
+    _ = upload(ann, semi, [("box", on_wall(10, 10), on_wall(20, 5, 90))])
+    _ = upload(bo, semi, [("jug", none, on_block("box", 0, 15))])
+    expect ann.get(semi).json_at("positions.jug") == `{"x":2000,"y":750,"angle":105}`
+
+    // It stays on the block in storage.
+    _ = upload(ann, semi, [("box", on_wall(20, 5, 90), none)])
+    expect ann.get(semi).json_at("positions") == `{}`
+    _ = upload(ann, semi, [("box", none, on_wall(10, 10))])
+    expect ann.get(semi).json_at("positions.jug") == `{"x":1250,"y":1000,"angle":15}`
+  })
+}
+
 test "an upload with a mistake in it changes nothing" with scenarios {
   with_server(() => {
     Team { bo, semi, .. } = set_up_team()

@@ -5,10 +5,11 @@ import server/http { Created, Request, Response, SignedIn }
 import server/private_rows { Private }
 import server/verbs { Verbs }
 import ./access
-import ./kit { Label }
+import ./kit { Kit, Label }
 import ./layout { Layout }
 import ./merge { Upload }
 import ./round { Round }
+import ./scene { survey }
 import ./state { database, max_rounds }
 
 pub fn add_routes(edit router: http.Router<Text>) {
@@ -20,10 +21,27 @@ pub fn add_routes(edit router: http.Router<Text>) {
   })
 }
 
-data Plan is Json { name: Text, placements: Layout, open_clashes: Int }
+data Position { x: Int, y: Int, angle: Int }
 
-fn plan_of(name: Str, round: Round) -> Plan {
-  Plan { name, placements: round.layout, open_clashes: round.clashes.size }
+// `positions` has just the pieces that are on the wall, and says where they end up.
+data Plan is Json {
+  name: Text,
+  placements: Layout,
+  positions: Map<Label, Position>,
+  open_clashes: Int,
+}
+
+fn plan_of(kit: Kit, name: Str, round: Round) -> Plan {
+  positions = survey(kit, round.layout).map((piece, spot) => {
+    (piece, Position { x: spot.point.x, y: spot.point.y, angle: spot.angle })
+  })
+
+  Plan {
+    name,
+    placements: round.layout,
+    positions: Map.of_pairs(positions),
+    open_clashes: round.clashes.size,
+  }
 }
 
 data NewRound is Json { name: Label, copy_of: Label? }
@@ -50,15 +68,15 @@ fn create(caller: SignedIn<Text>, request: Request, id: Str, new: NewRound) -> R
     competition.rounds.push(new.name)
     state.competitions.put(id, Private(id, competition))
     state.rounds.insert((id, new.name), Private(id, round))
-    Created(plan_of(new.name, round)).respond()
+    Created(plan_of(competition.kit, new.name, round)).respond()
   })
 }
 
 fn show(caller: SignedIn<Text>, request: Request, id: Str, name: Str) -> Plan {
-  database.read(
-    request,
-    state => plan_of(name, access.viewer_for(state, caller, id).round(state, name)),
-  )
+  database.read(request, state => {
+    viewer = access.viewer_for(state, caller, id)
+    plan_of(viewer.competition(state).kit, name, viewer.round(state, name))
+  })
 }
 
 fn delete(caller: SignedIn<Text>, request: Request, id: Str, name: Str) -> Response {

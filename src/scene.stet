@@ -1,0 +1,121 @@
+// The wall as a climber meets it: where each piece ends up, and what's within reach of a route.
+import ./geometry { Angle, half_diagonal, Length, Point }
+import ./kit { Kit, Label, Reach }
+import ./layout { Layout, Placement, shape_of }
+
+// A piece on the wall. `carrier` is the placement of the block that it's on, if any. The other
+// fields follow from those two, and `radius` is that of a circle that covers the piece.
+pub data Spot {
+  placement: Placement,
+  carrier: Placement?,
+  point: Point,
+  angle: Angle,
+  radius: Length,
+}
+
+// This leaves out the holds on a block that's in storage.
+pub type Scene = Map<Label, Spot>
+
+pub fn survey(kit: Kit, layout: Layout) -> Scene {
+  claim every piece: Label { describes(result.get(piece), layout, piece) }
+
+  var scene = Scene()
+  for piece, placement in layout {
+    if spot_of(kit, layout, piece, placement) is some(spot) { scene[piece] = spot }
+  }
+
+  scene
+}
+
+// A piece has a spot just if it's on the wall, and the spot says how it and its block are bolted.
+spec fn describes(spot: Spot?, layout: Layout, piece: Label) -> Bool {
+  placement = layout.get(piece) else return spot is none
+  carrier = if placement.mount is :block(on) { layout.get(on.block) } else { none }
+  if placement.mount is :block(_) and carrier is none { return spot is none }
+  spot is some(found) and found.placement == placement and found.carrier == carrier
+}
+
+fn spot_of(kit: Kit, layout: Layout, piece: Label, placement: Placement) -> Spot? {
+  radius: Length = match shape_of(kit, piece) {
+    :hold(hold) => hold.radius
+    :block(block) => half_diagonal(block.width, block.height)
+  }
+
+  match placement.mount {
+    :wall(on) => Spot {
+      placement,
+      carrier: none,
+      point: on.point(kit),
+      angle: placement.angle,
+      radius,
+    }
+    :block(on) => {
+      carrier = try layout.get(on.block)
+      :wall(bolt) = carrier.mount else panic("a block is on a block")
+      :block(block) = shape_of(kit, on.block) else panic("a hold is on a hold")
+      hole = block.holes[on.hole]
+      point = bolt.point(kit).plus_turned(Point { x: hole.x, y: hole.y }, carrier.angle)
+      Spot { placement, carrier, point, angle: (carrier.angle + placement.angle) % 360, radius }
+    }
+  }
+}
+
+// The piece's edge is no further than `reach` from the edge of one of the route's pieces.
+pub spec fn is_within_reach(scene: Scene, route: [Label], reach: Int, piece: Label) -> Bool {
+  spot = scene.get(piece) else return false
+  any own in route {
+    scene.get(own) is some(anchor) and has_gap_within(anchor, spot, reach)
+  }
+}
+
+spec fn has_gap_within(a: Spot, b: Spot, reach: Int) -> Bool {
+  (a.point.x - b.point.x) * (a.point.x - b.point.x)
+      + (a.point.y - b.point.y) * (a.point.y - b.point.y)
+    <= (a.radius + reach + b.radius) * (a.radius + reach + b.radius)
+}
+
+// Nothing within reach of the route, in either scene, is different in the other.
+pub spec fn is_same_arrangement(a: Scene, b: Scene, route: [Label], reach: Int) -> Bool {
+  every piece: Label {
+    if is_within_reach(a, route, reach, piece) or is_within_reach(b, route, reach, piece) {
+      a.get(piece) == b.get(piece)
+    }
+  }
+}
+
+// Returns the pieces that arrive, leave, move or turn within reach of the route.
+pub fn disturbances(before: Scene, after: Scene, route: [Label], reach: Reach) -> List<Label> {
+  claim result.is_empty() == is_same_arrangement(before, after, route, reach)
+  claim if result.is_empty() {
+    every own in route { before.get(own) == after.get(own) }
+  }
+
+  var found = differences_near(before, after, route, reach)
+  found.add_all(differences_near(after, before, route, reach))
+  found.keys().sorted()
+}
+
+fn differences_near(scene: Scene, other: Scene, route: [Label], reach: Reach) -> Set<Label> {
+  claim every piece: Label {
+    result.has(piece)
+      == (is_within_reach(scene, route, reach, piece) and scene.get(piece) != other.get(piece))
+  }
+
+  anchors: List<Spot> = route.filter_map(own => scene.get(own))
+  var found = Set<Label>()
+  for piece, spot in scene {
+    if other.get(piece) != spot and anchors.any(anchor => anchor.reaches(spot, reach)) {
+      found.add(piece)
+    }
+  }
+
+  found
+}
+
+fn Spot.reaches(self, other: Spot, reach: Reach) -> Bool {
+  claim result == has_gap_within(self, other, reach)
+
+  (dx, dy) = (@point.x - other.point.x, @point.y - other.point.y)
+  limit = @radius + reach + other.radius
+  dx * dx + dy * dy <= limit * limit
+}
