@@ -5,7 +5,8 @@ import server/http
 import server/private_rows { Private, Reader }
 import server/saved_state { Tx }
 import ./kit { Kit }
-import ./round { Round, Stamp }
+import ./round { Round }
+import ./route { Stamp }
 import ./state { Competition, Role, State }
 
 // A member of one competition's team.

@@ -6,7 +6,7 @@ import ./access
 import ./kit { Label }
 import ./layout { in_the_way, Placement }
 import ./merge { ClashKind }
-import ./round { Stamp }
+import ./route { Stamp }
 import ./state { database }
 
 pub fn add_routes(edit router: http.Router<Text>) {
@@ -69,7 +69,6 @@ fn reject(caller: SignedIn<Text>, request: Request, id: Str, name: Str, clash: S
 }
 
 data Consent is Json { remove: List<Label> = [] }
-data Settled is Json { removed: List<Label> }
 
 fn accept(
   caller: SignedIn<Text>,
@@ -82,8 +81,11 @@ fn accept(
   database.write(request, caller, (state, tx) => {
     viewer = access.writer_for(state, tx, id)
     viewer.require_chief()
-    removed =
-      viewer.edit_round(edit state, name, (round, kit) => round.accept(kit, clash, consent.remove))
-    http.json_of(200, Settled { removed })
+    settlement = viewer.edit_round(
+      edit state,
+      name,
+      (round, kit) => round.accept(kit, clash, consent.remove, access.stamp(tx)),
+    )
+    http.json_of(200, settlement)
   })
 }

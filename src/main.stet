@@ -15,6 +15,7 @@ import ./accounts
 import ./clashes
 import ./competitions
 import ./rounds
+import ./routes
 import ./state { database }
 
 // A competition's rows can only be read for a member of its team. That takes this claim and the two
@@ -30,6 +31,7 @@ fn add_routes(edit router: http.Router<Text>) {
   competitions.add_routes(edit router)
   rounds.add_routes(edit router)
   clashes.add_routes(edit router)
+  routes.add_routes(edit router)
   router.health("/healthz", () => true)
 }
 

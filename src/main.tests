@@ -235,6 +235,80 @@ test "the chief gets clashes over holds and holes, and settles them" with scenar
   })
 }
 
+// Reports a test of the route at `path`, whose one piece is the jug.
+fn report_test(tester: TestClient, path: Str, take placements: List<(Label, Placement)>) -> Reply {
+  tester.post(
+    "{path}/tests",
+    "\{\"pieces\":[\"jug\"],\"placements\":{json.encode(layout_of(placements))}}",
+  )
+}
+
+test "a nearby edit withdraws a test, and a distant one doesn't, even after a restart"
+    with scenarios {
+  with_server(() => {
+    Team { ann, bo, semi, .. } = set_up_team()
+    _ = upload(bo, semi, [("jug", none, on_wall(10, 10))])
+    expect bo.put("{semi}/routes/red", `{"pieces":["jug"]}`).text_at("status.is") == "untested"
+    expect report_test(bo, "{semi}/routes/red", [("jug", on_wall(10, 10))]).status() == 200
+    kill()
+    start([])
+
+    expect upload(ann, semi, [("crimp", none, on_wall(16, 10))]).json_at("withdrawn") == `[]`
+    expect ann.get(semi).text_at("routes.red.status.tested.by") == "bo"
+    expect upload(ann, semi, [("sloper", none, on_wall(15, 10))]).json_at("withdrawn") == `["red"]`
+    expect bo.get(semi).json_at("routes.red.status.disturbed_by") == `["sloper"]`
+    expect bo.delete("{semi}/routes/red").status() == 204
+      and bo.delete("{semi}/routes/red").status() == 404
+  })
+}
+
+test "a test from a tablet that's out of date counts only if the route's surroundings are the same"
+    with scenarios {
+  with_server(() => {
+    Team { ann, bo, semi, .. } = set_up_team()
+    red = "{semi}/routes/red"
+    jug = ("jug", on_wall(10, 10))
+    crimp = ("crimp", on_wall(12, 10))
+    expect report_test(bo, red, [jug]).status() == 404
+    expect bo.put(red, `{"pieces":["jug","nothing"]}`).text_at("field") == "pieces[1]"
+    _ = bo.put(red, `{"pieces":["jug"]}`)
+    expect report_test(bo, red, []).text_at("error") == "route_incomplete"
+
+    _ = upload(ann, semi, [
+      ("jug", none, jug.1),
+      ("crimp", none, crimp.1),
+      ("box", none, on_wall(50, 10)),
+    ])
+    expect report_test(bo, red, [jug]).text_at("field") == "placements.crimp"
+    expect report_test(bo, red, [jug, crimp, ("sloper", on_wall(9, 9))]).text_at("field")
+      == "placements.sloper"
+    expect report_test(bo, red, [jug, ("crimp", on_block("jug", 0))]).status() == 400
+    expect bo.get(semi).text_at("routes.red.status.is") == "untested"
+    expect report_test(bo, red, [jug, crimp]).text_at("status.is") == "tested"
+
+    _ = ann.put(red, `{"pieces":["jug","crimp"]}`)
+    expect report_test(bo, red, [jug, crimp]).text_at("error") == "route_differs"
+  })
+}
+
+test "when a test races with a nearby edit, the route doesn't end up tested" with scenarios {
+  with_server(() => {
+    Team { ann, bo, semi, .. } = set_up_team()
+    _ = upload(bo, semi, [("jug", none, on_wall(10, 10))])
+    _ = bo.put("{semi}/routes/red", `{"pieces":["jug"]}`)
+    replies = simulate(only: [], () => tasks.map_index(2, i => {
+      if i == 0 {
+        return report_test(bo, "{semi}/routes/red", [("jug", on_wall(10, 10))])
+      }
+
+      upload(ann, semi, [("crimp", none, on_wall(11, 10))])
+    }))
+
+    expected = if replies[0].status() == 200 { "withdrawn" } else { "untested" }
+    expect bo.get(semi).text_at("routes.red.status.is") == expected
+  })
+}
+
 // One customer is a competition's team. The next two tests find each route by themselves. If they
 // can't make a request work, send that route one here.
 fn set_up_customer(name: Str) -> Customer {
@@ -256,6 +330,9 @@ fn set_up_customer(name: Str) -> Customer {
   for placement in [on_wall(1, 1), on_wall(2, 1), on_wall(3, 1), on_block("box", 0)] {
     expect upload(setter, round, [("jug", none, placement)]).status() == 200
   }
+
+  expect setter.put("{round}/routes/{name}-red", `{"pieces":["jug"]}`).status() == 200
+  expect report_test(setter, "{round}/routes/{name}-red", [("jug", on_wall(1, 1))]).status() == 200
 
   Customer {
     people: [chief, setter],

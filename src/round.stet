@@ -5,11 +5,11 @@ import server/store
 import ./kit { Kit, Label }
 import ./layout { in_the_way, is_clear, Layout, misfit, Placement, with_room_made }
 import ./merge { ClashKind, merge, Upload }
+import ./route { Pieces, Route, Stamp }
+import ./scene { is_same_arrangement, Scene, survey }
 
 pub const max_clashes = 2_000
-
-// Who did something, and when the server heard of it.
-pub data Stamp { by: Text, at: Moment }
+pub const max_routes = 100
 
 // A setter's change that's waiting for the chief. `wanted` is none if it takes the piece off.
 pub data Clash is Json {
@@ -20,19 +20,83 @@ pub data Clash is Json {
   uploaded: Stamp,
 }
 
-pub type Round { pub readonly layout: Layout, pub readonly clashes: List<Clash> }
+pub type Routes = Map<Label, Route>
+
+pub type Round {
+  pub readonly layout: Layout,
+  pub readonly routes: Routes,
+  pub readonly clashes: List<Clash>,
+}
+  // These each claim that they withdraw the tests that they disturb.
+  claim every method except [upload, accept, replace_layout] { identical(@layout, old @layout) }
+  claim every method except [record_test] {
+    every name, route in @routes {
+      if route.is_tested() {
+        (old @routes).get(name) is some(was) and was.is_tested() and was.pieces == route.pieces
+      }
+    }
+  }
+
 pub Round is store.Row
 
-pub fn Round.new() -> Round { Round { layout: Map(), clashes: [] } }
+pub fn Round.new() -> Round { Round { layout: Map(), routes: Map(), clashes: [] } }
 
-// Returns a new round that starts from this one's wall.
-pub fn Round.successor(self) -> Round { Round { layout: @layout, clashes: [] } }
+// Returns a new round that starts from this one's wall and routes. Those have to be tested again.
+pub fn Round.successor(self) -> Round {
+  routes = Map.of_pairs(@routes.map((name, route) => (name, Route(route.pieces))))
+  Round { layout: @layout, routes, clashes: [] }
+}
+
+// A route stays tested just if nothing within its reach has changed.
+spec fn has_exact_tests(was: Routes, now: Routes, before: Scene, after: Scene, reach: Int) -> Bool {
+  every name: Label {
+    if was.get(name) is some(route) {
+      now.get(name) is some(edited)
+        and edited.pieces == route.pieces
+        and edited.is_tested()
+          == (route.is_tested() and is_same_arrangement(before, after, route.pieces, reach))
+    } else {
+      not now.has(name)
+    }
+  }
+}
+
+// Every edit of the layout ends here. Returns the routes whose tests it withdrew.
+fn Round.replace_layout(edit self, kit: Kit, take layout: Layout, stamp: Stamp) -> List<Label> {
+  claim identical(@layout, old layout)
+  claim has_exact_tests(
+    old @routes,
+    @routes,
+    survey(kit, old @layout),
+    survey(kit, @layout),
+    kit.reach,
+  )
+
+  (before, after) = (survey(kit, @layout), survey(kit, layout))
+  var routes = Routes()
+  for name, route in @routes {
+    routes[name] = route.after_edit(before, after, kit.reach, stamp)
+  }
+
+  withdrawn =
+    routes.keys().filter(name => @routes[name].is_tested() and not routes[name].is_tested())
+  @routes = routes
+  @layout = layout
+  withdrawn
+}
 
 // `merged` and `clashes` name each of an upload's pieces once between them.
-pub data Receipt is Json { merged: List<Label>, clashes: List<Clash> }
+pub data Receipt is Json { merged: List<Label>, clashes: List<Clash>, withdrawn: List<Label> }
 
 pub fn Round.upload(edit self, kit: Kit, upload: Upload, upload_id: Str, stamp: Stamp) -> Receipt {
   claim if is_clear(kit, old @layout) { is_clear(kit, @layout) }
+  claim has_exact_tests(
+    old @routes,
+    @routes,
+    survey(kit, old @layout),
+    survey(kit, @layout),
+    kit.reach,
+  )
 
   for piece, change in upload { check_fits(kit, piece, change.now, "changes.{piece}") }
   outcome = merge(kit, @layout, upload)
@@ -63,17 +127,36 @@ pub fn Round.upload(edit self, kit: Kit, upload: Upload, upload_id: Str, stamp: 
   }
 
   @clashes.append(opened)
-  @layout = outcome.layout
-  Receipt { merged: upload.keys().filter(piece => not outcome.held_back.has(piece)), clashes }
+  withdrawn = @replace_layout(kit, outcome.layout, stamp)
+  Receipt {
+    merged: upload.keys().filter(piece => not outcome.held_back.has(piece)),
+    clashes,
+    withdrawn,
+  }
 }
 
 // Closes a clash, and leaves the plan as it is.
 pub fn Round.reject(edit self, clash_id: Str) { _ = @clashes.remove(@find_clash(clash_id)) }
 
+pub data Settlement is Json { removed: List<Label>, withdrawn: List<Label> }
+
 // Closes a clash by making its change, and puts the pieces that are in the way into storage. The
 // plan may have changed since the chief looked, so those have to be among `may_remove`.
-pub fn Round.accept(edit self, kit: Kit, clash_id: Str, may_remove: [Label]) -> List<Label> {
+pub fn Round.accept(
+  edit self,
+  kit: Kit,
+  clash_id: Str,
+  may_remove: [Label],
+  stamp: Stamp,
+) -> Settlement {
   claim if is_clear(kit, old @layout) { is_clear(kit, @layout) }
+  claim has_exact_tests(
+    old @routes,
+    @routes,
+    survey(kit, old @layout),
+    survey(kit, @layout),
+    kit.reach,
+  )
 
   position = @find_clash(clash_id)
   Clash { piece, wanted, .. } = @clashes[position]
@@ -85,11 +168,48 @@ pub fn Round.accept(edit self, kit: Kit, clash_id: Str, may_remove: [Label]) -> 
 
   layout = with_room_made(kit, @layout, piece, wanted)
   _ = @clashes.remove(position)
-  @layout = layout
-  removed
+  Settlement { removed, withdrawn: @replace_layout(kit, layout, stamp) }
 }
 
 fn Round.find_clash(self, id: Str) -> Int { error.found(@clashes.find_where(it => it.id == id)) }
+
+// A route whose pieces change is a new climb, so it's untested.
+pub fn Round.set_route(edit self, kit: Kit, name: Label, pieces: Pieces) {
+  for at, piece in pieces { check_fits(kit, piece, none, "pieces[{at}]") }
+  if not @routes.has(name) and @routes.size >= max_routes {
+    fail error.conflict("the round has too many routes", code: "over_quota")
+  }
+
+  if @routes.get(name)?.pieces != pieces { @routes[name] = Route(pieces) }
+}
+
+pub fn Round.remove_route(edit self, name: Label) { _ = error.found(@routes.swap_remove(name)) }
+
+// `tested` is the layout that was climbed. It may leave out what's beyond the route's reach.
+pub fn Round.record_test(
+  edit self,
+  kit: Kit,
+  name: Label,
+  pieces: Pieces,
+  tested: Layout,
+  stamp: Stamp,
+) {
+  claim if succeeds {
+    @routes.get(name) is some(route)
+      and route.is_tested()
+      and route.pieces == pieces
+      and is_same_arrangement(survey(kit, tested), survey(kit, @layout), pieces, kit.reach)
+  }
+
+  claim every other: Label {
+    (succeeds and other == name) or @routes.get(other) == (old @routes).get(other)
+  }
+
+  var route: Route = error.found(@routes.get(name))
+  for piece, placement in tested { check_fits(kit, piece, placement, "placements.{piece}") }
+  route.record_test(pieces, survey(kit, tested), survey(kit, @layout), kit.reach, stamp)
+  @routes[name] = route
+}
 
 fn check_fits(kit: Kit, piece: Label, placement: Placement?, field: Str) {
   problem = misfit(kit, piece, placement) else return

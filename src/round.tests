@@ -1,5 +1,6 @@
+import random
 import ./merge { Change }
-import ./samples { layout_of, on_wall, sample_kit }
+import ./samples { blocks, holds, layout_of, on_wall, random_layout, sample_kit }
 
 fn stamp(by: Str) -> Stamp { Stamp { by, at: Moment.epoch() } }
 
@@ -42,7 +43,7 @@ test "accepting a clash over a hold moves it" {
   var round = Round()
   _ = round.bolt_offline("ann", "jug", on_wall(1, 1))
   clash = round.bolt_offline("bo", "jug", on_wall(2, 2)).clashes[0]
-  expect round.accept(sample_kit(), clash.id, []).is_empty()
+  expect round.accept(sample_kit(), clash.id, [], stamp("ann")).removed.is_empty()
   expect round.layout == layout_of([("jug", on_wall(2, 2))]) and round.clashes.is_empty()
 }
 
@@ -52,9 +53,100 @@ test "accepting a clash over a hole removes only pieces that the chief named and
   clash = round.bolt_offline("bo", "box", on_wall(10, 10)).clashes[0]
   _ = round.bolt_offline("ann", "crimp", on_wall(11, 10))
   _ = round.bolt_offline("ann", "pinch", on_wall(30, 10))
-  expect round.accept(sample_kit(), clash.id, ["jug"]) fails error.Error { status: 409, .. }
+  expect round.accept(sample_kit(), clash.id, ["jug"], stamp("ann")) fails error.Error {
+    status: 409,
+    ..,
+  }
+
   expect round.layout.size == 3 and round.clashes == [clash]
 
-  expect round.accept(sample_kit(), clash.id, ["jug", "crimp", "pinch"]) == ["crimp", "jug"]
+  expect round.accept(sample_kit(), clash.id, ["jug", "crimp", "pinch"], stamp("ann")).removed
+    == ["crimp", "jug"]
   expect round.layout == layout_of([("box", on_wall(10, 10)), ("pinch", on_wall(30, 10))])
+}
+
+// Returns a round whose route "red" is one jug, at column 10 and row 10, and has been tested.
+fn tested_round() -> Round {
+  var round = Round()
+  _ = round.bolt_offline("ann", "jug", on_wall(10, 10))
+  round.set_route(sample_kit(), "red", ["jug"])
+  round.record_test(sample_kit(), "red", ["jug"], round.layout, stamp("cy"))
+  round
+}
+
+// Uploads the edits that turn the plan into `wanted`, from a tablet that's up to date.
+fn Round.redraw(edit self, wanted: Layout) -> Receipt {
+  upload = Map.of(
+    holds + blocks,
+    piece => (piece, Change { was: @layout.get(piece), now: wanted.get(piece) }),
+  )
+  @upload(sample_kit(), upload, "1", stamp("bo"))
+}
+
+test "a withdrawn test doesn't come back when the edit is undone" {
+  var round = tested_round()
+  tested = copy round.layout
+  expect round.bolt_offline("bo", "crimp", on_wall(12, 10)).withdrawn == ["red"]
+  expect round.redraw(tested).withdrawn.is_empty()
+  expect round.routes["red"].status is :withdrawn(why)
+    and why.disturbed_by == ["crimp"]
+    and why.tested.by == "cy"
+    and why.withdrawn.by == "bo"
+}
+
+test "a change that's held back disturbs a test only once it's accepted" {
+  var round = tested_round()
+  receipt = round.bolt_offline("bo", "crimp", on_wall(10, 10))
+  expect round.routes["red"].is_tested()
+  expect round.accept(sample_kit(), receipt.clashes[0].id, ["jug"], stamp("ann")).withdrawn
+    == ["red"]
+}
+
+test "a test doesn't pass to other pieces, or to another round" {
+  var round = tested_round()
+  expect not round.successor().routes["red"].is_tested()
+  round.set_route(sample_kit(), "red", ["jug"])
+  expect round.routes["red"].is_tested()
+  round.set_route(sample_kit(), "red", ["jug", "crimp"])
+  expect round.routes["red"].status == :untested
+}
+
+test "a round has at most 100 routes" {
+  var round = Round()
+  for i in 0..100 { round.set_route(sample_kit(), "r{i}", ["jug"]) }
+  round.set_route(sample_kit(), "r0", ["crimp"])
+  expect round.set_route(sample_kit(), "extra", ["jug"]) fails error.Error { status: 409, .. }
+}
+
+test "however the wall is edited, a tested route is as it was at its test" (seed: u64) {
+  var rng = random.new(seed), round = Round()
+  kit = sample_kit()
+  _ = round.redraw(random_layout(edit rng))
+  tested = survey(kit, round.layout)
+  var own = tested.keys()
+  own.truncate(2)
+  if own.is_empty() { return }
+  round.set_route(kit, "red", own)
+  round.record_test(kit, "red", own, round.layout, stamp("cy"))
+
+  // The model measures in floats, and always compares with the wall at the test.
+  var is_intact = true
+  for _ in 0..4 {
+    _ = round.redraw(random_layout(edit rng, round.layout))
+    now = survey(kit, round.layout)
+    for piece in holds + blocks {
+      is_near = [tested.get(piece), now.get(piece)].any(found => {
+        spot = found else return false
+        own.any(anchor => {
+          (dx, dy) =
+            (F64(spot.point.x - tested[anchor].point.x), F64(spot.point.y - tested[anchor].point.y))
+          (dx * dx + dy * dy).sqrt() - F64(spot.radius + tested[anchor].radius) <= 500.0
+        })
+      })
+
+      if is_near and tested.get(piece) != now.get(piece) { is_intact = false }
+    }
+
+    expect round.routes["red"].is_tested() == is_intact
+  }
 }

@@ -9,6 +9,7 @@ import ./kit { Kit, Label }
 import ./layout { Layout }
 import ./merge { Upload }
 import ./round { Round }
+import ./routes { RouteView, view_of }
 import ./scene { survey }
 import ./state { database, max_rounds }
 
@@ -28,6 +29,7 @@ data Plan is Json {
   name: Text,
   placements: Layout,
   positions: Map<Label, Position>,
+  routes: Map<Label, RouteView>,
   open_clashes: Int,
 }
 
@@ -40,6 +42,7 @@ fn plan_of(kit: Kit, name: Str, round: Round) -> Plan {
     name,
     placements: round.layout,
     positions: Map.of_pairs(positions),
+    routes: Map.of_pairs(round.routes.map((label, route) => (label, view_of(route)))),
     open_clashes: round.clashes.size,
   }
 }

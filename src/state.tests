@@ -3,7 +3,7 @@
 
 import ./kit { Hold, Radius, Reach, Wall }
 import ./merge { Change }
-import ./round { Stamp }
+import ./route { Stamp }
 import ./samples { holds, on_wall, sample_kit }
 
 fn competition(
