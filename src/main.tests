@@ -309,6 +309,47 @@ test "when a test races with a nearby edit, the route doesn't end up tested" wit
   })
 }
 
+test "the chief gets the steps from one round's wall to the next" with scenarios {
+  with_server(() => {
+    Team { ann, bo, cup, semi } = set_up_team()
+    _ = upload(bo, semi, [
+      ("box", none, on_wall(10, 10)),
+      ("jug", none, on_block("box", 0)),
+      ("crimp", none, on_wall(1, 1)),
+    ])
+    _ = ann.post("{cup}/rounds", `{"name":"final","copy_of":"semi"}`)
+    final = "{cup}/rounds/final"
+    expect ann.get("{final}/changeover").json_at("steps") == `[]`
+
+    _ = upload(bo, final, [("box", on_wall(10, 10), on_wall(20, 10))])
+    list = ann.get("{final}/changeover")
+    expect list.text_at("from") == "semi" and list.int_at("steps.size") == 2
+    expect list.text_at("steps.0.action") == "remove"
+      and list.int_at("steps.0.placement.mount.column") == 10
+    expect list.text_at("steps.1.action") == "install"
+      and list.int_at("steps.1.placement.mount.column") == 20
+    expect list.text_at("steps.1.piece") == "box" and list.json_at("steps.1.carries") == `["jug"]`
+
+    // The first round starts from a bare wall.
+    expect ann.get("{semi}/changeover").int_at("steps.size") == 3
+    expect ann.get("{semi}/changeover?from=final").int_at("steps.1.placement.mount.column") == 10
+    expect ann.get("{semi}/changeover?from=heats").status() == 404
+    expect bo.get("{final}/changeover").status() == 403
+  })
+}
+
+test "someone who has been dismissed can't upload, even by repeating a request" with scenarios {
+  with_server(() => {
+    Team { ann, bo, cup, semi } = set_up_team()
+    tablet = bo.with_header("idempotency-key", "k")
+    expect upload(tablet, semi, [("jug", none, on_wall(1, 1))]).status() == 200
+    expect ann.delete("{cup}/setters/bo").status() == 204
+    expect upload(tablet, semi, [("jug", none, on_wall(1, 1))]).text_at("error") == "already_done"
+    expect upload(bo, semi, [("crimp", none, on_wall(2, 2))]).status() == 404
+    expect not ann.get(semi).contains("crimp")
+  })
+}
+
 // One customer is a competition's team. The next two tests find each route by themselves. If they
 // can't make a request work, send that route one here.
 fn set_up_customer(name: Str) -> Customer {
@@ -324,19 +365,22 @@ fn set_up_customer(name: Str) -> Customer {
   for new in [first, second] { expect chief.post("{cup}/rounds", new).status() == 201 }
 
   round = "{cup}/rounds/{name}-semi"
-  expect upload(setter, round, [(name, none, on_wall(9, 9))]).status() == 200
 
   // The later ones clash with the first.
   for placement in [on_wall(1, 1), on_wall(2, 1), on_wall(3, 1), on_block("box", 0)] {
     expect upload(setter, round, [("jug", none, placement)]).status() == 200
   }
 
+  expect upload(setter, round, [(name, none, on_wall(20, 9))]).status() == 200
   expect setter.put("{round}/routes/{name}-red", `{"pieces":["jug"]}`).status() == 200
   expect report_test(setter, "{round}/routes/{name}-red", [("jug", on_wall(1, 1))]).status() == 200
 
   Customer {
     people: [chief, setter],
-    refused: [(setter, "/competitions/:id/rounds/:name/clashes/*")],
+    refused: [
+      (setter, "/competitions/:id/rounds/:name/clashes/*"),
+      (setter, "/competitions/:id/rounds/:name/changeover"),
+    ],
     leavers: [(spare, chief.new_request("DELETE", "{cup}/setters/{name}-spare", ""))],
   }
 }

@@ -1,12 +1,13 @@
-// The routes for rounds, and for the uploads that edit them.
+// The routes for rounds, the uploads that edit them, and the changeovers between them.
 import error
 import json { Json }
 import server/http { Created, Request, Response, SignedIn }
 import server/private_rows { Private }
 import server/verbs { Verbs }
 import ./access
+import ./changeover { Action, carried_by, changeover }
 import ./kit { Kit, Label }
-import ./layout { Layout }
+import ./layout { Layout, Placement }
 import ./merge { Upload }
 import ./round { Round }
 import ./routes { RouteView, view_of }
@@ -17,6 +18,7 @@ pub fn add_routes(edit router: http.Router<Text>) {
   router.write("POST /competitions/:id/rounds", create)
   router.read("GET /competitions/:id/rounds/:name", show)
   router.write("DELETE /competitions/:id/rounds/:name", delete)
+  router.read("GET /competitions/:id/rounds/:name/changeover", show_changeover)
   router.with(http.Options { max_body: 2 << 20 }, group => {
     group.write("POST /competitions/:id/rounds/:name/uploads", upload)
   })
@@ -107,5 +109,43 @@ fn upload(caller: SignedIn<Text>, request: Request, id: Str, name: Str, sent: Ch
     })
 
     http.json_of(200, receipt)
+  })
+}
+
+data Start is http.Query { from: Label? }
+data StepView { action: Action, piece: Label, placement: Placement, carries: List<Label> }
+
+// `open_clashes` counts those of both rounds. Settling one may change the steps.
+data Changeover is Json { from: Label?, to: Text, steps: List<StepView>, open_clashes: Int }
+
+// Unless the chief names another, this starts from the round before, or else from a bare wall.
+fn show_changeover(
+  caller: SignedIn<Text>,
+  request: Request,
+  id: Str,
+  name: Str,
+  start: Start,
+) -> Changeover {
+  database.read(request, state => {
+    viewer = access.viewer_for(state, caller, id)
+    viewer.require_chief()
+    order = viewer.competition(state).rounds
+    position = error.found(order.find_where(round => round == name))
+    from_name: Label? = start.from else order.get(position - 1)
+    from = if from_name is some(earlier) { viewer.round(state, earlier) } else { Round() }
+    to = viewer.round(state, name)
+    steps = changeover(from.layout, to.layout).map(step => StepView {
+      action: step.action,
+      piece: step.piece,
+      placement: step.placement,
+      carries: carried_by(step.piece, from.layout, to.layout),
+    })
+
+    Changeover {
+      from: from_name,
+      to: name,
+      steps,
+      open_clashes: from.clashes.size + to.clashes.size,
+    }
   })
 }

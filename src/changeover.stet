@@ -1,0 +1,132 @@
+// The steps that turn one round's wall into another's.
+import ./kit { Label }
+import ./layout { Layout, Placement }
+
+pub type Action = remove | install
+
+// `placement` is where the piece comes off, or where it goes on.
+pub data Step { action: Action, piece: Label, placement: Placement }
+
+// Returns where `piece` is once a crew has followed `steps`, starting from `start`.
+spec fn placement_after(start: Layout, steps: [Step], piece: Label) -> Placement? {
+  last = steps.last() else return start.get(piece)
+  if last.piece != piece {
+    return placement_after(start, steps[..steps.size - 1], piece)
+  }
+
+  if last.action is :install { last.placement } else { none }
+}
+
+// Each step removes a piece from where it is, or installs one that's in storage.
+spec fn can_be_followed(start: Layout, steps: [Step]) -> Bool {
+  last = steps.last() else return true
+  earlier = steps[..steps.size - 1]
+  found = placement_after(start, earlier, last.piece)
+  can_be_followed(start, earlier)
+    and if last.action is :remove { found == last.placement } else { found is none }
+}
+
+// Every removal comes before any installation, so each hole is free when it's needed. Holds come
+// off a block before it's taken down, and go on after it's put up.
+spec fn stage(step: Step) -> Int {
+  match (step.action, step.placement.mount) {
+    (:remove, :block(_)) => 1
+    (:remove, :wall(_)) => 2
+    (:install, :wall(_)) => 3
+    (:install, :block(_)) => 4
+  }
+}
+
+// A piece that's moved or turned is removed and installed again. A hold that keeps its place on a
+// block gets no step, and travels with the block.
+pub fn changeover(from: Layout, to: Layout) -> List<Step> {
+  claim every piece: Label { placement_after(from, result, piece) == to.get(piece) }
+  claim can_be_followed(from, result)
+  claim every step in result { from.get(step.piece) != to.get(step.piece) }
+  claim every step in result {
+    step.action is :remove or to.get(step.piece) == step.placement
+  }
+
+  claim every i in 1..result.size { stage(result[i - 1]) <= stage(result[i]) }
+
+  var wall = copy from, steps = List<Step>()
+  removals = working_order(from).reversed()
+  for at, piece in removals {
+    invariant can_be_followed(from, steps)
+    invariant every other: Label { placement_after(from, steps, other) == wall.get(other) }
+    invariant every other, its in wall { from.get(other) == its }
+    invariant every other, its in from { to.get(other) != its or wall.has(other) }
+    invariant every other in removals[..at] {
+      not wall.has(other) or wall.get(other) == to.get(other)
+    }
+
+    invariant every step in steps {
+      step.action is :remove and from.get(step.piece) != to.get(step.piece)
+    }
+
+    invariant every i in 1..steps.size { stage(steps[i - 1]) <= stage(steps[i]) }
+    invariant every step in steps {
+      step.placement.mount is :block(_)
+        or every other in removals[at..] { not is_on_block(from, other) }
+    }
+
+    if wall.get(piece) is some(placement) and to.get(piece) != placement {
+      steps.push(Step { action: :remove, piece, placement })
+      wall.swap_remove(piece)
+    }
+  }
+
+  installations = working_order(to)
+  for at, piece in installations {
+    invariant can_be_followed(from, steps)
+    invariant every other: Label { placement_after(from, steps, other) == wall.get(other) }
+    invariant every other, its in wall { to.get(other) == its }
+    invariant every other, its in from { to.get(other) != its or wall.has(other) }
+    invariant every other in installations[..at] { wall.get(other) == to.get(other) }
+    invariant every step in steps { from.get(step.piece) != to.get(step.piece) }
+    invariant every step in steps {
+      step.action is :remove or to.get(step.piece) == step.placement
+    }
+
+    invariant every i in 1..steps.size { stage(steps[i - 1]) <= stage(steps[i]) }
+    invariant every step in steps {
+      stage(step) < 4 or every other in installations[at..] { is_on_block(to, other) }
+    }
+
+    if to.get(piece) is some(placement) and not wall.has(piece) {
+      steps.push(Step { action: :install, piece, placement })
+      wall[piece] = placement
+    }
+  }
+
+  steps
+}
+
+fn is_on_block(layout: Layout, piece: Label) -> Bool { layout.get(piece)?.mount is some(:block(_)) }
+
+// Returns the pieces on the wall from left to right, and then those on blocks, block by block.
+fn working_order(layout: Layout) -> List<Label> {
+  claim every piece, _ in layout { result.has(piece) }
+  claim every i in 0..result.size {
+    every j in i..result.size {
+      if is_on_block(layout, result[i]) { is_on_block(layout, result[j]) }
+    }
+  }
+
+  pieces = layout.keys().sorted_by(piece => match layout[piece].mount {
+    :wall(on) => ("", on.column, on.row)
+    :block(on) => (on.block[..], on.hole, 0)
+  })
+
+  pieces.filter(piece => not is_on_block(layout, piece))
+    + pieces.filter(piece => is_on_block(layout, piece))
+}
+
+// Returns the holds that are on `block` when it's removed or installed.
+pub fn carried_by(block: Label, from: Layout, to: Layout) -> List<Label> {
+  riders = from.filter((piece, placement) => {
+    placement.mount is :block(on) and on.block == block and to.get(piece) == placement
+  })
+
+  riders.keys().sorted()
+}
