@@ -5,6 +5,7 @@ import server/verbs { Verbs }
 import ./access
 import ./kit { Label }
 import ./layout { in_the_way, Placement }
+import ./limits
 import ./merge { ClashKind }
 import ./route { Stamp }
 import ./state { database }
@@ -12,7 +13,7 @@ import ./state { database }
 pub fn add_routes(edit router: http.Router<Text>) {
   router.read("GET /competitions/:id/rounds/:name/clashes", list)
   router.write("POST /competitions/:id/rounds/:name/clashes/:clash/reject", reject)
-  router.with(http.Options { max_body: 2 << 20 }, group => {
+  router.with(limits.whole_wall, group => {
     group.write("POST /competitions/:id/rounds/:name/clashes/:clash/accept", accept)
   })
 }

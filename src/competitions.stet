@@ -6,6 +6,7 @@ import server/private_rows { Private }
 import server/verbs { Verbs }
 import ./access
 import ./kit { Kit, Label, Reach, Stock, StockRefusal, Wall }
+import ./limits
 import ./state { Competition, database, max_competitions_per_chief, max_team_size, Role, Title }
 
 pub fn add_routes(edit router: http.Router<Text>) {
@@ -16,7 +17,7 @@ pub fn add_routes(edit router: http.Router<Text>) {
   router.write("PUT /competitions/:id/setters/:name", add_setter)
   router.write("DELETE /competitions/:id/setters/:name", remove_setter)
   router.read("GET /competitions/:id/pieces", list_pieces)
-  router.with(http.Options { max_body: 2 << 20 }, group => {
+  router.with(limits.whole_wall, group => {
     group.write("POST /competitions/:id/pieces", add_pieces)
   })
 }

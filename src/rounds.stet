@@ -8,6 +8,7 @@ import ./access
 import ./changeover { Action, carried_by, changeover }
 import ./kit { Kit, Label }
 import ./layout { Layout, Placement }
+import ./limits
 import ./merge { Upload }
 import ./round { Round }
 import ./routes { RouteView, view_of }
@@ -19,7 +20,7 @@ pub fn add_routes(edit router: http.Router<Text>) {
   router.read("GET /competitions/:id/rounds/:name", show)
   router.write("DELETE /competitions/:id/rounds/:name", delete)
   router.read("GET /competitions/:id/rounds/:name/changeover", show_changeover)
-  router.with(http.Options { max_body: 2 << 20 }, group => {
+  router.with(limits.whole_wall, group => {
     group.write("POST /competitions/:id/rounds/:name/uploads", upload)
   })
 }

@@ -13,8 +13,11 @@ pub type Pieces = List<Label> where 1 <= it.size <= 100, "must have 1 to 100 pie
 
 pub data Test { tested: Stamp }
 
-// The first edit that disturbed a test.
-pub data Withdrawal { tested: Stamp, withdrawn: Stamp, disturbed_by: List<Label> }
+// The first edit that disturbed a test. It names only a few pieces, since one upload may otherwise
+// store the whole stock's labels with every route.
+pub data Withdrawal { tested: Stamp, withdrawn: Stamp, disturbed_by: List<Label>, more_pieces: Int }
+
+const max_named_pieces = 20
 
 pub type Status = untested | tested(Test) | withdrawn(Withdrawal)
 pub Status is Json { tag = :member("is") }
@@ -66,10 +69,15 @@ pub fn Route.after_edit(self, before: Scene, after: Scene, reach: Reach, stamp: 
   claim result.is_tested() == (@is_tested() and is_same_arrangement(before, after, @pieces, reach))
 
   :tested(test) = @status else return self
-  disturbed_by = disturbances(before, after, @pieces, reach)
-  if disturbed_by.is_empty() { return self }
-  Route {
-    pieces: @pieces,
-    status: :withdrawn(Withdrawal { tested: test.tested, withdrawn: stamp, disturbed_by }),
+  found = disturbances(before, after, @pieces, reach)
+  if found.is_empty() { return self }
+  named = found.first_items(max_named_pieces)
+  withdrawal = Withdrawal {
+    tested: test.tested,
+    withdrawn: stamp,
+    disturbed_by: named,
+    more_pieces: found.size - named.size,
   }
+
+  Route { pieces: @pieces, status: :withdrawn(withdrawal) }
 }

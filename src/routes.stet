@@ -5,13 +5,14 @@ import server/verbs { Verbs }
 import ./access
 import ./kit { Label }
 import ./layout { Layout }
+import ./limits
 import ./route { Pieces, Route, Status }
 import ./state { database }
 
 pub fn add_routes(edit router: http.Router<Text>) {
   router.write("PUT /competitions/:id/rounds/:name/routes/:route", set)
   router.write("DELETE /competitions/:id/rounds/:name/routes/:route", delete)
-  router.with(http.Options { max_body: 2 << 20 }, group => {
+  router.with(limits.whole_wall, group => {
     group.write("POST /competitions/:id/rounds/:name/routes/:route/tests", record_test)
   })
 }

@@ -1,0 +1,5 @@
+// The limits on a request that may name every piece in the stock.
+import server/http
+
+// The slowest such request in test/largest.stet comes too close to the usual limit of 250 ms.
+pub const whole_wall = http.Options { max_body: 2 << 20, cpu: 2s }

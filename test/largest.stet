@@ -1,0 +1,150 @@
+// Sends the built server the largest and slowest requests that its limits allow, and checks that
+// what it saved survives a kill. It prints how long each kind of request took.
+import exec
+import json
+import settings
+import web
+
+const pieces = 2_000
+const routes = 100
+const route_size = 100
+
+fn start() -> exec.Child {
+  program = settings.program("PROGRAM") else panic("PROGRAM isn't set")
+  options = exec.Start { output: :pipe, error: :inherit, overrides: exec.any_environment() }
+  :started(server) = exec.start(program, options) else panic("the server didn't start")
+  if Exec.stream(server, :output)?.next() is none { panic("the server didn't start") }
+  server
+}
+
+fn label(number: Int) -> Text { number.zero_pad(32) }
+
+// Returns a JSON object with a member for each piece from `from` up to `to`.
+fn by_piece(from: Int, to: Int, value: fn(Int) -> Text) -> Text {
+  members = List.filled_by(to - from, i => "\"{label(from + i)}\":{value(from + i)}")
+  "\{{members.join(",")}}"
+}
+
+fn on_wall(column: Int, row: Int, angle: Int) -> Text {
+  "\{\"mount\":\{\"on\":\"wall\",\"column\":{column},\"row\":{row}},\"angle\":{angle}}"
+}
+
+// Each piece has a slot, and there are 100 in a row. The routes use the first row, and the other
+// rows are out of their reach.
+fn slot(number: Int, angle: Int = 0) -> Text {
+  on_wall(number % 100, if number < route_size { 0 } else { 100 + number / 100 }, angle)
+}
+
+fn changes(from: Int, was: fn(Int) -> Text, now: fn(Int) -> Text) -> Text {
+  "\{\"changes\":{by_piece(from, pieces, i => "\{\"was\":{was(i)},\"now\":{now(i)}}")}}"
+}
+
+// Fails unless the request succeeds. It's timed if `what` says what it does.
+fn send(api: web.Client, method: Str, path: Url, body: Str = "", what: Str = "") -> json.Doc {
+  began = Clock.monotonic()
+  content: web.Body = if body.is_empty() { :empty } else { :bytes("application/json", body) }
+  response = api.request(path, web.Request { method, body: content })
+  if not what.is_empty() {
+    Console.print("{what}: {(Clock.monotonic() - began).ms()} ms")
+  }
+
+  json.parse(if response.body.is_empty() { "null" } else { response.body })
+}
+
+fn check_size(reply: json.Doc, field: Str, expected: Int) {
+  size = reply.at(field).items().count()
+  if size != expected { panic("{field} has {size} items, and not {expected}") }
+}
+
+fn add_stock(api: web.Client, cup: Url) {
+  holes = List.filled_by(100, i => "\{\"x\":{i % 10},\"y\":{i / 10}}").join(",")
+  block = "\{\"kind\":\"block\",\"width\":300,\"height\":300,\"holes\":[{holes}]}"
+  for from in 0..pieces by 1_000 {
+    body = "\{\"pieces\":{by_piece(from, from + 1_000, _ => block)}}"
+    _ = send(api, "POST", "{cup}/pieces", body, "add 1,000 blocks of 100 holes")
+  }
+
+  _ = send(api, "GET", "{cup}/pieces", what: "list the stock")
+}
+
+fn add_tested_routes(api: web.Client, round: Url) {
+  own = json.encode(List.filled_by(route_size, i => label(i)))
+  report = "\{\"pieces\":{own},\"placements\":{by_piece(0, pieces, i => slot(i))}}"
+  for i in 0..routes {
+    _ = send(api, "PUT", "{round}/routes/{label(i)}", "\{\"pieces\":{own}}")
+    _ = send(
+      api,
+      "POST",
+      "{round}/routes/{label(i)}/tests",
+      report,
+      if i == 0 { "test a route" } else { "" },
+    )
+  }
+}
+
+fn main() {
+  url = settings.url("URL") else panic("URL isn't set")
+  var api = web.Client { site: web.site(url) }, server = start()
+  joined = send(api, "POST", "/join", `{"name":"ann","password":"a long password"}`)
+  api.auth = web.bearer_from_secret(joined.at("token").text(), url)
+  new = `{"name":"Cup","wall":{"columns":1000,"rows":1000,"spacing":500},"reach":10000}`
+  cup: Url = "/competitions/{send(api, "POST", "/competitions", new).at("id").text()}"
+  semi: Url = "{cup}/rounds/semi"
+  final: Url = "{cup}/rounds/final"
+  add_stock(api, cup)
+
+  _ = send(api, "POST", "{cup}/rounds", `{"name":"semi"}`)
+  filled = send(api, "POST", "{semi}/uploads", changes(0, _ => "null", i => slot(i)), "place all")
+  check_size(filled, "merged", pieces)
+  add_tested_routes(api, semi)
+  _ = send(api, "POST", "{cup}/rounds", `{"name":"final","copy_of":"semi"}`, "copy a round")
+
+  distant = changes(route_size, i => slot(i), i => slot(i, 45))
+  check_size(
+    send(api, "POST", "{semi}/uploads", distant, "turn all that's out of reach"),
+    "withdrawn",
+    0,
+  )
+
+  // Each block is to take the next one's slot, and the last one's is taken, so they stop one by
+  // one.
+  chain = changes(route_size, i => slot(i, 45), i => slot((i + 1) % pieces, 45))
+  for what in ["hold back a chain of moves", "repeat that"] {
+    check_size(send(api, "POST", "{semi}/uploads", chain, what), "clashes", pieces - route_size)
+  }
+
+  nearby = changes(
+    0,
+    i => slot(i, if i < route_size { 0 } else { 45 }),
+    i => on_wall(i % 100, i / 100, 30),
+  )
+  check_size(
+    send(api, "POST", "{semi}/uploads", nearby, "move all within reach"),
+    "withdrawn",
+    routes,
+  )
+
+  _ = exec.stop(server, :kill, 0s)
+  server = start()
+  status =
+    send(api, "GET", semi, what: "show the plan").at("routes").at(label(0)).at("status").tree()
+  if status.at("disturbed_by").items().count() != 20
+      or status.at("more_pieces").int() != pieces - 20 {
+    panic("the withdrawal is lost")
+  }
+
+  _ = send(api, "GET", "{semi}/clashes", what: "list clashes")
+  last_page = send(api, "GET", "{semi}/clashes?skip={pieces - route_size - 1}")
+  clash = last_page.at("clashes").item(0).at("id").text()
+  check_size(send(api, "GET", "{final}/changeover", what: "list a changeover"), "steps", 2 * pieces)
+  consent = "\{\"remove\":{json.encode(List.filled_by(pieces, i => label(i)))}}"
+  check_size(
+    send(api, "POST", "{semi}/clashes/{clash}/accept", consent, "accept a clash"),
+    "removed",
+    1,
+  )
+
+  _ = send(api, "DELETE", "{semi}/routes/{label(0)}", what: "delete a route")
+
+  if exec.stop(server, :term, 10s) is not :exited(0) { panic("the server didn't stop cleanly") }
+}
