@@ -103,6 +103,12 @@ pub spec fn is_clear(kit: Kit, layout: Layout) -> Bool {
   }
 }
 
+// Whatever the geometry says, a clear layout never has two bolts in one hole.
+pub proof fn hole_takes_one_piece(kit: Kit, layout: Layout, a: Label, b: Label) {
+  require is_clear(kit, layout), kit.pieces.has(a), kit.pieces.has(b), layout.has(a), layout.has(b)
+  claim a == b or layout[a].mount != layout[b].mount
+}
+
 // Returns the other pieces that would have to come off for `piece` to be placed like this.
 pub fn in_the_way(kit: Kit, layout: Layout, piece: Label, placement: Placement?) -> List<Label> {
   claim every other, its in layout {

@@ -43,6 +43,8 @@ pub fn Round.new() -> Round { Round { layout: Map(), routes: Map(), clashes: [] 
 
 // Returns a new round that starts from this one's wall and routes. Those have to be tested again.
 pub fn Round.successor(self) -> Round {
+  claim every _, route in result.routes { not route.is_tested() }
+
   routes = Map.of_pairs(@routes.map((name, route) => (name, Route(route.pieces))))
   Round { layout: @layout, routes, clashes: [] }
 }
@@ -97,6 +99,11 @@ pub fn Round.upload(edit self, kit: Kit, upload: Upload, upload_id: Str, stamp: 
     survey(kit, @layout),
     kit.reach,
   )
+  claim if succeeds {
+    @layout == merge(kit, old @layout, upload).layout
+  } else {
+    identical(self, old self)
+  }
 
   for piece, change in upload { check_fits(kit, piece, change.now, "changes.{piece}") }
   outcome = merge(kit, @layout, upload)
