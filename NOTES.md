@@ -17,3 +17,27 @@
 4. No two pieces need the same hole.
 5. No setter's work is lost in a merge: each change reaches the plan or the chief setter.
 6. Only a competition's team sees or changes its plan, and only its chief settles a clash.
+
+## Other rules
+- Of two changes that clash, the one that's uploaded first is in the plan until the chief decides.
+  If both are in one upload, both are held back.
+- A change that needs the hole of a piece that was held back is held back too.
+- If a block's move is held back, holds that the same upload bolts to it are still merged.
+- A block takes every hole under it or at its edge. Blocks may touch, and may overhang the wall.
+  A hold takes only its own hole, and its `radius` counts only for reach.
+- An upload that names an unknown piece or hole is refused whole, with 400. So is one that would
+  leave too many clashes open, with 409.
+- A change that's sent again doesn't open a second clash while its first is open.
+- Accepting a clash sets both the mount and the angle that it shows as `wanted`.
+- A test is compared with the plan as it is when the test arrives, whatever happened in between.
+  Every piece of the route has to be on the wall. Open clashes don't prevent a test.
+- A withdrawn test shows the first edit that disturbed it. It names up to 20 pieces, and counts the
+  rest in `more_pieces`.
+- Any change to a route's list of pieces, even to its order, makes it untested. The last setter to
+  send a list wins. Routes may share pieces.
+- A copied round has its source's placements and routes, but not its tests or clashes.
+- A changeover removes and installs a piece that's only turned. It includes work on blocks that are
+  in storage. The first round's starts from a bare wall.
+- A piece can't be reshaped or deleted once it's in the stock, so a mistake needs a new label.
+- Labels of pieces, rounds and routes have 1 to 32 letters, digits, - or _, and case matters.
+- A chief may add any account to the team without asking. Accounts can't be deleted.

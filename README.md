@@ -1,3 +1,106 @@
 # Climbing competition wall plan
 
-An HTTP service where route setters share a wall plan across the rounds of a competition.
+An HTTP service where route setters share a wall plan across the rounds of a competition. It merges
+what their tablets did offline, carries holds along with their blocks, and withdraws a route's test
+when anything within reach changes. The chief setter gets the clashes, and the steps from one
+round's wall to the next. NOTES.md has the open questions and the smaller rules.
+
+## Running it
+    stet build
+    tmp/main
+
+It listens on 127.0.0.1:8080 and saves to data/. `HOST`, `PORT` and `DATA` change those, and `HOSTS`
+lists the names that it answers to. Anyone who can reach it may sign up.
+
+```sh
+field() { python3 -c "import json, sys; print(json.load(sys.stdin)['$1'])"; }
+api=http://127.0.0.1:8080
+token=$(curl -s $api/join --json '{"name":"ann","password":"a long password"}' | field token)
+call() { curl -s -H "Authorization: Bearer $token" "$@"; echo; }
+
+cup=$api/competitions/$(call $api/competitions --json '{"name":"Spring Cup",
+  "wall":{"columns":100,"rows":30,"spacing":150},"reach":1800}' | field id)
+call $cup/pieces --json '{"pieces":{"jug":{"kind":"hold","radius":60},
+  "box":{"kind":"block","width":600,"height":400,"holes":[{"x":200,"y":0}]}}}'
+call $cup/rounds --json '{"name":"semi"}'
+
+# Put up a block with a hold on it, make that a route, and test it.
+box='{"mount":{"on":"wall","column":10,"row":8},"angle":0}'
+jug='{"mount":{"on":"block","block":"box","hole":0},"angle":45}'
+call $cup/rounds/semi/uploads --json '{"changes":{"box":{"now":'$box'},"jug":{"now":'$jug'}}}'
+call -X PUT $cup/rounds/semi/routes/red --json '{"pieces":["jug"]}'
+call $cup/rounds/semi/routes/red/tests --json '{"pieces":["jug"],
+  "placements":{"box":'$box',"jug":'$jug'}}'
+call $cup/rounds --json '{"name":"final","copy_of":"semi"}'
+
+# Turning the block withdraws the test, and it has to be turned back for the final.
+turned='{"mount":{"on":"wall","column":10,"row":8},"angle":90}'
+call $cup/rounds/semi/uploads --json '{"changes":{"box":{"was":'$box',"now":'$turned'}}}'
+call $cup/rounds/final/changeover
+```
+
+## The API
+Lengths are in millimetres, and angles in whole degrees counterclockwise. Columns, rows and a
+block's holes count from 0, with the wall's first hole at the bottom left. A block is a rectangle
+with its bolt in the middle, and its holes are measured from there. A hold's angle is relative to
+what it's bolted to. `reach` is 2,000 unless you give it.
+
+Below, C is `/competitions/:id` and R is `C/rounds/:name`. An error has `error`, `message` and often
+`field`. A field with no value is left out.
+
+| Request | Who | What it does |
+|-|-|-|
+| `POST /join`, `/login`, `/logout` | anyone | The first two take `name` and `password`, and give a `token` |
+| `POST /competitions` | signed in | Creates one, with the caller as its chief setter |
+| `GET /competitions?from=` | signed in | Lists the caller's. Pass `next` as `from` for more |
+| `GET C` | team | Shows the wall, the reach, the rounds and the team |
+| `DELETE C` | chief | Deletes it all |
+| `PUT`, `DELETE C/setters/:name` | chief | Adds or dismisses a setter, who may also leave |
+| `GET`, `POST C/pieces` | team | Lists or adds to the stock of holds and blocks |
+| `POST C/rounds`, `DELETE R` | chief | Adds a round after the others, or deletes one |
+| `GET R` | team | Shows the `placements`, the `positions` that they lead to, and the `routes` |
+| `POST R/uploads` | team | Merges `changes`, and lists what was `merged`, the `clashes`, and the routes `withdrawn` |
+| `PUT`, `DELETE R/routes/:route` | team | Sets a route's `pieces`, or deletes it |
+| `POST R/routes/:route/tests` | team | Records a test of `pieces` among `placements`, or says with a 409 what differs in the plan |
+| `GET R/clashes?skip=` | chief | Lists 100 open clashes, each with what's `wanted`, `current` and `in_the_way` |
+| `POST R/clashes/:clash/accept` | chief | Makes the change. `remove` has to list the pieces in its way, which go into storage |
+| `POST R/clashes/:clash/reject` | chief | Leaves the plan as it is |
+| `GET R/changeover?from=` | chief | Lists the `steps` that lead to R from the round before, or from the one named |
+
+**A tablet** keeps the `placements` that it last fetched. Back online, it uploads each piece that it
+changed, as it `was` and as it is `now`, where null or a missing one means storage. Then it sends its
+routes and tests, and fetches the round again. An `idempotency-key` header makes a retry safe for a
+day. A piece's mount and its angle merge separately. A change that disagrees with someone else's is
+a `hold` clash, and one that needs room that's taken is a `hole` clash. Either waits for the chief,
+while the rest of the upload is merged.
+
+**Limits.** A chief has 100 competitions. Each has 100 people, 30 rounds and 2,000 pieces, and a block
+has 100 holes. A round has 2,000 open clashes, and 100 routes of 100 pieces.
+A body that may name the whole stock has up to 2 MiB, and any other 64 KiB.
+
+## What's proved, and what's only tested
+A round's layout is a map from piece to placement, so it can't have a hold in two places.
+
+These are proved of the functions that do the work:
+- **Changeovers.** Following the steps produces the next round's layout, and no step names a piece
+  whose placement is unchanged. A piece is only removed from where it is, and only installed from
+  storage, so it's never in two places. The order is holds off blocks, pieces off the wall, pieces
+  onto the wall, and holds onto blocks.
+- **Tests.** A test is recorded only if everything within reach is the same on the tablet as in the
+  plan. After an upload or an accepted clash, the route stays tested exactly if nothing within reach
+  has changed. No other edit of a round moves a piece or makes a route tested, and a copied round's
+  routes are untested. Working out a piece's position and size on the wall is only tested.
+- **Holes.** Neither an upload nor an accepted clash makes two pieces collide, and two bolts in one
+  hole always count as a collision. Working out what a block covers is only tested.
+- **Merging.** Each change is merged, keeping both setters' edits, or else held back with its piece
+  left where it was. No other piece moves. That a change is held back only for good reason, and
+  then reaches the chief, is only tested.
+- **Privacy.** A handler can read a competition's stock and rounds only for a member of its team.
+  That trusts the server library's sign-in and store.
+
+These are checked at every save: only its team changes a competition, only the chief chooses the
+team, closes a clash or deletes a round, and the wall, the reach and the pieces' shapes never change.
+
+The rest is tested: the HTTP layer and its role checks, which rounds a changeover compares, what a
+block carries, tablets that race, and crashes and disk faults during an upload. test/largest.stet
+sends the built server the largest requests, each of which takes a fraction of a second.
