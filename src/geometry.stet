@@ -25,16 +25,39 @@ fn cosine(angle: Angle) -> Ratio { sines[(angle + 90) % 360] }
 
 fn nearest_whole(millionths: Int) -> Int { (millionths + one / 2).floor_div(one) }
 
+// (dx, dy) is (x, y) turned counterclockwise by `angle`, to the nearest millimetre.
+pub spec fn is_turned(x: Int, y: Int, angle: Angle, dx: Int, dy: Int) -> Bool {
+  (sin, cos) = (sines[angle], sines[(angle + 90) % 360])
+  -one < 2 * (dx * one - (x * cos - y * sin)) <= one
+    and -one < 2 * (dy * one - (x * sin + y * cos)) <= one
+}
+
 // Returns the point that's `offset` from this one, once the offset is turned by `angle`.
 pub fn Point.plus_turned(self, offset: Point, angle: Angle) -> Point {
+  claim is_turned(offset.x, offset.y, angle, result.x - @x, result.y - @y)
+
+  // Right angles are exact, and these don't take the table of sines on trust.
+  claim if angle == 0 { result.x == @x + offset.x and result.y == @y + offset.y }
+  claim if angle == 90 { result.x == @x - offset.y and result.y == @y + offset.x }
+  claim if angle == 180 { result.x == @x - offset.x and result.y == @y - offset.y }
+  claim if angle == 270 { result.x == @x + offset.y and result.y == @y - offset.x }
+
   Point {
     x: @x + nearest_whole(offset.x * cosine(angle) - offset.y * sine(angle)),
     y: @y + nearest_whole(offset.x * sine(angle) + offset.y * cosine(angle)),
   }
 }
 
+// A circle of this radius covers the rectangle, and no smaller one does.
+pub spec fn just_covers(radius: Int, width: Int, height: Int) -> Bool {
+  square = width * width + height * height
+  square <= 4 * radius * radius and (radius == 0 or 4 * (radius - 1) * (radius - 1) < square)
+}
+
 // Returns the distance from a rectangle's middle to its corners, rounded up.
 pub fn half_diagonal(width: Length, height: Length) -> Length {
+  claim just_covers(result, width, height)
+
   square = width * width + height * height
   root = square.isqrt()
   (if root * root == square { root } else { root + 1 }).ceil_div(2)

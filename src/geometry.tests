@@ -10,6 +10,19 @@ test "an offset turns counterclockwise" {
   expect at(0, 0).plus_turned(at(1_000, 0), 30) == at(866, 500)
 }
 
+// The claims take the table of sines on trust, so this walks a long arm around in steps of a
+// degree. Only equal steps that all go counterclockwise, once around, bring it back to where it
+// began.
+test "each degree turns an offset by a 360th of a circle" {
+  for angle in 0..360 {
+    from = at(0, 0).plus_turned(at(one, 0), angle)
+    to = at(0, 0).plus_turned(at(one, 0), (angle + 1) % 360)
+    expect (F64(from.x * from.x + from.y * from.y).sqrt() - F64(one)).abs() < 1.0
+    step = F64(from.x * to.y - from.y * to.x).atan2(F64(from.x * to.x + from.y * to.y))
+    expect (step - 1.0.to_radians()).abs() < 0.000_002
+  }
+}
+
 expect half_diagonal(600, 800) == 500
 expect half_diagonal(600, 200) == 317
 

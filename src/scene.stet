@@ -1,5 +1,5 @@
 // The wall as a climber meets it: where each piece ends up, and what's within reach of a route.
-import ./geometry { Angle, half_diagonal, Length, Point }
+import ./geometry { Angle, half_diagonal, is_turned, just_covers, Length, Point }
 import ./kit { Kit, Label, Reach }
 import ./layout { Layout, Placement, shape_of }
 
@@ -17,7 +17,7 @@ pub data Spot {
 pub type Scene = Map<Label, Spot>
 
 pub fn survey(kit: Kit, layout: Layout) -> Scene {
-  claim every piece: Label { describes(result.get(piece), layout, piece) }
+  claim every piece: Label { describes(result.get(piece), kit, layout, piece) }
 
   var scene = Scene()
   for piece, placement in layout {
@@ -27,15 +27,49 @@ pub fn survey(kit: Kit, layout: Layout) -> Scene {
   scene
 }
 
-// A piece has a spot just if it's on the wall, and the spot says how it and its block are bolted.
-spec fn describes(spot: Spot?, layout: Layout, piece: Label) -> Bool {
+// A piece has a spot just if it's on the wall, and the spot says how it and its block are bolted,
+// where that puts it, and how large it is.
+spec fn describes(spot: Spot?, kit: Kit, layout: Layout, piece: Label) -> Bool {
   placement = layout.get(piece) else return spot is none
   carrier = if placement.mount is :block(on) { layout.get(on.block) } else { none }
   if placement.mount is :block(_) and carrier is none { return spot is none }
-  spot is some(found) and found.placement == placement and found.carrier == carrier
+  spot is some(found)
+    and found.placement == placement
+    and found.carrier == carrier
+    and is_positioned(found, kit)
+    and is_sized(found, kit, piece)
+}
+
+// A piece on the wall is at its hole. One on a block is at that block's hole, and turned with it.
+spec fn is_positioned(spot: Spot, kit: Kit) -> Bool {
+  spacing = kit.wall.spacing
+  match spot.placement.mount {
+    :wall(on) => spot.point.x == on.column * spacing
+      and spot.point.y == on.row * spacing
+      and spot.angle == spot.placement.angle
+    :block(on) => {
+      carrier = spot.carrier else return false
+      :wall(bolt) = carrier.mount else return false
+      some(:block(block)) = kit.pieces.get(on.block) else return false
+      hole = block.holes.get(on.hole) else return false
+      (dx, dy) = (spot.point.x - bolt.column * spacing, spot.point.y - bolt.row * spacing)
+      is_turned(hole.x, hole.y, carrier.angle, dx, dy)
+        and (spot.angle - carrier.angle).floor_mod(360) == spot.placement.angle
+    }
+  }
+}
+
+spec fn is_sized(spot: Spot, kit: Kit, piece: Label) -> Bool {
+  shape = kit.pieces.get(piece) else return false
+  match shape {
+    :hold(hold) => spot.radius == hold.radius
+    :block(block) => just_covers(spot.radius, block.width, block.height)
+  }
 }
 
 fn spot_of(kit: Kit, layout: Layout, piece: Label, placement: Placement) -> Spot? {
+  claim if layout.get(piece) == placement { describes(result, kit, layout, piece) }
+
   radius: Length = match shape_of(kit, piece) {
     :hold(hold) => hold.radius
     :block(block) => half_diagonal(block.width, block.height)
@@ -81,6 +115,34 @@ pub spec fn is_same_arrangement(a: Scene, b: Scene, route: [Label], reach: Int) 
       a.get(piece) == b.get(piece)
     }
   }
+}
+
+// Small edits can't add up to a change, so it's enough to compare each scene with the last.
+pub proof fn edits_dont_add_up(
+  tested: Scene,
+  last: Scene,
+  now: Scene,
+  route: [Label],
+  reach: Reach,
+) {
+  require is_same_arrangement(tested, last, route, reach)
+  require is_same_arrangement(last, now, route, reach)
+  claim is_same_arrangement(tested, now, route, reach)
+}
+
+// Whatever the geometry says, a route is disturbed if one of its pieces is bolted differently, or
+// the block that carries that piece is.
+pub proof fn route_is_bolted_as_it_was(
+  kit: Kit,
+  was: Layout,
+  now: Layout,
+  route: [Label],
+  own: Label,
+) {
+  require route.has(own), survey(kit, was).has(own)
+  require is_same_arrangement(survey(kit, was), survey(kit, now), route, kit.reach)
+  claim now.get(own) == was.get(own)
+  claim if was.get(own)?.mount is some(:block(on)) { now.get(on.block) == was.get(on.block) }
 }
 
 // Returns the pieces that arrive, leave, move or turn within reach of the route.
