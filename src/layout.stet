@@ -109,23 +109,48 @@ pub proof fn hole_takes_one_piece(kit: Kit, layout: Layout, a: Label, b: Label) 
   claim a == b or layout[a].mount != layout[b].mount
 }
 
+// Two pieces that are placed like this would need the same room.
+pub spec fn would_collide(
+  kit: Kit,
+  a: Label,
+  a_at: Placement?,
+  b: Label,
+  b_at: Placement?,
+) -> Bool {
+  a != b
+    and a_at is some(a_placement)
+    and b_at is some(b_placement)
+    and kit.pieces.get(a) is some(a_shape)
+    and kit.pieces.get(b) is some(b_shape)
+    and footprint_of_shape(kit, a_shape, a_placement)
+      .collides(footprint_of_shape(kit, b_shape, b_placement))
+}
+
 // Returns the other pieces that would have to come off for `piece` to be placed like this.
 pub fn in_the_way(kit: Kit, layout: Layout, piece: Label, placement: Placement?) -> List<Label> {
-  claim every other, its in layout {
-    result.has(other)
-      == (placement is some(wanted)
-        and other != piece
-        and footprint(kit, piece, wanted).collides(footprint(kit, other, its)))
+  claim every other: Label {
+    result.has(other) == would_collide(kit, piece, placement, other, layout.get(other))
   }
 
   needed = footprint(kit, piece, placement else return [])
-  blockers =
-    layout.filter((other, its) => other != piece and needed.collides(footprint(kit, other, its)))
-  blockers.keys().sorted()
+  var blockers = List<Label>()
+  for other, its in layout {
+    if other != piece and needed.collides(footprint(kit, other, its)) { blockers.push(other) }
+  }
+
+  blockers.sorted()
 }
 
 // Returns the layout with `piece` placed like this, and whatever was in its way put into storage.
 pub fn with_room_made(kit: Kit, layout: Layout, piece: Label, placement: Placement?) -> Layout {
+  claim result.get(piece) == placement
+  claim every other: Label {
+    if other != piece {
+      is_in_the_way = would_collide(kit, piece, placement, other, layout.get(other))
+      result.get(other) == if is_in_the_way { none } else { layout.get(other) }
+    }
+  }
+
   claim if is_clear(kit, layout) { is_clear(kit, result) }
 
   blockers = in_the_way(kit, layout, piece, placement)

@@ -3,7 +3,7 @@ import error
 import json { Json }
 import server/store
 import ./kit { Kit, Label }
-import ./layout { in_the_way, is_clear, Layout, misfit, Placement, with_room_made }
+import ./layout { in_the_way, is_clear, Layout, misfit, Placement, with_room_made, would_collide }
 import ./merge { ClashKind, merge, Upload }
 import ./route { Pieces, Route, Stamp }
 import ./scene { is_same_arrangement, Scene, survey }
@@ -143,9 +143,34 @@ pub fn Round.upload(edit self, kit: Kit, upload: Upload, upload_id: Str, stamp: 
 }
 
 // Closes a clash, and leaves the plan as it is.
-pub fn Round.reject(edit self, clash_id: Str) { _ = @clashes.remove(@find_clash(clash_id)) }
+pub fn Round.reject(edit self, clash_id: Str) {
+  claim if (old @clashes).find_where(it => it.id == clash_id) is some(at) {
+    succeeds and @clashes == (old @clashes)[..at] + (old @clashes)[at + 1..]
+  } else {
+    fails and @clashes == old @clashes
+  }
+
+  claim identical(@routes, old @routes)
+
+  _ = @clashes.remove(@find_clash(clash_id))
+}
 
 pub data Settlement is Json { removed: List<Label>, withdrawn: List<Label> }
+
+spec fn is_carried_out(kit: Kit, clash: Clash, was: Layout, now: Layout, removed: [Label]) -> Bool {
+  every piece: Label {
+    is_in_the_way = would_collide(kit, clash.piece, clash.wanted, piece, was.get(piece))
+    removed.has(piece) == is_in_the_way
+      and now.get(piece)
+        == if piece == clash.piece {
+          clash.wanted
+        } else if is_in_the_way {
+          none
+        } else {
+          was.get(piece)
+        }
+  }
+}
 
 // Closes a clash by making its change, and puts the pieces that are in the way into storage. The
 // plan may have changed since the chief looked, so those have to be among `may_remove`.
@@ -164,6 +189,29 @@ pub fn Round.accept(
     survey(kit, @layout),
     kit.reach,
   )
+
+  // It's refused only if there's no such clash, or the chief didn't name a piece that's in the way.
+  claim succeeds
+    == ((old @clashes).first_where(it => it.id == clash_id) is some(clash)
+      and every other, its in old @layout {
+        if would_collide(kit, clash.piece, clash.wanted, other, its) { may_remove.has(other) }
+      })
+
+  claim if fails { identical(self, old self) }
+
+  // Just that clash closes, its change is made, and just the pieces in its way come off.
+  claim if succeeds {
+    (old @clashes).find_where(it => it.id == clash_id) is some(at)
+      and @clashes == (old @clashes)[..at] + (old @clashes)[at + 1..]
+      and is_carried_out(kit, (old @clashes)[at], old @layout, @layout, result.removed)
+  }
+
+  // The chief never loses a piece from the plan without having named it.
+  claim every other, its in old @layout {
+    @layout.get(other) == its
+      or may_remove.has(other)
+      or any clash in old @clashes { clash.id == clash_id and clash.piece == other }
+  }
 
   position = @find_clash(clash_id)
   Clash { piece, wanted, .. } = @clashes[position]
