@@ -1,7 +1,7 @@
 // Merging what a tablet did offline into a layout that others have changed since.
 import json { Json }
 import ./kit { Kit, Label }
-import ./layout { Footprint, footprint, is_clear, Layout, place, Placement }
+import ./layout { Footprint, footprint, is_clear, Layout, place, Placement, would_collide }
 
 // What a tablet last saw of a piece, and what it has made of it. None means that it's in storage.
 pub data Change is Json { was: Placement?, now: Placement? }
@@ -19,8 +19,32 @@ pub data Merged { layout: Layout, held_back: Map<Label, HeldBack> }
 
 type Verdict = agreed(Placement?) | disputed
 
+// The tablet and someone else have both changed the piece, and no placement has both their edits.
+pub spec fn is_disputed(change: Change, current: Placement?) -> Bool {
+  (some(was), some(now), some(theirs)) =
+    (change.was, change.now, current) else return all_differ(change.was, change.now, current)
+
+  all_differ(was.mount, now.mount, theirs.mount) or all_differ(was.angle, now.angle, theirs.angle)
+}
+
+spec fn all_differ<T: Exact + Equal>(a: T, b: T, c: T) -> Bool { a != b and b != c and a != c }
+
+// The plan's placement, with whichever of its mount and its angle the tablet has edited.
+pub spec fn edited(change: Change, current: Placement?) -> Placement? {
+  (some(was), some(now), some(theirs)) = (change.was, change.now, current) else {
+    return if change.now == change.was { current } else { change.now }
+  }
+
+  Placement {
+    mount: if now.mount == was.mount { theirs.mount } else { now.mount },
+    angle: if now.angle == was.angle { theirs.angle } else { now.angle },
+  }
+}
+
 // A piece's mount and its angle merge separately, so one setter may move it while another turns it.
 fn reconcile(change: Change, current: Placement?) -> Verdict {
+  claim result
+    == if is_disputed(change, current) { :disputed } else { :agreed(edited(change, current)) }
   claim if current == change.was { result == :agreed(change.now) }
 
   // The tablet's own edits are all kept, and so are the edits that it hadn't seen.
@@ -43,22 +67,52 @@ fn three_way<T: Equal + Copy>(was: T, ours: T, theirs: T) -> T? {
   if ours == was { theirs } else if theirs == was or theirs == ours { ours } else { none }
 }
 
-// Each change is either merged or held back, and no other piece moves.
-spec fn is_accounted_for(current: Layout, upload: Upload, merged: Merged) -> Bool {
-  every piece: Label {
-    if upload.get(piece) is some(change) and not merged.held_back.has(piece) {
-      reconcile(change, current.get(piece)) is :agreed(placement)
-        and merged.layout.get(piece) == placement
-    } else {
-      merged.layout.get(piece) == current.get(piece)
+// Each change is either merged, or held back with what its setter wanted. No other piece moves.
+pub spec fn is_accounted_for(
+  current: Layout,
+  upload: Upload,
+  merged: Merged,
+  piece: Label,
+) -> Bool {
+  (was, now, held) = (current.get(piece), merged.layout.get(piece), merged.held_back.get(piece))
+  change = upload.get(piece) else return held is none and now == was
+  if is_disputed(change, was) {
+    return held == HeldBack { kind: :hold, wanted: change.now } and now == was
+  }
+
+  wanted = edited(change, was)
+  (held is none and now == wanted)
+    or (held == HeldBack { kind: :hole, wanted } and now == was and wanted != was)
+}
+
+// Where the piece would be after the upload, if there were room for everything.
+pub spec fn aim(current: Layout, upload: Upload, piece: Label) -> Placement? {
+  was = current.get(piece)
+  change = upload.get(piece) else return was
+  if is_disputed(change, was) { was } else { edited(change, was) }
+}
+
+// Nothing else is aimed at the room that these pieces need, and whatever is there now is one of
+// them. That covers a move to a free hole, a swap, and a chain of moves that ends at a free hole.
+pub spec fn have_room(kit: Kit, current: Layout, upload: Upload, group: [Label]) -> Bool {
+  every piece in group {
+    every other: Label {
+      needed = aim(current, upload, piece)
+      not would_collide(kit, piece, needed, other, aim(current, upload, other))
+        and (group.has(other) or not would_collide(kit, piece, needed, other, current.get(other)))
     }
   }
 }
 
 // Whatever is already in the plan stays, and a change that clashes with it is held back.
 pub fn merge(kit: Kit, current: Layout, upload: Upload) -> Merged {
-  claim is_accounted_for(current, upload, result)
+  claim every piece: Label { is_accounted_for(current, upload, result, piece) }
   claim if is_clear(kit, current) { is_clear(kit, result.layout) }
+  claim every group: List<Label> {
+    if have_room(kit, current, upload, group) {
+      every piece in group { result.layout.get(piece) == aim(current, upload, piece) }
+    }
+  }
 
   Merged { layout: proposed, held_back: disputed } = reconcile_all(current, upload)
   layout = without_collisions(kit, current, proposed)
@@ -70,19 +124,40 @@ pub fn merge(kit: Kit, current: Layout, upload: Upload) -> Merged {
   Merged { layout, held_back }
 }
 
+// A tablet that's up to date, and has drawn a wall with no collision, gets just what it drew.
+pub proof fn lone_setter_never_clashes(kit: Kit, current: Layout, upload: Upload, drawn: Layout) {
+  require is_clear(kit, drawn)
+  require every piece: Label {
+    change = upload.get(piece) else Change { was: drawn.get(piece), now: drawn.get(piece) }
+    change.was == current.get(piece) and change.now == drawn.get(piece)
+  }
+
+  claim if merge(kit, current, upload) returns merged {
+    every piece: Label {
+      merged.layout.get(piece) == drawn.get(piece) and not merged.held_back.has(piece)
+    }
+  }
+
+  prove every piece: Label { aim(current, upload, piece) == drawn.get(piece) }
+  prove have_room(kit, current, upload, upload.keys())
+}
+
 // Merges each piece by itself, so the layout may have collisions.
 fn reconcile_all(current: Layout, upload: Upload) -> Merged {
-  claim is_accounted_for(current, upload, result)
+  claim every piece: Label { result.layout.get(piece) == aim(current, upload, piece) }
+  claim every piece: Label {
+    result.held_back.get(piece) == dispute(current, upload, piece)
+  }
 
   var layout = copy current, held_back = Map<Label, HeldBack>()
   for piece, change in upload {
-    invariant every other, _ in held_back { upload.has(other) and not _rest.has(other) }
     invariant every other: Label {
-      if upload.get(other) is some(done) and not _rest.has(other) and not held_back.has(other) {
-        reconcile(done, current.get(other)) is :agreed(placement) and layout.get(other) == placement
-      } else {
-        layout.get(other) == current.get(other)
-      }
+      layout.get(other)
+        == if _rest.has(other) { current.get(other) } else { aim(current, upload, other) }
+    }
+
+    invariant every other: Label {
+      held_back.get(other) == if _rest.has(other) { none } else { dispute(current, upload, other) }
     }
 
     match reconcile(change, current.get(piece)) {
@@ -94,6 +169,25 @@ fn reconcile_all(current: Layout, upload: Upload) -> Merged {
   Merged { layout, held_back }
 }
 
+spec fn dispute(current: Layout, upload: Upload, piece: Label) -> HeldBack? {
+  change = try upload.get(piece)
+  if is_disputed(change, current.get(piece)) {
+    HeldBack { kind: :hold, wanted: change.now }
+  } else {
+    none
+  }
+}
+
+spec fn can_move(kit: Kit, current: Layout, proposed: Layout, group: [Label]) -> Bool {
+  every piece in group {
+    every other: Label {
+      needed = proposed.get(piece)
+      not would_collide(kit, piece, needed, other, proposed.get(other))
+        and (group.has(other) or not would_collide(kit, piece, needed, other, current.get(other)))
+    }
+  }
+}
+
 // Returns `proposed`, except that each piece that doesn't fit there stays where it is now.
 fn without_collisions(kit: Kit, current: Layout, proposed: Layout) -> Layout {
   claim every piece: Label {
@@ -102,6 +196,11 @@ fn without_collisions(kit: Kit, current: Layout, proposed: Layout) -> Layout {
   }
 
   claim if is_clear(kit, current) { is_clear(kit, result) }
+  claim every group: List<Label> {
+    if can_move(kit, current, proposed, group) {
+      every piece in group { result.get(piece) == proposed.get(piece) }
+    }
+  }
 
   (taken, needed) = (footprints(kit, current), footprints(kit, proposed))
   blocked = blocked_moves(taken, needed)
@@ -122,6 +221,15 @@ fn without_collisions(kit: Kit, current: Layout, proposed: Layout) -> Layout {
 
 type Footprints = Map<Label, Footprint>
 
+spec fn are_unobstructed(current: Footprints, proposed: Footprints, group: [Label]) -> Bool {
+  every piece, needed in proposed {
+    if group.has(piece) {
+      (every other, taken in proposed { other == piece or not needed.collides(taken) })
+        and every other, taken in current { group.has(other) or not needed.collides(taken) }
+    }
+  }
+}
+
 // Returns the pieces that can't go where they're `proposed`. One that's blocked stays where it was,
 // and may block others in turn.
 fn blocked_moves(current: Footprints, proposed: Footprints) -> Set<Label> {
@@ -138,6 +246,12 @@ fn blocked_moves(current: Footprints, proposed: Footprints) -> Set<Label> {
           and ends_at is some(taken) {
         not needed.collides(taken)
       }
+    }
+  }
+
+  claim every group: List<Label> {
+    if are_unobstructed(current, proposed, group) {
+      every piece in result { not group.has(piece) }
     }
   }
 
@@ -168,6 +282,16 @@ fn blocked_moves(current: Footprints, proposed: Footprints) -> Set<Label> {
       }
     }
 
+    invariant every other, taken in obstacles {
+      proposed.get(other) == taken or (current.get(other) == taken and blocked.has(other))
+    }
+
+    invariant every group: List<Label> {
+      if are_unobstructed(current, proposed, group) {
+        every piece in blocked { not group.has(piece) }
+      }
+    }
+
     stopped = moving.filter((piece, needed) => {
       obstacles.any((other, taken) => needed.collides(taken) and other != piece)
     })
@@ -183,6 +307,7 @@ fn blocked_moves(current: Footprints, proposed: Footprints) -> Set<Label> {
 fn footprints(kit: Kit, layout: Layout) -> Footprints {
   claim every piece: Label { result.has(piece) == layout.has(piece) }
   claim every piece, placement in layout { result.get(piece) == footprint(kit, piece, placement) }
+  claim every piece, _ in layout { kit.pieces.has(piece) }
 
   var found = Footprints()
   for piece, placement in layout { found[piece] = footprint(kit, piece, placement) }
