@@ -4,7 +4,7 @@ import json { Json }
 import server/store
 import ./kit { Kit, Label }
 import ./layout { in_the_way, is_clear, Layout, misfit, Placement, with_room_made, would_collide }
-import ./merge { ClashKind, merge, Upload }
+import ./merge { aim, Change, ClashKind, edited, have_room, is_disputed, merge, Upload }
 import ./route { Pieces, Route, Stamp }
 import ./scene { is_same_arrangement, Scene, survey }
 
@@ -29,6 +29,7 @@ pub type Round {
 }
   // These each claim that they withdraw the tests that they disturb.
   claim every method except [upload, accept, replace_layout] { identical(@layout, old @layout) }
+  claim every method except [upload, accept, reject] { @clashes == old @clashes }
   claim every method except [record_test] {
     every name, route in @routes {
       if route.is_tested() {
@@ -65,7 +66,7 @@ spec fn has_exact_tests(was: Routes, now: Routes, before: Scene, after: Scene, r
 
 // Every edit of the layout ends here. Returns the routes whose tests it withdrew.
 fn Round.replace_layout(edit self, kit: Kit, take layout: Layout, stamp: Stamp) -> List<Label> {
-  claim identical(@layout, old layout)
+  claim identical(@layout, old layout) and @clashes == old @clashes
   claim has_exact_tests(
     old @routes,
     @routes,
@@ -90,6 +91,26 @@ fn Round.replace_layout(edit self, kit: Kit, take layout: Layout, stamp: Stamp) 
 // `merged` and `clashes` name each of an upload's pieces once between them.
 pub data Receipt is Json { merged: List<Label>, clashes: List<Clash>, withdrawn: List<Label> }
 
+// The change is in the plan, or else the plan keeps the piece where it was and `clashes` has what
+// this setter wanted.
+spec fn is_kept(
+  piece: Label,
+  change: Change,
+  by: Str,
+  was: Placement?,
+  now: Placement?,
+  receipt: Receipt,
+) -> Bool {
+  if receipt.merged.has(piece) {
+    return not is_disputed(change, was) and now == edited(change, was)
+  }
+
+  wanted = if is_disputed(change, was) { change.now } else { edited(change, was) }
+  now == was and any clash in receipt.clashes {
+    clash.piece == piece and clash.wanted == wanted and clash.uploaded.by == by
+  }
+}
+
 pub fn Round.upload(edit self, kit: Kit, upload: Upload, upload_id: Str, stamp: Stamp) -> Receipt {
   claim if is_clear(kit, old @layout) { is_clear(kit, @layout) }
   claim has_exact_tests(
@@ -105,12 +126,77 @@ pub fn Round.upload(edit self, kit: Kit, upload: Upload, upload_id: Str, stamp: 
     identical(self, old self)
   }
 
+  // No setter's work is lost. Each change reaches the plan or the open clashes, and no other piece
+  // moves.
+  claim if succeeds {
+    every piece: Label {
+      (was, now) = ((old @layout).get(piece), @layout.get(piece))
+      if upload.get(piece) is some(change) {
+        is_kept(piece, change, stamp.by, was, now, result)
+      } else {
+        now == was
+      }
+    }
+  }
+
+  claim if succeeds {
+    every clash in result.clashes { @clashes.has(clash) }
+  }
+
+  // The clashes that were open stay open, and the receipt has any new ones.
+  claim @clashes.size >= (old @clashes).size and @clashes[..(old @clashes).size] == old @clashes
+  claim if succeeds {
+    every clash in @clashes[(old @clashes).size..] { result.clashes.has(clash) }
+  }
+
+  // The receipt names each of the upload's pieces once, and no others.
+  claim if succeeds {
+    every piece: Label {
+      result.merged.count(it => it == piece) + result.clashes.count(it => it.piece == piece)
+        == if upload.has(piece) { 1 } else { 0 }
+    }
+  }
+
+  // A change that nobody disputes, and that has room, doesn't wait for the chief.
+  claim if succeeds {
+    every group: List<Label> {
+      if have_room(kit, old @layout, upload, group) {
+        every piece, change in upload {
+          if group.has(piece) and not is_disputed(change, (old @layout).get(piece)) {
+            result.merged.has(piece)
+          }
+        }
+      }
+    }
+  }
+
+  // It's refused only for a mistake, or if it might open too many clashes.
+  claim if fails {
+    (any piece, change in upload { misfit(kit, piece, change.now) is not none })
+      or (old @clashes).size + merge(kit, old @layout, upload).held_back.size > max_clashes
+  }
+
   for piece, change in upload { check_fits(kit, piece, change.now, "changes.{piece}") }
   outcome = merge(kit, @layout, upload)
 
   // A tablet that sends the same change again gets the clash that's already open.
   var clashes = List<Clash>(), opened = List<Clash>()
   for piece, held in outcome.held_back {
+    invariant every other: Label {
+      clashes.count(it => it.piece == other)
+        == if outcome.held_back.has(other) and not _rest.has(other) { 1 } else { 0 }
+    }
+
+    invariant every other, its in outcome.held_back {
+      _rest.has(other) or any clash in clashes {
+        clash.piece == other and clash.wanted == its.wanted and clash.uploaded.by == stamp.by
+      }
+    }
+
+    invariant every clash in clashes { @clashes.has(clash) or opened.has(clash) }
+    invariant every clash in opened { clashes.has(clash) }
+    invariant opened.size + _rest.size() <= outcome.held_back.size
+
     if @clashes.first_where(
       it => it.piece == piece and it.wanted == held.wanted and it.uploaded.by == stamp.by
     ) is some(open) {
