@@ -1,6 +1,6 @@
 // The steps that turn one round's wall into another's.
-import ./kit { Label }
-import ./layout { Layout, Placement }
+import ./kit { Kit, Label }
+import ./layout { is_clear, Layout, Placement, would_collide }
 
 pub type Action = remove | install
 
@@ -37,6 +37,26 @@ spec fn stage(step: Step) -> Int {
   }
 }
 
+spec fn is_bolted_to(placement: Placement?, block: Label) -> Bool {
+  placement?.mount is some(:block(on)) and on.block == block
+}
+
+// The hold has the same place on `block` in both rounds.
+pub spec fn rides_on(block: Label, hold: Label, from: Layout, to: Layout) -> Bool {
+  is_bolted_to(from.get(hold), block) and to.get(hold) == from.get(hold)
+}
+
+// What the crew finds when it comes to `step`. At an installation, all that's up is where it will
+// stay. When a block comes down or goes up, just its riders are on it.
+spec fn is_ready_for(step: Step, earlier: [Step], from: Layout, to: Layout) -> Bool {
+  every other: Label {
+    found = placement_after(from, earlier, other)
+    (step.action is :remove or found is none or found == to.get(other))
+      and (step.placement.mount is :block(_)
+        or is_bolted_to(found, step.piece) == rides_on(step.piece, other, from, to))
+  }
+}
+
 // A piece that's moved or turned is removed and installed again. A hold that keeps its place on a
 // block gets no step, and travels with the block.
 pub fn changeover(from: Layout, to: Layout) -> List<Step> {
@@ -48,11 +68,13 @@ pub fn changeover(from: Layout, to: Layout) -> List<Step> {
   }
 
   claim every i in 1..result.size { stage(result[i - 1]) <= stage(result[i]) }
+  claim every i in 0..result.size { is_ready_for(result[i], result[..i], from, to) }
 
   var wall = copy from, steps = List<Step>()
   removals = working_order(from).reversed()
   for at, piece in removals {
     invariant can_be_followed(from, steps)
+    invariant every i in 0..steps.size { is_ready_for(steps[i], steps[..i], from, to) }
     invariant every other: Label { placement_after(from, steps, other) == wall.get(other) }
     invariant every other, its in wall { from.get(other) == its }
     invariant every other, its in from { to.get(other) != its or wall.has(other) }
@@ -79,6 +101,7 @@ pub fn changeover(from: Layout, to: Layout) -> List<Step> {
   installations = working_order(to)
   for at, piece in installations {
     invariant can_be_followed(from, steps)
+    invariant every i in 0..steps.size { is_ready_for(steps[i], steps[..i], from, to) }
     invariant every other: Label { placement_after(from, steps, other) == wall.get(other) }
     invariant every other, its in wall { to.get(other) == its }
     invariant every other, its in from { to.get(other) != its or wall.has(other) }
@@ -93,6 +116,12 @@ pub fn changeover(from: Layout, to: Layout) -> List<Step> {
       stage(step) < 4 or every other in installations[at..] { is_on_block(to, other) }
     }
 
+    invariant every other, its in wall {
+      from.get(other) == its
+        or not is_on_block(to, other)
+        or every later in installations[at..] { is_on_block(to, later) }
+    }
+
     if to.get(piece) is some(placement) and not wall.has(piece) {
       steps.push(Step { action: :install, piece, placement })
       wall[piece] = placement
@@ -100,6 +129,28 @@ pub fn changeover(from: Layout, to: Layout) -> List<Step> {
   }
 
   steps
+}
+
+// The crew never comes to bolt a piece on and finds something in its way.
+pub proof fn each_installation_finds_room(
+  kit: Kit,
+  from: Layout,
+  to: Layout,
+  at: Int,
+  other: Label,
+) {
+  require is_clear(kit, to)
+  claim if changeover(from, to) returns steps {
+    if steps.get(at) is some(step) and step.action is :install {
+      not would_collide(
+        kit,
+        step.piece,
+        step.placement,
+        other,
+        placement_after(from, steps[..at], other),
+      )
+    }
+  }
 }
 
 fn is_on_block(layout: Layout, piece: Label) -> Bool { layout.get(piece)?.mount is some(:block(_)) }
@@ -124,6 +175,8 @@ fn working_order(layout: Layout) -> List<Label> {
 
 // Returns the holds that are on `block` when it's removed or installed.
 pub fn carried_by(block: Label, from: Layout, to: Layout) -> List<Label> {
+  claim every hold: Label { result.has(hold) == rides_on(block, hold, from, to) }
+
   riders = from.filter((piece, placement) => {
     placement.mount is :block(on) and on.block == block and to.get(piece) == placement
   })
