@@ -40,11 +40,19 @@ pub fn Viewer.require_chief_or_self(self, member_id: Str) {
 }
 
 pub fn Viewer.competition(self, state: State) -> Competition {
+  claim state.saved_competition(@reader.owner) is some(saved) and identical(result, saved)
+
   stored = state.competitions.get(@reader.owner) else panic("a role outlived its competition")
   stored.read(@reader) else panic("a row has the wrong owner")
 }
 
 pub fn Viewer.round(self, state: State, name: Str) -> Round {
+  claim if state.saved_round(@reader.owner, name) is some(saved) {
+    succeeds and identical(result, saved)
+  } else {
+    fails
+  }
+
   stored = error.found(state.rounds.get((@reader.owner, name)))
   stored.read(@reader) else panic("a row has the wrong owner")
 }

@@ -4,8 +4,8 @@ import json { Json }
 import server/http { Created, Request, Response, SignedIn }
 import server/private_rows { Private }
 import server/verbs { Verbs }
-import ./access
-import ./changeover { Action, carried_by, changeover }
+import ./access { Viewer }
+import ./changeover { Action, carried_by, changeover, rides_on, Step }
 import ./kit { Kit, Label }
 import ./layout { Layout, Placement }
 import ./limits
@@ -13,7 +13,7 @@ import ./merge { Upload }
 import ./round { Round }
 import ./routes { RouteView, view_of }
 import ./scene { survey }
-import ./state { database, max_rounds }
+import ./state { database, max_rounds, State }
 
 pub fn add_routes(edit router: http.Router<Text>) {
   router.write("POST /competitions/:id/rounds", create)
@@ -119,7 +119,6 @@ data StepView { action: Action, piece: Label, placement: Placement, carries: Lis
 // `open_clashes` counts those of both rounds. Settling one may change the steps.
 data Changeover is Json { from: Label?, to: Text, steps: List<StepView>, open_clashes: Int }
 
-// Unless the chief names another, this starts from the round before, or else from a bare wall.
 fn show_changeover(
   caller: SignedIn<Text>,
   request: Request,
@@ -128,25 +127,65 @@ fn show_changeover(
   start: Start,
 ) -> Changeover {
   database.read(request, state => {
-    viewer = access.viewer_for(state, caller, id)
-    viewer.require_chief()
-    order = viewer.competition(state).rounds
-    position = error.found(order.find_where(round => round == name))
-    from_name: Label? = start.from else order.get(position - 1)
-    from = if from_name is some(earlier) { viewer.round(state, earlier) } else { Round() }
-    to = viewer.round(state, name)
-    steps = changeover(from.layout, to.layout).map(step => StepView {
-      action: step.action,
-      piece: step.piece,
-      placement: step.placement,
-      carries: carried_by(step.piece, from.layout, to.layout),
-    })
+    changeover_to(state, access.viewer_for(state, caller, id), name, start.from)
+  })
+}
 
-    Changeover {
-      from: from_name,
-      to: name,
-      steps,
-      open_clashes: from.clashes.size + to.clashes.size,
+// Unless the chief names another, this starts from the round before, or else from a bare wall.
+fn changeover_to(state: State, viewer: Viewer, name: Str, start: Label?) -> Changeover {
+  claim if succeeds { viewer.role is :chief and result.to == name }
+  claim if succeeds {
+    order = viewer.competition(state).rounds
+    if start is not none {
+      result.from == start
+    } else if result.from is some(earlier) {
+      any i in 1..order.size { order[i - 1] == earlier and order[i] == name }
+    } else {
+      order.first() is some(first) and first == name
     }
+  }
+
+  claim if succeeds {
+    from: Layout = if result.from is some(earlier) {
+      viewer.round(state, earlier).layout
+    } else {
+      Map()
+    }
+
+    lists_changeover(result.steps, from, viewer.round(state, name).layout)
+  }
+
+  viewer.require_chief()
+  order = viewer.competition(state).rounds
+  position = error.found(order.find_where(round => round == name))
+  from_name: Label? = start else order.get(position - 1)
+  from = if from_name is some(earlier) { viewer.round(state, earlier) } else { Round() }
+  to = viewer.round(state, name)
+  Changeover {
+    from: from_name,
+    to: name,
+    steps: steps_between(from.layout, to.layout),
+    open_clashes: from.clashes.size + to.clashes.size,
+  }
+}
+
+spec fn lists_changeover(views: [StepView], from: Layout, to: Layout) -> Bool {
+  steps = changeover(from, to)
+  views.size == steps.size and every i, view in views {
+    Step { action: view.action, piece: view.piece, placement: view.placement } == steps[i]
+      and every hold: Label {
+        view.carries.has(hold) == rides_on(view.piece, hold, from, to)
+      }
+  }
+}
+
+fn steps_between(from: Layout, to: Layout) -> List<StepView> {
+  claim lists_changeover(result, from, to)
+
+  changeover(from, to).map(step => StepView {
+    action: step.action,
+    piece: step.piece,
+    placement: step.placement,
+    carries: carried_by(step.piece, from, to),
   })
 }

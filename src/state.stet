@@ -45,6 +45,15 @@ pub fn State.role(self, competition_id: Str, member_id: Str) -> Role? {
   @roles.get((competition_id, member_id))
 }
 
+// These say what's saved, for claims. They're never built, so no handler can call them.
+pub spec fn State.saved_competition(self, id: Str) -> Competition? {
+  (try @competitions.row(id)).read(private_rows.read_as(id))
+}
+
+pub spec fn State.saved_round(self, id: Str, name: Str) -> Round? {
+  (try @rounds.row((id, name))).read(private_rows.read_as(id))
+}
+
 pub State is saved_state.Stored {
   keeps_members = true
 
