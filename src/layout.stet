@@ -28,10 +28,29 @@ pub fn place(edit layout: Layout, piece: Label, placement: Placement?) {
   if placement is some(given) { layout[piece] = given } else { layout.swap_remove(piece) }
 }
 
+// The piece is in the stock, and is either in storage or on a hole that exists. Only a hold goes on
+// a block.
+pub spec fn fits(kit: Kit, piece: Label, placement: Placement?) -> Bool {
+  shape = kit.pieces.get(piece) else return false
+  match placement?.mount {
+    none => true
+    some(:wall(on)) => on.column < kit.wall.columns and on.row < kit.wall.rows
+    some(:block(on)) => shape is :hold(_)
+      and kit.pieces.get(on.block) is some(:block(block))
+      and on.hole < block.holes.size
+  }
+}
+
+pub spec fn all_fit(kit: Kit, layout: Layout) -> Bool {
+  every piece, placement in layout { fits(kit, piece, placement) }
+}
+
 pub type Misfit = unknown_piece | unknown_block | no_such_hole | block_on_block
 
 // Returns why the piece could never be placed like this, whatever else is on the wall.
 pub fn misfit(kit: Kit, piece: Label, placement: Placement?) -> Misfit? {
+  claim (result is none) == fits(kit, piece, placement)
+
   shape = kit.pieces.get(piece) else return :unknown_piece
   has_hole = match (try placement).mount {
     :wall(on) => on.column < kit.wall.columns and on.row < kit.wall.rows

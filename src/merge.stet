@@ -1,7 +1,9 @@
 // Merging what a tablet did offline into a layout that others have changed since.
 import json { Json }
 import ./kit { Kit, Label }
-import ./layout { Footprint, footprint, is_clear, Layout, place, Placement, would_collide }
+import ./layout {
+  all_fit, fits, Footprint, footprint, is_clear, Layout, place, Placement, would_collide,
+}
 
 // What a tablet last saw of a piece, and what it has made of it. None means that it's in storage.
 pub data Change is Json { was: Placement?, now: Placement? }
@@ -108,6 +110,12 @@ pub spec fn have_room(kit: Kit, current: Layout, upload: Upload, group: [Label])
 pub fn merge(kit: Kit, current: Layout, upload: Upload) -> Merged {
   claim every piece: Label { is_accounted_for(current, upload, result, piece) }
   claim if is_clear(kit, current) { is_clear(kit, result.layout) }
+  claim if all_fit(kit, current)
+      and every piece, change in upload { fits(kit, piece, change.now) } {
+    all_fit(kit, result.layout)
+      and every piece, held in result.held_back { fits(kit, piece, held.wanted) }
+  }
+
   claim every group: List<Label> {
     if have_room(kit, current, upload, group) {
       every piece in group { result.layout.get(piece) == aim(current, upload, piece) }

@@ -3,8 +3,10 @@ import error
 import json { Json }
 import server/store
 import ./kit { Kit, Label }
-import ./layout { in_the_way, is_clear, Layout, misfit, Placement, with_room_made, would_collide }
-import ./merge { aim, Change, ClashKind, edited, have_room, is_disputed, merge, Upload }
+import ./layout {
+  all_fit, fits, in_the_way, is_clear, Layout, misfit, Placement, with_room_made, would_collide,
+}
+import ./merge { aim, Change, ClashKind, edited, have_room, HeldBack, is_disputed, merge, Upload }
 import ./route { Pieces, Route, Stamp }
 import ./scene { is_same_arrangement, Scene, survey }
 
@@ -40,11 +42,30 @@ pub type Round {
 
 pub Round is store.Row
 
-pub fn Round.new() -> Round { Round { layout: Map(), routes: Map(), clashes: [] } }
+// A crew could build the plan, and the chief could accept any clash: each piece is in the stock and
+// on a hole that exists, and no two in the plan need the same room.
+pub spec fn Round.is_sound(self, kit: Kit) -> Bool {
+  all_fit(kit, @layout)
+    and is_clear(kit, @layout)
+    and (every clash in @clashes { fits(kit, clash.piece, clash.wanted) })
+    and every _, route in @routes {
+      every piece in route.pieces { kit.pieces.has(piece) }
+    }
+}
+
+pub fn Round.new() -> Round {
+  claim every kit: Kit { result.is_sound(kit) }
+
+  Round { layout: Map(), routes: Map(), clashes: [] }
+}
 
 // Returns a new round that starts from this one's wall and routes. Those have to be tested again.
 pub fn Round.successor(self) -> Round {
   claim every _, route in result.routes { not route.is_tested() }
+  claim identical(result.layout, @layout) and result.clashes.is_empty()
+  claim every kit: Kit {
+    if @is_sound(kit) { result.is_sound(kit) }
+  }
 
   routes = Map.of_pairs(@routes.map((name, route) => (name, Route(route.pieces))))
   Round { layout: @layout, routes, clashes: [] }
@@ -113,6 +134,7 @@ spec fn is_kept(
 
 pub fn Round.upload(edit self, kit: Kit, upload: Upload, upload_id: Str, stamp: Stamp) -> Receipt {
   claim if is_clear(kit, old @layout) { is_clear(kit, @layout) }
+  claim if (old self).is_sound(kit) { @is_sound(kit) }
   claim has_exact_tests(
     old @routes,
     @routes,
@@ -172,30 +194,71 @@ pub fn Round.upload(edit self, kit: Kit, upload: Upload, upload_id: Str, stamp: 
 
   // It's refused only for a mistake, or if it might open too many clashes.
   claim if fails {
-    (any piece, change in upload { misfit(kit, piece, change.now) is not none })
+    (any piece, change in upload { not fits(kit, piece, change.now) })
       or (old @clashes).size + merge(kit, old @layout, upload).held_back.size > max_clashes
   }
 
   for piece, change in upload { check_fits(kit, piece, change.now, "changes.{piece}") }
   outcome = merge(kit, @layout, upload)
+  (clashes, opened) = @clashes_for(outcome.held_back, upload_id, stamp)
+  if @clashes.size + opened.size > max_clashes {
+    fail error.conflict("too many clashes are waiting for the chief setter", code: "over_quota")
+  }
 
-  // A tablet that sends the same change again gets the clash that's already open.
+  @clashes.append(opened)
+  withdrawn = @replace_layout(kit, outcome.layout, stamp)
+  Receipt {
+    merged: upload.keys().filter(piece => not outcome.held_back.has(piece)),
+    clashes,
+    withdrawn,
+  }
+}
+
+// Returns a clash for each change that's held back, and then just those that aren't open yet. A
+// tablet that sends the same change again gets the clash that's already open.
+fn Round.clashes_for(
+  self,
+  held_back: Map<Label, HeldBack>,
+  upload_id: Str,
+  stamp: Stamp,
+) -> (List<Clash>, List<Clash>) {
+  claim every piece: Label {
+    result.0.count(it => it.piece == piece) == if held_back.has(piece) { 1 } else { 0 }
+  }
+
+  claim every piece, held in held_back {
+    any clash in result.0 {
+      clash.piece == piece and clash.wanted == held.wanted and clash.uploaded.by == stamp.by
+    }
+  }
+
+  claim every clash in result.0 { @clashes.has(clash) or result.1.has(clash) }
+  claim every clash in result.1 {
+    result.0.has(clash) and held_back.get(clash.piece) is some(held) and held.wanted == clash.wanted
+  }
+
+  claim result.1.size <= held_back.size
+
   var clashes = List<Clash>(), opened = List<Clash>()
-  for piece, held in outcome.held_back {
+  for piece, held in held_back {
     invariant every other: Label {
       clashes.count(it => it.piece == other)
-        == if outcome.held_back.has(other) and not _rest.has(other) { 1 } else { 0 }
+        == if held_back.has(other) and not _rest.has(other) { 1 } else { 0 }
     }
 
-    invariant every other, its in outcome.held_back {
+    invariant every other, its in held_back {
       _rest.has(other) or any clash in clashes {
         clash.piece == other and clash.wanted == its.wanted and clash.uploaded.by == stamp.by
       }
     }
 
     invariant every clash in clashes { @clashes.has(clash) or opened.has(clash) }
+    invariant every clash in clashes {
+      held_back.get(clash.piece) is some(its) and its.wanted == clash.wanted
+    }
+
     invariant every clash in opened { clashes.has(clash) }
-    invariant opened.size + _rest.size() <= outcome.held_back.size
+    invariant opened.size + _rest.size() <= held_back.size
 
     if @clashes.first_where(
       it => it.piece == piece and it.wanted == held.wanted and it.uploaded.by == stamp.by
@@ -215,17 +278,7 @@ pub fn Round.upload(edit self, kit: Kit, upload: Upload, upload_id: Str, stamp: 
     }
   }
 
-  if @clashes.size + opened.size > max_clashes {
-    fail error.conflict("too many clashes are waiting for the chief setter", code: "over_quota")
-  }
-
-  @clashes.append(opened)
-  withdrawn = @replace_layout(kit, outcome.layout, stamp)
-  Receipt {
-    merged: upload.keys().filter(piece => not outcome.held_back.has(piece)),
-    clashes,
-    withdrawn,
-  }
+  (clashes, opened)
 }
 
 // Closes a clash, and leaves the plan as it is.
@@ -268,6 +321,7 @@ pub fn Round.accept(
   stamp: Stamp,
 ) -> Settlement {
   claim if is_clear(kit, old @layout) { is_clear(kit, @layout) }
+  claim if (old self).is_sound(kit) { @is_sound(kit) }
   claim has_exact_tests(
     old @routes,
     @routes,
@@ -316,6 +370,8 @@ fn Round.find_clash(self, id: Str) -> Int { error.found(@clashes.find_where(it =
 
 // A route whose pieces change is a new climb, so it's untested.
 pub fn Round.set_route(edit self, kit: Kit, name: Label, pieces: Pieces) {
+  claim if (old self).is_sound(kit) { @is_sound(kit) }
+
   for at, piece in pieces { check_fits(kit, piece, none, "pieces[{at}]") }
   if not @routes.has(name) and @routes.size >= max_routes {
     fail error.conflict("the round has too many routes", code: "over_quota")
@@ -335,6 +391,7 @@ pub fn Round.record_test(
   tested: Layout,
   stamp: Stamp,
 ) {
+  claim if (old self).is_sound(kit) { @is_sound(kit) }
   claim if succeeds {
     @routes.get(name) is some(route)
       and route.is_tested()
@@ -353,6 +410,8 @@ pub fn Round.record_test(
 }
 
 fn check_fits(kit: Kit, piece: Label, placement: Placement?, field: Str) {
+  claim succeeds == fits(kit, piece, placement)
+
   problem = misfit(kit, piece, placement) else return
   refusal = match problem {
     :unknown_piece => error.bad_request("isn't in the stock", code: "unknown_piece")

@@ -1,7 +1,7 @@
 // The wall as a climber meets it: where each piece ends up, and what's within reach of a route.
 import ./geometry { Angle, half_diagonal, is_turned, just_covers, Length, Point }
 import ./kit { Kit, Label, Reach }
-import ./layout { Layout, Placement, shape_of }
+import ./layout { all_fit, fits, footprint, Layout, Placement, shape_of }
 
 // A piece on the wall. `carrier` is the placement of the block that it's on, if any. The other
 // fields follow from those two, and `radius` is that of a circle that covers the piece.
@@ -92,6 +92,18 @@ fn spot_of(kit: Kit, layout: Layout, piece: Label, placement: Placement) -> Spot
       Spot { placement, carrier, point, angle: (carrier.angle + placement.angle) % 360, radius }
     }
   }
+}
+
+// Placing a piece that fits never panics, or overflows.
+pub proof fn fitting_piece_can_be_placed(
+  kit: Kit,
+  layout: Layout,
+  piece: Label,
+  placement: Placement,
+) {
+  require all_fit(kit, layout), fits(kit, piece, placement)
+  claim spot_of(kit, layout, piece, placement) returns _
+  claim footprint(kit, piece, placement) returns _
 }
 
 // The piece's edge is no further than `reach` from the edge of one of the route's pieces.
