@@ -51,6 +51,12 @@ pub type StockRefusal = label_taken(Label) | too_many
 
 // Adds all of the pieces, or none. A piece that's already there with the same shape is skipped.
 pub fn Kit.add_pieces(edit self, added: Stock) {
+  claim @wall == old @wall and @reach == old @reach
+  claim every label: Label {
+    @pieces.get(label)
+      == ((old @pieces).get(label) else if succeeds { added.get(label) } else { none })
+  }
+
   for label, shape in added {
     if @pieces.get(label) is some(known) and known != shape { fail StockRefusal.label_taken(label) }
   }
@@ -59,7 +65,14 @@ pub fn Kit.add_pieces(edit self, added: Stock) {
     fail StockRefusal.too_many
   }
 
-  for label, shape in added { @pieces[label] = shape }
+  for label, shape in added {
+    invariant every other: Label {
+      @pieces.get(other)
+        == ((old @pieces).get(other) else if _rest.has(other) { none } else { added.get(other) })
+    }
+
+    @pieces[label] = shape
+  }
 }
 
 pub fn Kit.extends(self, earlier: Kit) -> Bool {

@@ -53,6 +53,15 @@ pub spec fn Round.is_sound(self, kit: Kit) -> Bool {
     }
 }
 
+// Adding to the stock spoils no round.
+pub proof fn stays_sound(round: Round, kit: Kit, grown: Kit) {
+  about round.is_sound(kit), round.is_sound(grown)
+
+  require round.is_sound(kit), grown.extends(kit)
+
+  claim round.is_sound(grown)
+}
+
 pub fn Round.new() -> Round {
   claim every kit: Kit { result.is_sound(kit) }
 
@@ -290,6 +299,9 @@ pub fn Round.reject(edit self, clash_id: Str) {
   }
 
   claim identical(@routes, old @routes)
+  claim every kit: Kit {
+    if (old self).is_sound(kit) { @is_sound(kit) }
+  }
 
   _ = @clashes.remove(@find_clash(clash_id))
 }
@@ -380,7 +392,13 @@ pub fn Round.set_route(edit self, kit: Kit, name: Label, pieces: Pieces) {
   if @routes.get(name)?.pieces != pieces { @routes[name] = Route(pieces) }
 }
 
-pub fn Round.remove_route(edit self, name: Label) { _ = error.found(@routes.swap_remove(name)) }
+pub fn Round.remove_route(edit self, name: Label) {
+  claim every kit: Kit {
+    if (old self).is_sound(kit) { @is_sound(kit) }
+  }
+
+  _ = error.found(@routes.swap_remove(name))
+}
 
 // `tested` is the layout that was climbed. It may leave out what's beyond the route's reach.
 pub fn Round.record_test(

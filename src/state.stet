@@ -54,6 +54,19 @@ pub spec fn State.saved_round(self, id: Str, name: Str) -> Round? {
   (try @rounds.row((id, name))).read(private_rows.read_as(id))
 }
 
+// Every saved round is sound with its own competition's wall and stock.
+pub spec fn State.is_valid(self) -> Bool {
+  every id: Text {
+    every name: Text {
+      if @saved_round(id, name) is some(round) {
+        @saved_competition(id) is some(competition) and round.is_sound(competition.kit)
+      }
+    }
+  }
+}
+
+pub proof fn new_state_is_valid() { claim State {}.is_valid() }
+
 pub State is saved_state.Stored {
   keeps_members = true
 
@@ -109,5 +122,10 @@ pub State is saved_state.Stored {
     })
 
     tx.guard_rule("only the chief chooses the team", by_chief)
+
+    // This is proved of every change, and never runs.
+    if not tx.skips_proof {
+      proved require if before.is_valid() { after.is_valid() }
+    }
   }
 }
