@@ -78,17 +78,20 @@ pub State is saved_state.Stored {
       before.competitions,
       (id, _, row) => (row?.owner else id) == id,
     ) and rounds.all_changes(before.rounds, ((id, _), _, row) => (row?.owner else id) == id)
-    tx.guard_rule("a row belongs to the competition in its key", true_owner)
+    kept_true_owner = tx.keeps_rule("a row belongs to the competition in its key", true_owner)
+    proved require kept_true_owner
 
     by_team = competitions.all_changes(before.competitions, (id, old_row, _) => {
       old_row is none or before.role(id, tx.user_id) is not none
     })
 
-    tx.guard_rule("only its team changes a competition", by_team)
+    kept_by_team = tx.keeps_rule("only its team changes a competition", by_team)
+    proved require kept_by_team
 
     rounds_by_team =
       rounds.all_changes(before.rounds, ((id, _), _, _) => before.role(id, tx.user_id) is not none)
-    tx.guard_rule("only its team changes a round", rounds_by_team)
+    kept_rounds_by_team = tx.keeps_rule("only its team changes a round", rounds_by_team)
+    proved require kept_rounds_by_team
 
     settled_by_chief = rounds.all_changes(before.rounds, ((id, _), old_row, new_row) => {
       if before.role(id, tx.user_id) == :chief { return true }
@@ -98,13 +101,16 @@ pub State is saved_state.Stored {
       was.clashes == now.clashes.first_items(was.clashes.size)
     })
 
-    tx.guard_rule("only the chief closes a clash or deletes a round", settled_by_chief)
+    kept_settled_by_chief =
+      tx.keeps_rule("only the chief closes a clash or deletes a round", settled_by_chief)
+    proved require kept_settled_by_chief
 
     none_left = competitions.all_changes(before.competitions, (id, _, row) => {
       row is not none or (rounds.count_under(id) == 0 and roles.count_under(id) == 0)
     })
 
-    tx.guard_rule("a competition's rows are deleted with it", none_left)
+    kept_none_left = tx.keeps_rule("a competition's rows are deleted with it", none_left)
+    proved require kept_none_left
 
     kit_only_grows = competitions.all_changes(before.competitions, (id, old_row, new_row) => {
       reader = private_rows.read_as(id)
@@ -113,7 +119,9 @@ pub State is saved_state.Stored {
       now.kit.extends(was.kit)
     })
 
-    tx.guard_rule("the wall, the reach and the pieces' shapes never change", kit_only_grows)
+    kept_kit_only_grows =
+      tx.keeps_rule("the wall, the reach and the pieces' shapes never change", kit_only_grows)
+    proved require kept_kit_only_grows
 
     by_chief = roles.all_changes(before.roles, ((id, member), _, role) => {
       is_founding = not before.competitions.has(id) and member == tx.user_id
@@ -121,7 +129,8 @@ pub State is saved_state.Stored {
       before.role(id, tx.user_id) == :chief or is_founding or is_leaving
     })
 
-    tx.guard_rule("only the chief chooses the team", by_chief)
+    kept_by_chief = tx.keeps_rule("only the chief chooses the team", by_chief)
+    proved require kept_by_chief
 
     // This is proved of every change, and never runs.
     if not tx.skips_proof {
