@@ -94,6 +94,24 @@ spec fn has_exact_tests(was: Routes, now: Routes, before: Scene, after: Scene, r
   }
 }
 
+// While the layout stays the same, a route may be newly tested. Otherwise, each tested route was
+// already tested with these pieces, and nothing within its reach has changed.
+pub spec fn Round.has_no_stale_test(self, was: Round, kit: Kit) -> Bool {
+  if identical(@layout, was.layout) { return true }
+  if survey(kit, was.layout) returns before {
+    if survey(kit, @layout) returns after {
+      every name, route in @routes {
+        if route.is_tested() {
+          was.routes.get(name) is some(earlier)
+            and earlier.is_tested()
+            and earlier.pieces == route.pieces
+            and is_same_arrangement(before, after, route.pieces, kit.reach)
+        }
+      }
+    }
+  }
+}
+
 // Every edit of the layout ends here. Returns the routes whose tests it withdrew.
 fn Round.replace_layout(edit self, kit: Kit, take layout: Layout, stamp: Stamp) -> List<Label> {
   claim identical(@layout, old layout) and @clashes == old @clashes
@@ -144,6 +162,7 @@ spec fn is_kept(
 pub fn Round.upload(edit self, kit: Kit, upload: Upload, upload_id: Str, stamp: Stamp) -> Receipt {
   claim if is_clear(kit, old @layout) { is_clear(kit, @layout) }
   claim if (old self).is_sound(kit) { @is_sound(kit) }
+  claim @has_no_stale_test(old self, kit)
   claim has_exact_tests(
     old @routes,
     @routes,
@@ -334,6 +353,7 @@ pub fn Round.accept(
 ) -> Settlement {
   claim if is_clear(kit, old @layout) { is_clear(kit, @layout) }
   claim if (old self).is_sound(kit) { @is_sound(kit) }
+  claim @has_no_stale_test(old self, kit)
   claim has_exact_tests(
     old @routes,
     @routes,

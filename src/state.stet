@@ -65,6 +65,22 @@ pub spec fn State.is_valid(self) -> Bool {
   }
 }
 
+// No route is tested in a round that's new, and no test outlives an edit within its reach.
+spec fn State.has_no_stale_test(self, before: State) -> Bool {
+  every id: Text {
+    every name: Text {
+      if @saved_round(id, name) is some(round) {
+        if before.saved_round(id, name) is some(was) {
+          before.saved_competition(id) is some(competition)
+            and round.has_no_stale_test(was, competition.kit)
+        } else {
+          every _, route in round.routes { not route.is_tested() }
+        }
+      }
+    }
+  }
+}
+
 pub proof fn new_state_is_valid() { claim State {}.is_valid() }
 
 pub State is saved_state.Stored {
@@ -132,9 +148,10 @@ pub State is saved_state.Stored {
     kept_by_chief = tx.keeps_rule("only the chief chooses the team", by_chief)
     proved require kept_by_chief
 
-    // This is proved of every change, and never runs.
+    // These are proved of every change, and never run.
     if not tx.skips_proof {
       proved require if before.is_valid() { after.is_valid() }
+      proved require if before.is_valid() { after.has_no_stale_test(before) }
     }
   }
 }
