@@ -94,6 +94,12 @@ spec fn has_exact_tests(was: Routes, now: Routes, before: Scene, after: Scene, r
   }
 }
 
+spec fn names_withdrawals(names: [Label], was: Routes, now: Routes) -> Bool {
+  every name: Label {
+    names.has(name) == (was.get(name)?.is_tested() == true and now.get(name)?.is_tested() == false)
+  }
+}
+
 // While the layout stays the same, a route may be newly tested. Otherwise, each tested route was
 // already tested with these pieces, and nothing within its reach has changed.
 pub spec fn Round.has_no_stale_test(self, was: Round, kit: Kit) -> Bool {
@@ -115,6 +121,7 @@ pub spec fn Round.has_no_stale_test(self, was: Round, kit: Kit) -> Bool {
 // Every edit of the layout ends here. Returns the routes whose tests it withdrew.
 fn Round.replace_layout(edit self, kit: Kit, take layout: Layout, stamp: Stamp) -> List<Label> {
   claim identical(@layout, old layout) and @clashes == old @clashes
+  claim names_withdrawals(result, old @routes, @routes)
   claim has_exact_tests(
     old @routes,
     @routes,
@@ -163,6 +170,7 @@ pub fn Round.upload(edit self, kit: Kit, upload: Upload, upload_id: Str, stamp: 
   claim if is_clear(kit, old @layout) { is_clear(kit, @layout) }
   claim if (old self).is_sound(kit) { @is_sound(kit) }
   claim @has_no_stale_test(old self, kit)
+  claim if succeeds { names_withdrawals(result.withdrawn, old @routes, @routes) }
   claim has_exact_tests(
     old @routes,
     @routes,
@@ -354,6 +362,7 @@ pub fn Round.accept(
   claim if is_clear(kit, old @layout) { is_clear(kit, @layout) }
   claim if (old self).is_sound(kit) { @is_sound(kit) }
   claim @has_no_stale_test(old self, kit)
+  claim if succeeds { names_withdrawals(result.withdrawn, old @routes, @routes) }
   claim has_exact_tests(
     old @routes,
     @routes,
@@ -403,6 +412,14 @@ fn Round.find_clash(self, id: Str) -> Int { error.found(@clashes.find_where(it =
 // A route whose pieces change is a new climb, so it's untested.
 pub fn Round.set_route(edit self, kit: Kit, name: Label, pieces: Pieces) {
   claim if (old self).is_sound(kit) { @is_sound(kit) }
+  claim succeeds
+    == (pieces.all(piece => kit.pieces.has(piece))
+      and ((old @routes).has(name) or (old @routes).size < max_routes))
+  claim if succeeds { @routes.get(name)?.pieces == pieces }
+  claim every other: Label {
+    is_new_climb = succeeds and other == name and (old @routes).get(name)?.pieces != pieces
+    is_new_climb or @routes.get(other) == (old @routes).get(other)
+  }
 
   for at, piece in pieces { check_fits(kit, piece, none, "pieces[{at}]") }
   if not @routes.has(name) and @routes.size >= max_routes {
@@ -415,6 +432,11 @@ pub fn Round.set_route(edit self, kit: Kit, name: Label, pieces: Pieces) {
 pub fn Round.remove_route(edit self, name: Label) {
   claim every kit: Kit {
     if (old self).is_sound(kit) { @is_sound(kit) }
+  }
+
+  claim succeeds == (old @routes).has(name)
+  claim every other: Label {
+    @routes.get(other) == if other == name { none } else { (old @routes).get(other) }
   }
 
   _ = error.found(@routes.swap_remove(name))
@@ -436,6 +458,13 @@ pub fn Round.record_test(
       and route.pieces == pieces
       and is_same_arrangement(survey(kit, tested), survey(kit, @layout), pieces, kit.reach)
   }
+
+  // A true report is never refused, and a route that isn't all on the wall is never tested.
+  claim succeeds
+    == ((old @routes).get(name)?.pieces == pieces
+      and all_fit(kit, tested)
+      and pieces.all(piece => survey(kit, @layout).has(piece))
+      and is_same_arrangement(survey(kit, tested), survey(kit, @layout), pieces, kit.reach))
 
   claim every other: Label {
     (succeeds and other == name) or @routes.get(other) == (old @routes).get(other)
