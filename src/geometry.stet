@@ -81,3 +81,48 @@ fn Rectangle.has_edge_facing_away(self, other: Rectangle) -> Bool {
   2 * across >= @width * one + other.width * cos + other.height * sin
     or 2 * up >= @height * one + other.width * sin + other.height * cos
 }
+
+// The point is under the rectangle or at its edge, once each side is moved out by `margin`.
+pub spec fn Rectangle.covers(self, point: Point, margin: Int) -> Bool {
+  (dx, dy) = (point.x - @middle.x, point.y - @middle.y)
+  (sin, cos) = (sines[@angle], sines[(@angle + 90) % 360])
+  2 * (dx * cos + dy * sin).abs() <= (@width + 2 * margin) * one
+    and 2 * (dy * cos - dx * sin).abs() <= (@height + 2 * margin) * one
+}
+
+// An upright square of 10 mm overlaps a rectangle that covers its middle, at any angle, and not one
+// whose edge is further off than that.
+pub proof fn overlaps_what_it_covers(rectangle: Rectangle, square: Rectangle) {
+  require square.width == 10, square.height == 10, square.angle == 0
+  claim if rectangle.covers(square.middle, 0) { rectangle.overlaps(square) }
+  claim if rectangle.overlaps(square) { rectangle.covers(square.middle, 10) }
+
+  (dx, dy) = (square.middle.x - rectangle.middle.x, square.middle.y - rectangle.middle.y)
+  (sin, cos) = (sine(rectangle.angle), cosine(rectangle.angle))
+  is_on_the_circle(rectangle.angle)
+  is_on_the_circle((0 - rectangle.angle).floor_mod(360))
+  if rectangle.covers(square.middle, 0) {
+    is_within_shadow(dx, dy, cos, sin, rectangle.width, rectangle.height)
+    is_within_shadow(dy, -dx, sin, -cos, rectangle.width, rectangle.height)
+  }
+}
+
+proof fn is_on_the_circle(angle: Angle) {
+  claim sine(angle) * sine(angle) + cosine(angle) * cosine(angle) >= one * (one - 2)
+}
+
+// A point in a turned rectangle is no further along an axis than its corners are, but for rounding.
+proof fn is_within_shadow(x: Int, y: Int, cos: Ratio, sin: Ratio, width: Length, height: Length) {
+  require sin * sin + cos * cos >= one * (one - 2)
+  require 2 * (x * cos + y * sin).abs() <= width * one
+  require 2 * (y * cos - x * sin).abs() <= height * one
+  claim 2 * x.abs() * one < 10 * one + width * cos.abs() + height * sin.abs()
+
+  (across, up) = (x * cos + y * sin, y * cos - x * sin)
+  prove x * (sin * sin + cos * cos) == across * cos - up * sin
+  mul_monotonic(2 * across.abs(), width * one, cos.abs())
+  mul_monotonic(2 * up.abs(), height * one, sin.abs())
+  mul_monotonic(one * (one - 2), sin * sin + cos * cos, x.abs())
+  mul_monotonic(cos.abs(), one, width)
+  mul_monotonic(sin.abs(), one, height)
+}

@@ -1,7 +1,7 @@
 // Where each piece is bolted in one round, and which pieces get in each other's way.
 import json { Json }
-import ./geometry { Angle, Point, Rectangle }
-import ./kit { Kit, Label, Shape }
+import ./geometry { Angle, overlaps_what_it_covers, Point, Rectangle }
+import ./kit { Block, Hold, Kit, Label, Shape }
 
 pub type Index = Int where 0 <= it < 1_000
 
@@ -126,6 +126,31 @@ pub spec fn is_clear(kit: Kit, layout: Layout) -> Bool {
 pub proof fn hole_takes_one_piece(kit: Kit, layout: Layout, a: Label, b: Label) {
   require is_clear(kit, layout), kit.pieces.has(a), kit.pieces.has(b), layout.has(a), layout.has(b)
   claim a == b or layout[a].mount != layout[b].mount
+}
+
+// What a block covers when it's bolted at `bolt`.
+spec fn outline(kit: Kit, shape: Block, bolt: OnWall, angle: Angle) -> Rectangle {
+  Rectangle { middle: bolt.point(kit), width: shape.width, height: shape.height, angle }
+}
+
+// A block takes every hole that it covers, and none that's more than 10 mm beyond an edge.
+pub proof fn block_takes_the_holes_under_it(
+  kit: Kit,
+  shape: Block,
+  bolt: OnWall,
+  angle: Angle,
+  hold: Hold,
+  hole: OnWall,
+  hold_angle: Angle,
+) {
+  spec block_room = footprint_of_shape(kit, :block(shape), Placement { mount: :wall(bolt), angle })
+  spec hold_room =
+    footprint_of_shape(kit, :hold(hold), Placement { mount: :wall(hole), angle: hold_angle })
+  spec area = outline(kit, shape, bolt, angle)
+  claim if area.covers(hole.point(kit), 0) { block_room.collides(hold_room) }
+  claim if block_room.collides(hold_room) { area.covers(hole.point(kit), 10) }
+
+  if hold_room is :area(square) { overlaps_what_it_covers(area, square) }
 }
 
 // Two pieces that are placed like this would need the same room.
