@@ -4,6 +4,7 @@ import tasks
 import server/access_test { Customer }
 import server/request_search
 import server/scenarios { Reply, TestClient, anonymous, as_user, kill, start }
+import server/two_worlds
 import ./kit { Label }
 import ./layout { Placement }
 import ./merge { Change }
@@ -347,6 +348,27 @@ test "someone who has been dismissed can't upload, even by repeating a request" 
     expect upload(tablet, semi, [("jug", none, on_wall(1, 1))]).text_at("error") == "already_done"
     expect upload(bo, semi, [("crimp", none, on_wall(2, 2))]).status() == 404
     expect not ann.get(semi).contains("crimp")
+  })
+}
+
+// Bo has been dismissed, so he knows the competition's id. The test tries each of the scene's words
+// in each input, so one label does for everything.
+test "an outsider can't tell what a team does with its plan" with scenarios {
+  set_time_limit(5m)
+  two_worlds.run(with_server, worlds => {
+    ann = sign_up("ann")
+    cup = found(ann, "jug")
+    bo = hire(ann, cup, "bo")
+    expect ann.delete("{cup}/setters/bo").status() == 204
+    round = "{cup}/rounds/jug"
+    _ = worlds.secretly(owner: ann, outsiders: [bo], () => {
+      expect ann.post("{cup}/pieces", `{"pieces":{"jug":{"kind":"hold"}}}`).status() == 204
+      expect ann.post("{cup}/rounds", `{"name":"jug"}`).status() == 201
+      expect upload(ann, round, [("jug", none, on_wall(1, 1))]).status() == 200
+      ann.put("{round}/routes/jug", `{"pieces":["jug"]}`)
+    })
+
+    expect report_test(bo, "{round}/routes/jug", [("jug", on_wall(1, 1))]).status() == 404
   })
 }
 
