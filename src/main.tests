@@ -1,14 +1,18 @@
 // These tests run the real server on a simulated network, disk and clock.
 import json
+import random
 import tasks
 import server/access_test { Customer }
 import server/request_search
 import server/scenarios { Reply, TestClient, anonymous, as_user, kill, start }
 import server/two_worlds
 import ./kit { Label }
-import ./layout { Placement }
+import ./layout { in_the_way, Layout, Placement }
 import ./merge { Change }
-import ./samples { layout_of, on_block, on_wall }
+import ./round { Round }
+import ./route { Stamp }
+import ./samples { blocks, holds, layout_of, on_block, on_wall, random_layout, sample_kit }
+import ./scene { survey }
 
 fn with_server(scenario: fn()) { scenarios.run(main, scenario) }
 
@@ -163,6 +167,8 @@ test "an upload with a mistake in it changes nothing" with scenarios {
     refused = upload(bo, semi, [("jug", none, on_wall(1, 1)), ("crimp", none, on_wall(100, 1))])
     expect refused.text_at("error") == "no_such_hole"
       and refused.text_at("field") == "changes.crimp"
+    expect upload(bo, semi, [("box", none, on_block("box", 0))]).text_at("error")
+      == "block_on_block"
 
     here = `{"now":{"mount":{"on":"wall","column":1,"row":1}}}`
     twice = "\{\"changes\":\{\"jug\":{here},\"jug\":{here.replace("1", "2")}}}"
@@ -242,6 +248,21 @@ fn report_test(tester: TestClient, path: Str, take placements: List<(Label, Plac
     "{path}/tests",
     "\{\"pieces\":[\"jug\"],\"placements\":{json.encode(layout_of(placements))}}",
   )
+}
+
+test "when an accept races with a reject, the clash is settled once" with scenarios {
+  with_server(() => {
+    Team { ann, bo, semi, .. } = set_up_team()
+    _ = upload(ann, semi, [("jug", none, on_wall(1, 1))])
+    id = upload(bo, semi, [("jug", none, on_wall(2, 2))]).text_at("clashes.0.id")
+    statuses = simulate(only: [], () => tasks.map_index(2, i => {
+      verb = if i == 0 { "accept" } else { "reject" }
+      ann.post("{semi}/clashes/{id}/{verb}", if i == 0 { `{}` } else { "" }).status()
+    }))
+
+    column = ann.get(semi).int_at("placements.jug.mount.column")
+    expect statuses == if column == 2 { [200, 404] } else { [404, 204] }
+  })
 }
 
 test "a nearby edit withdraws a test, and a distant one doesn't, even after a restart"
@@ -336,6 +357,132 @@ test "the chief gets the steps from one round's wall to the next" with scenarios
     expect ann.get("{semi}/changeover?from=final").int_at("steps.1.placement.mount.column") == 10
     expect ann.get("{semi}/changeover?from=heats").status() == 404
     expect bo.get("{final}/changeover").status() == 403
+  })
+}
+
+test "a changeover starts from the round before, even after one is deleted" with scenarios {
+  with_server(() => {
+    Team { ann, bo, cup, semi } = set_up_team()
+    for name in ["small", "big"] {
+      expect ann.post("{cup}/rounds", json.object().put("name", name).finish()).status() == 201
+    }
+
+    _ = upload(bo, semi, [("jug", none, on_wall(1, 1))])
+    _ = upload(bo, "{cup}/rounds/small", [("crimp", none, on_wall(1, 1))])
+    _ = upload(bo, "{cup}/rounds/small", [("crimp", none, on_wall(2, 2))])
+    list = ann.get("{cup}/rounds/big/changeover")
+    expect list.text_at("from") == "small" and list.text_at("steps.0.piece") == "crimp"
+    expect list.int_at("open_clashes") == 1
+
+    expect ann.delete("{cup}/rounds/small").status() == 204
+    later = ann.get("{cup}/rounds/big/changeover")
+    expect later.text_at("from") == "semi" and later.text_at("steps.0.piece") == "jug"
+    expect later.int_at("open_clashes") == 0
+  })
+}
+
+test "a competition has at most 30 rounds and 2,000 pieces" with scenarios {
+  with_server(() => {
+    Team { ann, cup, .. } = set_up_team()
+    for i in 2..=31 {
+      reply = ann.post("{cup}/rounds", json.object().put("name", "r{i}").finish())
+      expect reply.status() == if i <= 30 { 201 } else { 409 }
+    }
+
+    more = List.filled_by(1_997, i => "\"h{i}\":\{\"kind\":\"hold\"}").join(",")
+    expect ann.post("{cup}/pieces", "\{\"pieces\":\{{more}}}").text_at("error") == "over_quota"
+  })
+}
+
+type Action = upload | accept | reject | test_route | copy_round | crash
+type Actions = List<Action> where it.size <= 12
+
+// Expects the server to show `model` as the round at `path`, with the same clashes.
+fn expect_same_round(chief: TestClient, path: Str, model: Round) {
+  (kit, plan, open) = (sample_kit(), chief.get(path), chief.get("{path}/clashes"))
+  expect json.decode<Layout>(plan.json_at("placements")) == model.layout
+  for piece, spot in survey(kit, model.layout) {
+    position = json.object().put("x", spot.point.x).put("y", spot.point.y).put("angle", spot.angle)
+    expect plan.json_at("positions.{piece}") == position.finish()
+  }
+
+  for name, route in model.routes {
+    expect (plan.text_at("routes.{name}.status.is") == "tested") == route.is_tested()
+  }
+
+  expect open.int_at("clashes.size") == model.clashes.size
+  for at, clash in model.clashes {
+    shown = json.parse(open.json_at("clashes.{at}"))
+    expect shown.at("piece").text() == clash.piece and shown.at("kind").text() == clash.kind.name
+    expect shown.at("uploaded").at("by").text() == clash.uploaded.by
+    if clash.wanted is some(wanted) { expect shown.at("wanted").decode<Placement>() == wanted }
+    expect shown.at("in_the_way").decode<List<Label>>()
+      == in_the_way(kit, model.layout, clash.piece, clash.wanted)
+  }
+}
+
+// The proofs end at Round's methods. This covers what the routes pass to them, save and reply.
+test "the server keeps the round that Round's methods make" (actions: Actions, seed: u64)
+    with scenarios {
+  set_time_limit(5m)
+  with_server(() => {
+    Team { ann, bo, cup, semi } = set_up_team()
+    (kit, pieces) = (sample_kit(), holds + blocks)
+    expect ann.post("{cup}/pieces", "\{\"pieces\":{json.encode(kit.pieces)}}").status() == 204
+    var rng = random.new(seed), model = Round(), path = copy semi
+    var seen: List<Layout> = [Map()]
+    opening: List<Action> = [:upload, :upload, :test_route]
+    for turn, action in opening + actions {
+      (setter, by) = if turn % 2 == 0 { (ann, "ann") } else { (bo, "bo") }
+      stamp = Stamp { by, at: Moment.epoch() }
+      match action {
+        :upload => {
+          // The tablet starts from any earlier plan.
+          was = seen[rng.below(max(seen.size - 1, 1))]
+          now = random_layout(edit rng, was)
+          changes =
+            Map.of(pieces, piece => (piece, Change { was: was.get(piece), now: now.get(piece) }))
+          receipt = model.upload(kit, changes, "{turn}", stamp)
+          reply = setter.post("{path}/uploads", "\{\"changes\":{json.encode(changes)}}")
+          expect reply.json_at("merged") == json.encode(receipt.merged)
+          expect reply.json_at("withdrawn") == json.encode(receipt.withdrawn)
+          expect reply.int_at("clashes.size") == receipt.clashes.size
+        }
+        :accept | :reject => if not model.clashes.is_empty() {
+          at = rng.below(model.clashes.size)
+          id = copy model.clashes[at].id
+          clash = "{path}/clashes/{ann.get("{path}/clashes").text_at("clashes.{at}.id")}"
+          if action is :accept {
+            reply = ann.post("{clash}/accept", "\{\"remove\":{json.encode(pieces)}}")
+            expect reply.body == json.encode(model.accept(kit, id, pieces, stamp))
+          } else {
+            model.reject(id)
+            expect ann.post("{clash}/reject", "").status() == 204
+          }
+        }
+        :test_route => if rng.choice(survey(kit, model.layout).keys()) is some(piece) {
+          model.set_route(kit, piece, [piece])
+          model.record_test(kit, piece, [piece], model.layout, stamp)
+          own = "\"pieces\":[\"{piece}\"]"
+          expect setter.put("{path}/routes/{piece}", "\{{own}}").status() == 200
+          report = "\{{own},\"placements\":{json.encode(model.layout)}}"
+          expect setter.post("{path}/routes/{piece}/tests", report).status() == 200
+        }
+        :copy_round => {
+          new = json.object().put("name", "r{turn}").put("copy_of", path.cut_last('/').1 else "")
+          expect ann.post("{cup}/rounds", new.finish()).status() == 201
+          model = model.successor()
+          path = "{cup}/rounds/r{turn}"
+        }
+        :crash => {
+          kill()
+          start([])
+        }
+      }
+
+      seen.push(model.layout)
+      expect_same_round(ann, path, model)
+    }
   })
 }
 
