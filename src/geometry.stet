@@ -99,6 +99,8 @@ pub proof fn overlaps_what_it_covers(rectangle: Rectangle, square: Rectangle) {
 
   (dx, dy) = (square.middle.x - rectangle.middle.x, square.middle.y - rectangle.middle.y)
   (sin, cos) = (sine(rectangle.angle), cosine(rectangle.angle))
+
+  // Each rectangle is measured along the other's edges, so both turns are needed.
   is_on_the_circle(rectangle.angle)
   is_on_the_circle((0 - rectangle.angle).floor_mod(360))
   if rectangle.covers(square.middle, 0) {
@@ -122,7 +124,4 @@ proof fn is_within_shadow(x: Int, y: Int, cos: Ratio, sin: Ratio, width: Length,
   prove x * (sin * sin + cos * cos) == across * cos - up * sin
   mul_monotonic(2 * across.abs(), width * one, cos.abs())
   mul_monotonic(2 * up.abs(), height * one, sin.abs())
-  mul_monotonic(one * (one - 2), sin * sin + cos * cos, x.abs())
-  mul_monotonic(cos.abs(), one, width)
-  mul_monotonic(sin.abs(), one, height)
 }

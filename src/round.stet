@@ -282,20 +282,6 @@ fn Round.clashes_for(
         == if held_back.has(other) and not _rest.has(other) { 1 } else { 0 }
     }
 
-    invariant every other, its in held_back {
-      _rest.has(other) or any clash in clashes {
-        clash.piece == other and clash.wanted == its.wanted and clash.uploaded.by == stamp.by
-      }
-    }
-
-    invariant every clash in clashes { @clashes.has(clash) or opened.has(clash) }
-    invariant every clash in clashes {
-      held_back.get(clash.piece) is some(its) and its.wanted == clash.wanted
-    }
-
-    invariant every clash in opened { clashes.has(clash) }
-    invariant opened.size + _rest.size() <= held_back.size
-
     if @clashes.first_where(
       it => it.piece == piece and it.wanted == held.wanted and it.uploaded.by == stamp.by
     ) is some(open) {
