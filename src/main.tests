@@ -4,7 +4,7 @@ import random
 import tasks
 import server/access_test { Customer }
 import server/request_search
-import server/scenarios { Reply, TestClient, anonymous, as_user, kill, start }
+import server/scenarios { Reply, TestClient, anonymous, as_user, kill, start, wait }
 import server/two_worlds
 import ./kit { Label }
 import ./layout { in_the_way, Layout, Placement }
@@ -71,6 +71,19 @@ test "the chief chooses the team, and a setter may leave it" with scenarios {
 
     expect bo.delete("{cup}/setters/bo").status() == 204
     expect bo.get(cup).status() == 404
+  })
+}
+
+test "a team has at most 100 people" with scenarios {
+  set_time_limit(120s)
+  with_server(() => {
+    ann = sign_up("ann")
+    cup = found(ann, "Cup")
+    for i in 2..=101 {
+      wait(10m)  // Sign-ups have a rate limit.
+      _ = sign_up("setter{i}")
+      expect ann.put("{cup}/setters/setter{i}", "").status() == if i <= 100 { 204 } else { 409 }
+    }
   })
 }
 
