@@ -17,6 +17,9 @@
 4. No two pieces need the same hole.
 5. No setter's work is lost in a merge: each change reaches the plan or the chief setter.
 6. Only a competition's team sees or changes its plan, and only its chief settles a clash.
+7. Each placed piece is in the stock, and on a hole that exists.
+8. A hold on a block moves and turns with it.
+9. Accepting a clash takes off only pieces that are in its way, and that the chief named.
 
 ## Other rules
 - Of two changes that clash, the one that's uploaded first is in the plan until the chief decides.
@@ -27,6 +30,8 @@
   A hold takes only its own hole, and its `radius` counts only for reach.
 - An upload that names an unknown piece or hole is refused whole, with 400. So is one that would
   leave too many clashes open, with 409.
+- A change is compared with where its piece is now. So if someone has put the piece back where the
+  tablet last saw it, the change is merged with no clash, even if it's a repeat with no key.
 - A change that's sent again doesn't open a second clash while its first is open.
 - Accepting a clash sets both the mount and the angle that it shows as `wanted`.
 - A test is compared with the plan as it is when the test arrives, whatever happened in between.

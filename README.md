@@ -81,26 +81,57 @@ A body that may name the whole stock has up to 2 MiB, and any other 64 KiB.
 ## What's proved, and what's only tested
 A round's layout is a map from piece to placement, so it can't have a hold in two places.
 
-These are proved of the functions that do the work:
+**Proved of every request that saves something,** including any that's added later:
+- Every saved round is sound, whether it's new, copied or edited. Each piece in its plan or its
+  clashes is in that competition's stock, and is in storage or on a hole that exists. Its routes use
+  only pieces from that stock, and no two pieces in its plan collide.
+- A new or copied round has no tested route. A route is tested after an edit of the wall only if it
+  was before, with the same pieces, and nothing within reach has changed. A series of such edits
+  can't add up to a change.
+- Only its team changes a competition. Only the chief adds or dismisses a setter, closes a clash or
+  deletes a round. The wall, the reach and the pieces' shapes never change.
+
+The last of those is also checked at every save. The first two aren't: they hold of a store that
+began empty and that only this code has written.
+
+**Proved of the functions that do the work:**
+- **Uploads.** Each change is either in the plan, with both setters' edits, or among the open
+  clashes, with what its setter wanted. No other piece moves, no open clash is lost, and the receipt
+  names each piece once. A change is held back only if someone else changed the piece in a way that
+  can't be combined with it, or it has no room. So a tablet that's up to date and drew no collision
+  gets just what it drew. An upload is refused only for a piece or a hole that doesn't exist, a block
+  on a block, or if what it holds back and the open clashes come to over 2,000. It then changes
+  nothing. That a repeat opens no second clash, and that clashes' ids differ, are only tested.
+- **Clashes.** Accepting one makes its change, takes off just the pieces in its way, and closes just
+  that clash. It's refused, and changes nothing, exactly if there's no such clash or the chief didn't
+  name all of those pieces. Rejecting one closes just that clash, and leaves the plan alone.
+- **Tests.** A test is recorded exactly if it lists the route's pieces, those are all on the wall,
+  its placements fit, and everything within reach is the same on the tablet as in the plan. After an
+  upload or an accepted clash, the route stays tested exactly if nothing within reach has changed,
+  and the receipt names the routes that don't. No other edit of a round moves a piece or makes a
+  route tested. Who and what a withdrawal names is only tested.
+- **Positions.** A piece on the wall is at its hole. A hold on a block is at that block's hole, moved
+  and turned with the block, to the nearest millimetre. For reach, a block is the smallest circle of
+  whole millimetres around its corners. Right angles are proved exact. Other angles rest on a table
+  of sines, each of which is tested.
+- **Holes.** Two bolts in one hole always collide. A block collides with a hold in any hole that it
+  covers, and in none that's more than 10 mm beyond an edge. Whether two blocks overlap is only
+  tested.
 - **Changeovers.** Following the steps produces the next round's layout, and no step names a piece
   whose placement is unchanged. A piece is only removed from where it is, and only installed from
-  storage, so it's never in two places. The order is holds off blocks, pieces off the wall, pieces
-  onto the wall, and holds onto blocks.
-- **Tests.** A test is recorded only if everything within reach is the same on the tablet as in the
-  plan. After an upload or an accepted clash, the route stays tested exactly if nothing within reach
-  has changed. No other edit of a round moves a piece or makes a route tested, and a copied round's
-  routes are untested. Working out a piece's position and size on the wall is only tested.
-- **Holes.** Neither an upload nor an accepted clash makes two pieces collide, and two bolts in one
-  hole always count as a collision. Working out what a block covers is only tested.
-- **Merging.** Each change is merged, keeping both setters' edits, or else held back with its piece
-  left where it was. No other piece moves. That a change is held back only for good reason, and
-  then reaches the chief, is only tested.
+  storage, so it's never in two places. Each installation finds its room free. The order is holds
+  off blocks, pieces off the wall, pieces onto the wall, and holds onto blocks. A block's step
+  `carries` just the holds that are on it at that moment. The list starts from the round that the
+  chief names, or else the one before, or else a bare wall.
 - **Privacy.** A handler can read a competition's stock and rounds only for a member of its team.
-  That trusts the server library's sign-in and store.
 
-These are checked at every save: only its team changes a competition, only the chief chooses the
-team, closes a clash or deletes a round, and the wall, the reach and the pieces' shapes never change.
+**Where the proofs stop.** They trust the server library's sign-in and store. They're about calls
+that return, so they don't show that a request ends in time or can't panic, though working out the
+position or the room of a piece in a sound round can't. A request that panics saves nothing.
 
-The rest is tested: the HTTP layer and its role checks, which rounds a changeover compares, what a
-block carries, tablets that race, and crashes and disk faults during an upload. test/largest.stet
-sends the built server the largest requests, each of which takes a fraction of a second.
+**Only tested:** that each handler passes on what was sent and replies with what was worked out, for
+which generated sessions run on both the server and `Round`; that only the chief sees clashes or
+adds a round; that no reply tells an outsider what a team is doing; the limits on competitions,
+teams, rounds and pieces; requests that race; and crashes and disk faults during an upload.
+test/largest.stet sends the built server the largest requests, each of which takes a fraction of a
+second.
