@@ -74,6 +74,19 @@ test "the chief chooses the team, and a setter may leave it" with scenarios {
   })
 }
 
+fn join_as(name: Str) -> Reply {
+  anonymous()
+    .post("/join", json.object().put("name", name).put("password", "chalk bag 7a").finish())
+}
+
+test "an email address isn't taken as a name, since no chief could add it to a team"
+    with scenarios {
+  with_server(() => {
+    refused = join_as("bo@gym.example")
+    expect refused.status() == 400 and refused.text_at("error") == "bad_name"
+  })
+}
+
 test "a team has at most 100 people" with scenarios {
   set_time_limit(120s)
   with_server(() => {
