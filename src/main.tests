@@ -87,6 +87,32 @@ test "an email address isn't taken as a name, since no chief could add it to a t
   })
 }
 
+test "whoever can sign up can be added to a team, and dismissed, by that name" with scenarios {
+  set_time_limit(5m)
+  with_server(() => {
+    ann = sign_up("ann")
+    cup = found(ann, "Cup")
+    punctuation = List
+      .filled_by(95, i => Char(u8(32 + i)))
+      .filter(c => c is not 'a'..='z' | 'A'..='Z' | '0'..='9')
+    for mark in punctuation + "ëİß😀".char_list() {
+      for name in ["{mark}bo", "b{mark}o", "bo{mark}"] {
+        wait(10m)  // Sign-ups have a rate limit.
+        joined = join_as(name)
+        if joined.status() == 400 {
+          expect mark is '/' | '\\' | '@' | ' '
+          continue
+        }
+
+        setter = as_user("bo").with_login(joined)
+        seat = "{cup}/setters/{name.percent_encode()}"
+        expect ann.put(seat, "").status() == 204 and setter.get(cup).status() == 200
+        expect ann.delete(seat).status() == 204 and setter.get(cup).status() == 404
+      }
+    }
+  })
+}
+
 test "a team has at most 100 people" with scenarios {
   set_time_limit(120s)
   with_server(() => {
