@@ -45,4 +45,6 @@
   in storage. The first round's starts from a bare wall.
 - A piece can't be reshaped or deleted once it's in the stock, so a mistake needs a new label.
 - Labels of pieces, rounds and routes have 1 to 32 letters, digits, - or _, and case matters.
+- An account's name can't have an @ after its first character, since nobody checks whose address it
+  is. An older account with such a name can log in, but can't be added to a team.
 - A chief may add any account to the team without asking. Accounts can't be deleted.

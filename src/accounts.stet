@@ -1,4 +1,5 @@
 // Signing up, and logging in and out.
+import error
 import server/http { Anyone, NoLimit, Request, Response, SignedIn }
 import server/members
 import server/verbs { Verbs }
@@ -16,7 +17,17 @@ pub fn add_routes(edit router: http.Router<Text>) {
 
 // server/members limits the rate of these two itself.
 fn join(_: Anyone<NoLimit>, request: Request) -> Response {
-  members.sign_up_by_name(request, database)
+  login = members.login_in(request, "name")
+  members.sign_up_and_log_in(request, login, database, (_, joined) => {
+    member = joined.to_member()
+
+    // A chief can only find an address once it's confirmed, and this service sends no mail.
+    if member.unconfirmed {
+      fail error.bad_request("a name can't look like an email address", code: "bad_name")
+    }
+
+    member.to_response()
+  })
 }
 
 fn log_in(_: Anyone<NoLimit>, request: Request) -> Response {
