@@ -18,6 +18,16 @@ test "a change that's sent again doesn't open a second clash" {
   expect first.merged.is_empty() and round.clashes == first.clashes and round.clashes.size == 1
 }
 
+test "a repeat opens no second clash after someone else has turned the hold" {
+  var round = Round()
+  _ = round.redraw(layout_of([("jug", on_wall(1, 1)), ("crimp", on_wall(2, 2))]))
+  move: Upload = Map.of_pairs([("jug", Change { was: on_wall(1, 1), now: on_wall(2, 2) })])
+  first = round.upload(sample_kit(), move, "2", stamp("cy"))
+  _ = round.redraw(layout_of([("jug", on_wall(1, 1, 90)), ("crimp", on_wall(2, 2))]))
+  expect round.upload(sample_kit(), move, "3", stamp("cy")) == first
+  expect round.clashes == first.clashes and round.clashes.size == 1
+}
+
 test "an upload is refused once 2,000 clashes are open" {
   var round = Round()
   _ = round.bolt_offline("ann", "jug", on_wall(99, 39))
