@@ -1,4 +1,5 @@
 import random
+import ./layout { place }
 import ./merge { Change }
 import ./samples { blocks, holds, layout_of, on_wall, random_layout, sample_kit }
 
@@ -26,6 +27,31 @@ test "a repeat opens no second clash after someone else has turned the hold" {
   _ = round.redraw(layout_of([("jug", on_wall(1, 1, 90)), ("crimp", on_wall(2, 2))]))
   expect round.upload(sample_kit(), move, "3", stamp("cy")) == first
   expect round.clashes == first.clashes and round.clashes.size == 1
+}
+
+// Returns a place in the first few columns, or none for storage.
+fn random_place(edit rng: random.Rng, columns: Int) -> Placement? {
+  if rng.below(5) == 0 { none } else { on_wall(rng.below(columns), 0, 90 * rng.below(2)) }
+}
+
+test "however the plan changes, a change keeps the clash that it got, which has its edits" (
+  seed: u64,
+) {
+  var rng = random.new(seed), round = Round(), got = List<(Change, Clash)>()
+  for turn in 0..100 {
+    var plan = layout_of([("crimp", on_wall(2, 0))])
+    place(edit plan, "jug", random_place(edit rng, 2))
+    _ = round.redraw(plan)
+
+    change = Change { was: random_place(edit rng, 2), now: random_place(edit rng, 3) }
+    upload: Upload = Map.of_pairs([("jug", change)])
+    for clash in round.upload(sample_kit(), upload, "{turn}", stamp("cy")).clashes {
+      expect got.all(((earlier, its)) => earlier != change or its == clash)
+      expect change.now?.mount == change.was?.mount or clash.wanted?.mount == change.now?.mount
+      expect change.now?.angle == change.was?.angle or clash.wanted?.angle == change.now?.angle
+      got.push((change, clash))
+    }
+  }
 }
 
 test "an upload is refused once 2,000 clashes are open" {
