@@ -32,7 +32,8 @@
   leave too many clashes open, with 409.
 - A change is compared with where its piece is now. So if someone has put the piece back where the
   tablet last saw it, the change is merged with no clash, even if it's a repeat with no key.
-- A change that's sent again doesn't open a second clash while its first is open.
+- A change that's sent again doesn't open a second clash while its first is open. Nor does one whose
+  `now` is what an open clash of that setter's already wants.
 - Accepting a clash sets both the mount and the angle that it shows as `wanted`.
 - A test is compared with the plan as it is when the test arrives, whatever happened in between.
   Every piece of the route has to be on the wall. Open clashes don't prevent a test.

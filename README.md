@@ -101,7 +101,8 @@ began empty and that only this code has written.
   can't be combined with it, or it has no room. So a tablet that's up to date and drew no collision
   gets just what it drew. An upload is refused only for a piece or a hole that doesn't exist, a block
   on a block, or if what it holds back and the open clashes come to over 2,000. It then changes
-  nothing. That a repeat opens no second clash, and that clashes' ids differ, are only tested.
+  nothing. A change that's sent again opens no second clash while its first is open, whatever has
+  happened to the plan. That clashes' ids differ is only tested.
 - **Clashes.** Accepting one makes its change, takes off just the pieces in its way, and closes just
   that clash. It's refused, and changes nothing, exactly if there's no such clash or the chief didn't
   name all of those pieces. Rejecting one closes just that clash, and leaves the plan alone.

@@ -263,6 +263,18 @@ test "whatever fails, an acknowledged upload is kept, and a retry opens no secon
   })
 }
 
+test "a change that's sent again gets its clash, even after a restart" with scenarios {
+  with_server(() => {
+    Team { ann, bo, semi, .. } = set_up_team()
+    _ = upload(ann, semi, [("jug", none, on_wall(1, 1, 90)), ("crimp", none, on_wall(2, 2))])
+    first = upload(bo, semi, [("jug", on_wall(1, 1), on_wall(2, 2))])
+    expect first.json_at("clashes.0.wanted") == json.encode(on_wall(2, 2, 90))
+    kill()
+    start([])
+    expect upload(bo, semi, [("jug", on_wall(1, 1), on_wall(2, 2))]).body == first.body
+  })
+}
+
 test "the chief gets clashes over holds and holes, and settles them" with scenarios {
   with_server(() => {
     Team { ann, bo, semi, .. } = set_up_team()

@@ -14,13 +14,19 @@ pub const max_clashes = 2_000
 pub const max_routes = 100
 
 // A setter's change that's waiting for the chief. `wanted` is none if it takes the piece off.
-pub data Clash is Json {
+pub data Clash {
   id: Text,
   kind: ClashKind,
   piece: Label,
   wanted: Placement?,
   uploaded: Stamp,
+
+  // The change as the tablet sent it, by which a repeat is known. Older clashes don't have it.
+  sent: Change? = none,
 }
+
+pub Clash is Json { skip sent }
+pub Clash is store.Row
 
 pub type Routes = Map<Label, Route>
 
@@ -146,8 +152,16 @@ fn Round.replace_layout(edit self, kit: Kit, take layout: Layout, stamp: Stamp) 
 // `merged` and `clashes` name each of an upload's pieces once between them.
 pub data Receipt is Json { merged: List<Label>, clashes: List<Clash>, withdrawn: List<Label> }
 
-// The change is in the plan, or else the plan keeps the piece where it was and `clashes` has what
-// this setter wanted.
+// The clash was opened for this very change, or it asks for just what this setter drew. That
+// doesn't depend on the plan, so it stays true for as long as the clash is open.
+spec fn stands_for(clash: Clash, piece: Label, change: Change, by: Str) -> Bool {
+  clash.piece == piece
+    and clash.uploaded.by == by
+    and (clash.sent == change or clash.wanted == change.now)
+}
+
+// The change is in the plan, or else the plan keeps the piece where it was and a clash stands for
+// it.
 spec fn is_kept(
   piece: Label,
   change: Change,
@@ -160,10 +174,7 @@ spec fn is_kept(
     return not is_disputed(change, was) and now == edited(change, was)
   }
 
-  wanted = if is_disputed(change, was) { change.now } else { edited(change, was) }
-  now == was and any clash in receipt.clashes {
-    clash.piece == piece and clash.wanted == wanted and clash.uploaded.by == by
-  }
+  now == was and any clash in receipt.clashes { stands_for(clash, piece, change, by) }
 }
 
 pub fn Round.upload(edit self, kit: Kit, upload: Upload, upload_id: Str, stamp: Stamp) -> Receipt {
@@ -207,6 +218,15 @@ pub fn Round.upload(edit self, kit: Kit, upload: Upload, upload_id: Str, stamp: 
     every clash in @clashes[(old @clashes).size..] { result.clashes.has(clash) }
   }
 
+  // A new clash has what its setter wanted, and is for a change that no open one stood for.
+  claim every clash in @clashes[(old @clashes).size..] {
+    was = (old @layout).get(clash.piece)
+    upload.get(clash.piece) is some(change)
+      and clash.sent == change
+      and clash.wanted == (if is_disputed(change, was) { change.now } else { edited(change, was) })
+      and every open in old @clashes { not stands_for(open, clash.piece, change, stamp.by) }
+  }
+
   // The receipt names each of the upload's pieces once, and no others.
   claim if succeeds {
     every piece: Label {
@@ -236,24 +256,31 @@ pub fn Round.upload(edit self, kit: Kit, upload: Upload, upload_id: Str, stamp: 
 
   for piece, change in upload { check_fits(kit, piece, change.now, "changes.{piece}") }
   outcome = merge(kit, @layout, upload)
-  (clashes, opened) = @clashes_for(outcome.held_back, upload_id, stamp)
+  (clashes, opened) = @clashes_for(upload, outcome.held_back, upload_id, stamp)
   if @clashes.size + opened.size > max_clashes {
     fail error.conflict("too many clashes are waiting for the chief setter", code: "over_quota")
   }
 
   @clashes.append(opened)
   withdrawn = @replace_layout(kit, outcome.layout, stamp)
-  Receipt {
-    merged: upload.keys().filter(piece => not outcome.held_back.has(piece)),
-    clashes,
-    withdrawn,
+  Receipt { merged: merged_pieces(upload, outcome.held_back), clashes, withdrawn }
+}
+
+fn merged_pieces(upload: Upload, held_back: Map<Label, HeldBack>) -> List<Label> {
+  claim every piece: Label {
+    is_merged = upload.has(piece) and not held_back.has(piece)
+    result.has(piece) == is_merged
+      and result.count(it => it == piece) == if is_merged { 1 } else { 0 }
   }
+
+  upload.keys().filter(piece => not held_back.has(piece))
 }
 
 // Returns a clash for each change that's held back, and then just those that aren't open yet. A
 // tablet that sends the same change again gets the clash that's already open.
 fn Round.clashes_for(
   self,
+  upload: Upload,
   held_back: Map<Label, HeldBack>,
   upload_id: Str,
   stamp: Stamp,
@@ -262,15 +289,20 @@ fn Round.clashes_for(
     result.0.count(it => it.piece == piece) == if held_back.has(piece) { 1 } else { 0 }
   }
 
-  claim every piece, held in held_back {
-    any clash in result.0 {
-      clash.piece == piece and clash.wanted == held.wanted and clash.uploaded.by == stamp.by
-    }
+  claim every piece, _ in held_back {
+    upload.get(piece) is some(change)
+      and any clash in result.0 { stands_for(clash, piece, change, stamp.by) }
   }
 
   claim every clash in result.0 { @clashes.has(clash) or result.1.has(clash) }
   claim every clash in result.1 {
     result.0.has(clash) and held_back.get(clash.piece) is some(held) and held.wanted == clash.wanted
+  }
+
+  claim every clash in result.1 {
+    upload.get(clash.piece) is some(change)
+      and clash.sent == change
+      and every open in @clashes { not stands_for(open, clash.piece, change, stamp.by) }
   }
 
   claim result.1.size <= held_back.size
@@ -282,9 +314,13 @@ fn Round.clashes_for(
         == if held_back.has(other) and not _rest.has(other) { 1 } else { 0 }
     }
 
-    if @clashes.first_where(
-      it => it.piece == piece and it.wanted == held.wanted and it.uploaded.by == stamp.by
-    ) is some(open) {
+    // `held.wanted` won't do for finding a repeat, since it changes with the plan.
+    change = upload[piece]
+    if @clashes.first_where(it => {
+      it.piece == piece
+        and it.uploaded.by == stamp.by
+        and (it.sent == change or it.wanted == change.now)
+    }) is some(open) {
       clashes.push(open)
     } else {
       clash = Clash {
@@ -293,6 +329,7 @@ fn Round.clashes_for(
         piece,
         wanted: held.wanted,
         uploaded: stamp,
+        sent: change,
       }
 
       clashes.push(clash)
