@@ -306,6 +306,18 @@ test "the chief gets clashes over holds and holes, and settles them" with scenar
   })
 }
 
+test "an accept can't list more pieces than a stock can have" with scenarios {
+  with_server(() => {
+    Team { ann, bo, semi, .. } = set_up_team()
+    _ = upload(ann, semi, [("jug", none, on_wall(1, 1))])
+    id = upload(bo, semi, [("crimp", none, on_wall(1, 1))]).text_at("clashes.0.id")
+    (count, status) = each((2_000, 200), (2_001, 400))
+    remove = List.filled_by(count - 1, i => "h{i}") + ["jug"]
+    consent = json.object().put("remove", remove).finish()
+    expect ann.post("{semi}/clashes/{id}/accept", consent).status() == status
+  })
+}
+
 // Reports a test of the route at `path`, whose one piece is the jug.
 fn report_test(tester: TestClient, path: Str, take placements: List<(Label, Placement)>) -> Reply {
   tester.post(
