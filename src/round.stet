@@ -2,7 +2,7 @@
 import error
 import json { Json }
 import server/store
-import ./kit { Kit, Label }
+import ./kit { Kit, Label, max_pieces }
 import ./layout {
   all_fit, fits, in_the_way, is_clear, Layout, misfit, Placement, with_room_made, would_collide,
 }
@@ -356,6 +356,9 @@ pub fn Round.reject(edit self, clash_id: Str) {
   _ = @clashes.remove(@find_clash(clash_id))
 }
 
+// Each piece in a clash's way is looked for in this list, while all other writers wait.
+pub type Removals = List<Label> where it.size <= max_pieces, "can have at most 2,000 pieces"
+
 pub data Settlement is Json { removed: List<Label>, withdrawn: List<Label> }
 
 spec fn is_carried_out(kit: Kit, clash: Clash, was: Layout, now: Layout, removed: [Label]) -> Bool {
@@ -379,7 +382,7 @@ pub fn Round.accept(
   edit self,
   kit: Kit,
   clash_id: Str,
-  may_remove: [Label],
+  may_remove: Removals,
   stamp: Stamp,
 ) -> Settlement {
   claim if is_clear(kit, old @layout) { is_clear(kit, @layout) }
