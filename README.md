@@ -75,8 +75,8 @@ a `hold` clash, and one that needs room that's taken is a `hole` clash. Either w
 while the rest of the upload is merged.
 
 **Limits.** A chief has 100 competitions. Each has 100 people, 30 rounds and 2,000 pieces, and a block
-has 100 holes. A round has 2,000 open clashes, and 100 routes of 100 pieces.
-A body that may name the whole stock has up to 2 MiB, and any other 64 KiB.
+has 100 holes. A round has 2,000 open clashes, and 100 routes of 100 pieces. `remove` lists up to
+2,000 pieces. A body that may name the whole stock has up to 2 MiB, and any other 64 KiB.
 
 ## What's proved, and what's only tested
 A round's layout is a map from piece to placement, so it can't have a hold in two places.

@@ -7,6 +7,7 @@ import ./kit { Label }
 import ./layout { in_the_way, Placement }
 import ./limits
 import ./merge { ClashKind }
+import ./round { Removals }
 import ./route { Stamp }
 import ./state { database }
 
@@ -69,7 +70,7 @@ fn reject(caller: SignedIn<Text>, request: Request, id: Str, name: Str, clash: S
   })
 }
 
-data Consent is Json { remove: List<Label> = [] }
+data Consent is Json { remove: Removals = [] }
 
 fn accept(
   caller: SignedIn<Text>,
