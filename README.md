@@ -104,8 +104,9 @@ began empty and that only this code has written.
   nothing. A change that's sent again opens no second clash while its first is open, whatever has
   happened to the plan. That clashes' ids differ is only tested.
 - **Clashes.** Accepting one makes its change, takes off just the pieces in its way, and closes just
-  that clash. It's refused, and changes nothing, exactly if there's no such clash or the chief didn't
-  name all of those pieces. Rejecting one closes just that clash, and leaves the plan alone.
+  that clash. That replaces any later edit of the same piece. It's refused, and changes nothing,
+  exactly if there's no such clash or the chief didn't name all of the pieces in its way. Rejecting
+  one closes just that clash, and leaves the plan alone.
 - **Tests.** A test is recorded exactly if it lists the route's pieces, those are all on the wall,
   its placements fit, and everything within reach is the same on the tablet as in the plan. After an
   upload or an accepted clash, the route stays tested exactly if nothing within reach has changed,
@@ -115,9 +116,10 @@ began empty and that only this code has written.
   and turned with the block, to the nearest millimetre. For reach, a block is the smallest circle of
   whole millimetres around its corners. Right angles are proved exact. Other angles rest on a table
   of sines, each of which is tested.
-- **Holes.** Two bolts in one hole always collide. A block collides with a hold in any hole that it
-  covers, and in none that's more than 10 mm beyond an edge. Whether two blocks overlap is only
-  tested.
+- **Holes.** Two pieces in the same hole of the wall, or of one block, always collide. A block
+  collides with a hold in any hole of the wall that it covers, and in none that's more than 10 mm
+  beyond an edge. Whether two blocks overlap is only tested. Nothing checks whether holds in
+  different holes overlap, or whether one sits on its block's own bolt.
 - **Changeovers.** Following the steps produces the next round's layout, and no step names a piece
   whose placement is unchanged. A piece is only removed from where it is, and only installed from
   storage, so it's never in two places. Each installation finds its room free. The order is holds
@@ -132,7 +134,7 @@ position or the room of a piece in a sound round can't. A request that panics sa
 
 **Only tested:** that each handler passes on what was sent and replies with what was worked out, for
 which generated sessions run on both the server and `Round`; that only the chief sees clashes or
-adds a round; that no reply tells an outsider what a team is doing; the limits on competitions,
-teams, rounds and pieces; requests that race; and crashes and disk faults during an upload.
-test/largest.stet sends the built server the largest requests, each of which takes a fraction of a
-second.
+adds a round; that no reply tells an outsider what a team is doing; that whoever signs up can be
+added to a team; the limits on competitions, teams, rounds and pieces; requests that race; and
+crashes and disk faults during an upload. test/largest.stet sends the built server the largest
+requests, each of which takes a fraction of a second.
