@@ -1,31 +1,11 @@
 # Notes
 
 ## Open questions about the spec
-- **What is "within reach"?** Taken as one distance for the whole competition, from the edge of any
-  piece of a route to the edge of the other piece. A block counts as the circle around its corners,
-  so in doubt a test is withdrawn.
-- **Does a test come back when an edit is undone?** Taken as no: someone has to test the route again.
-- **What happens to the holds on a block that's taken off the wall?** They stay bolted to it, and
-  come back with it. That goes for a hold that another tablet adds meanwhile, too.
-- **What shape is the wall?** Taken as one flat grid of holes. Blocks are rectangles, and don't stack.
-- **Who is the chief setter?** Whoever created the competition. The role can't be handed over.
-- **Who may sign up, and how much may they store?** Anyone, with no limit on bytes. One account,
-  within its quotas, can fill a 1 GB server in under a minute, and then every team's writes get 507.
-  If strangers can reach the service, it needs invitations or a quota.
 - **May accepting a clash undo a later edit of the same piece?** Taken as yes: the piece goes to the
   mount and the angle in `wanted`, even if someone moved or turned it after the chief looked. The
   accept could instead name the `current` that the chief saw, and be refused if that has changed.
-- **Is it a clash when one setter moves a hold and another turns it?** Taken as no, so the hold gets
-  both edits, and may end up as neither drew it. The angle is relative to the new mount, so 45° on
-  the wall becomes 135° on a block that's turned by 90°.
 - **Should routes' lists be merged too?** Taken as no: the last one sent wins, with no clash. So a
   stale tablet can replace a newer list, which loses its test, or bring back a deleted route.
-- **Should a repeat with no idempotency key be recognised?** Only while its clash is open. Otherwise
-  it's a new change, so it can redo an edit that someone undid, or reopen a rejected clash.
-- **Which holes are the same hole?** Only the same hole of the wall, or of one block. So a hold may
-  go in a hole at a block's middle, where the block's own bolt is, and two holds may meet at the
-  edges of touching blocks. Large holds may overlap, since `radius` counts only for reach. The chief
-  gets no clash for any of those.
 
 ## Rules that must always hold
 1. One physical hold is never in two places in the same round, nor partway through a changeover.
@@ -37,20 +17,36 @@
 7. Each placed piece is in the stock, and on a hole that exists.
 8. A hold on a block moves and turns with it.
 9. Accepting a clash takes off only pieces that are in its way, and that the chief named.
+10. With a join code set, nobody gets an account without it.
 
 ## Other rules
+- The wall is one flat grid of holes. Blocks are rectangles, and don't stack.
+- Holds stay bolted to a block that's taken off the wall, and come back with it. That goes for a
+  hold that another tablet adds meanwhile, too.
+- If one setter moves a hold and another turns it, it gets both edits, and may end up as neither
+  drew it. The angle is relative to the new mount, so 45° on the wall becomes 135° on a block that's
+  turned by 90°.
 - Of two changes that clash, the one that's uploaded first is in the plan until the chief decides.
   If both are in one upload, both are held back.
 - A change that needs the hole of a piece that was held back is held back too.
 - If a block's move is held back, holds that the same upload bolts to it are still merged.
 - A block takes every hole under it or at its edge. Blocks may touch, and may overhang the wall.
+- Two holds clash only over the same hole of the wall, or of one block. So a hold may go in a hole
+  at a block's middle, where the block's own bolt is, and two holds may meet at the edges of
+  touching blocks. Large holds may overlap, since `radius` counts only for reach.
 - An upload that names an unknown piece or hole is refused whole, with 400. So is one that would
   leave too many clashes open, with 409.
 - A change is compared with where its piece is now. So if someone has put the piece back where the
   tablet last saw it, the change is merged with no clash, even if it's a repeat with no key.
 - A change that's sent again doesn't open a second clash while its first is open. Nor does one whose
   `now` is what an open clash of that setter's already wants.
+- A repeat with no idempotency key is recognised only while its clash is open. Otherwise it's a new
+  change, so it can reopen a rejected clash.
 - A clash stays open until the chief settles it, even if its change has since been merged.
+- Reach is one distance for the whole competition, from the edge of any piece of a route to the edge
+  of the other piece. A block counts as the circle around its corners, so in doubt a test is
+  withdrawn.
+- A withdrawn test doesn't come back when the edit is undone. Someone has to test the route again.
 - A test is compared with the plan as it is when the test arrives, whatever happened in between.
   Every piece of the route has to be on the wall. Open clashes don't prevent a test.
 - A withdrawn test shows the first edit that disturbed it. It names up to 20 pieces, and counts the
@@ -62,8 +58,11 @@
   in storage. The first round's starts from a bare wall.
 - A piece can't be reshaped or deleted once it's in the stock, so a mistake needs a new label.
 - Labels of pieces, rounds and routes have 1 to 32 letters, digits, - or _, and case matters.
+- If `JOIN_CODE` is set and not empty, a sign-up needs exactly that text in `code`, or gets 403
+  `bad_code`. Logging in never needs it. There's no quota on bytes.
 - An account's name can't have an @ after its first character, since nobody checks whose address it
   is. An older account with such a name can log in, but can't be added to a team.
+- Whoever creates a competition is its chief setter, and can't hand the role over.
 - A chief may add any account to the team without asking. Accounts can't be deleted.
 - Once any chief dismisses a setter, a retry of that setter's earlier writes gets 409 `already_done`,
   in every competition. Deleting a competition doesn't do that, so a retry still gets its first reply.
