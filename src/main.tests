@@ -407,6 +407,53 @@ test "when a test races with a nearby edit, the route doesn't end up tested" wit
   })
 }
 
+// Ann is the chief, Bo and Cy are setters, and `round` is the path of an empty round.
+data Crew { ann: TestClient, bo: TestClient, cy: TestClient, round: Text }
+
+// The wall has a hole every 200 mm. The stock is the holds a, b and c, and a box with two holes.
+fn set_up_crew() -> Crew {
+  ann = sign_up("ann")
+  new = `{"name":"Cup","wall":{"columns":100,"rows":23,"spacing":200},"reach":2000}`
+  cup = "/competitions/{ann.post("/competitions", new).text_at("id")}"
+  pieces = `{"pieces":{"a":{"kind":"hold","radius":50},"b":{"kind":"hold","radius":50},`
+    + `"c":{"kind":"hold","radius":50},"box":{"kind":"block","width":800,"height":600,`
+    + `"holes":[{"x":200,"y":0},{"x":-200,"y":0}]}}}`
+  expect ann.post("{cup}/pieces", pieces).status() == 204
+  expect ann.post("{cup}/rounds", `{"name":"semi"}`).status() == 201
+  Crew { ann, bo: hire(ann, cup, "bo"), cy: hire(ann, cup, "cy"), round: "{cup}/rounds/semi" }
+}
+
+// Returns the body of an accept by a chief who saw the clash's piece at `current`.
+fn accepting(current: Placement?, remove: [Label] = []) -> Text {
+  "\{\"current\":{json.encode(current)},\"remove\":{json.encode(remove)}}"
+}
+
+fn is_refused(reply: Reply, status: Int, code: Str) -> Bool {
+  reply.status() == status and reply.text_at("error") == code
+}
+
+test "accepting a clash doesn't wipe an edit that the chief never saw" with scenarios {
+  with_server(() => {
+    Crew { ann, bo, cy, round } = set_up_crew()
+    _ = upload(ann, round, [("a", none, on_wall(10, 10))])
+    _ = upload(cy, round, [("a", on_wall(10, 10), on_wall(12, 10))])
+    expect upload(bo, round, [("a", on_wall(10, 10), on_wall(14, 10))]).text_at("clashes.0.kind")
+      == "hold"
+    accept = "{round}/clashes/{ann.get("{round}/clashes").text_at("clashes.0.id")}/accept"
+    _ = upload(cy, round, [("a", on_wall(12, 10), on_wall(12, 10, 30))])
+
+    for stale in [`{}`, accepting(none), accepting(on_wall(12, 10))] {
+      expect is_refused(ann.post(accept, stale), 409, "piece_changed")
+      plan = ann.get(round)
+      expect plan.json_at("placements.a") == json.encode(on_wall(12, 10, 30))
+      expect plan.int_at("open_clashes") == 1
+    }
+
+    expect ann.post(accept, accepting(on_wall(12, 10, 30))).status() == 200
+    expect ann.get(round).json_at("placements.a") == json.encode(on_wall(14, 10))
+  })
+}
+
 test "the chief gets the steps from one round's wall to the next" with scenarios {
   with_server(() => {
     Team { ann, bo, cup, semi } = set_up_team()
