@@ -70,7 +70,8 @@ fn reject(caller: SignedIn<Text>, request: Request, id: Str, name: Str, clash: S
   })
 }
 
-data Consent is Json { remove: Removals = [] }
+// `current` is the piece's placement as the chief saw it in the list.
+data Consent is Json { current: Placement?, remove: Removals = [] }
 
 fn accept(
   caller: SignedIn<Text>,
@@ -86,7 +87,7 @@ fn accept(
     settlement = viewer.edit_round(
       edit state,
       name,
-      (round, kit) => round.accept(kit, clash, consent.remove, access.stamp(tx)),
+      (round, kit) => round.accept(kit, clash, consent.current, consent.remove, access.stamp(tx)),
     )
     http.json_of(200, settlement)
   })

@@ -333,7 +333,8 @@ test "when an accept races with a reject, the clash is settled once" with scenar
     id = upload(bo, semi, [("jug", none, on_wall(2, 2))]).text_at("clashes.0.id")
     statuses = simulate(only: [], () => tasks.map_index(2, i => {
       verb = if i == 0 { "accept" } else { "reject" }
-      ann.post("{semi}/clashes/{id}/{verb}", if i == 0 { `{}` } else { "" }).status()
+      ann.post("{semi}/clashes/{id}/{verb}", if i == 0 { accepting(on_wall(1, 1)) } else { "" })
+        .status()
     }))
 
     column = ann.get(semi).int_at("placements.jug.mount.column")
@@ -576,8 +577,9 @@ test "the server keeps the round that Round's methods make" (actions: Actions, s
           id = copy model.clashes[at].id
           clash = "{path}/clashes/{ann.get("{path}/clashes").text_at("clashes.{at}.id")}"
           if action is :accept {
-            reply = ann.post("{clash}/accept", "\{\"remove\":{json.encode(pieces)}}")
-            expect reply.body == json.encode(model.accept(kit, id, pieces, stamp))
+            current: Placement? = model.layout.get(model.clashes[at].piece)
+            reply = ann.post("{clash}/accept", accepting(current, pieces))
+            expect reply.body == json.encode(model.accept(kit, id, current, pieces, stamp))
           } else {
             model.reject(id)
             expect ann.post("{clash}/reject", "").status() == 204

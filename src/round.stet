@@ -377,11 +377,13 @@ spec fn is_carried_out(kit: Kit, clash: Clash, was: Layout, now: Layout, removed
 }
 
 // Closes a clash by making its change, and puts the pieces that are in the way into storage. The
-// plan may have changed since the chief looked, so those have to be among `may_remove`.
+// plan may have changed since the chief looked, so the clash's piece has to be as it was `seen`,
+// and those in its way have to be among `may_remove`.
 pub fn Round.accept(
   edit self,
   kit: Kit,
   clash_id: Str,
+  seen: Placement?,
   may_remove: Removals,
   stamp: Stamp,
 ) -> Settlement {
@@ -413,11 +415,14 @@ pub fn Round.accept(
       and is_carried_out(kit, (old @clashes)[at], old @layout, @layout, result.removed)
   }
 
-  // The chief never loses a piece from the plan without having named it.
-  claim every other, its in old @layout {
-    @layout.get(other) == its
-      or may_remove.has(other)
-      or any clash in old @clashes { clash.id == clash_id and clash.piece == other }
+  // Nothing is replaced unless the chief named it: the placement that they saw, or a piece to
+  // remove.
+  claim every piece: Label {
+    (was, now) = ((old @layout).get(piece), @layout.get(piece))
+    now == was
+      or (now is none and may_remove.has(piece))
+      or (was == seen
+        and any clash in old @clashes { clash.id == clash_id and clash.piece == piece })
   }
 
   position = @find_clash(clash_id)

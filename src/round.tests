@@ -79,7 +79,7 @@ test "accepting a clash over a hold moves it" {
   var round = Round()
   _ = round.bolt_offline("ann", "jug", on_wall(1, 1))
   clash = round.bolt_offline("bo", "jug", on_wall(2, 2)).clashes[0]
-  expect round.accept(sample_kit(), clash.id, [], stamp("ann")).removed.is_empty()
+  expect round.accept(sample_kit(), clash.id, on_wall(1, 1), [], stamp("ann")).removed.is_empty()
   expect round.layout == layout_of([("jug", on_wall(2, 2))]) and round.clashes.is_empty()
 }
 
@@ -89,14 +89,14 @@ test "accepting a clash over a hole removes only pieces that the chief named and
   clash = round.bolt_offline("bo", "box", on_wall(10, 10)).clashes[0]
   _ = round.bolt_offline("ann", "crimp", on_wall(11, 10))
   _ = round.bolt_offline("ann", "pinch", on_wall(30, 10))
-  expect round.accept(sample_kit(), clash.id, ["jug"], stamp("ann")) fails error.Error {
+  expect round.accept(sample_kit(), clash.id, none, ["jug"], stamp("ann")) fails error.Error {
     status: 409,
     ..,
   }
 
   expect round.layout.size == 3 and round.clashes == [clash]
 
-  expect round.accept(sample_kit(), clash.id, ["jug", "crimp", "pinch"], stamp("ann")).removed
+  expect round.accept(sample_kit(), clash.id, none, ["jug", "crimp", "pinch"], stamp("ann")).removed
     == ["crimp", "jug"]
   expect round.layout == layout_of([("box", on_wall(10, 10)), ("pinch", on_wall(30, 10))])
 }
@@ -134,7 +134,7 @@ test "a change that's held back disturbs a test only once it's accepted" {
   var round = tested_round()
   receipt = round.bolt_offline("bo", "crimp", on_wall(10, 10))
   expect round.routes["red"].is_tested()
-  expect round.accept(sample_kit(), receipt.clashes[0].id, ["jug"], stamp("ann")).withdrawn
+  expect round.accept(sample_kit(), receipt.clashes[0].id, none, ["jug"], stamp("ann")).withdrawn
     == ["red"]
 }
 
