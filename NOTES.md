@@ -1,9 +1,8 @@
 # Notes
 
 ## Open questions about the spec
-- **May accepting a clash undo a later edit of the same piece?** Taken as yes: the piece goes to the
-  mount and the angle in `wanted`, even if someone moved or turned it after the chief looked. The
-  accept could instead name the `current` that the chief saw, and be refused if that has changed.
+- **Should `remove` name placements too?** Taken as no: it names pieces. So one that's listed and is
+  still in the way goes into storage, even if someone turned it after the chief looked.
 - **Should routes' lists be merged too?** Taken as no: the last one sent wins, with no clash. So a
   stale tablet can replace a newer list, which loses its test, or bring back a deleted route.
 
@@ -16,7 +15,8 @@
 6. Only a competition's team sees or changes its plan, and only its chief settles a clash.
 7. Each placed piece is in the stock, and on a hole that exists.
 8. A hold on a block moves and turns with it.
-9. Accepting a clash takes off only pieces that are in its way, and that the chief named.
+9. Accepting a clash replaces only the placement that the chief named. It takes off only pieces that
+   are in its way, and that the chief named.
 10. With a join code set, nobody gets an account without it.
 
 ## Other rules

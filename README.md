@@ -63,7 +63,7 @@ Below, C is `/competitions/:id` and R is `C/rounds/:name`. An error has `error`,
 | `PUT`, `DELETE R/routes/:route` | team | Sets a route's `pieces`, or deletes it |
 | `POST R/routes/:route/tests` | team | Records a test of `pieces` among `placements`, or says with a 409 what differs in the plan |
 | `GET R/clashes?skip=` | chief | Lists 100 open clashes, each with what's `wanted`, `current` and `in_the_way` |
-| `POST R/clashes/:clash/accept` | chief | Makes the change. `remove` has to list the pieces in its way, which go into storage |
+| `POST R/clashes/:clash/accept` | chief | Makes the change. `current` has to be the piece's placement, as in the list, or it's 409 `piece_changed`. Then `remove` has to list the pieces in its way, which go into storage |
 | `POST R/clashes/:clash/reject` | chief | Leaves the plan as it is |
 | `GET R/changeover?from=` | chief | Lists the `steps` that lead to R from the round before, or from the one named |
 
@@ -104,9 +104,9 @@ began empty and that only this code has written.
   nothing. A change that's sent again opens no second clash while its first is open, whatever has
   happened to the plan. That clashes' ids differ is only tested.
 - **Clashes.** Accepting one makes its change, takes off just the pieces in its way, and closes just
-  that clash. That replaces any later edit of the same piece. It's refused, and changes nothing,
-  exactly if there's no such clash or the chief didn't name all of the pieces in its way. Rejecting
-  one closes just that clash, and leaves the plan alone.
+  that clash. It's refused, and changes nothing, exactly if there's no such clash, its piece isn't
+  placed as the chief said, or they didn't name all of the pieces in its way. Rejecting one closes
+  just that clash, and leaves the plan alone.
 - **Tests.** A test is recorded exactly if it lists the route's pieces, those are all on the wall,
   its placements fit, and everything within reach is the same on the tablet as in the plan. After an
   upload or an accepted clash, the route stays tested exactly if nothing within reach has changed,

@@ -455,6 +455,39 @@ test "accepting a clash doesn't wipe an edit that the chief never saw" with scen
   })
 }
 
+test "an accept's current is checked before its remove, and may be storage" with scenarios {
+  with_server(() => {
+    Crew { ann, bo, cy, round } = set_up_crew()
+    _ = upload(cy, round, [("a", none, on_wall(10, 10)), ("b", none, on_wall(12, 10))])
+    id = upload(bo, round, [("a", on_wall(10, 10), on_wall(12, 10))]).text_at("clashes.0.id")
+    accept = "{round}/clashes/{id}/accept"
+    _ = upload(cy, round, [("a", on_wall(10, 10), none)])
+
+    expect is_refused(ann.post(accept, accepting(on_wall(10, 10))), 409, "piece_changed")
+    expect is_refused(ann.post(accept, accepting(on_wall(10, 10), ["b"])), 409, "piece_changed")
+    expect is_refused(ann.post(accept, accepting(none)), 409, "in_the_way")
+    expect ann.post(accept, accepting(none, ["b"])).json_at("removed") == `["b"]`
+  })
+}
+
+test "when an accept races with a turn of its piece, the turn isn't lost" with scenarios {
+  with_server(() => {
+    Crew { ann, bo, cy, round } = set_up_crew()
+    _ = upload(cy, round, [("a", none, on_wall(12, 10))])
+    id = upload(bo, round, [("a", none, on_wall(14, 10))]).text_at("clashes.0.id")
+    replies = simulate(only: [], () => tasks.map_index(2, i => {
+      if i == 0 {
+        return ann.post("{round}/clashes/{id}/accept", accepting(on_wall(12, 10)))
+      }
+
+      upload(cy, round, [("a", on_wall(12, 10), on_wall(12, 10, 30))])
+    }))
+
+    column = if is_refused(replies[0], 409, "piece_changed") { 12 } else { 14 }
+    expect ann.get(round).json_at("placements.a") == json.encode(on_wall(column, 10, 30))
+  })
+}
+
 test "the chief gets the steps from one round's wall to the next" with scenarios {
   with_server(() => {
     Team { ann, bo, cup, semi } = set_up_team()
@@ -668,6 +701,12 @@ fn set_up_customer(name: Str) -> Customer {
   expect upload(setter, round, [(name, none, on_wall(20, 9))]).status() == 200
   expect setter.put("{round}/routes/{name}-red", `{"pieces":["jug"]}`).status() == 200
   expect report_test(setter, "{round}/routes/{name}-red", [("jug", on_wall(1, 1))]).status() == 200
+
+  // An accept only works once, so it comes last.
+  expect upload(setter, round, [("crimp", none, on_wall(50, 9))]).status() == 200
+  id = upload(setter, round, [("crimp", none, on_wall(60, 9))]).text_at("clashes.0.id")
+  consent = accepting(on_wall(50, 9), ["sloper"])
+  expect chief.post("{round}/clashes/{id}/accept", consent).status() == 200
 
   Customer {
     people: [chief, setter],

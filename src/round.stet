@@ -399,9 +399,11 @@ pub fn Round.accept(
     kit.reach,
   )
 
-  // It's refused only if there's no such clash, or the chief didn't name a piece that's in the way.
+  // It's refused only if there's no such clash, its piece isn't as the chief saw it, or they didn't
+  // name a piece that's in the way.
   claim succeeds
     == ((old @clashes).first_where(it => it.id == clash_id) is some(clash)
+      and (old @layout).get(clash.piece) == seen
       and every other, its in old @layout {
         if would_collide(kit, clash.piece, clash.wanted, other, its) { may_remove.has(other) }
       })
@@ -427,6 +429,10 @@ pub fn Round.accept(
 
   position = @find_clash(clash_id)
   Clash { piece, wanted, .. } = @clashes[position]
+  if @layout.get(piece) != seen {
+    fail error.conflict("the piece isn't where current says", code: "piece_changed")
+  }
+
   removed = in_the_way(kit, @layout, piece, wanted)
   if removed.first_where(other => not may_remove.has(other)) is some(other) {
     refusal = error.conflict("is in the way, and isn't listed in remove", code: "in_the_way")

@@ -135,9 +135,11 @@ fn main() {
 
   _ = send(api, "GET", "{semi}/clashes", what: "list clashes")
   last_page = send(api, "GET", "{semi}/clashes?skip={pieces - route_size - 1}")
-  clash = last_page.at("clashes").item(0).at("id").text()
+  last = last_page.at("clashes").item(0)
+  (clash, current) = (last.at("id").text(), last.at("current").json())
   check_size(send(api, "GET", "{final}/changeover", what: "list a changeover"), "steps", 2 * pieces)
-  consent = "\{\"remove\":{json.encode(List.filled_by(pieces, i => label(i)))}}"
+  remove = json.encode(List.filled_by(pieces, i => label(i)))
+  consent = "\{\"current\":{current},\"remove\":{remove}}"
   check_size(
     send(api, "POST", "{semi}/clashes/{clash}/accept", consent, "accept a clash"),
     "removed",
