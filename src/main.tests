@@ -488,6 +488,73 @@ test "when an accept races with a turn of its piece, the turn isn't lost" with s
   })
 }
 
+// Sets the route red, from a tablet that last saw it as `was`. None leaves that field out.
+fn set_red(setter: TestClient, round: Str, pieces: [Label], was: List<Label>? = none) -> Reply {
+  var body = json.object().put("pieces", pieces)
+  if was is some(seen) { body = body.put("was", seen) }
+  setter.put("{round}/routes/red", body.finish())
+}
+
+// Reports a test of the route red, just as it is in the plan.
+fn test_red(tester: TestClient, round: Str) {
+  plan = tester.get(round)
+  (pieces, placements) = (plan.json_at("routes.red.pieces"), plan.json_at("placements"))
+  report = "\{\"pieces\":{pieces},\"placements\":{placements}}"
+  expect tester.post("{round}/routes/red/tests", report).status() == 200
+}
+
+test "a stale tablet doesn't replace a route's list, or lose its test" with scenarios {
+  with_server(() => {
+    Crew { bo, cy, round, .. } = set_up_crew()
+    _ = upload(bo, round, [
+      ("a", none, on_wall(10, 10)),
+      ("b", none, on_wall(12, 10)),
+      ("c", none, on_wall(14, 10)),
+    ])
+    expect set_red(bo, round, ["a"]).status() == 200
+    expect set_red(bo, round, ["a", "b"], was: ["a"]).status() == 200
+    test_red(bo, round)
+    tested = bo.get(round).json_at("routes.red")
+    expect tested.starts_with(`{"pieces":["a","b"],"status":{"is":"tested"`)
+
+    expect is_refused(set_red(cy, round, ["a", "c"]), 409, "route_changed")
+    expect is_refused(set_red(cy, round, ["a", "c"], was: ["a"]), 409, "route_changed")
+    expect is_refused(set_red(cy, round, ["a", "c"], was: ["b", "a"]), 409, "route_changed")
+    expect bo.get(round).json_at("routes.red") == tested
+    expect set_red(cy, round, ["a", "b"], was: ["a"]).status() == 200
+    expect bo.get(round).json_at("routes.red") == tested
+
+    expect set_red(cy, round, ["a", "b", "c"], was: ["a", "b"]).status() == 200
+    expect bo.get(round).json_at("routes.red")
+      == `{"pieces":["a","b","c"],"status":{"is":"untested"}}`
+  })
+}
+
+test "a stale tablet doesn't bring back a deleted route" with scenarios {
+  with_server(() => {
+    Crew { bo, cy, round, .. } = set_up_crew()
+    expect set_red(bo, round, ["a"]).status() == 200
+    expect bo.delete("{round}/routes/red").status() == 204
+    expect is_refused(set_red(cy, round, ["a", "c"], was: ["a"]), 409, "route_changed")
+    expect bo.get(round).json_at("routes") == `{}`
+    expect set_red(cy, round, ["a", "c"]).status() == 200
+  })
+}
+
+test "when two tablets set one route at once, the one that loses is told" with scenarios {
+  with_server(() => {
+    Crew { bo, cy, round, .. } = set_up_crew()
+    lists: List<List<Label>> = [["a", "b"], ["a", "c"]]
+    replies = simulate(only: [], () => tasks.map_index(2, i => {
+      set_red(if i == 0 { bo } else { cy }, round, lists[i])
+    }))
+
+    winner = if bo.get(round).json_at("routes.red.pieces") == json.encode(lists[0]) { 0 } else { 1 }
+    expect replies[winner].status() == 200
+    expect is_refused(replies[1 - winner], 409, "route_changed")
+  })
+}
+
 test "the chief gets the steps from one round's wall to the next" with scenarios {
   with_server(() => {
     Team { ann, bo, cup, semi } = set_up_team()
