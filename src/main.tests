@@ -385,7 +385,7 @@ test "a test from a tablet that's out of date counts only if the route's surroun
     expect bo.get(semi).text_at("routes.red.status.is") == "untested"
     expect report_test(bo, red, [jug, crimp]).text_at("status.is") == "tested"
 
-    _ = ann.put(red, `{"pieces":["jug","crimp"]}`)
+    _ = ann.put(red, `{"pieces":["jug","crimp"],"was":["jug"]}`)
     expect report_test(bo, red, [jug, crimp]).text_at("error") == "route_differs"
   })
 }
@@ -686,7 +686,7 @@ test "the server keeps the round that Round's methods make" (actions: Actions, s
           }
         }
         :test_route => if rng.choice(survey(kit, model.layout).keys()) is some(piece) {
-          model.set_route(kit, piece, [piece])
+          model.set_route(kit, piece, [piece], seen: none)
           model.record_test(kit, piece, [piece], model.layout, stamp)
           own = "\"pieces\":[\"{piece}\"]"
           expect setter.put("{path}/routes/{piece}", "\{{own}}").status() == 200

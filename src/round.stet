@@ -38,6 +38,9 @@ pub type Round {
   // These each claim that they withdraw the tests that they disturb.
   claim every method except [upload, accept, replace_layout] { identical(@layout, old @layout) }
   claim every method except [upload, accept, reject] { @clashes == old @clashes }
+  claim every method except [set_route, remove_route] {
+    every name: Label { @routes.get(name)?.pieces == (old @routes).get(name)?.pieces }
+  }
   claim every method except [record_test] {
     every name, route in @routes {
       if route.is_tested() {
@@ -446,9 +449,17 @@ pub fn Round.accept(
 
 fn Round.find_clash(self, id: Str) -> Int { error.found(@clashes.find_where(it => it.id == id)) }
 
-// A route whose pieces change is a new climb, so it's untested.
-pub fn Round.set_route(edit self, kit: Kit, name: Label, pieces: Pieces) {
+// A route whose pieces change is a new climb, so it's untested. `seen` is the list that the tablet
+// last saw, or none if it saw no such route.
+pub fn Round.set_route(edit self, kit: Kit, name: Label, pieces: Pieces, seen: List<Label>?) {
   claim if (old self).is_sound(kit) { @is_sound(kit) }
+
+  // No list or test is replaced, and no deleted route comes back, unless the setter saw it so.
+  claim every other: Label {
+    was = (old @routes).get(other)
+    @routes.get(other) == was or (other == name and was?.pieces == seen)
+  }
+
   claim succeeds
     == (pieces.all(piece => kit.pieces.has(piece))
       and ((old @routes).has(name) or (old @routes).size < max_routes))

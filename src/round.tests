@@ -105,7 +105,7 @@ test "accepting a clash over a hole removes only pieces that the chief named and
 fn tested_round() -> Round {
   var round = Round()
   _ = round.bolt_offline("ann", "jug", on_wall(10, 10))
-  round.set_route(sample_kit(), "red", ["jug"])
+  round.set_route(sample_kit(), "red", ["jug"], seen: none)
   round.record_test(sample_kit(), "red", ["jug"], round.layout, stamp("cy"))
   round
 }
@@ -141,17 +141,20 @@ test "a change that's held back disturbs a test only once it's accepted" {
 test "a test doesn't pass to other pieces, or to another round" {
   var round = tested_round()
   expect not round.successor().routes["red"].is_tested()
-  round.set_route(sample_kit(), "red", ["jug"])
+  round.set_route(sample_kit(), "red", ["jug"], seen: ["jug"])
   expect round.routes["red"].is_tested()
-  round.set_route(sample_kit(), "red", ["jug", "crimp"])
+  round.set_route(sample_kit(), "red", ["jug", "crimp"], seen: ["jug"])
   expect round.routes["red"].status == :untested
 }
 
 test "a round has at most 100 routes" {
   var round = Round()
-  for i in 0..100 { round.set_route(sample_kit(), "r{i}", ["jug"]) }
-  round.set_route(sample_kit(), "r0", ["crimp"])
-  expect round.set_route(sample_kit(), "extra", ["jug"]) fails error.Error { status: 409, .. }
+  for i in 0..100 { round.set_route(sample_kit(), "r{i}", ["jug"], seen: none) }
+  round.set_route(sample_kit(), "r0", ["crimp"], seen: ["jug"])
+  expect round.set_route(sample_kit(), "extra", ["jug"], seen: none) fails error.Error {
+    status: 409,
+    ..,
+  }
 }
 
 test "however the wall is edited, a tested route is as it was at its test" (seed: u64) {
@@ -162,7 +165,7 @@ test "however the wall is edited, a tested route is as it was at its test" (seed
   var own = tested.keys()
   own.truncate(2)
   if own.is_empty() { return }
-  round.set_route(kit, "red", own)
+  round.set_route(kit, "red", own, seen: none)
   round.record_test(kit, "red", own, round.layout, stamp("cy"))
 
   // The model measures in floats, and always compares with the wall at the test.

@@ -23,7 +23,8 @@ pub fn view_of(route: Route) -> RouteView {
   RouteView { pieces: route.pieces, status: route.status }
 }
 
-data NewRoute is Json { pieces: Pieces }
+// `was` is the list that the tablet last saw.
+data NewRoute is Json { pieces: Pieces, was: List<Label>? }
 
 fn set(
   caller: SignedIn<Text>,
@@ -35,7 +36,7 @@ fn set(
 ) -> Response {
   database.write(request, caller, (state, tx) => {
     view = access.writer_for(state, tx, id).edit_round(edit state, name, (round, kit) => {
-      round.set_route(kit, route, new.pieces)
+      round.set_route(kit, route, new.pieces, new.was)
       view_of(round.routes[route])
     })
 
