@@ -3,8 +3,6 @@
 ## Open questions about the spec
 - **Should `remove` name placements too?** Taken as no: it names pieces. So one that's listed and is
   still in the way goes into storage, even if someone turned it after the chief looked.
-- **Should routes' lists be merged too?** Taken as no: the last one sent wins, with no clash. So a
-  stale tablet can replace a newer list, which loses its test, or bring back a deleted route.
 
 ## Rules that must always hold
 1. One physical hold is never in two places in the same round, nor partway through a changeover.
@@ -17,7 +15,8 @@
 8. A hold on a block moves and turns with it.
 9. Accepting a clash replaces only the placement that the chief named. It takes off only pieces that
    are in its way, and that the chief named.
-10. With a join code set, nobody gets an account without it.
+10. Setting a route replaces only the list that its caller named.
+11. With a join code set, nobody gets an account without it.
 
 ## Other rules
 - The wall is one flat grid of holes. Blocks are rectangles, and don't stack.
@@ -53,6 +52,8 @@
   rest in `more_pieces`.
 - Any change to a route's list of pieces, even to its order, makes it untested. Routes may share
   pieces.
+- Setting a route gets its 400s first, then `route_changed`, then `over_quota`. An empty `was` matches
+  no route, not even a missing one. Deleting a route needs no `was`, so a stale tablet can do that.
 - A copied round has its source's placements and routes, but not its tests or clashes.
 - A changeover removes and installs a piece that's only turned. It includes work on blocks that are
   in storage. The first round's starts from a bare wall.

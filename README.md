@@ -60,7 +60,7 @@ Below, C is `/competitions/:id` and R is `C/rounds/:name`. An error has `error`,
 | `POST C/rounds`, `DELETE R` | chief | Adds a round after the others, or deletes one |
 | `GET R` | team | Shows the `placements`, the `positions` that they lead to, and the `routes` |
 | `POST R/uploads` | team | Merges `changes`, and lists what was `merged`, the `clashes`, and the routes `withdrawn` |
-| `PUT`, `DELETE R/routes/:route` | team | Sets a route's `pieces`, or deletes it |
+| `PUT`, `DELETE R/routes/:route` | team | Sets a route's `pieces` in place of the list that `was` there, or deletes it |
 | `POST R/routes/:route/tests` | team | Records a test of `pieces` among `placements`, or says with a 409 what differs in the plan |
 | `GET R/clashes?skip=` | chief | Lists 100 open clashes, each with what's `wanted`, `current` and `in_the_way` |
 | `POST R/clashes/:clash/accept` | chief | Makes the change. `current` has to be the piece's placement, as in the list, or it's 409 `piece_changed`. Then `remove` has to list the pieces in its way, which go into storage |
@@ -73,6 +73,10 @@ routes and tests, and fetches the round again. An `idempotency-key` header makes
 day. A piece's mount and its angle merge separately. A change that disagrees with someone else's is
 a `hold` clash, and one that needs room that's taken is a `hole` clash. Either waits for the chief,
 while the rest of the upload is merged.
+
+A route's `was` is the list that the tablet last saw, in order, and null or a missing one means that
+it saw no such route. If the route already has exactly `pieces`, it stays as it is, with its status.
+Otherwise it has to be as `was` says, or the answer is 409 `route_changed`.
 
 **Limits.** A chief has 100 competitions. Each has 100 people, 30 rounds and 2,000 pieces, and a block
 has 100 holes. A round has 2,000 open clashes, and 100 routes of 100 pieces. `remove` lists up to
@@ -107,6 +111,10 @@ began empty and that only this code has written.
   that clash. It's refused, and changes nothing, exactly if there's no such clash, its piece isn't
   placed as the chief said, or they didn't name all of the pieces in its way. Rejecting one closes
   just that clash, and leaves the plan alone.
+- **Routes.** Setting one replaces only the list that its caller said was there, and leaves a route
+  that already has those pieces as it is. It's refused, and changes no route, exactly if the route
+  has neither list, a piece isn't in the stock, or there would be too many routes. Only setting or
+  deleting a route changes its list.
 - **Tests.** A test is recorded exactly if it lists the route's pieces, those are all on the wall,
   its placements fit, and everything within reach is the same on the tablet as in the plan. After an
   upload or an accepted clash, the route stays tested exactly if nothing within reach has changed,

@@ -541,6 +541,18 @@ test "a stale tablet doesn't bring back a deleted route" with scenarios {
   })
 }
 
+test "a route's mistakes are reported before its was, and only null means no route" with scenarios {
+  with_server(() => {
+    Crew { bo, round, .. } = set_up_crew()
+    expect is_refused(set_red(bo, round, ["z"], was: ["a"]), 400, "unknown_piece")
+    expect set_red(bo, round, [], was: ["a"]).status() == 400
+    expect is_refused(set_red(bo, round, ["a"], was: ["z"]), 409, "route_changed")
+    red = "{round}/routes/red"
+    expect is_refused(bo.put(red, `{"pieces":["a"],"was":[]}`), 409, "route_changed")
+    expect bo.put(red, `{"pieces":["a"],"was":null}`).status() == 200
+  })
+}
+
 test "when two tablets set one route at once, the one that loses is told" with scenarios {
   with_server(() => {
     Crew { bo, cy, round, .. } = set_up_crew()

@@ -462,6 +462,7 @@ pub fn Round.set_route(edit self, kit: Kit, name: Label, pieces: Pieces, seen: L
 
   claim succeeds
     == (pieces.all(piece => kit.pieces.has(piece))
+      and ((old @routes).get(name)?.pieces == pieces or (old @routes).get(name)?.pieces == seen)
       and ((old @routes).has(name) or (old @routes).size < max_routes))
   claim if succeeds { @routes.get(name)?.pieces == pieces }
   claim every other: Label {
@@ -470,11 +471,17 @@ pub fn Round.set_route(edit self, kit: Kit, name: Label, pieces: Pieces, seen: L
   }
 
   for at, piece in pieces { check_fits(kit, piece, none, "pieces[{at}]") }
-  if not @routes.has(name) and @routes.size >= max_routes {
+  current = @routes.get(name)?.pieces
+  if current == pieces { return }
+  if current != seen {
+    fail error.conflict("the route isn't as was says", code: "route_changed")
+  }
+
+  if current is none and @routes.size >= max_routes {
     fail error.conflict("the round has too many routes", code: "over_quota")
   }
 
-  if @routes.get(name)?.pieces != pieces { @routes[name] = Route(pieces) }
+  @routes[name] = Route(pieces)
 }
 
 pub fn Round.remove_route(edit self, name: Label) {

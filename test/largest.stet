@@ -146,6 +146,9 @@ fn main() {
     1,
   )
 
+  own = List.filled_by(route_size, i => label(i))
+  reordered = json.object().put("pieces", own.reversed()).put("was", own).finish()
+  _ = send(api, "PUT", "{semi}/routes/{label(0)}", reordered, "replace a route's list")
   _ = send(api, "DELETE", "{semi}/routes/{label(0)}", what: "delete a route")
 
   if exec.stop(server, :term, 10s) is not :exited(0) { panic("the server didn't stop cleanly") }
