@@ -567,6 +567,98 @@ test "when two tablets set one route at once, the one that loses is told" with s
   })
 }
 
+// Returns each clash's piece and kind, from a receipt or the chief's list.
+fn clashes_in(reply: Reply) -> List<Text> {
+  List
+    .filled_by(reply.int_at("clashes.size"), at => {
+      "{reply.text_at("clashes.{at}.piece")}: {reply.text_at("clashes.{at}.kind")}"
+    })
+    .sorted()
+}
+
+// Returns the path of the first open clash over `piece`.
+fn clash_over(chief: TestClient, round: Str, piece: Label) -> Text {
+  open = json.parse(chief.get("{round}/clashes").body)
+  for clash in open.at("clashes").items() {
+    if clash.at("piece").text() == piece { return "{round}/clashes/{clash.at("id").text()}" }
+  }
+
+  panic("the piece has no open clash")
+}
+
+test "a hold doesn't vanish onto a block that someone has just stored" with scenarios {
+  with_server(() => {
+    Crew { ann, bo, cy, round } = set_up_crew()
+    _ = upload(bo, round, [("box", none, on_wall(10, 10)), ("a", none, on_wall(20, 10))])
+    _ = upload(bo, round, [("box", on_wall(10, 10), none)])
+    for _ in 0..2 {
+      receipt = upload(cy, round, [
+        ("a", on_wall(20, 10), on_block("box", 0)),
+        ("b", none, on_wall(20, 10)),
+      ])
+      expect receipt.json_at("merged") == `[]`
+      expect clashes_in(receipt) == ["a: block", "b: hole"]
+      expect clashes_in(ann.get("{round}/clashes")) == ["a: block", "b: hole"]
+      expect ann.get(round).json_at("placements")
+        == json.encode(layout_of([("a", on_wall(20, 10))]))
+    }
+
+    kill()
+    start([])
+    accepted = ann.post("{clash_over(ann, round, "a")}/accept", accepting(on_wall(20, 10)))
+    expect accepted.status() == 200
+    plan = ann.get(round)
+    expect plan.json_at("placements.a") == json.encode(on_block("box", 0))
+    expect plan.json_at("positions") == `{}`
+  })
+}
+
+test "a hold doesn't land in another setter's route when its block is held back" with scenarios {
+  with_server(() => {
+    Crew { ann, bo, cy, round } = set_up_crew()
+    _ = upload(bo, round, [("box", none, on_wall(10, 10)), ("a", none, on_block("box", 0))])
+    _ = set_red(bo, round, ["a"])
+    test_red(bo, round)
+
+    receipt = upload(cy, round, [("box", none, on_wall(80, 10)), ("b", none, on_block("box", 1))])
+    expect receipt.json_at("merged") == `[]` and receipt.json_at("withdrawn") == `[]`
+    expect clashes_in(receipt) == ["b: block", "box: hold"]
+    expect bo.get(round).text_at("routes.red.status.is") == "tested"
+
+    // Either way of settling the block's clash leaves the hold's open.
+    (verb, body, status) =
+      each<(Text, Text, Int)>(("reject", "", 204), ("accept", accepting(on_wall(10, 10)), 200))
+    expect ann.post("{clash_over(ann, round, "box")}/{verb}", body).status() == status
+    expect clashes_in(ann.get("{round}/clashes")) == ["b: block"]
+
+    // The hold goes on the block wherever that is by then.
+    expect ann.post("{clash_over(ann, round, "b")}/accept", `{}`).status() == 200
+    expect ann.get(round).int_at("positions.b.x") == if verb == "reject" { 1_800 } else { 15_800 }
+  })
+}
+
+test "a hold goes on a stored block only if the upload names the block as stored" with scenarios {
+  with_server(() => {
+    Crew { cy, round, .. } = set_up_crew()
+    both = upload(cy, round, [("box", none, none), ("a", none, on_block("box", 0))])
+    expect both.json_at("merged") == `["box","a"]`
+    turned = upload(cy, round, [("a", on_block("box", 0), on_block("box", 0, 45))])
+    expect turned.json_at("merged") == `["a"]`
+    moved = upload(cy, round, [("a", on_block("box", 0, 45), on_block("box", 1, 45))])
+    expect clashes_in(moved) == ["a: block"]
+  })
+}
+
+test "a hold still goes on a block that someone else has moved on the wall" with scenarios {
+  with_server(() => {
+    Crew { bo, cy, round, .. } = set_up_crew()
+    _ = upload(bo, round, [("box", none, on_wall(10, 10))])
+    _ = upload(bo, round, [("box", on_wall(10, 10), on_wall(30, 10))])
+    expect upload(cy, round, [("a", none, on_block("box", 0))]).json_at("merged") == `["a"]`
+    expect cy.get(round).json_at("positions.a") == `{"x":6200,"y":2000,"angle":0}`
+  })
+}
+
 test "the chief gets the steps from one round's wall to the next" with scenarios {
   with_server(() => {
     Team { ann, bo, cup, semi } = set_up_team()
