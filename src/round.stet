@@ -211,6 +211,20 @@ pub fn Round.upload(edit self, kit: Kit, upload: Upload, upload_id: Str, stamp: 
     }
   }
 
+  // No hold is bolted to a block whose own change wasn't merged, or to a stored block that the
+  // upload didn't name as stored.
+  claim if succeeds {
+    every hold, placement in @layout {
+      if placement.mount is :block(on) and (old @layout).get(hold)?.mount != placement.mount {
+        if upload.get(on.block) is some(change) {
+          result.merged.has(on.block) and (@layout.has(on.block) or change.now is none)
+        } else {
+          @layout.has(on.block)
+        }
+      }
+    }
+  }
+
   claim if succeeds {
     every clash in result.clashes { @clashes.has(clash) }
   }
