@@ -1,6 +1,9 @@
 # Notes
 
 ## Open questions about the spec
+- **May a hold that's drawn on a stored block land on the wall?** Taken as yes. If the tablet names
+  the block as stored and unchanged, and someone has since put it up, neither of the ticket's
+  conditions holds. So the hold is merged onto the block there, and may withdraw a test.
 - **Should `remove` name placements too?** Taken as no: it names pieces. So one that's listed and is
   still in the way goes into storage, even if someone turned it after the chief looked.
 
@@ -16,19 +19,26 @@
 9. Accepting a clash replaces only the placement that the chief named. It takes off only pieces that
    are in its way, and that the chief named.
 10. Setting a route replaces only the list that its caller named.
-11. With a join code set, nobody gets an account without it.
+11. No upload bolts a hold to a block whose own change it held back, or to a stored block that it
+    didn't name as stored.
+12. With a join code set, nobody gets an account without it.
 
 ## Other rules
 - The wall is one flat grid of holes. Blocks are rectangles, and don't stack.
-- Holds stay bolted to a block that's taken off the wall, and come back with it. That goes for a
-  hold that another tablet adds meanwhile, too.
+- Holds stay bolted to a block that's taken off the wall, and come back with it. That goes for one
+  that was merged before the block was stored, even if the tablet that stored it hadn't seen it.
 - If one setter moves a hold and another turns it, it gets both edits, and may end up as neither
   drew it. The angle is relative to the new mount, so 45° on the wall becomes 135° on a block that's
   turned by 90°.
 - Of two changes that clash, the one that's uploaded first is in the plan until the chief decides.
   If both are in one upload, both are held back.
 - A change that needs the hole of a piece that was held back is held back too.
-- If a block's move is held back, holds that the same upload bolts to it are still merged.
+- A hold that's held back keeps its old hole, so that can stop a block, and then that block's new
+  holds.
+- A hold that's only turned is never held back for its block's sake. Nor is one that's put on a block
+  that someone else has moved on the wall.
+- Accepting a `block` clash bolts the hold to the block wherever that is then, even in storage.
+  Settling a block's own clash leaves its holds' clashes open.
 - A block takes every hole under it or at its edge. Blocks may touch, and may overhang the wall.
 - Two holds clash only over the same hole of the wall, or of one block. So a hold may go in a hole
   at a block's middle, where the block's own bolt is, and two holds may meet at the edges of
@@ -38,7 +48,7 @@
 - A change is compared with where its piece is now. So if someone has put the piece back where the
   tablet last saw it, the change is merged with no clash, even if it's a repeat with no key.
 - A change that's sent again doesn't open a second clash while its first is open. Nor does one whose
-  `now` is what an open clash of that setter's already wants.
+  `now` is what an open clash of that setter's already wants. The clash keeps its first kind.
 - A repeat with no idempotency key is recognised only while its clash is open. Otherwise it's a new
   change, so it can reopen a rejected clash.
 - A clash stays open until the chief settles it, even if its change has since been merged.

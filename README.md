@@ -71,8 +71,11 @@ Below, C is `/competitions/:id` and R is `C/rounds/:name`. An error has `error`,
 changed, as it `was` and as it is `now`, where null or a missing one means storage. Then it sends its
 routes and tests, and fetches the round again. An `idempotency-key` header makes a retry safe for a
 day. A piece's mount and its angle merge separately. A change that disagrees with someone else's is
-a `hold` clash, and one that needs room that's taken is a `hole` clash. Either waits for the chief,
-while the rest of the upload is merged.
+a `hold` clash. One that gives a hold a new mount on a block is a `block` clash if the upload's change
+to that block is held back, or if the block ends up in storage and the upload doesn't name it with
+`now` as storage. So to put holds on a stored block, name the block too, even if it's unchanged. A
+change that needs room that's taken is a `hole` clash. The first of those kinds that applies is the
+one that's given. A clash waits for the chief, while the rest of the upload is merged.
 
 A route's `was` is the list that the tablet last saw, in order, and null or a missing one means that
 it saw no such route. If the route already has exactly `pieces`, it stays as it is, with its status.
@@ -101,12 +104,14 @@ began empty and that only this code has written.
 **Proved of the functions that do the work:**
 - **Uploads.** Each change is either in the plan, with both setters' edits, or among the open
   clashes, with what its setter wanted. No other piece moves, no open clash is lost, and the receipt
-  names each piece once. A change is held back only if someone else changed the piece in a way that
-  can't be combined with it, or it has no room. So a tablet that's up to date and drew no collision
-  gets just what it drew. An upload is refused only for a piece or a hole that doesn't exist, a block
-  on a block, or if what it holds back and the open clashes come to over 2,000. It then changes
-  nothing. A change that's sent again opens no second clash while its first is open, whatever has
-  happened to the plan. That clashes' ids differ is only tested.
+  names each piece once. No hold gets a new mount on a block whose own change was held back, or on a
+  stored block that the upload didn't name as stored. A change is held back only for that, or if
+  someone else changed the piece in a way that can't be combined with it, or it has no room. So a
+  tablet that's up to date, drew no collision and named the stored blocks that it put holds on gets
+  just what it drew. An upload is refused only for a piece or a hole that doesn't exist, a block on a
+  block, or if what it holds back and the open clashes come to over 2,000. It then changes nothing. A
+  change that's sent again opens no second clash while its first is open, whatever has happened to
+  the plan. A new clash has the first kind that applies. That clashes' ids differ is only tested.
 - **Clashes.** Accepting one makes its change, takes off just the pieces in its way, and closes just
   that clash. It's refused, and changes nothing, exactly if there's no such clash, its piece isn't
   placed as the chief said, or they didn't name all of the pieces in its way. Rejecting one closes

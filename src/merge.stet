@@ -11,8 +11,9 @@ pub data Change is Json { was: Placement?, now: Placement? }
 // An upload's changes happen at once, so two holds can swap holes.
 pub type Upload = Map<Label, Change>
 
-// Two setters want different things of one piece, or two pieces need the same hole.
-pub type ClashKind = hold | hole
+// Two setters want different things of one piece, two pieces need the same hole, or a hold is to go
+// on a block that was held back or is in storage.
+pub type ClashKind = hold | hole | block
 
 // A change that was left for the chief setter to decide.
 pub data HeldBack { kind: ClashKind, wanted: Placement? }
@@ -69,6 +70,15 @@ fn three_way<T: Equal + Copy>(was: T, ours: T, theirs: T) -> T? {
   if ours == was { theirs } else if theirs == was or theirs == ours { ours } else { none }
 }
 
+// The block on which a hold gets a new mount, if it goes from `was` to `now`.
+spec fn new_block(was: Placement?, now: Placement?) -> Label? {
+  if now?.mount is some(:block(on)) and now?.mount != was?.mount { on.block } else { none }
+}
+
+spec fn names_as_stored(upload: Upload, block: Label) -> Bool {
+  upload.get(block) is some(change) and change.now is none
+}
+
 // Each change is either merged, or held back with what its setter wanted. No other piece moves.
 pub spec fn is_accounted_for(
   current: Layout,
@@ -83,6 +93,12 @@ pub spec fn is_accounted_for(
   }
 
   wanted = edited(change, was)
+  if new_block(was, wanted) is some(block)
+      and (merged.held_back.has(block)
+        or not (merged.layout.has(block) or names_as_stored(upload, block))) {
+    return held == HeldBack { kind: :block, wanted } and now == was
+  }
+
   (held is none and now == wanted)
     or (held == HeldBack { kind: :hole, wanted } and now == was and wanted != was)
 }
@@ -106,6 +122,23 @@ pub spec fn have_room(kit: Kit, current: Layout, upload: Upload, group: [Label])
   }
 }
 
+// Nobody disputes the block, and it's aimed at the wall or the upload names it as stored.
+spec fn is_usable(current: Layout, upload: Upload, block: Label) -> Bool {
+  dispute(current, upload, block) is none
+    and (aim(current, upload, block) is not none or names_as_stored(upload, block))
+}
+
+// Each block that one of these pieces is to go on is usable, and either stays put or is one of
+// them.
+pub spec fn have_blocks(current: Layout, upload: Upload, group: [Label]) -> Bool {
+  every piece in group {
+    if new_block(current.get(piece), aim(current, upload, piece)) is some(block) {
+      is_usable(current, upload, block)
+        and (group.has(block) or aim(current, upload, block) == current.get(block))
+    }
+  }
+}
+
 // Whatever is already in the plan stays, and a change that clashes with it is held back.
 pub fn merge(kit: Kit, current: Layout, upload: Upload) -> Merged {
   claim every piece: Label { is_accounted_for(current, upload, result, piece) }
@@ -117,27 +150,72 @@ pub fn merge(kit: Kit, current: Layout, upload: Upload) -> Merged {
   }
 
   claim every group: List<Label> {
-    if have_room(kit, current, upload, group) {
+    if have_room(kit, current, upload, group) and have_blocks(current, upload, group) {
       every piece in group { result.layout.get(piece) == aim(current, upload, piece) }
     }
   }
 
   Merged { layout: proposed, held_back: disputed } = reconcile_all(current, upload)
-  layout = without_collisions(kit, current, proposed)
+  usable = usable_blocks(upload, proposed, disputed)
+  layout = without_blocked_moves(kit, current, proposed, usable)
   var held_back = disputed
   for piece, wanted in proposed {
-    if layout.get(piece) != wanted { held_back[piece] = HeldBack { kind: :hole, wanted } }
+    invariant every other: Label {
+      held_back.get(other)
+        == if proposed.get(other) is some(its)
+            and layout.get(other) != its
+            and not _rest.has(other) {
+              HeldBack { kind: why_blocked(its, proposed, layout, usable), wanted: its }
+            } else {
+              dispute(current, upload, other)
+            }
+    }
+
+    if layout.get(piece) != wanted {
+      held_back[piece] = HeldBack { kind: why_blocked(wanted, proposed, layout, usable), wanted }
+    }
+  }
+
+  prove every block: Label {
+    held_back.has(block)
+      == (dispute(current, upload, block) is not none or layout.get(block) != proposed.get(block))
+  }
+
+  prove every piece: Label {
+    is_accounted_for(current, upload, Merged { layout, held_back }, piece)
   }
 
   Merged { layout, held_back }
 }
 
-// A tablet that's up to date, and has drawn a wall with no collision, gets just what it drew.
+// A hold that lacks both its block and its hole has a clash over the block.
+fn why_blocked(
+  wanted: Placement,
+  proposed: Layout,
+  merged: Layout,
+  usable: Set<Label>,
+) -> ClashKind {
+  :block(on) = wanted.mount else return :hole
+  if usable.has(on.block) and merged.get(on.block) == proposed.get(on.block) {
+    :hole
+  } else {
+    :block
+  }
+}
+
+// A tablet that's up to date, and has drawn a wall with no collision, gets just what it drew, so
+// long as it names each stored block that it puts a hold on.
 pub proof fn lone_setter_never_clashes(kit: Kit, current: Layout, upload: Upload, drawn: Layout) {
   require is_clear(kit, drawn)
   require every piece: Label {
     change = upload.get(piece) else Change { was: drawn.get(piece), now: drawn.get(piece) }
     change.was == current.get(piece) and change.now == drawn.get(piece)
+  }
+
+  require every piece: Label {
+    if new_block(current.get(piece), drawn.get(piece)) is some(block) {
+      drawn.has(block) or upload.has(block)
+    }
   }
 
   claim if merge(kit, current, upload) returns merged {
@@ -148,6 +226,7 @@ pub proof fn lone_setter_never_clashes(kit: Kit, current: Layout, upload: Upload
 
   prove every piece: Label { aim(current, upload, piece) == drawn.get(piece) }
   prove have_room(kit, current, upload, upload.keys())
+  prove have_blocks(current, upload, upload.keys())
 }
 
 // Merges each piece by itself, so the layout may have collisions.
@@ -186,32 +265,80 @@ spec fn dispute(current: Layout, upload: Upload, piece: Label) -> HeldBack? {
   }
 }
 
-spec fn can_move(kit: Kit, current: Layout, proposed: Layout, group: [Label]) -> Bool {
+// Returns the pieces that may take a new hold, if they're blocks and find room themselves.
+fn usable_blocks(upload: Upload, proposed: Layout, disputed: Map<Label, HeldBack>) -> Set<Label> {
+  claim every block: Label {
+    result.has(block)
+      == (not disputed.has(block) and (proposed.has(block) or names_as_stored(upload, block)))
+  }
+
+  var usable = Set.of(proposed.keys())
+  for piece, change in upload {
+    invariant every block: Label {
+      usable.has(block)
+        == (proposed.has(block) or (names_as_stored(upload, block) and not _rest.has(block)))
+    }
+
+    if change.now is none { usable.add(piece) }
+  }
+
+  usable.retain(piece => not disputed.has(piece))
+  usable
+}
+
+spec fn can_move(
+  kit: Kit,
+  current: Layout,
+  proposed: Layout,
+  usable: Set<Label>,
+  group: [Label],
+) -> Bool {
   every piece in group {
-    every other: Label {
-      needed = proposed.get(piece)
+    needed = proposed.get(piece)
+    (every other: Label {
       not would_collide(kit, piece, needed, other, proposed.get(other))
         and (group.has(other) or not would_collide(kit, piece, needed, other, current.get(other)))
-    }
+    })
+      and if new_block(current.get(piece), needed) is some(block) {
+        usable.has(block) and (group.has(block) or proposed.get(block) == current.get(block))
+      }
   }
 }
 
-// Returns `proposed`, except that each piece that doesn't fit there stays where it is now.
-fn without_collisions(kit: Kit, current: Layout, proposed: Layout) -> Layout {
+// Returns `proposed`, except that each piece that lacks its room or its block stays where it is
+// now.
+fn without_blocked_moves(
+  kit: Kit,
+  current: Layout,
+  proposed: Layout,
+  usable: Set<Label>,
+) -> Layout {
   claim every piece: Label {
     result.get(piece) == proposed.get(piece)
       or (proposed.has(piece) and result.get(piece) == current.get(piece))
   }
 
+  // A hold that keeps its mount on a block is never stopped, and one with a new mount needs its
+  // block.
+  claim every piece, wanted in proposed {
+    if wanted.mount is :block(on) {
+      if current.get(piece)?.mount == wanted.mount {
+        result.get(piece) == wanted
+      } else if result.get(piece) == wanted {
+        usable.has(on.block) and result.get(on.block) == proposed.get(on.block)
+      }
+    }
+  }
+
   claim if is_clear(kit, current) { is_clear(kit, result) }
   claim every group: List<Label> {
-    if can_move(kit, current, proposed, group) {
+    if can_move(kit, current, proposed, usable, group) {
       every piece in group { result.get(piece) == proposed.get(piece) }
     }
   }
 
   (taken, needed) = (footprints(kit, current), footprints(kit, proposed))
-  blocked = blocked_moves(taken, needed)
+  blocked = blocked_moves(taken, needed, usable)
   var layout = copy proposed
   for piece in blocked { place(edit layout, piece, current.get(piece)) }
 
@@ -229,18 +356,27 @@ fn without_collisions(kit: Kit, current: Layout, proposed: Layout) -> Layout {
 
 type Footprints = Map<Label, Footprint>
 
-spec fn are_unobstructed(current: Footprints, proposed: Footprints, group: [Label]) -> Bool {
+spec fn are_unobstructed(
+  current: Footprints,
+  proposed: Footprints,
+  usable: Set<Label>,
+  group: [Label],
+) -> Bool {
   every piece, needed in proposed {
     if group.has(piece) {
       (every other, taken in proposed { other == piece or not needed.collides(taken) })
-        and every other, taken in current { group.has(other) or not needed.collides(taken) }
+        and (every other, taken in current { group.has(other) or not needed.collides(taken) })
+        and if needed is :hole(on) and current.get(piece) != needed {
+          usable.has(on.block)
+            and (group.has(on.block) or proposed.get(on.block) == current.get(on.block))
+        }
     }
   }
 }
 
 // Returns the pieces that can't go where they're `proposed`. One that's blocked stays where it was,
-// and may block others in turn.
-fn blocked_moves(current: Footprints, proposed: Footprints) -> Set<Label> {
+// and may block others in turn: those that need its room, and the holds that were to go on it.
+fn blocked_moves(current: Footprints, proposed: Footprints, usable: Set<Label>) -> Set<Label> {
   claim every piece in result {
     proposed.has(piece) and proposed.get(piece) != current.get(piece)
   }
@@ -257,8 +393,14 @@ fn blocked_moves(current: Footprints, proposed: Footprints) -> Set<Label> {
     }
   }
 
+  claim every piece, needed in proposed {
+    if needed is :hole(on) and current.get(piece) != needed and not result.has(piece) {
+      usable.has(on.block) and not result.has(on.block)
+    }
+  }
+
   claim every group: List<Label> {
-    if are_unobstructed(current, proposed, group) {
+    if are_unobstructed(current, proposed, usable, group) {
       every piece in result { not group.has(piece) }
     }
   }
@@ -268,7 +410,7 @@ fn blocked_moves(current: Footprints, proposed: Footprints) -> Set<Label> {
 
   // What the moves that are left haven't been tried against yet.
   var obstacles = copy proposed
-  while not obstacles.is_empty() {
+  loop {
     invariant every piece, needed in moving {
       proposed.get(piece) == needed and current.get(piece) != needed
     }
@@ -295,21 +437,47 @@ fn blocked_moves(current: Footprints, proposed: Footprints) -> Set<Label> {
     }
 
     invariant every group: List<Label> {
-      if are_unobstructed(current, proposed, group) {
+      if are_unobstructed(current, proposed, usable, group) {
         every piece in blocked { not group.has(piece) }
       }
     }
 
     stopped = moving.filter((piece, needed) => {
-      obstacles.any((other, taken) => needed.collides(taken) and other != piece)
+      (needed is :hole(on) and (not usable.has(on.block) or blocked.has(on.block)))
+        or obstacles.any((other, taken) => needed.collides(taken) and other != piece)
     })
 
+    prove every group: List<Label> {
+      if are_unobstructed(current, proposed, usable, group) {
+        every piece, needed in moving {
+          if group.has(piece) and needed is :hole(on) {
+            usable.has(on.block) and not blocked.has(on.block)
+          }
+        }
+      }
+    }
+
+    prove every group: List<Label> {
+      if are_unobstructed(current, proposed, usable, group) {
+        every piece, needed in moving {
+          every other, taken in obstacles {
+            not group.has(piece) or other == piece or not needed.collides(taken)
+          }
+        }
+      }
+    }
+
+    prove every group: List<Label> {
+      if are_unobstructed(current, proposed, usable, group) {
+        every piece, _ in stopped { not group.has(piece) }
+      }
+    }
+
+    if stopped.is_empty() { return blocked }
     moving.retain((piece, _) => not stopped.has(piece))
     blocked.extend(stopped.keys())
     obstacles = current.filter((piece, _) => stopped.has(piece))
   }
-
-  blocked
 }
 
 fn footprints(kit: Kit, layout: Layout) -> Footprints {

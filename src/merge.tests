@@ -63,10 +63,71 @@ test "an upload that puts two holds in one hole has both held back" {
   expect merged.layout.is_empty() and merged.held_back.size == 2
 }
 
-test "a tablet that's up to date gets just what it drew" (seed: u64) {
+fn kinds(merged: Merged) -> List<Text> {
+  merged.held_back.map((piece, held) => "{piece}: {held.kind.name}").sorted()
+}
+
+test "a block that can't move stops its new hold, which keeps its hole from another block" {
+  was = layout_of([("jug", on_wall(30, 10))])
+  now = layout_of([
+    ("box", on_wall(10, 10)),
+    ("jug", on_block("box", 0)),
+    ("wedge", on_wall(30, 10)),
+    ("crimp", on_block("wedge", 0)),
+  ])
+  expect merge(sample_kit(), was, difference(was, now)) == Merged { layout: now, held_back: Map() }
+
+  var current = copy was
+  current["pinch"] = on_wall(10, 10)
+  merged = merge(sample_kit(), current, difference(was, now))
+  expect merged.layout == current
+  expect kinds(merged) == ["box: hole", "crimp: block", "jug: block", "wedge: hole"]
+}
+
+test "a block can take the place of a hold that moves onto it" {
+  was = layout_of([("jug", on_wall(10, 10))])
+  now = layout_of([("box", on_wall(10, 10)), ("jug", on_block("box", 0))])
+  expect merge(sample_kit(), was, difference(was, now)) == Merged { layout: now, held_back: Map() }
+}
+
+test "a clash over a hold comes before one over its block, and that before one over a hole" {
+  current = layout_of([("jug", on_wall(1, 1)), ("pinch", on_block("box", 0))])
+  now = layout_of([("jug", on_block("box", 0)), ("crimp", on_block("box", 0))])
+  expect kinds(merge(sample_kit(), current, difference(Map(), now)))
+    == ["crimp: block", "jug: hold"]
+}
+
+test "naming a block as on the wall doesn't put a hold on it once it's stored" {
+  upload: Upload = Map.of_pairs([
+    ("box", Change { was: on_wall(10, 10), now: on_wall(10, 10) }),
+    ("jug", Change { was: none, now: on_block("box", 0) }),
+  ])
+  expect kinds(merge(sample_kit(), Map(), upload)) == ["jug: block"]
+}
+
+test "a hold that's only turned, or is already there, merges though its block is held back" {
+  was = layout_of([("box", on_wall(10, 10)), ("jug", on_block("box", 0))])
+  drawn: List<(Label, Placement)> = [("jug", on_block("box", 0, 45)), ("crimp", on_block("box", 1))]
+  now = layout_of(drawn + [("box", on_wall(20, 10))])
+  current = layout_of([
+    ("box", on_wall(30, 10)),
+    ("jug", on_block("box", 0)),
+    ("crimp", on_block("box", 1)),
+  ])
+  merged = merge(sample_kit(), current, difference(was, now))
+  expect merged.layout == layout_of(drawn + [("box", on_wall(30, 10))])
+  expect kinds(merged) == ["box: hold"]
+}
+
+test "a tablet that's up to date, and names its stored blocks, gets just what it drew" (seed: u64) {
   var rng = random.new(seed)
   (was, now) = (random_layout(edit rng), random_layout(edit rng))
-  expect merge(sample_kit(), was, difference(was, now)) == Merged { layout: now, held_back: Map() }
+  var upload = difference(was, now)
+  for block in blocks {
+    if not now.has(block) { upload[block] = Change { was: was.get(block), now: none } }
+  }
+
+  expect merge(sample_kit(), was, upload) == Merged { layout: now, held_back: Map() }
 }
 
 test "a merge leaves no collision, and repeating it moves nothing" (seed: u64) {

@@ -6,7 +6,9 @@ import ./kit { Kit, Label, max_pieces }
 import ./layout {
   all_fit, fits, in_the_way, is_clear, Layout, misfit, Placement, with_room_made, would_collide,
 }
-import ./merge { aim, Change, ClashKind, edited, have_room, HeldBack, is_disputed, merge, Upload }
+import ./merge {
+  aim, Change, ClashKind, edited, have_blocks, have_room, HeldBack, is_disputed, merge, Upload,
+}
 import ./route { Pieces, Route, Stamp }
 import ./scene { is_same_arrangement, Scene, survey }
 
@@ -244,6 +246,10 @@ pub fn Round.upload(edit self, kit: Kit, upload: Upload, upload_id: Str, stamp: 
       and every open in old @clashes { not stands_for(open, clash.piece, change, stamp.by) }
   }
 
+  claim every clash in @clashes[(old @clashes).size..] {
+    merge(kit, old @layout, upload).held_back.get(clash.piece)?.kind == clash.kind
+  }
+
   // The receipt names each of the upload's pieces once, and no others.
   claim if succeeds {
     every piece: Label {
@@ -252,10 +258,10 @@ pub fn Round.upload(edit self, kit: Kit, upload: Upload, upload_id: Str, stamp: 
     }
   }
 
-  // A change that nobody disputes, and that has room, doesn't wait for the chief.
+  // A change that nobody disputes, and that has its room and its block, doesn't wait for the chief.
   claim if succeeds {
     every group: List<Label> {
-      if have_room(kit, old @layout, upload, group) {
+      if have_room(kit, old @layout, upload, group) and have_blocks(old @layout, upload, group) {
         every piece, change in upload {
           if group.has(piece) and not is_disputed(change, (old @layout).get(piece)) {
             result.merged.has(piece)
@@ -313,7 +319,8 @@ fn Round.clashes_for(
 
   claim every clash in result.0 { @clashes.has(clash) or result.1.has(clash) }
   claim every clash in result.1 {
-    result.0.has(clash) and held_back.get(clash.piece) is some(held) and held.wanted == clash.wanted
+    result.0.has(clash)
+      and held_back.get(clash.piece) == HeldBack { kind: clash.kind, wanted: clash.wanted }
   }
 
   claim every clash in result.1 {

@@ -29,6 +29,10 @@ fn on_wall(column: Int, row: Int, angle: Int) -> Text {
   "\{\"mount\":\{\"on\":\"wall\",\"column\":{column},\"row\":{row}},\"angle\":{angle}}"
 }
 
+fn on_block(block: Int) -> Text {
+  "\{\"mount\":\{\"on\":\"block\",\"block\":\"{label(block)}\",\"hole\":0}}"
+}
+
 // Each piece has a slot, and there are 100 in a row. The routes use the first row, and the other
 // rows are out of their reach.
 fn slot(number: Int, angle: Int = 0) -> Text {
@@ -80,6 +84,25 @@ fn add_tested_routes(api: web.Client, round: Url) {
       if i == 0 { "test a route" } else { "" },
     )
   }
+}
+
+// Each hold is to go on the block before it, and the next block is to take the hold's slot. The
+// first block stays in storage, so they stop one by one.
+fn hold_back_holds_and_blocks(api: web.Client, cup: Url) {
+  block = `{"kind":"block","width":300,"height":300,"holes":[{"x":0,"y":0}]}`
+  stock = by_piece(0, pieces, i => if i % 2 == 0 { block } else { `{"kind":"hold"}` })
+  _ = send(api, "POST", "{cup}/pieces", "\{\"pieces\":{stock}}")
+  _ = send(api, "POST", "{cup}/rounds", `{"name":"semi"}`)
+  uploads: Url = "{cup}/rounds/semi/uploads"
+  _ = send(api, "POST", uploads, changes(1, _ => "null", i => slot_if_hold(i)))
+  chain =
+    changes(1, i => slot_if_hold(i), i => if i % 2 == 0 { slot(i - 1) } else { on_block(i - 1) })
+  receipt = send(api, "POST", uploads, chain, "hold back a chain of holds and blocks")
+  check_size(receipt, "clashes", pieces - 1)
+}
+
+fn slot_if_hold(number: Int) -> Text {
+  if number % 2 == 0 { "null" } else { slot(number) }
 }
 
 fn main() {
@@ -150,6 +173,9 @@ fn main() {
   reordered = json.object().put("pieces", own.reversed()).put("was", own).finish()
   _ = send(api, "PUT", "{semi}/routes/{label(0)}", reordered, "replace a route's list")
   _ = send(api, "DELETE", "{semi}/routes/{label(0)}", what: "delete a route")
+
+  other = send(api, "POST", "/competitions", new).at("id").text()
+  hold_back_holds_and_blocks(api, "/competitions/{other}")
 
   if exec.stop(server, :term, 10s) is not :exited(0) { panic("the server didn't stop cleanly") }
 }
