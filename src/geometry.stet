@@ -121,6 +121,8 @@ proof fn is_within_shadow(x: Int, y: Int, cos: Ratio, sin: Ratio, width: Length,
   claim 2 * x.abs() * one < 10 * one + width * cos.abs() + height * sin.abs()
 
   (across, up) = (x * cos + y * sin, y * cos - x * sin)
+
+  // Turning the point back gives x again, but for rounding.
   prove x * (sin * sin + cos * cos) == across * cos - up * sin
   mul_monotonic(2 * across.abs(), width * one, cos.abs())
   mul_monotonic(2 * up.abs(), height * one, sin.abs())

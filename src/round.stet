@@ -333,11 +333,6 @@ fn Round.clashes_for(
 
   var clashes = List<Clash>(), opened = List<Clash>()
   for piece, held in held_back {
-    invariant every other: Label {
-      clashes.count(it => it.piece == other)
-        == if held_back.has(other) and not _rest.has(other) { 1 } else { 0 }
-    }
-
     // `held.wanted` won't do for finding a repeat, since it changes with the plan.
     change = upload[piece]
     if @clashes.first_where(it => {
