@@ -1,6 +1,8 @@
 # Notes
 
 ## Open questions about the spec
+- **Should wrong join codes be limited?** Taken as no, since the ticket gives no limit, and one by
+  address would let a stranger lock out a venue that shares one. So a short code can be guessed.
 - **May a hold that's drawn on a stored block land on the wall?** Taken as yes. If the tablet names
   the block as stored and unchanged, and someone has since put it up, neither of the ticket's
   conditions holds. So the hold is merged onto the block there, and may withdraw a test.
@@ -69,8 +71,8 @@
   in storage. The first round's starts from a bare wall.
 - A piece can't be reshaped or deleted once it's in the stock, so a mistake needs a new label.
 - Labels of pieces, rounds and routes have 1 to 32 letters, digits, - or _, and case matters.
-- If `JOIN_CODE` is set and not empty, a sign-up needs exactly that text in `code`, or gets 403
-  `bad_code`. Logging in never needs it. There's no quota on bytes.
+- The join code is checked before the name and the password, and case and spaces matter. A `code`
+  that isn't text is a wrong one. With no join code set, `code` is ignored.
 - An account's name can't have an @ after its first character, since nobody checks whose address it
   is. An older account with such a name can log in, but can't be added to a team.
 - Whoever creates a competition is its chief setter, and can't hand the role over.

@@ -10,7 +10,13 @@ round's wall to the next. NOTES.md has the open questions and the smaller rules.
     tmp/main
 
 It listens on 127.0.0.1:8080 and saves to data/. `HOST`, `PORT` and `DATA` change those, and `HOSTS`
-lists the names that it answers to. Anyone who can reach it may sign up.
+lists the names that it answers to.
+
+**Set `JOIN_CODE` whenever strangers can reach it,** as on a venue's network. Signing up then needs
+the same text in `code`, or gets 403 `bad_code`. Logging in never needs it, and older accounts stay.
+Guesses aren't limited, so choose a long, random code. If it's unset or empty, anyone may sign up.
+There's no quota on bytes: one account can fill a 1 GB server in under a minute, and then every
+team's writes get 507.
 
 ```sh
 field() { python3 -c "import json, sys; print(json.load(sys.stdin)['$1'])"; }
@@ -50,7 +56,7 @@ Below, C is `/competitions/:id` and R is `C/rounds/:name`. An error has `error`,
 
 | Request | Who | What it does |
 |-|-|-|
-| `POST /join`, `/login`, `/logout` | anyone | The first two take `name` and `password`, and give a `token` |
+| `POST /join`, `/login`, `/logout` | anyone | The first two take `name` and `password`, and give a `token`. `/join` also takes the join `code`, if one is set |
 | `POST /competitions` | signed in | Creates one, with the caller as its chief setter |
 | `GET /competitions?from=` | signed in | Lists the caller's. Pass `next` as `from` for more |
 | `GET C` | team | Shows the wall, the reach, the rounds and the team |
@@ -139,6 +145,9 @@ began empty and that only this code has written.
   off blocks, pieces off the wall, pieces onto the wall, and holds onto blocks. A block's step
   `carries` just the holds that are on it at that moment. The list starts from the round that the
   chief names, or else the one before, or else a bare wall.
+- **Sign-up.** `/join` is the only route that signs anyone up, and it does so only after its check
+  has passed. With a code set, that passes only for exactly the same text. That the code comes from
+  `JOIN_CODE` and `code`, and that the right one is let in, are only tested.
 - **Privacy.** A handler can read a competition's stock and rounds only for a member of its team.
 
 **Where the proofs stop.** They trust the server library's sign-in and store. They're about calls

@@ -4,6 +4,7 @@
 import cores
 import settings
 import system
+import server/account
 import server/auth
 import server/config
 import server/http
@@ -26,6 +27,12 @@ claim never uses private_rows.read_as except [
   state.State.rules,
 ]
 
+// Accounts are only made by the route that checks the join code.
+claim never uses account.sign_up_with_rules except [accounts.join]
+claim never uses members.add_account
+claim never uses members.sign_up_as_guest
+claim never uses members.sign_up_with_identity
+
 fn add_routes(edit router: http.Router<Text>) {
   accounts.add_routes(edit router)
   competitions.add_routes(edit router)
@@ -39,16 +46,18 @@ fn sign_in(request: http.SignInRequest) -> auth.SignIn<Text> {
   members.identify_caller(request, database.members())
 }
 
-// HOSTS lists the names that the server answers to, and DATA is the folder for its data.
+// HOSTS lists the names that the server answers to, DATA is the folder for its data, and JOIN_CODE
+// is what a sign-up has to know.
 fn main() {
   system.private_file_modes()  // so that this machine's other users can't read what it saves
   host = settings.host("HOST") else "127.0.0.1"
   port = settings.port("PORT") else 8080
+  join_code = accounts.JoinCode { secret: settings.secret("JOIN_CODE") }
   http_config = http.Config { max_body: 65_536, logged_params: ["id"] }
 
   // Check the settings first, since opening the data may upgrade it, and that can't be undone.
   http_config.validate(host)
-  with saved_state.Store = database.open() {
+  with saved_state.Store = database.open(), settings.Given = settings.give(join_code) {
     cores.each(config.core_count(port), _ => {
       http.serve(
         host,

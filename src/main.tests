@@ -113,6 +113,53 @@ test "whoever can sign up can be added to a team, and dismissed, by that name" w
   })
 }
 
+// Sends Dee's name and password to `path`, along with `more` fields of JSON.
+fn as_dee(path: Str, more: Str = "") -> Reply {
+  anonymous().post(path, "\{\"name\":\"dee\",\"password\":\"chalk bag 7a\"{more}}")
+}
+
+test "once a join code is set, signing up needs it, and logging in doesn't" with scenarios {
+  with_server(() => {
+    expect join_as("ann").status() == 200
+    start(["JOIN_CODE=chalk-2027"])
+    expect anonymous().post("/login", `{"name":"ann","password":"chalk bag 7a"}`).status() == 200
+
+    expect is_refused(as_dee("/join"), 403, "bad_code")
+    for wrong in [
+      `"Chalk-2027"`,
+      `"chalk-202"`,
+      `"chalk-20270"`,
+      `"chalk-2027 "`,
+      `"chalk-2027\u0000"`,
+      `""`,
+      `null`,
+      `true`,
+      `2027`,
+      `["chalk-2027"]`,
+    ] {
+      expect is_refused(as_dee("/join", ",\"code\":{wrong}"), 403, "bad_code")
+    }
+
+    expect as_dee("/login").status() == 401
+
+    // A stranger doesn't learn that a name is taken.
+    expect is_refused(join_as("ann"), 403, "bad_code")
+
+    dee = as_user("dee").with_login(as_dee("/join", `,"code":"chalk-2027"`))
+    expect dee.get("/competitions").status() == 200
+    form = "name=eve&password=chalk+bag+7a"
+    expect is_refused(anonymous().post("/join", form, :form), 403, "bad_code")
+    expect anonymous().post("/join", "{form}&code=chalk-2027", :form).status() == 200
+  })
+}
+
+test "with no join code, or an empty one, a sign-up's code is ignored" with scenarios {
+  with_server(() => {
+    start(each<List<Text>>([], ["JOIN_CODE="]))
+    expect as_dee("/join", each("", `,"code":"anything"`, `,"code":7`)).status() == 200
+  })
+}
+
 test "a team has at most 100 people" with scenarios {
   set_time_limit(120s)
   with_server(() => {
