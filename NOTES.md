@@ -37,8 +37,8 @@
 - A change that needs the hole of a piece that was held back is held back too.
 - A hold that's held back keeps its old hole, so that can stop a block, and then that block's new
   holds.
-- A hold that's only turned is never held back for its block's sake. Nor is one that's put on a block
-  that someone else has moved on the wall.
+- A hold that's only turned is never held back for its block's sake. Nor is one that's put on a
+  block that someone else has moved on the wall.
 - Accepting a `block` clash bolts the hold to the block wherever that is then, even in storage.
   Settling a block's own clash leaves its holds' clashes open.
 - A block takes every hole under it or at its edge. Blocks may touch, and may overhang the wall.
@@ -64,8 +64,9 @@
   rest in `more_pieces`.
 - Any change to a route's list of pieces, even to its order, makes it untested. Routes may share
   pieces.
-- Setting a route gets its 400s first, then `route_changed`, then `over_quota`. An empty `was` matches
-  no route, not even a missing one. Deleting a route needs no `was`, so a stale tablet can do that.
+- Setting a route gets its 400s first, then `route_changed`, then `over_quota`. An empty `was`
+  matches no route, not even a missing one. Deleting a route needs no `was`, so a stale tablet can
+  do that.
 - A copied round has its source's placements and routes, but not its tests or clashes.
 - A changeover removes and installs a piece that's only turned. It includes work on blocks that are
   in storage. The first round's starts from a bare wall.
@@ -77,5 +78,6 @@
   is. An older account with such a name can log in, but can't be added to a team.
 - Whoever creates a competition is its chief setter, and can't hand the role over.
 - A chief may add any account to the team without asking. Accounts can't be deleted.
-- Once any chief dismisses a setter, a retry of that setter's earlier writes gets 409 `already_done`,
-  in every competition. Deleting a competition doesn't do that, so a retry still gets its first reply.
+- Once any chief dismisses a setter, a retry of that setter's earlier writes gets 409
+  `already_done`, in every competition. Deleting a competition doesn't do that, so a retry still
+  gets its first reply.

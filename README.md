@@ -74,22 +74,23 @@ Below, C is `/competitions/:id` and R is `C/rounds/:name`. An error has `error`,
 | `GET R/changeover?from=` | chief | Lists the `steps` that lead to R from the round before, or from the one named |
 
 **A tablet** keeps the `placements` that it last fetched. Back online, it uploads each piece that it
-changed, as it `was` and as it is `now`, where null or a missing one means storage. Then it sends its
-routes and tests, and fetches the round again. An `idempotency-key` header makes a retry safe for a
-day. A piece's mount and its angle merge separately. A change that disagrees with someone else's is
-a `hold` clash. One that gives a hold a new mount on a block is a `block` clash if the upload's change
-to that block is held back, or if the block ends up in storage and the upload doesn't name it with
-`now` as storage. So to put holds on a stored block, name the block too, even if it's unchanged. A
-change that needs room that's taken is a `hole` clash. The first of those kinds that applies is the
-one that's given. A clash waits for the chief, while the rest of the upload is merged.
+changed, as it `was` and as it is `now`, where null or a missing one means storage. Then it sends
+its routes and tests, and fetches the round again. An `idempotency-key` header makes a retry safe
+for a day. A piece's mount and its angle merge separately. A change that disagrees with someone
+else's is a `hold` clash. One that gives a hold a new mount on a block is a `block` clash if the
+upload's change to that block is held back, or if the block ends up in storage and the upload
+doesn't name it with `now` as storage. So to put holds on a stored block, name the block too, even
+if it's unchanged. A change that needs room that's taken is a `hole` clash. The first of those kinds
+that applies is the one that's given. A clash waits for the chief, while the rest of the upload is
+merged.
 
 A route's `was` is the list that the tablet last saw, in order, and null or a missing one means that
 it saw no such route. If the route already has exactly `pieces`, it stays as it is, with its status.
 Otherwise it has to be as `was` says, or the answer is 409 `route_changed`.
 
-**Limits.** A chief has 100 competitions. Each has 100 people, 30 rounds and 2,000 pieces, and a block
-has 100 holes. A round has 2,000 open clashes, and 100 routes of 100 pieces. `remove` lists up to
-2,000 pieces. A body that may name the whole stock has up to 2 MiB, and any other 64 KiB.
+**Limits.** A chief has 100 competitions. Each has 100 people, 30 rounds and 2,000 pieces, and a
+block has 100 holes. A round has 2,000 open clashes, and 100 routes of 100 pieces. `remove` lists up
+to 2,000 pieces. A body that may name the whole stock has up to 2 MiB, and any other 64 KiB.
 
 ## What's proved, and what's only tested
 A round's layout is a map from piece to placement, so it can't have a hold in two places.
@@ -114,10 +115,11 @@ began empty and that only this code has written.
   stored block that the upload didn't name as stored. A change is held back only for that, or if
   someone else changed the piece in a way that can't be combined with it, or it has no room. So a
   tablet that's up to date, drew no collision and named the stored blocks that it put holds on gets
-  just what it drew. An upload is refused only for a piece or a hole that doesn't exist, a block on a
-  block, or if what it holds back and the open clashes come to over 2,000. It then changes nothing. A
-  change that's sent again opens no second clash while its first is open, whatever has happened to
-  the plan. A new clash has the first kind that applies. That clashes' ids differ is only tested.
+  just what it drew. An upload is refused only for a piece or a hole that doesn't exist, a block on
+  a block, or if what it holds back and the open clashes come to over 2,000. It then changes
+  nothing. A change that's sent again opens no second clash while its first is open, whatever has
+  happened to the plan. A new clash has the first kind that applies. That clashes' ids differ is
+  only tested.
 - **Clashes.** Accepting one makes its change, takes off just the pieces in its way, and closes just
   that clash. It's refused, and changes nothing, exactly if there's no such clash, its piece isn't
   placed as the chief said, or they didn't name all of the pieces in its way. Rejecting one closes
@@ -131,10 +133,10 @@ began empty and that only this code has written.
   upload or an accepted clash, the route stays tested exactly if nothing within reach has changed,
   and the receipt names the routes that don't. No other edit of a round moves a piece or makes a
   route tested. Who and what a withdrawal names is only tested.
-- **Positions.** A piece on the wall is at its hole. A hold on a block is at that block's hole, moved
-  and turned with the block, to the nearest millimetre. For reach, a block is the smallest circle of
-  whole millimetres around its corners. Right angles are proved exact. Other angles rest on a table
-  of sines, each of which is tested.
+- **Positions.** A piece on the wall is at its hole. A hold on a block is at that block's hole,
+  moved and turned with the block, to the nearest millimetre. For reach, a block is the smallest
+  circle of whole millimetres around its corners. Right angles are proved exact. Other angles rest
+  on a table of sines, each of which is tested.
 - **Holes.** Two pieces in the same hole of the wall, or of one block, always collide. A block
   collides with a hold in any hole of the wall that it covers, and in none that's more than 10 mm
   beyond an edge. Whether two blocks overlap is only tested. Nothing checks whether holds in
