@@ -1,13 +1,10 @@
 # Notes
 
 ## Open questions about the spec
-- **Should wrong join codes be limited?** Taken as no, since the ticket gives no limit, and one by
-  address would let a stranger lock out a venue that shares one. So a short code can be guessed.
-- **May a hold that's drawn on a stored block land on the wall?** Taken as yes. If the tablet names
-  the block as stored and unchanged, and someone has since put it up, neither of the ticket's
-  conditions holds. So the hold is merged onto the block there, and may withdraw a test.
-- **Should `remove` name placements too?** Taken as no: it names pieces. So one that's listed and is
-  still in the way goes into storage, even if someone turned it after the chief looked.
+- **Is a job's `from` in the body or the query?** The ticket doesn't say, and the changeover has it
+  in the query. So either is taken, the body's first, and the body may be left out.
+- **May the chief delete a competition that has a job?** Taken as yes, since the ticket only
+  protects the job's round. The job goes with the rest.
 
 ## Rules that must always hold
 1. One physical hold is never in two places in the same round, nor partway through a changeover.
@@ -24,6 +21,15 @@
 11. No upload bolts a hold to a block whose own change it held back, or to a stored block that it
     didn't name as stored.
 12. With a join code set, nobody gets an account without it.
+13. Whatever is marked, a job's record never has a piece in two places, or two pieces that need the
+    same hole. Rule 7 holds of it too.
+14. While a job has steps left, one is ready. Marking any ready step is accepted, and leaves just
+    the others. With none left, the record is the plan.
+15. A route is built only if everything within its reach is bolted on as planned. Marking the steps
+    that it needs builds it, if the plan has all its pieces on the wall.
+16. A job never changes a round's plan, tests or clashes.
+17. A competition has one job at most, and its round can't be deleted while it's open. Only the team
+    sees or marks it, and only the chief starts or ends it.
 
 ## Other rules
 - The wall is one flat grid of holes. Blocks are rectangles, and don't stack.
@@ -39,6 +45,10 @@
   holds.
 - A hold that's only turned is never held back for its block's sake. Nor is one that's put on a
   block that someone else has moved on the wall.
+- If a tablet names a block as stored and unchanged, and someone has since put it up, its new holds
+  are merged onto the block on the wall, and may withdraw a test.
+- An accept's `remove` names pieces, not placements. So one that's listed and is still in the way
+  goes into storage, even if someone turned it after the chief looked.
 - Accepting a `block` clash bolts the hold to the block wherever that is then, even in storage.
   Settling a block's own clash leaves its holds' clashes open.
 - A block takes every hole under it or at its edge. Blocks may touch, and may overhang the wall.
@@ -70,10 +80,20 @@
 - A copied round has its source's placements and routes, but not its tests or clashes.
 - A changeover removes and installs a piece that's only turned. It includes work on blocks that are
   in storage. The first round's starts from a bare wall.
+- A job may start from its own round, and then has no steps. An unknown round gets its 404 before
+  `job_open`, and a setter gets 403 for ending a job even if there's none.
+- A job stays open when its last step is marked, and gets new steps if the plan changes. Ending it
+  discards its record, so a later job starts from a round's plan again.
+- A mark has just `action`, `piece` and `placement`. Like any unknown field, a listed step's
+  `carries`, `goes_back` or `ready` gets 400 there.
+- A mark's piece and hole have to exist even if it would be skipped, but no job's 404 comes first.
+- A route that isn't all on the wall in the plan is never built. It still needs the steps within
+  reach of the pieces that are. `?route=` changes nothing in the view but which steps are listed.
 - A piece can't be reshaped or deleted once it's in the stock, so a mistake needs a new label.
 - Labels of pieces, rounds and routes have 1 to 32 letters, digits, - or _, and case matters.
 - The join code is checked before the name and the password, and case and spaces matter. A `code`
-  that isn't text is a wrong one. With no join code set, `code` is ignored.
+  that isn't text is a wrong one. With no join code set, `code` is ignored. Wrong codes aren't
+  limited, since a limit by address would let a stranger lock out a venue that shares one.
 - An account's name can't have an @ after its first character, since nobody checks whose address it
   is. An older account with such a name can log in, but can't be added to a team.
 - Whoever creates a competition is its chief setter, and can't hand the role over.
