@@ -4,6 +4,7 @@ import error
 import server/http
 import server/private_rows { Private, Reader }
 import server/saved_state { Tx }
+import ./job { Job }
 import ./kit { Kit }
 import ./round { Round }
 import ./route { Stamp }
@@ -54,6 +55,13 @@ pub fn Viewer.round(self, state: State, name: Str) -> Round {
   }
 
   stored = error.found(state.rounds.get((@reader.owner, name)))
+  stored.read(@reader) else panic("a row has the wrong owner")
+}
+
+pub fn Viewer.job(self, state: State) -> Job? {
+  claim identical(result, state.saved_job(@reader.owner))
+
+  stored = try state.jobs.get(@reader.owner)
   stored.read(@reader) else panic("a row has the wrong owner")
 }
 

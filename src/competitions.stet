@@ -61,20 +61,23 @@ data Details is Json {
   wall: Wall,
   reach: Reach,
   rounds: List<Label>,
+  job: Label?,
   team: List<Teammate>,
 }
 
 fn show(caller: SignedIn<Text>, request: Request, id: Str) -> Details {
   accounts = database.members()
   database.read(request, state => {
-    Competition { name, kit, rounds } = access.viewer_for(state, caller, id).competition(state)
+    viewer = access.viewer_for(state, caller, id)
+    Competition { name, kit, rounds } = viewer.competition(state)
+    job: Label? = viewer.job(state)?.round
 
     // An account that's newer than `accounts` is left out, as it would have been a moment earlier.
     team = state.roles.all().under(id).to_list().filter_map((((_, member_id), role)) => {
       Teammate { name: (try accounts.get(member_id)).name, role }
     })
 
-    Details { id, name, wall: kit.wall, reach: kit.reach, rounds, team }
+    Details { id, name, wall: kit.wall, reach: kit.reach, rounds, job, team }
   })
 }
 
@@ -82,6 +85,7 @@ fn delete(caller: SignedIn<Text>, request: Request, id: Str) -> Response {
   database.write(request, caller, (state, tx) => {
     access.writer_for(state, tx, id).require_chief()
     state.competitions.remove(id)
+    state.jobs.remove(id)
     _ = state.rounds.remove_range(:under(id))
     _ = state.roles.remove_range(:under(id))
     http.empty(204)

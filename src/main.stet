@@ -15,6 +15,7 @@ import ./access
 import ./accounts
 import ./clashes
 import ./competitions
+import ./jobs
 import ./rounds
 import ./routes
 import ./state { database }
@@ -39,6 +40,7 @@ fn add_routes(edit router: http.Router<Text>) {
   rounds.add_routes(edit router)
   clashes.add_routes(edit router)
   routes.add_routes(edit router)
+  jobs.add_routes(edit router)
   router.health("/healthz", () => true)
 }
 

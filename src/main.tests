@@ -7,7 +7,7 @@ import server/request_search
 import server/scenarios { Reply, TestClient, anonymous, as_user, kill, start, wait }
 import server/two_worlds
 import ./kit { Label }
-import ./layout { in_the_way, Layout, Placement }
+import ./layout { in_the_way, Index, Layout, Placement }
 import ./merge { Change }
 import ./round { Round }
 import ./route { Stamp }
@@ -756,6 +756,168 @@ test "a changeover starts from the round before, even after one is deleted" with
   })
 }
 
+// Ann is the chief, and Bo and Cy are setters. The rest are paths, and `job` is final's.
+data Gym {
+  ann: TestClient,
+  bo: TestClient,
+  cy: TestClient,
+  cup: Text,
+  semi: Text,
+  final: Text,
+  job: Text,
+}
+
+fn at_column(column: Index) -> Placement { on_wall(column, 10) }
+
+// Plans two rounds, and has Ann start a job on the second. The wall has a hole every 200 mm, and
+// reach is a metre. Each route is a name and its one piece.
+fn set_up_job(semi_plan: Layout, final_plan: Layout, routes: [(Label, Label)] = []) -> Gym {
+  ann = sign_up("ann")
+  new = `{"name":"Cup","wall":{"columns":100,"rows":23,"spacing":200},"reach":1000}`
+  cup = "/competitions/{ann.post("/competitions", new).text_at("id")}"
+  pieces = `{"pieces":{"a":{"kind":"hold","radius":50},"b":{"kind":"hold","radius":50},`
+    + `"c":{"kind":"hold","radius":50},"d":{"kind":"hold","radius":50},`
+    + `"big":{"kind":"hold","radius":600},"box":{"kind":"block","width":800,"height":600,`
+    + `"holes":[{"x":200,"y":0},{"x":-200,"y":0}]}}}`
+  expect ann.post("{cup}/pieces", pieces).status() == 204
+  for (name, plan) in [("semi", semi_plan), ("final", final_plan)] {
+    expect ann.post("{cup}/rounds", json.object().put("name", name).finish()).status() == 201
+    receipt = upload(ann, "{cup}/rounds/{name}", plan.map((piece, now) => (piece, none, now)))
+    expect receipt.json_at("clashes") == `[]`
+  }
+
+  (semi, final) = ("{cup}/rounds/semi", "{cup}/rounds/final")
+  for (name, piece) in routes {
+    expect ann.put("{final}/routes/{name}", "\{\"pieces\":[\"{piece}\"]}").status() == 200
+  }
+
+  (job, bo, cy) = ("{final}/job", hire(ann, cup, "bo"), hire(ann, cup, "cy"))
+  started = ann.post(job, `{}`)
+  expect started.status() == 201 and started.body == bo.get(job).body
+  Gym { ann, bo, cy, cup, semi, final, job }
+}
+
+fn semi_holds() -> Layout {
+  layout_of([
+    ("a", at_column(10)),
+    ("b", at_column(50)),
+    ("c", at_column(52)),
+    ("d", at_column(90)),
+  ])
+}
+
+// Between the rounds, c and a move, b comes off and d stays. The route green is tested.
+fn set_up_holds() -> Gym {
+  plan = layout_of([("c", at_column(12)), ("a", at_column(52)), ("d", at_column(90))])
+  gym = set_up_job(semi_holds(), plan, [("red", "c"), ("blue", "a"), ("green", "d")])
+  report = "\{\"pieces\":[\"d\"],\"placements\":{json.encode(plan)}}"
+  expect gym.bo.post("{gym.final}/routes/green/tests", report).status() == 200
+  gym
+}
+
+fn record_in(view: Reply) -> Layout { json.decode<Layout>(view.json_at("placements")) }
+
+// Returns a view's steps, as in "remove a at 10, install a on box".
+fn steps_in(view: Reply) -> Text {
+  List
+    .filled_by(view.int_at("steps.size"), at => {
+      place = match json.decode<Placement>(view.json_at("steps.{at}.placement")).mount {
+        :wall(on) => "at {on.column}"
+        :block(on) => "on {on.block}"
+      }
+
+      "{view.text_at("steps.{at}.action")} {view.text_at("steps.{at}.piece")} {place}"
+    })
+    .join(", ")
+}
+
+test "a job's steps lead from its own record to the plan as it is now" with scenarios {
+  with_server(() => {
+    Gym { bo, cy, semi, final, job, .. } = set_up_holds()
+    expect steps_in(bo.get(job))
+      == "remove c at 52, remove b at 50, remove a at 10, install c at 12, install a at 52"
+
+    // Each round gets an edit, and then a clash with it.
+    for round in [semi, final] {
+      _ = upload(bo, round, [("d", at_column(90), none)])
+      _ = upload(cy, round, [("d", at_column(90), at_column(80))])
+    }
+
+    view = bo.get(job)
+    expect record_in(view) == semi_holds() and view.int_at("open_clashes") == 1
+    expect steps_in(view).starts_with("remove d at 90, remove c at 52")
+  })
+}
+
+test "the chief starts and ends a competition's one job, which outlasts its source and a restart"
+    with scenarios {
+  with_server(() => {
+    Gym { ann, bo, cup, semi, final, job, .. } = set_up_holds()
+    expect bo.get(cup).text_at("job") == "final"
+    expect bo.post(job, `{}`).status() == 403 and bo.delete(job).status() == 403
+    dee = sign_up("dee")
+    expect dee.get(job).status() == 404
+    expect is_refused(ann.post("{semi}/job", `{}`), 409, "job_open")
+    expect is_refused(ann.post(job, `{}`), 409, "job_open")
+    expect is_refused(ann.delete(final), 409, "job_open")
+    expect ann.get("{semi}/job").status() == 404 and ann.delete("{semi}/job").status() == 404
+
+    before = bo.get(job).body
+    expect ann.delete(semi).status() == 204
+    kill()
+    start([])
+    expect bo.get(job).body == before
+
+    expect ann.delete(job).status() == 204
+    expect bo.get(job).status() == 404 and ann.delete(job).status() == 404
+    expect not bo.get(cup).contains(`"job"`)
+    expect ann.delete(final).status() == 204
+  })
+}
+
+test "a job starts from a bare wall, or from the round that's named" with scenarios {
+  with_server(() => {
+    Gym { ann, cup, semi, job, .. } = set_up_holds()
+    expect ann.delete(job).status() == 204
+    expect ann.post("{cup}/rounds/heats/job", `{}`).status() == 404
+    expect ann.post("{semi}/job", `{"from":"heats"}`).status() == 404
+    expect ann.post("{semi}/job", `{"form":"final"}`).status() == 400
+
+    for body in ["", `{}`, `{"from":null}`] {
+      bare = ann.post("{semi}/job", body)
+      expect bare.json_at("placements") == `{}`
+      expect steps_in(bare) == "install a at 10, install b at 50, install c at 52, install d at 90"
+      expect ann.delete("{semi}/job").status() == 204
+    }
+
+    for (query, body) in [("", `{"from":"final"}`), ("?from=final", "")] {
+      back = ann.post("{semi}/job{query}", body)
+      expect steps_in(back)
+        == "remove a at 52, remove c at 12, install a at 10, install b at 50, install c at 52"
+      expect ann.delete("{semi}/job").status() == 204
+    }
+  })
+}
+
+test "a competition's job is deleted with it" with scenarios {
+  with_server(() => {
+    Gym { ann, cup, job, .. } = set_up_holds()
+    expect ann.delete(cup).status() == 204 and ann.get(job).status() == 404
+  })
+}
+
+test "when a job's start races with its round's deletion, just one of them happens" with scenarios {
+  with_server(() => {
+    Gym { ann, final, job, .. } = set_up_holds()
+    expect ann.delete(job).status() == 204
+    statuses = simulate(only: [], () => tasks.map_index(2, i => {
+      if i == 0 { ann.post(job, `{}`).status() } else { ann.delete(final).status() }
+    }))
+
+    expect statuses == if ann.get(job).status() == 200 { [201, 409] } else { [404, 204] }
+  })
+}
+
 test "a competition has at most 30 rounds and 2,000 pieces" with scenarios {
   with_server(() => {
     Team { ann, cup, .. } = set_up_team()
@@ -888,6 +1050,7 @@ test "an outsider can't tell what a team does with its plan" with scenarios {
       expect ann.post("{cup}/pieces", `{"pieces":{"jug":{"kind":"hold"}}}`).status() == 204
       expect ann.post("{cup}/rounds", `{"name":"jug"}`).status() == 201
       expect upload(ann, round, [("jug", none, on_wall(1, 1))]).status() == 200
+      expect ann.post("{round}/job", `{}`).status() == 201
       ann.put("{round}/routes/jug", `{"pieces":["jug"]}`)
     })
 
@@ -920,6 +1083,9 @@ fn set_up_customer(name: Str) -> Customer {
   expect setter.put("{round}/routes/{name}-red", `{"pieces":["jug"]}`).status() == 200
   expect report_test(setter, "{round}/routes/{name}-red", [("jug", on_wall(1, 1))]).status() == 200
 
+  from = json.object().put("from", "{name}-semi").finish()
+  expect chief.post("{round}/job", from).status() == 201
+
   // An accept only works once, so it comes last.
   expect upload(setter, round, [("crimp", none, on_wall(50, 9))]).status() == 200
   id = upload(setter, round, [("crimp", none, on_wall(60, 9))]).text_at("clashes.0.id")
@@ -931,6 +1097,7 @@ fn set_up_customer(name: Str) -> Customer {
     refused: [
       (setter, "/competitions/:id/rounds/:name/clashes/*"),
       (setter, "/competitions/:id/rounds/:name/changeover"),
+      (setter, "POST DELETE /competitions/:id/rounds/:name/job"),
     ],
     leavers: [(spare, chief.new_request("DELETE", "{cup}/setters/{name}-spare", ""))],
   }

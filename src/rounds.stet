@@ -89,6 +89,10 @@ fn delete(caller: SignedIn<Text>, request: Request, id: Str, name: Str) -> Respo
   database.write(request, caller, (state, tx) => {
     viewer = access.writer_for(state, tx, id)
     viewer.require_chief()
+    if viewer.job(state) is some(job) and job.round == name {
+      fail error.conflict("the round's job has to be ended first", code: "job_open")
+    }
+
     var competition = viewer.competition(state)
     _ = competition.rounds.remove(
       error.found(competition.rounds.find_where(round => round == name))
@@ -113,7 +117,7 @@ fn upload(caller: SignedIn<Text>, request: Request, id: Str, name: Str, sent: Ch
   })
 }
 
-data Start is http.Query { from: Label? }
+pub data Start is http.Query { from: Label? }
 data StepView { action: Action, piece: Label, placement: Placement, carries: List<Label> }
 
 // `open_clashes` counts those of both rounds. Settling one may change the steps.
@@ -131,7 +135,15 @@ fn show_changeover(
   })
 }
 
-// Unless the chief names another, this starts from the round before, or else from a bare wall.
+// Returns the round that a changeover to `name` starts from, and its name. Unless the chief names
+// another, that's the round before, or else a bare wall.
+pub fn starting_point(state: State, viewer: Viewer, name: Str, start: Label?) -> (Label?, Round) {
+  order = viewer.competition(state).rounds
+  position = error.found(order.find_where(round => round == name))
+  from_name: Label? = start else order.get(position - 1)
+  (from_name, if from_name is some(earlier) { viewer.round(state, earlier) } else { Round() })
+}
+
 fn changeover_to(state: State, viewer: Viewer, name: Str, start: Label?) -> Changeover {
   claim if succeeds { viewer.role is :chief and result.to == name }
   claim if succeeds {
@@ -156,10 +168,7 @@ fn changeover_to(state: State, viewer: Viewer, name: Str, start: Label?) -> Chan
   }
 
   viewer.require_chief()
-  order = viewer.competition(state).rounds
-  position = error.found(order.find_where(round => round == name))
-  from_name: Label? = start else order.get(position - 1)
-  from = if from_name is some(earlier) { viewer.round(state, earlier) } else { Round() }
+  (from_name, from) = starting_point(state, viewer, name, start)
   to = viewer.round(state, name)
   Changeover {
     from: from_name,

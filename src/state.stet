@@ -2,6 +2,7 @@
 import server/private_rows { Private }
 import server/saved_state { Tx }
 import server/store
+import ./job { Job }
 import ./kit { Kit, Label }
 import ./round { Round }
 
@@ -33,6 +34,9 @@ pub type State {
   // By competition and name.
   pub rounds: store.Table<(Text, Text), Private<Round>> = store.Table(),
 
+  // By competition, so that each has one at most.
+  pub jobs: store.Table<Text, Private<Job>> = store.Table(),
+
   // By competition and member.
   pub roles: store.Table<(Text, Text), Role, store.InMemory, RoleIndexes> = store.Table(),
 }
@@ -54,13 +58,27 @@ pub spec fn State.saved_round(self, id: Str, name: Str) -> Round? {
   (try @rounds.row((id, name))).read(private_rows.read_as(id))
 }
 
-// Every saved round is sound with its own competition's wall and stock.
-pub spec fn State.is_valid(self) -> Bool {
+pub spec fn State.saved_job(self, id: Str) -> Job? {
+  (try @jobs.row(id)).read(private_rows.read_as(id))
+}
+
+// Every saved round and job is sound with its own competition's wall and stock.
+pub spec fn State.is_valid(self) -> Bool { @has_sound_rounds() and @has_sound_jobs() }
+
+spec fn State.has_sound_rounds(self) -> Bool {
   every id: Text {
     every name: Text {
       if @saved_round(id, name) is some(round) {
         @saved_competition(id) is some(competition) and round.is_sound(competition.kit)
       }
+    }
+  }
+}
+
+spec fn State.has_sound_jobs(self) -> Bool {
+  every id: Text {
+    if @saved_job(id) is some(job) {
+      @saved_competition(id) is some(competition) and job.is_sound(competition.kit)
     }
   }
 }
@@ -88,12 +106,14 @@ pub State is saved_state.Stored {
 
   fn rules(before: State, after: State, edit tx: Tx) {
     // A new table won't compile until it's listed here.
-    State { competitions, rounds, roles } = after
+    State { competitions, rounds, jobs, roles } = after
 
     true_owner = competitions.all_changes(
       before.competitions,
       (id, _, row) => (row?.owner else id) == id,
-    ) and rounds.all_changes(before.rounds, ((id, _), _, row) => (row?.owner else id) == id)
+    )
+      and rounds.all_changes(before.rounds, ((id, _), _, row) => (row?.owner else id) == id)
+      and jobs.all_changes(before.jobs, (id, _, row) => (row?.owner else id) == id)
     kept_true_owner = tx.keeps_rule("a row belongs to the competition in its key", true_owner)
     proved require kept_true_owner
 
@@ -122,7 +142,8 @@ pub State is saved_state.Stored {
     proved require kept_settled_by_chief
 
     none_left = competitions.all_changes(before.competitions, (id, _, row) => {
-      row is not none or (rounds.count_under(id) == 0 and roles.count_under(id) == 0)
+      row is not none
+        or (rounds.count_under(id) == 0 and roles.count_under(id) == 0 and not jobs.has(id))
     })
 
     kept_none_left = tx.keeps_rule("a competition's rows are deleted with it", none_left)
@@ -147,6 +168,34 @@ pub State is saved_state.Stored {
 
     kept_by_chief = tx.keeps_rule("only the chief chooses the team", by_chief)
     proved require kept_by_chief
+
+    run_by_chief = jobs.all_changes(before.jobs, (id, old_row, new_row) => {
+      role = before.role(id, tx.user_id) else return false
+      reader = private_rows.read_as(id)
+      role is :chief or old_row?.read(reader)?.round == new_row?.read(reader)?.round
+    })
+
+    kept_run_by_chief = tx.keeps_rule(
+      "only its team marks a job, and only the chief starts or ends one",
+      run_by_chief,
+    )
+    proved require kept_run_by_chief
+
+    round_stays = rounds.all_changes(before.rounds, ((id, name), _, row) => {
+      if row is not none { return true }
+      job = jobs.get(id)?.read(private_rows.read_as(id)) else return true
+      job.round != name
+    })
+
+    kept_round_stays = tx.keeps_rule("a round isn't deleted while it has a job", round_stays)
+    proved require kept_round_stays
+
+    plans_untouched = jobs.all_changes(before.jobs, (id, _, _) => {
+      not competitions.has(id) or rounds.all_changes(before.rounds, (_, _, _) => false)
+    })
+
+    kept_plans_untouched = tx.keeps_rule("a job never changes a round", plans_untouched)
+    proved require kept_plans_untouched
 
     // These are proved of every change, and never run.
     if not tx.skips_proof {

@@ -4,7 +4,7 @@
 import ./kit { Hold, Radius, Reach, Wall }
 import ./merge { Change }
 import ./route { Stamp }
-import ./samples { holds, on_wall, sample_kit }
+import ./samples { holds, layout_of, on_wall, sample_kit }
 
 fn competition(
   id: Str,
@@ -28,7 +28,18 @@ fn round_with_clashes() -> Round {
 // Returns whether the rules let `user_id` make this edit, starting from a State in which Ann is the
 // chief of "cup", and Bo is a setter there.
 fn is_allowed(user_id: Str, make_edit: fn(edit State)) -> Bool {
-  var before = State {}
+  is_allowed_from(State {}, user_id, make_edit)
+}
+
+// The same, while there's a job on the round "semi".
+fn is_allowed_in_job(user_id: Str, make_edit: fn(edit State)) -> Bool {
+  var start = State {}
+  start.jobs.put("cup", Private("cup", Job("semi", Map())))
+  is_allowed_from(start, user_id, make_edit)
+}
+
+fn is_allowed_from(start: State, user_id: Str, make_edit: fn(edit State)) -> Bool {
+  var before = copy start
   before.competitions.put("cup", competition("cup", "Cup"))
   before.rounds.put(("cup", "semi"), Private("cup", round_with_clashes()))
   before.roles.put(("cup", "ann"), :chief)
@@ -80,4 +91,29 @@ test "only the chief closes a clash or deletes a round" {
   expect is_allowed(user, state => state.rounds.put(("cup", "semi"), Private("cup", settled)))
     == is_chief
   expect is_allowed(user, state => state.rounds.remove(("cup", "semi"))) == is_chief
+}
+
+fn put_job(edit state: State, round: Label, owner: Str = "cup") {
+  state.jobs.put("cup", Private(owner, Job(round, layout_of([("jug", on_wall(1, 1))]))))
+}
+
+test "only its team marks a job, and only the chief starts or ends one" {
+  (user, is_chief, is_in_team) =
+    each(("ann", true, true), ("bo", false, true), ("cy", false, false))
+  expect is_allowed(user, state => put_job(edit state, "semi")) == is_chief
+  expect is_allowed_in_job(user, state => put_job(edit state, "semi")) == is_in_team
+  expect is_allowed_in_job(user, state => put_job(edit state, "final")) == is_chief
+  expect is_allowed_in_job(user, state => state.jobs.remove("cup")) == is_chief
+  expect not is_allowed(user, state => put_job(edit state, "semi", owner: "open"))
+}
+
+test "a round isn't deleted while it has a job" {
+  expect not is_allowed_in_job("ann", state => state.rounds.remove(("cup", "semi")))
+}
+
+test "a job never changes a round" {
+  expect not is_allowed_in_job("ann", state => {
+    put_job(edit state, "semi")
+    state.rounds.put(("cup", each("semi", "final")), Private("cup", Round()))
+  })
 }

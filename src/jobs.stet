@@ -1,0 +1,84 @@
+// The routes by which a crew works through a changeover together.
+import error
+import json { Json }
+import server/http { Created, Request, Response, SignedIn }
+import server/private_rows { Private }
+import server/verbs { Verbs }
+import ./access { Viewer }
+import ./changeover { Action, carried_by, changeover }
+import ./job { Job }
+import ./kit { Label }
+import ./layout { Layout, Placement }
+import ./round { Round }
+import ./rounds { Start, starting_point }
+import ./state { database, State }
+
+pub fn add_routes(edit router: http.Router<Text>) {
+  router.write("POST /competitions/:id/rounds/:name/job", start)
+  router.read("GET /competitions/:id/rounds/:name/job", show)
+  router.write("DELETE /competitions/:id/rounds/:name/job", end)
+}
+
+data StepView { action: Action, piece: Label, placement: Placement, carries: List<Label> }
+data View is Json { placements: Layout, open_clashes: Int, steps: List<StepView> }
+
+fn view_of(record: Layout, round: Round) -> View {
+  steps = changeover(record, round.layout).map(step => StepView {
+    action: step.action,
+    piece: step.piece,
+    placement: step.placement,
+    carries: carried_by(step.piece, record, round.layout),
+  })
+
+  View { placements: record, open_clashes: round.clashes.size, steps }
+}
+
+// Fails with 404 unless the competition's job is on this round.
+fn job_on(state: State, viewer: Viewer, name: Str) -> Job {
+  job = error.found(viewer.job(state))
+  if job.round != name { fail error.not_found() }
+  job
+}
+
+data NewJob is Json { from: Label? }
+
+// `from` may be in the body, or in the query as it is for a changeover list.
+fn start(
+  caller: SignedIn<Text>,
+  request: Request,
+  id: Str,
+  name: Label,
+  query: Start,
+  body: http.Body,
+  new: http.Later<NewJob>,
+) -> Response {
+  named: Label? = if body.bytes.is_empty() { none } else { new.read().from }
+  database.write(request, caller, (state, tx) => {
+    viewer = access.writer_for(state, tx, id)
+    viewer.require_chief()
+    (_, from) = starting_point(state, viewer, name, named else query.from)
+    if state.jobs.has(id) {
+      fail error.conflict("the competition already has a job", code: "job_open")
+    }
+
+    state.jobs.insert(id, Private(id, Job(name, from.layout)))
+    Created(view_of(from.layout, viewer.round(state, name))).respond()
+  })
+}
+
+fn show(caller: SignedIn<Text>, request: Request, id: Str, name: Str) -> View {
+  database.read(request, state => {
+    viewer = access.viewer_for(state, caller, id)
+    view_of(job_on(state, viewer, name).record, viewer.round(state, name))
+  })
+}
+
+fn end(caller: SignedIn<Text>, request: Request, id: Str, name: Str) -> Response {
+  database.write(request, caller, (state, tx) => {
+    viewer = access.writer_for(state, tx, id)
+    viewer.require_chief()
+    _ = job_on(state, viewer, name)
+    state.jobs.remove(id)
+    http.empty(204)
+  })
+}
