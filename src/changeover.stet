@@ -1,11 +1,12 @@
 // The steps that turn one round's wall into another's.
+import json { Json }
 import ./kit { Kit, Label }
 import ./layout { is_clear, Layout, Placement, would_collide }
 
 pub type Action = remove | install
 
 // `placement` is where the piece comes off, or where it goes on.
-pub data Step { action: Action, piece: Label, placement: Placement }
+pub data Step is Json { action: Action, piece: Label, placement: Placement }
 
 // Returns where `piece` is once a crew has followed `steps`, starting from `start`.
 spec fn placement_after(start: Layout, steps: [Step], piece: Label) -> Placement? {

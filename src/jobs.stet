@@ -1,14 +1,16 @@
 // The routes by which a crew works through a changeover together.
 import error
+import format
 import json { Json }
 import server/http { Created, Request, Response, SignedIn }
 import server/private_rows { Private }
 import server/verbs { Verbs }
 import ./access { Viewer }
 import ./changeover { Action, carried_by, changeover }
-import ./job { Job }
+import ./job { Job, Marks }
 import ./kit { Label }
 import ./layout { Layout, Placement }
+import ./limits
 import ./round { Round }
 import ./rounds { Start, starting_point }
 import ./state { database, State }
@@ -17,6 +19,9 @@ pub fn add_routes(edit router: http.Router<Text>) {
   router.write("POST /competitions/:id/rounds/:name/job", start)
   router.read("GET /competitions/:id/rounds/:name/job", show)
   router.write("DELETE /competitions/:id/rounds/:name/job", end)
+  router.with(limits.whole_wall, group => {
+    group.write("POST /competitions/:id/rounds/:name/job/marks", mark)
+  })
 }
 
 data StepView { action: Action, piece: Label, placement: Placement, carries: List<Label> }
@@ -80,5 +85,19 @@ fn end(caller: SignedIn<Text>, request: Request, id: Str, name: Str) -> Response
     _ = job_on(state, viewer, name)
     state.jobs.remove(id)
     http.empty(204)
+  })
+}
+
+data Done is Json { steps: Marks }
+data Marked is Json { view: format.Flat<View>, skipped: List<Int> }
+
+fn mark(caller: SignedIn<Text>, request: Request, id: Str, name: Str, done: Done) -> Response {
+  database.write(request, caller, (state, tx) => {
+    viewer = access.writer_for(state, tx, id)
+    var job = job_on(state, viewer, name)
+    skipped = job.mark(viewer.competition(state).kit, done.steps)
+    view = view_of(job.record, viewer.round(state, name))
+    state.jobs.put(id, Private(id, job))
+    http.json_of(200, Marked { view: format.Flat(view), skipped })
   })
 }

@@ -6,12 +6,15 @@ import server/access_test { Customer }
 import server/request_search
 import server/scenarios { Reply, TestClient, anonymous, as_user, kill, start, wait }
 import server/two_worlds
+import ./changeover { Step }
 import ./kit { Label }
 import ./layout { in_the_way, Index, Layout, Placement }
 import ./merge { Change }
 import ./round { Round }
 import ./route { Stamp }
-import ./samples { blocks, holds, layout_of, on_block, on_wall, random_layout, sample_kit }
+import ./samples {
+  blocks, holds, install, layout_of, on_block, on_wall, random_layout, remove, sample_kit,
+}
 import ./scene { survey }
 
 fn with_server(scenario: fn()) { scenarios.run(main, scenario) }
@@ -849,6 +852,10 @@ test "a job's steps lead from its own record to the plan as it is now" with scen
   })
 }
 
+fn mark(setter: TestClient, job: Str, steps: [Step]) -> Reply {
+  setter.post("{job}/marks", "\{\"steps\":{json.encode(steps)}}")
+}
+
 test "the chief starts and ends a competition's one job, which outlasts its source and a restart"
     with scenarios {
   with_server(() => {
@@ -856,20 +863,23 @@ test "the chief starts and ends a competition's one job, which outlasts its sour
     expect bo.get(cup).text_at("job") == "final"
     expect bo.post(job, `{}`).status() == 403 and bo.delete(job).status() == 403
     dee = sign_up("dee")
-    expect dee.get(job).status() == 404
+    expect dee.get(job).status() == 404 and mark(dee, job, []).status() == 404
     expect is_refused(ann.post("{semi}/job", `{}`), 409, "job_open")
     expect is_refused(ann.post(job, `{}`), 409, "job_open")
     expect is_refused(ann.delete(final), 409, "job_open")
     expect ann.get("{semi}/job").status() == 404 and ann.delete("{semi}/job").status() == 404
+    expect mark(ann, "{semi}/job", []).status() == 404
 
-    before = bo.get(job).body
+    expect mark(bo, job, [remove("c", at_column(52))]).status() == 200
     expect ann.delete(semi).status() == 204
     kill()
     start([])
-    expect bo.get(job).body == before
+    expect steps_in(bo.get(job))
+      == "remove b at 50, remove a at 10, install c at 12, install a at 52"
 
     expect ann.delete(job).status() == 204
     expect bo.get(job).status() == 404 and ann.delete(job).status() == 404
+    expect mark(bo, job, [remove("b", at_column(50))]).status() == 404
     expect not bo.get(cup).contains(`"job"`)
     expect ann.delete(final).status() == 204
   })
@@ -895,6 +905,97 @@ test "a job starts from a bare wall, or from the round that's named" with scenar
       expect steps_in(back)
         == "remove a at 52, remove c at 12, install a at 10, install b at 50, install c at 52"
       expect ann.delete("{semi}/job").status() == 204
+    }
+  })
+}
+
+test "two setters may mark the same steps, and the last mark leaves the plan's wall"
+    with scenarios {
+  with_server(() => {
+    Gym { bo, cy, final, job, .. } = set_up_holds()
+    red = [remove("c", at_column(52)), remove("a", at_column(10)), install("c", at_column(12))]
+    first = mark(bo, job, red)
+    expect first.json_at("skipped") == `[]` and steps_in(first) == "remove b at 50, install a at 52"
+    expect mark(cy, job, red).body == first.body.replace(`"skipped":[]`, `"skipped":[0,1,2]`)
+
+    expect steps_in(mark(cy, job, [install("a", at_column(52))])) == "remove b at 50"
+    last = mark(cy, job, [remove("b", at_column(50))])
+    expect last.json_at("steps") == `[]` and record_in(last) == record_in(bo.get(final))
+  })
+}
+
+test "a refusal names its step and records nothing, and a slip can be undone" with scenarios {
+  with_server(() => {
+    Gym { bo, final, job, .. } = set_up_holds()
+    (view, plan) = (bo.get(job).body, bo.get(final).body)
+    c_on = install("c", at_column(12))
+    for (steps, status, code) in [
+      ([remove("b", at_column(50)), c_on], 409, "piece_changed"),
+      ([remove("a", at_column(10)), install("a", at_column(52))], 409, "in_the_way"),
+      ([c_on, install("a", at_column(100))], 400, "no_such_hole"),
+      ([c_on, remove("a", at_column(100))], 400, "no_such_hole"),
+      ([c_on, remove("z", at_column(10))], 400, "unknown_piece"),
+      ([c_on, install("a", on_block("b", 0))], 400, "unknown_block"),
+      ([c_on, install("box", on_block("box", 0))], 400, "block_on_block"),
+    ] {
+      refused = mark(bo, job, steps)
+      expect is_refused(refused, status, code) and refused.text_at("field") == "steps[1]"
+      expect bo.get(job).body == view
+    }
+
+    slip = mark(bo, job, [remove("d", at_column(90))])
+    expect slip.int_at("steps.size") == 6
+    expect bo.get(final).body == plan and plan.contains(`"is":"tested"`)
+    expect mark(bo, job, [install("d", at_column(90))]).status() == 200
+    expect bo.get(job).body == view
+  })
+}
+
+test "work from an old list is recorded, and doesn't change the plan" with scenarios {
+  with_server(() => {
+    Gym { bo, cy, final, job, .. } = set_up_holds()
+    _ = upload(bo, final, [("c", at_column(12), at_column(14))])
+    view = mark(cy, job, [remove("c", at_column(52)), install("c", at_column(12))])
+    expect steps_in(view)
+      == "remove b at 50, remove c at 12, remove a at 10, install c at 14, install a at 52"
+    expect bo.get(final).json_at("placements.c") == json.encode(at_column(14))
+  })
+}
+
+test "a request marks at most 4,000 steps" with scenarios {
+  with_server(() => {
+    Gym { bo, job, .. } = set_up_holds()
+    (count, status) = each((0, 200), (4_000, 200), (4_001, 400))
+    expect mark(bo, job, List.filled(count, remove("b", at_column(50)))).status() == status
+  })
+}
+
+test "when two setters mark one hole at once, just one gets it" with scenarios {
+  with_server(() => {
+    Gym { bo, cy, job, .. } = set_up_job(Map(), Map())
+    pieces: List<Label> = ["a", "b"]
+    replies = simulate(only: [], () => tasks.map_index(2, i => {
+      mark(if i == 0 { bo } else { cy }, job, [install(pieces[i], at_column(10))])
+    }))
+
+    winner = if replies[0].status() == 200 { 0 } else { 1 }
+    expect is_refused(replies[1 - winner], 409, "in_the_way")
+    expect record_in(bo.get(job)) == layout_of([(pieces[winner], at_column(10))])
+  })
+}
+
+test "whatever fails, each request's marks are kept whole or not at all" with scenarios {
+  with_server(() => {
+    Gym { bo, job, .. } = set_up_job(semi_holds(), Map())
+    moves: List<(Label, Index)> = [("a", 10), ("b", 50)]
+    replies = simulate(() => tasks.map(moves, ((piece, column)) => {
+      mark(bo, job, [remove(piece, at_column(column)), install(piece, at_column(column + 1))])
+    }))
+
+    record = record_in(bo.get(job))
+    for at, (piece, column) in moves {
+      expect record.get(piece) == at_column(column + 1)
+        or (record.get(piece) == at_column(column) and replies[at].end is not :status(200))
     }
   })
 }
@@ -1051,6 +1152,7 @@ test "an outsider can't tell what a team does with its plan" with scenarios {
       expect ann.post("{cup}/rounds", `{"name":"jug"}`).status() == 201
       expect upload(ann, round, [("jug", none, on_wall(1, 1))]).status() == 200
       expect ann.post("{round}/job", `{}`).status() == 201
+      expect mark(ann, "{round}/job", [install("jug", on_wall(1, 1))]).status() == 200
       ann.put("{round}/routes/jug", `{"pieces":["jug"]}`)
     })
 
@@ -1085,6 +1187,8 @@ fn set_up_customer(name: Str) -> Customer {
 
   from = json.object().put("from", "{name}-semi").finish()
   expect chief.post("{round}/job", from).status() == 201
+  moved = [remove("jug", on_wall(1, 1)), install("jug", on_block("box", 0))]
+  expect mark(setter, "{round}/job", moved).status() == 200
 
   // An accept only works once, so it comes last.
   expect upload(setter, round, [("crimp", none, on_wall(50, 9))]).status() == 200

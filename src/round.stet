@@ -547,7 +547,7 @@ pub fn Round.record_test(
   @routes[name] = route
 }
 
-fn check_fits(kit: Kit, piece: Label, placement: Placement?, field: Str) {
+pub fn check_fits(kit: Kit, piece: Label, placement: Placement?, field: Str) {
   claim succeeds == fits(kit, piece, placement)
 
   problem = misfit(kit, piece, placement) else return

@@ -1,5 +1,6 @@
 // A small kit and shorthand for placements, which the other tests share.
 import random
+import ./changeover { Step }
 import ./geometry { Angle }
 import ./kit { Block, BlockHole, Hold, Kit, Label, Shape, Wall }
 import ./layout { in_the_way, Index, Layout, OnBlock, OnWall, place, Placement }
@@ -46,4 +47,12 @@ pub fn random_layout(edit rng: random.Rng, start: Layout = Map()) -> Layout {
   }
 
   layout
+}
+
+pub fn remove(piece: Label, placement: Placement) -> Step {
+  Step { action: :remove, piece, placement }
+}
+
+pub fn install(piece: Label, placement: Placement) -> Step {
+  Step { action: :install, piece, placement }
 }
