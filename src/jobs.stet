@@ -6,14 +6,15 @@ import server/http { Created, Request, Response, SignedIn }
 import server/private_rows { Private }
 import server/verbs { Verbs }
 import ./access { Viewer }
-import ./changeover { Action, carried_by, changeover }
+import ./changeover { Action, carried_by, Step }
 import ./job { Job, Marks }
-import ./kit { Label }
+import ./kit { Kit, Label }
 import ./layout { Layout, Placement }
 import ./limits
 import ./round { Round }
 import ./rounds { Start, starting_point }
 import ./state { database, State }
+import ./work { tasks_left }
 
 pub fn add_routes(edit router: http.Router<Text>) {
   router.write("POST /competitions/:id/rounds/:name/job", start)
@@ -24,18 +25,33 @@ pub fn add_routes(edit router: http.Router<Text>) {
   })
 }
 
-data StepView { action: Action, piece: Label, placement: Placement, carries: List<Label> }
+// Only a removal has `goes_back`.
+data StepView {
+  action: Action,
+  piece: Label,
+  placement: Placement,
+  carries: List<Label>,
+  goes_back: Bool?,
+  ready: Bool,
+}
+
 data View is Json { placements: Layout, open_clashes: Int, steps: List<StepView> }
 
-fn view_of(record: Layout, round: Round) -> View {
-  steps = changeover(record, round.layout).map(step => StepView {
+fn view_of(kit: Kit, record: Layout, round: Round) -> View {
+  left = tasks_left(kit, record, round.layout)
+  steps = left.map(task => step_view(task.step, task.is_ready(left), record, round.layout))
+  View { placements: record, open_clashes: round.clashes.size, steps }
+}
+
+fn step_view(step: Step, ready: Bool, record: Layout, plan: Layout) -> StepView {
+  StepView {
     action: step.action,
     piece: step.piece,
     placement: step.placement,
-    carries: carried_by(step.piece, record, round.layout),
-  })
-
-  View { placements: record, open_clashes: round.clashes.size, steps }
+    carries: carried_by(step.piece, record, plan),
+    goes_back: if step.action is :remove { plan.has(step.piece) } else { none },
+    ready,
+  }
 }
 
 // Fails with 404 unless the competition's job is on this round.
@@ -67,14 +83,16 @@ fn start(
     }
 
     state.jobs.insert(id, Private(id, Job(name, from.layout)))
-    Created(view_of(from.layout, viewer.round(state, name))).respond()
+    kit = viewer.competition(state).kit
+    Created(view_of(kit, from.layout, viewer.round(state, name))).respond()
   })
 }
 
 fn show(caller: SignedIn<Text>, request: Request, id: Str, name: Str) -> View {
   database.read(request, state => {
     viewer = access.viewer_for(state, caller, id)
-    view_of(job_on(state, viewer, name).record, viewer.round(state, name))
+    kit = viewer.competition(state).kit
+    view_of(kit, job_on(state, viewer, name).record, viewer.round(state, name))
   })
 }
 
@@ -95,8 +113,9 @@ fn mark(caller: SignedIn<Text>, request: Request, id: Str, name: Str, done: Done
   database.write(request, caller, (state, tx) => {
     viewer = access.writer_for(state, tx, id)
     var job = job_on(state, viewer, name)
-    skipped = job.mark(viewer.competition(state).kit, done.steps)
-    view = view_of(job.record, viewer.round(state, name))
+    kit = viewer.competition(state).kit
+    skipped = job.mark(kit, done.steps)
+    view = view_of(kit, job.record, viewer.round(state, name))
     state.jobs.put(id, Private(id, job))
     http.json_of(200, Marked { view: format.Flat(view), skipped })
   })

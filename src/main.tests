@@ -834,11 +834,24 @@ fn steps_in(view: Reply) -> Text {
     .join(", ")
 }
 
+// Returns one field of each of a view's steps, as in "true false -", where a dash is a missing one.
+fn each_step(view: Reply, field: Str) -> Text {
+  List
+    .filled_by(view.int_at("steps.size"), at => {
+      path = "steps.{at}.{field}"
+      if view.json_at("steps.{at}").contains(field) { view.json_at(path) } else { "-" }
+    })
+    .join(" ")
+}
+
 test "a job's steps lead from its own record to the plan as it is now" with scenarios {
   with_server(() => {
     Gym { bo, cy, semi, final, job, .. } = set_up_holds()
-    expect steps_in(bo.get(job))
+    first = bo.get(job)
+    expect steps_in(first)
       == "remove c at 52, remove b at 50, remove a at 10, install c at 12, install a at 52"
+    expect each_step(first, "ready") == "true true true false false"
+    expect each_step(first, "goes_back") == "true false true - -"
 
     // Each round gets an edit, and then a clash with it.
     for round in [semi, final] {
@@ -897,6 +910,7 @@ test "a job starts from a bare wall, or from the round that's named" with scenar
       bare = ann.post("{semi}/job", body)
       expect bare.json_at("placements") == `{}`
       expect steps_in(bare) == "install a at 10, install b at 50, install c at 52, install d at 90"
+      expect each_step(bare, "ready") == "true true true true"
       expect ann.delete("{semi}/job").status() == 204
     }
 
@@ -904,6 +918,7 @@ test "a job starts from a bare wall, or from the round that's named" with scenar
       back = ann.post("{semi}/job{query}", body)
       expect steps_in(back)
         == "remove a at 52, remove c at 12, install a at 10, install b at 50, install c at 52"
+      expect each_step(back, "ready") == "true true false true false"
       expect ann.delete("{semi}/job").status() == 204
     }
   })
@@ -916,6 +931,7 @@ test "two setters may mark the same steps, and the last mark leaves the plan's w
     red = [remove("c", at_column(52)), remove("a", at_column(10)), install("c", at_column(12))]
     first = mark(bo, job, red)
     expect first.json_at("skipped") == `[]` and steps_in(first) == "remove b at 50, install a at 52"
+    expect each_step(first, "ready") == "true true"
     expect mark(cy, job, red).body == first.body.replace(`"skipped":[]`, `"skipped":[0,1,2]`)
 
     expect steps_in(mark(cy, job, [install("a", at_column(52))])) == "remove b at 50"
@@ -959,6 +975,45 @@ test "work from an old list is recorded, and doesn't change the plan" with scena
     expect steps_in(view)
       == "remove b at 50, remove c at 12, remove a at 10, install c at 14, install a at 52"
     expect bo.get(final).json_at("placements.c") == json.encode(at_column(14))
+  })
+}
+
+// The box moves with a on it, and c takes b's hole there.
+fn set_up_box() -> Gym {
+  a = ("a", on_block("box", 0))
+  set_up_job(
+    layout_of([("box", at_column(10)), a, ("b", on_block("box", 1))]),
+    layout_of([("box", at_column(30)), a, ("c", on_block("box", 1))]),
+  )
+}
+
+test "each step of a block's move makes just the next one ready" with scenarios {
+  with_server(() => {
+    Gym { bo, job, .. } = set_up_box()
+    view = bo.get(job)
+    expect steps_in(view)
+      == "remove b on box, remove box at 10, install box at 30, install c on box"
+    expect each_step(view, "carries") == `[] ["a"] ["a"] []`
+    expect each_step(view, "ready") == "true false false false"
+    for (step, ready) in [
+      (remove("b", on_block("box", 1)), "true false false"),
+      (remove("box", at_column(10)), "true false"),
+      (install("box", at_column(30)), "true"),
+      (install("c", on_block("box", 1)), ""),
+    ] {
+      expect each_step(mark(bo, job, [step]), "ready") == ready
+    }
+  })
+}
+
+test "a block that's taken down early keeps its holds, and waits to go back up" with scenarios {
+  with_server(() => {
+    Gym { bo, job, .. } = set_up_box()
+    early = mark(bo, job, [remove("box", at_column(10))])
+    expect record_in(early) == layout_of([("a", on_block("box", 0)), ("b", on_block("box", 1))])
+    expect steps_in(early) == "remove b on box, install box at 30, install c on box"
+    expect each_step(early, "ready") == "true false false"
+    expect each_step(mark(bo, job, [remove("b", on_block("box", 1))]), "ready") == "true false"
   })
 }
 
