@@ -14,7 +14,7 @@ import ./limits
 import ./round { Round }
 import ./rounds { Start, starting_point }
 import ./state { database, State }
-import ./work { tasks_left }
+import ./work { built_routes, tasks_left }
 
 pub fn add_routes(edit router: http.Router<Text>) {
   router.write("POST /competitions/:id/rounds/:name/job", start)
@@ -35,12 +35,18 @@ data StepView {
   ready: Bool,
 }
 
-data View is Json { placements: Layout, open_clashes: Int, steps: List<StepView> }
+data View is Json {
+  placements: Layout,
+  open_clashes: Int,
+  steps: List<StepView>,
+  built: List<Label>,
+}
 
 fn view_of(kit: Kit, record: Layout, round: Round) -> View {
   left = tasks_left(kit, record, round.layout)
   steps = left.map(task => step_view(task.step, task.is_ready(left), record, round.layout))
-  View { placements: record, open_clashes: round.clashes.size, steps }
+  built = built_routes(kit, record, round)
+  View { placements: record, open_clashes: round.clashes.size, steps, built }
 }
 
 fn step_view(step: Step, ready: Bool, record: Layout, plan: Layout) -> StepView {

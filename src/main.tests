@@ -785,7 +785,11 @@ fn set_up_job(semi_plan: Layout, final_plan: Layout, routes: [(Label, Label)] = 
   expect ann.post("{cup}/pieces", pieces).status() == 204
   for (name, plan) in [("semi", semi_plan), ("final", final_plan)] {
     expect ann.post("{cup}/rounds", json.object().put("name", name).finish()).status() == 201
-    receipt = upload(ann, "{cup}/rounds/{name}", plan.map((piece, now) => (piece, none, now)))
+
+    // This names the stored pieces too, so that a hold may go on a stored box.
+    labels: List<Label> = ["a", "b", "c", "d", "big", "box"]
+    receipt =
+      upload(ann, "{cup}/rounds/{name}", labels.map(piece => (piece, none, plan.get(piece))))
     expect receipt.json_at("clashes") == `[]`
   }
 
@@ -852,6 +856,7 @@ test "a job's steps lead from its own record to the plan as it is now" with scen
       == "remove c at 52, remove b at 50, remove a at 10, install c at 12, install a at 52"
     expect each_step(first, "ready") == "true true true false false"
     expect each_step(first, "goes_back") == "true false true - -"
+    expect first.json_at("built") == `["green"]`
 
     // Each round gets an edit, and then a clash with it.
     for round in [semi, final] {
@@ -931,12 +936,16 @@ test "two setters may mark the same steps, and the last mark leaves the plan's w
     red = [remove("c", at_column(52)), remove("a", at_column(10)), install("c", at_column(12))]
     first = mark(bo, job, red)
     expect first.json_at("skipped") == `[]` and steps_in(first) == "remove b at 50, install a at 52"
-    expect each_step(first, "ready") == "true true"
+    expect each_step(first, "ready") == "true true" and first.json_at("built") == `["green","red"]`
     expect mark(cy, job, red).body == first.body.replace(`"skipped":[]`, `"skipped":[0,1,2]`)
 
-    expect steps_in(mark(cy, job, [install("a", at_column(52))])) == "remove b at 50"
+    // Blue's own piece is in place, but b is still beside it.
+    next = mark(cy, job, [install("a", at_column(52))])
+    expect steps_in(next) == "remove b at 50" and next.json_at("built") == `["green","red"]`
+
     last = mark(cy, job, [remove("b", at_column(50))])
     expect last.json_at("steps") == `[]` and record_in(last) == record_in(bo.get(final))
+    expect last.json_at("built") == `["blue","green","red"]`
   })
 }
 
@@ -960,7 +969,7 @@ test "a refusal names its step and records nothing, and a slip can be undone" wi
     }
 
     slip = mark(bo, job, [remove("d", at_column(90))])
-    expect slip.int_at("steps.size") == 6
+    expect slip.int_at("steps.size") == 6 and slip.json_at("built") == `[]`
     expect bo.get(final).body == plan and plan.contains(`"is":"tested"`)
     expect mark(bo, job, [install("d", at_column(90))]).status() == 200
     expect bo.get(job).body == view
@@ -1014,6 +1023,42 @@ test "a block that's taken down early keeps its holds, and waits to go back up" 
     expect steps_in(early) == "remove b on box, install box at 30, install c on box"
     expect each_step(early, "ready") == "true false false"
     expect each_step(mark(bo, job, [remove("b", on_block("box", 1))]), "ready") == "true false"
+  })
+}
+
+// The box starts beyond the reach of green, and leaves with `rider` on it.
+fn set_up_rider(rider: Label) -> Gym {
+  on_box = (rider, on_block("box", 0))
+  d = ("d", at_column(90))
+  set_up_job(
+    layout_of([("box", at_column(81)), on_box, d]),
+    layout_of([("box", at_column(30)), on_box, d]),
+    [("green", "d")],
+  )
+}
+
+test "a hold within reach keeps a route unbuilt, even if its block is beyond reach" with scenarios {
+  with_server(() => {
+    Gym { bo, job, .. } = set_up_rider("big")
+    expect bo.get(job).json_at("built") == `[]`
+    expect mark(bo, job, [remove("box", at_column(81))]).json_at("built") == `["green"]`
+  })
+}
+
+test "a route is built from the start if a block and its hold are both beyond reach"
+    with scenarios {
+  with_server(() => {
+    Gym { bo, job, .. } = set_up_rider("a")
+    expect bo.get(job).json_at("built") == `["green"]`
+  })
+}
+
+test "a route with a piece that the plan leaves off the wall is never built" with scenarios {
+  with_server(() => {
+    plan = layout_of([("a", on_block("box", 0))])
+    Gym { bo, job, .. } = set_up_job(plan, plan, [("red", "a"), ("blue", "b")])
+    view = bo.get(job)
+    expect view.json_at("steps") == `[]` and view.json_at("built") == `[]`
   })
 }
 

@@ -63,6 +63,11 @@ pub fn Route.record_test(
   @status = :tested(Test { tested: stamp })
 }
 
+// Returns whether a test of the route in the scene `wall` would be recorded.
+pub fn Route.is_built(self, wall: Scene, plan: Scene, reach: Reach) -> Bool {
+  @pieces.all(piece => plan.has(piece)) and disturbances(wall, plan, @pieces, reach).is_empty()
+}
+
 // Returns the route as it is once an edit has turned the wall from `before` into `after`.
 pub fn Route.after_edit(self, before: Scene, after: Scene, reach: Reach, stamp: Stamp) -> Route {
   claim result.pieces == @pieces

@@ -2,6 +2,8 @@
 import ./changeover { changeover, Step }
 import ./kit { Kit, Label }
 import ./layout { Footprint, footprint, Layout }
+import ./round { Round }
+import ./scene { survey }
 
 // `room` is what the step's piece gives up or takes. It's kept because every pair of steps may be
 // compared.
@@ -26,3 +28,8 @@ fn is_on(step: Step, block: Label) -> Bool {
 }
 
 pub fn Task.is_ready(self, left: [Task]) -> Bool { not left.any(other => @waits_for(other)) }
+
+pub fn built_routes(kit: Kit, record: Layout, round: Round) -> List<Label> {
+  (wall, plan) = (survey(kit, record), survey(kit, round.layout))
+  round.routes.filter((_, route) => route.is_built(wall, plan, kit.reach)).keys().sorted()
+}
