@@ -13,8 +13,9 @@ import ./layout { Layout, Placement }
 import ./limits
 import ./round { Round }
 import ./rounds { Start, starting_point }
+import ./route { Pieces }
 import ./state { database, State }
-import ./work { built_routes, tasks_left }
+import ./work { built_routes, needed_by, tasks_left }
 
 pub fn add_routes(edit router: http.Router<Text>) {
   router.write("POST /competitions/:id/rounds/:name/job", start)
@@ -42,9 +43,16 @@ data View is Json {
   built: List<Label>,
 }
 
-fn view_of(kit: Kit, record: Layout, round: Round) -> View {
+// Given a route's pieces, this lists just the steps that it needs.
+fn view_of(kit: Kit, record: Layout, round: Round, route: Pieces? = none) -> View {
   left = tasks_left(kit, record, round.layout)
-  steps = left.map(task => step_view(task.step, task.is_ready(left), record, round.layout))
+  listed = if route is some(pieces) {
+    needed_by(pieces, left, kit, record, round.layout)
+  } else {
+    left
+  }
+
+  steps = listed.map(task => step_view(task.step, task.is_ready(left), record, round.layout))
   built = built_routes(kit, record, round)
   View { placements: record, open_clashes: round.clashes.size, steps, built }
 }
@@ -94,11 +102,14 @@ fn start(
   })
 }
 
-fn show(caller: SignedIn<Text>, request: Request, id: Str, name: Str) -> View {
+data Focus is http.Query { route: Text? }
+
+fn show(caller: SignedIn<Text>, request: Request, id: Str, name: Str, focus: Focus) -> View {
   database.read(request, state => {
     viewer = access.viewer_for(state, caller, id)
-    kit = viewer.competition(state).kit
-    view_of(kit, job_on(state, viewer, name).record, viewer.round(state, name))
+    (job, round) = (job_on(state, viewer, name), viewer.round(state, name))
+    route = focus.route.map(label => error.found(round.routes.get(label)).pieces)
+    view_of(viewer.competition(state).kit, job.record, round, route)
   })
 }
 

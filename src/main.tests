@@ -870,6 +870,23 @@ test "a job's steps lead from its own record to the plan as it is now" with scen
   })
 }
 
+test "a route needs the steps within its reach, and those that they wait for" with scenarios {
+  with_server(() => {
+    Gym { bo, job, .. } = set_up_holds()
+    red = bo.get("{job}?route=red")
+    expect steps_in(red) == "remove c at 52, remove a at 10, install c at 12"
+    expect each_step(red, "ready") == "true true false"
+    expect each_step(red, "goes_back") == "true true -"
+    expect record_in(red) == semi_holds() and red.json_at("built") == `["green"]`
+    expect steps_in(bo.get("{job}?route=blue"))
+      == "remove c at 52, remove b at 50, remove a at 10, install a at 52"
+    expect bo.get("{job}?route=green").json_at("steps") == `[]`
+    for unknown in ["pink", "Red", "r%20d"] {
+      expect bo.get("{job}?route={unknown}").status() == 404
+    }
+  })
+}
+
 fn mark(setter: TestClient, job: Str, steps: [Step]) -> Reply {
   setter.post("{job}/marks", "\{\"steps\":{json.encode(steps)}}")
 }
@@ -1041,6 +1058,7 @@ test "a hold within reach keeps a route unbuilt, even if its block is beyond rea
   with_server(() => {
     Gym { bo, job, .. } = set_up_rider("big")
     expect bo.get(job).json_at("built") == `[]`
+    expect steps_in(bo.get("{job}?route=green")) == "remove box at 81"
     expect mark(bo, job, [remove("box", at_column(81))]).json_at("built") == `["green"]`
   })
 }
@@ -1050,6 +1068,7 @@ test "a route is built from the start if a block and its hold are both beyond re
   with_server(() => {
     Gym { bo, job, .. } = set_up_rider("a")
     expect bo.get(job).json_at("built") == `["green"]`
+    expect bo.get("{job}?route=green").json_at("steps") == `[]`
   })
 }
 

@@ -186,6 +186,17 @@ fn differences_near(scene: Scene, other: Scene, route: [Label], reach: Reach) ->
   found
 }
 
+// Returns the pieces that `scene` has within reach of where `plan` has the route's.
+pub fn near_route(scene: Scene, plan: Scene, route: [Label], reach: Reach) -> Set<Label> {
+  anchors: List<Spot> = route.filter_map(own => plan.get(own))
+  var found = Set<Label>()
+  for piece, spot in scene {
+    if anchors.any(anchor => anchor.reaches(spot, reach)) { found.add(piece) }
+  }
+
+  found
+}
+
 fn Spot.reaches(self, other: Spot, reach: Reach) -> Bool {
   claim result == has_gap_within(self, other, reach)
 

@@ -29,3 +29,32 @@ test "a hold waits for a block to come down, even if that then stays in storage"
   record = layout_of([("box", on_wall(10, 10))])
   expect ready_steps(record, layout_of([("jug", on_block("box", 0))])) == "remove box"
 }
+
+// Returns what a route of one jug needs.
+fn needed_steps(record: Layout, plan: Layout) -> Text {
+  needed = needed_by(["jug"], tasks_left(sample_kit(), record, plan), sample_kit(), record, plan)
+  needed.map(task => "{task.step.action.name} {task.step.piece}").join(", ")
+}
+
+test "a route needs what its steps wait for, however far away and indirectly" {
+  record = layout_of([
+    ("wedge", on_wall(16, 10)),
+    ("crimp", on_block("wedge", 0)),
+    ("box", on_wall(80, 10)),
+    ("pinch", on_block("box", 1)),
+  ])
+  plan = layout_of([
+    ("box", on_wall(11, 10)),
+    ("jug", on_block("box", 1)),
+    ("wedge", on_wall(50, 10)),
+    ("sloper", on_wall(80, 10)),
+  ])
+  expect needed_steps(record, plan)
+    == "remove crimp, remove pinch, remove box, remove wedge, install box, install jug"
+}
+
+test "a route doesn't need what's near the place that its piece is leaving" {
+  record = layout_of([("jug", on_wall(10, 10)), ("crimp", on_wall(11, 10))])
+  expect needed_steps(record, layout_of([("jug", on_wall(50, 10))])) == "remove jug, install jug"
+  expect needed_steps(record, Map()) == ""
+}
