@@ -15,11 +15,14 @@ import ./round { Round }
 import ./rounds { Start, starting_point }
 import ./route { Pieces }
 import ./state { database, State }
-import ./work { built_routes, needed_by, tasks_left }
+import ./work { built_routes, needed_by, Task, tasks_left }
 
 pub fn add_routes(edit router: http.Router<Text>) {
-  router.write("POST /competitions/:id/rounds/:name/job", start)
-  router.read("GET /competitions/:id/rounds/:name/job", show)
+  router.with(limits.job_view, group => {
+    group.write("POST /competitions/:id/rounds/:name/job", start)
+    group.read("GET /competitions/:id/rounds/:name/job", show)
+  })
+
   router.write("DELETE /competitions/:id/rounds/:name/job", end)
   router.with(limits.whole_wall, group => {
     group.write("POST /competitions/:id/rounds/:name/job/marks", mark)
@@ -46,12 +49,8 @@ data View is Json {
 // Given a route's pieces, this lists just the steps that it needs.
 fn view_of(kit: Kit, record: Layout, round: Round, route: Pieces? = none) -> View {
   left = tasks_left(kit, record, round.layout)
-  listed = if route is some(pieces) {
-    needed_by(pieces, left, kit, record, round.layout)
-  } else {
-    left
-  }
-
+  needed = route.map(pieces => needed_by(pieces, left, kit, record, round.layout))
+  listed: [Task] = if needed is some(tasks) { tasks } else { left }
   steps = listed.map(task => step_view(task.step, task.is_ready(left), record, round.layout))
   built = built_routes(kit, record, round)
   View { placements: record, open_clashes: round.clashes.size, steps, built }

@@ -60,9 +60,13 @@ fn check_size(reply: json.Doc, field: Str, expected: Int) {
   if size != expected { panic("{field} has {size} items, and not {expected}") }
 }
 
-fn add_stock(api: web.Client, cup: Url) {
+fn block_of_100_holes() -> Text {
   holes = List.filled_by(100, i => "\{\"x\":{i % 10},\"y\":{i / 10}}").join(",")
-  block = "\{\"kind\":\"block\",\"width\":300,\"height\":300,\"holes\":[{holes}]}"
+  "\{\"kind\":\"block\",\"width\":300,\"height\":300,\"holes\":[{holes}]}"
+}
+
+fn add_stock(api: web.Client, cup: Url) {
+  block = block_of_100_holes()
   for from in 0..pieces by 1_000 {
     body = "\{\"pieces\":{by_piece(from, from + 1_000, _ => block)}}"
     _ = send(api, "POST", "{cup}/pieces", body, "add 1,000 blocks of 100 holes")
@@ -103,6 +107,62 @@ fn hold_back_holds_and_blocks(api: web.Client, cup: Url) {
 
 fn slot_if_hold(number: Int) -> Text {
   if number % 2 == 0 { "null" } else { slot(number) }
+}
+
+fn step(action: Str, piece: Int, placement: Str) -> Text {
+  "\{\"action\":\"{action}\",\"piece\":\"{label(piece)}\",\"placement\":{placement}}"
+}
+
+// Marks every piece as taken off and put back in turn, so that the wall is always full.
+fn turn_all(from: Int, to: Int, place: fn(Int, Int) -> Text) -> Text {
+  steps = List.filled_by(pieces, i => {
+    "{step("remove", i, place(i, from))},{step("install", i, place(i, to))}"
+  })
+
+  "\{\"steps\":[{steps.join(",")}]}"
+}
+
+// The record has every piece at 10 degrees, and the plan has it at 20.
+fn work_through_job(api: web.Client, round: Url, place: fn(Int, Int) -> Text) {
+  job: Url = "{round}/job"
+  check_size(send(api, "POST", job, `{}`, "start a job"), "steps", 2 * pieces)
+  check_size(send(api, "GET", job, what: "view a job"), "steps", 2 * pieces)
+  _ = send(api, "GET", "{job}?route={label(0)}", what: "list a route's steps")
+  astray = send(api, "POST", "{job}/marks", turn_all(10, 30, place), "mark 4,000 other steps")
+  check_size(astray, "skipped", 0)
+  check_size(astray, "steps", 2 * pieces)
+  done = send(api, "POST", "{job}/marks", turn_all(30, 20, place), "mark the 4,000 that are left")
+  check_size(done, "steps", 0)
+  check_size(done, "built", routes)
+  _ = send(api, "DELETE", job, what: "end a job")
+}
+
+// The first 20 pieces are blocks, and the rest are holds on them.
+fn packed(number: Int, angle: Int) -> Text {
+  if number < 20 { return on_wall(30 * number, 0, angle) }
+  mount = "\{\"on\":\"block\",\"block\":\"{label(number % 20)}\",\"hole\":{number / 20}}"
+  "\{\"mount\":{mount},\"angle\":{angle}}"
+}
+
+// Sets up two rounds that differ in every piece's angle, and works through a job between them.
+// `place` gives a piece's placement at an angle.
+fn turn_all_in_a_job(api: web.Client, cup: Url, place: fn(Int, Int) -> Text) {
+  for (name, angle) in [("before", 10), ("after", 20)] {
+    _ = send(api, "POST", "{cup}/rounds", json.object().put("name", name).finish())
+    plan = changes(0, _ => "null", i => place(i, angle))
+    check_size(send(api, "POST", "{cup}/rounds/{name}/uploads", plan), "merged", pieces)
+  }
+
+  after: Url = "{cup}/rounds/after"
+  own = json.object().put("pieces", List.filled_by(route_size, i => label(i))).finish()
+  for i in 0..routes { _ = send(api, "PUT", "{after}/routes/{label(i)}", own) }
+  work_through_job(api, after, place)
+}
+
+fn add_holds_and_blocks(api: web.Client, cup: Url) {
+  block = block_of_100_holes()
+  stock = by_piece(0, pieces, i => if i < 20 { block } else { `{"kind":"hold"}` })
+  _ = send(api, "POST", "{cup}/pieces", "\{\"pieces\":{stock}}")
 }
 
 fn main() {
@@ -176,6 +236,16 @@ fn main() {
 
   other = send(api, "POST", "/competitions", new).at("id").text()
   hold_back_holds_and_blocks(api, "/competitions/{other}")
+
+  Console.print("Jobs of blocks that are out of the routes' reach, and then within it:")
+  turn_all_in_a_job(api, cup, (i, angle) => slot(i, angle))
+  for name in ["before", "after"] { _ = send(api, "DELETE", "{cup}/rounds/{name}") }
+  turn_all_in_a_job(api, cup, (i, angle) => on_wall(i % 100, i / 100, angle))
+
+  Console.print("A job of holds on blocks:")
+  third: Url = "/competitions/{send(api, "POST", "/competitions", new).at("id").text()}"
+  add_holds_and_blocks(api, third)
+  turn_all_in_a_job(api, third, (i, angle) => packed(i, angle))
 
   if exec.stop(server, :term, 10s) is not :exited(0) { panic("the server didn't stop cleanly") }
 }
