@@ -138,6 +138,8 @@ fn show_changeover(
 // Returns the round that a changeover to `name` starts from, and its name. Unless the chief names
 // another, that's the round before, or else a bare wall.
 pub fn starting_point(state: State, viewer: Viewer, name: Str, start: Label?) -> (Label?, Round) {
+  claim if succeeds and state.is_valid() { result.1.is_sound(viewer.competition(state).kit) }
+
   order = viewer.competition(state).rounds
   position = error.found(order.find_where(round => round == name))
   from_name: Label? = start else order.get(position - 1)

@@ -199,7 +199,8 @@ pub State is saved_state.Stored {
 
     // These are proved of every change, and never run.
     if not tx.skips_proof {
-      proved require if before.is_valid() { after.is_valid() }
+      proved require if before.is_valid() { after.has_sound_rounds() }
+      proved require if before.is_valid() { after.has_sound_jobs() }
       proved require if before.is_valid() { after.has_no_stale_test(before) }
     }
   }
