@@ -29,7 +29,7 @@ spec fn can_be_followed(start: Layout, steps: [Step]) -> Bool {
 
 // Every removal comes before any installation, so each hole is free when it's needed. Holds come
 // off a block before it's taken down, and go on after it's put up.
-spec fn stage(step: Step) -> Int {
+pub spec fn stage(step: Step) -> Int {
   match (step.action, step.placement.mount) {
     (:remove, :block(_)) => 1
     (:remove, :wall(_)) => 2
@@ -38,7 +38,7 @@ spec fn stage(step: Step) -> Int {
   }
 }
 
-spec fn is_bolted_to(placement: Placement?, block: Label) -> Bool {
+pub spec fn is_bolted_to(placement: Placement?, block: Label) -> Bool {
   placement?.mount is some(:block(on)) and on.block == block
 }
 
@@ -58,6 +58,12 @@ spec fn is_ready_for(step: Step, earlier: [Step], from: Layout, to: Layout) -> B
   }
 }
 
+// The step's piece differs between the layouts, and it's taken off its old place or put on its new.
+pub spec fn is_listed(step: Step, from: Layout, to: Layout) -> Bool {
+  (was, now) = (from.get(step.piece), to.get(step.piece))
+  was != now and step.placement == if step.action is :remove { was } else { now }
+}
+
 // A piece that's moved or turned is removed and installed again. A hold that keeps its place on a
 // block gets no step, and travels with the block.
 pub fn changeover(from: Layout, to: Layout) -> List<Step> {
@@ -68,6 +74,7 @@ pub fn changeover(from: Layout, to: Layout) -> List<Step> {
     step.action is :remove or to.get(step.piece) == step.placement
   }
 
+  claim every step: Step { result.has(step) == is_listed(step, from, to) }
   claim every i in 1..result.size { stage(result[i - 1]) <= stage(result[i]) }
   claim every i in 0..result.size { is_ready_for(result[i], result[..i], from, to) }
 
@@ -78,6 +85,11 @@ pub fn changeover(from: Layout, to: Layout) -> List<Step> {
     invariant every i in 0..steps.size { is_ready_for(steps[i], steps[..i], from, to) }
     invariant every other: Label { placement_after(from, steps, other) == wall.get(other) }
     invariant every other, its in wall { from.get(other) == its }
+    invariant every step: Step {
+      steps.has(step)
+        == (step.action is :remove and is_listed(step, from, to) and not wall.has(step.piece))
+    }
+
     invariant every other, its in from { to.get(other) != its or wall.has(other) }
     invariant every other in removals[..at] {
       not wall.has(other) or wall.get(other) == to.get(other)
@@ -105,6 +117,11 @@ pub fn changeover(from: Layout, to: Layout) -> List<Step> {
     invariant every i in 0..steps.size { is_ready_for(steps[i], steps[..i], from, to) }
     invariant every other: Label { placement_after(from, steps, other) == wall.get(other) }
     invariant every other, its in wall { to.get(other) == its }
+    invariant every step: Step {
+      steps.has(step)
+        == (is_listed(step, from, to) and (step.action is :remove or wall.has(step.piece)))
+    }
+
     invariant every other, its in from { to.get(other) != its or wall.has(other) }
     invariant every other in installations[..at] { wall.get(other) == to.get(other) }
     invariant every step in steps { from.get(step.piece) != to.get(step.piece) }

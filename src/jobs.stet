@@ -6,7 +6,7 @@ import server/http { Created, Request, Response, SignedIn }
 import server/private_rows { Private }
 import server/verbs { Verbs }
 import ./access { Viewer }
-import ./changeover { Action, carried_by, Step }
+import ./changeover { Action, carried_by, changeover, rides_on, Step }
 import ./job { Job, Marks }
 import ./kit { Kit, Label }
 import ./layout { Layout, Placement }
@@ -15,7 +15,7 @@ import ./round { Round }
 import ./rounds { Start, starting_point }
 import ./route { Pieces }
 import ./state { database, State }
-import ./work { built_routes, needed_by, Task, tasks_left }
+import ./work { built_routes, is_ready, needed_by, Task, tasks_left }
 
 pub fn add_routes(edit router: http.Router<Text>) {
   router.with(limits.job_view, group => {
@@ -39,6 +39,10 @@ data StepView {
   ready: Bool,
 }
 
+fn StepView.step(self) -> Step {
+  Step { action: @action, piece: @piece, placement: @placement }
+}
+
 data View is Json {
   placements: Layout,
   open_clashes: Int,
@@ -48,6 +52,22 @@ data View is Json {
 
 // Given a route's pieces, this lists just the steps that it needs.
 fn view_of(kit: Kit, record: Layout, round: Round, route: Pieces? = none) -> View {
+  claim identical(result.placements, record) and result.open_clashes == round.clashes.size
+  claim if route is none {
+    result.steps.map(view => view.step()) == changeover(record, round.layout)
+  }
+
+  claim every view in result.steps {
+    view.ready == is_ready(kit, view.step(), record, round.layout)
+  }
+
+  claim every view in result.steps {
+    view.goes_back == (if view.action is :remove { round.layout.has(view.piece) } else { none })
+      and every hold: Label {
+        view.carries.has(hold) == rides_on(view.piece, hold, record, round.layout)
+      }
+  }
+
   left = tasks_left(kit, record, round.layout)
   needed = route.map(pieces => needed_by(pieces, left, kit, record, round.layout))
   listed: [Task] = if needed is some(tasks) { tasks } else { left }

@@ -21,10 +21,6 @@ fn random_job(edit rng: random.Rng) -> (Layout, Round) {
   (record, round)
 }
 
-fn StepView.step(self) -> Step {
-  Step { action: @action, piece: @piece, placement: @placement }
-}
-
 fn StepView.block(self) -> Label? {
   if @placement.mount is :block(on) { on.block } else { none }
 }

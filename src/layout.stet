@@ -82,6 +82,10 @@ pub fn footprint(kit: Kit, piece: Label, placement: Placement) -> Footprint {
   footprint_of_shape(kit, shape_of(kit, piece), placement)
 }
 
+pub spec fn is_footprint(room: Footprint, kit: Kit, piece: Label, placement: Placement) -> Bool {
+  kit.pieces.get(piece) is some(shape) and room == footprint_of_shape(kit, shape, placement)
+}
+
 fn footprint_of_shape(kit: Kit, shape: Shape, placement: Placement) -> Footprint {
   match placement.mount {
     :block(on) => :hole(on)
