@@ -9,13 +9,13 @@ import ./access { Viewer }
 import ./changeover { Action, carried_by, changeover, rides_on, Step }
 import ./job { Job, Marks }
 import ./kit { Kit, Label }
-import ./layout { Layout, Placement }
+import ./layout { all_fit, Layout, Placement }
 import ./limits
 import ./round { Round }
 import ./rounds { Start, starting_point }
 import ./route { Pieces }
 import ./state { database, State }
-import ./work { built_routes, is_ready, needed_by, Task, tasks_left }
+import ./work { are_needed, built_routes, is_built, is_ready, needed_by, Task, tasks_left }
 
 pub fn add_routes(edit router: http.Router<Text>) {
   router.with(limits.job_view, group => {
@@ -66,6 +66,15 @@ fn view_of(kit: Kit, record: Layout, round: Round, route: Pieces? = none) -> Vie
       and every hold: Label {
         view.carries.has(hold) == rides_on(view.piece, hold, record, round.layout)
       }
+  }
+
+  claim if route is some(pieces) and all_fit(kit, record) and all_fit(kit, round.layout) {
+    are_needed(kit, result.steps.map(view => view.step()), record, round.layout, pieces)
+  }
+
+  claim every name: Label {
+    result.built.has(name)
+      == (round.routes.get(name) is some(its) and is_built(kit, record, round.layout, its.pieces))
   }
 
   left = tasks_left(kit, record, round.layout)

@@ -65,6 +65,9 @@ pub fn Route.record_test(
 
 // Returns whether a test of the route in the scene `wall` would be recorded.
 pub fn Route.is_built(self, wall: Scene, plan: Scene, reach: Reach) -> Bool {
+  claim result
+    == (@pieces.all(piece => plan.has(piece)) and is_same_arrangement(wall, plan, @pieces, reach))
+
   @pieces.all(piece => plan.has(piece)) and disturbances(wall, plan, @pieces, reach).is_empty()
 }
 

@@ -106,6 +106,18 @@ pub proof fn fitting_piece_can_be_placed(
   claim footprint(kit, piece, placement) returns _
 }
 
+// The piece has the same placement in both layouts, and so has any block that it's on.
+pub spec fn is_bolted_alike(a: Layout, b: Layout, piece: Label) -> Bool {
+  a.get(piece) == b.get(piece)
+    and if a.get(piece)?.mount is some(:block(on)) { a.get(on.block) == b.get(on.block) }
+}
+
+// A piece's spot depends only on how it and its block are bolted.
+pub proof fn same_bolts_give_same_spot(kit: Kit, a: Layout, b: Layout, piece: Label) {
+  require survey(kit, a) returns _, survey(kit, b) returns _
+  claim if is_bolted_alike(a, b, piece) { survey(kit, a).get(piece) == survey(kit, b).get(piece) }
+}
+
 // The piece's edge is no further than `reach` from the edge of one of the route's pieces.
 pub spec fn is_within_reach(scene: Scene, route: [Label], reach: Int, piece: Label) -> Bool {
   spot = scene.get(piece) else return false
@@ -186,8 +198,19 @@ fn differences_near(scene: Scene, other: Scene, route: [Label], reach: Reach) ->
   found
 }
 
+// The spot is within reach of where `plan` has one of the route's pieces.
+pub spec fn is_near(spot: Spot?, plan: Scene, route: [Label], reach: Int) -> Bool {
+  spot is some(found) and any own in route {
+    plan.get(own) is some(anchor) and has_gap_within(anchor, found, reach)
+  }
+}
+
 // Returns the pieces that `scene` has within reach of where `plan` has the route's.
 pub fn near_route(scene: Scene, plan: Scene, route: [Label], reach: Reach) -> Set<Label> {
+  claim every piece: Label {
+    result.has(piece) == is_near(scene.get(piece), plan, route, reach)
+  }
+
   anchors: List<Spot> = route.filter_map(own => plan.get(own))
   var found = Set<Label>()
   for piece, spot in scene {

@@ -1,14 +1,17 @@
 // What's left for a crew to do between a job's record and the plan, and what has to wait for what.
 part work_proofs
 
-import ./changeover { carried_by, changeover, is_bolted_to, is_listed, stage, Step }
-import ./job { are_accepted, marked }
+import ./changeover { carried_by, changeover, is_bolted_to, is_listed, rides_on, stage, Step }
+import ./job { are_accepted, is_blocked, marked }
 import ./kit { Kit, Label }
 import ./layout {
-  all_fit, fits, Footprint, footprint, is_clear, is_footprint, Layout, would_collide,
+  all_fit, fits, Footprint, footprint, is_clear, is_footprint, Layout, Placement, would_collide,
 }
 import ./round { Round }
-import ./scene { near_route, survey }
+import ./scene {
+  is_bolted_alike, is_near, is_same_arrangement, is_within_reach, near_route,
+  same_bolts_give_same_spot, survey,
+}
 
 pub spec fn waits_for(kit: Kit, step: Step, other: Step) -> Bool {
   match (step.action, other.action) {
@@ -26,6 +29,13 @@ pub spec fn waits_for(kit: Kit, step: Step, other: Step) -> Bool {
 pub spec fn is_ready(kit: Kit, step: Step, record: Layout, plan: Layout) -> Bool {
   every other: Step {
     if is_listed(other, record, plan) { not waits_for(kit, step, other) }
+  }
+}
+
+// No step waits for a later one, or for itself.
+pub spec fn are_in_order(kit: Kit, steps: [Step]) -> Bool {
+  every i in 0..steps.size {
+    every j in i..steps.size { not waits_for(kit, steps[i], steps[j]) }
   }
 }
 
@@ -52,8 +62,13 @@ pub spec fn are_tasks_left(tasks: [Task], kit: Kit, record: Layout, plan: Layout
 pub fn tasks_left(kit: Kit, record: Layout, plan: Layout) -> List<Task> {
   claim are_tasks_left(result, kit, record, plan)
   claim result.map(task => task.step) == changeover(record, plan)
+  claim if all_fit(kit, record) and all_fit(kit, plan) {
+    are_in_order(kit, result.map(task => task.step))
+  }
 
-  changeover(record, plan).map(step => {
+  steps = changeover(record, plan)
+  proof changeover_is_in_order(kit, record, plan, steps)
+  steps.map(step => {
     Task { step, room: footprint(kit, step.piece, step.placement) }
   })
 }
@@ -78,6 +93,33 @@ fn is_on(step: Step, block: Label) -> Bool {
 
 pub fn Task.is_ready(self, left: [Task]) -> Bool { not left.any(other => @waits_for(other)) }
 
+// The step takes its piece, or a hold that it carries, from or to a position within reach of where
+// the plan has the route's pieces.
+spec fn comes_near(kit: Kit, step: Step, record: Layout, plan: Layout, route: [Label]) -> Bool {
+  opaque
+  scene = if step.action is :remove { survey(kit, record) } else { survey(kit, plan) }
+  any piece: Label {
+    (piece == step.piece or rides_on(step.piece, piece, record, plan))
+      and is_near(scene.get(piece), survey(kit, plan), route, kit.reach)
+  }
+}
+
+// These are just the steps that come near the route, and whatever one of these waits for.
+pub spec fn are_needed(
+  kit: Kit,
+  steps: [Step],
+  record: Layout,
+  plan: Layout,
+  route: [Label],
+) -> Bool {
+  are_in_order(kit, steps) and every step: Step {
+    steps.has(step)
+      == (is_listed(step, record, plan)
+        and (comes_near(kit, step, record, plan, route)
+          or any later in steps { waits_for(kit, later, step) }))
+  }
+}
+
 // Returns the tasks that bring something into the route's reach or take it away, and whatever those
 // wait for.
 pub fn needed_by(
@@ -87,7 +129,12 @@ pub fn needed_by(
   record: Layout,
   plan: Layout,
 ) -> List<Task> {
+  spec is_whole_list =
+    are_tasks_left(left, kit, record, plan) and are_in_order(kit, left.map(task => task.step))
   claim every task in result { left.has(task) }
+  claim if is_whole_list {
+    are_needed(kit, result.map(task => task.step), record, plan, route)
+  }
 
   planned = survey(kit, plan)
   near_now = near_route(survey(kit, record), planned, route, kit.reach)
@@ -95,19 +142,60 @@ pub fn needed_by(
 
   // A task only waits for earlier ones, so one pass from the end finds them all.
   var needed = List<Task>()
-  for task in reverse left {
-    near = if task.step.action is :remove { near_now } else { near_in_plan }
-    if near.has(task.step.piece)
-        or carried_by(task.step.piece, record, plan).any(hold => near.has(hold))
-        or needed.any(later => later.waits_for(task)) {
-      needed.push(task)
+  for at, task in reverse left {
+    invariant every found in needed {
+      any i in at..left.size { left[i] == found }
     }
+
+    invariant if is_whole_list {
+      every i in 0..needed.size {
+        every j in i..needed.size { not waits_for(kit, needed[j].step, needed[i].step) }
+      }
+    }
+
+    invariant if is_whole_list {
+      every i in at..left.size {
+        needed.has(left[i])
+          == (comes_near(kit, left[i].step, record, plan, route)
+            or any later in needed { waits_for(kit, later.step, left[i].step) })
+      }
+    }
+
+    near = if task.step.action is :remove { near_now } else { near_in_plan }
+    is_near_route = moves_any_of(near, task.step, record, plan)
+    prove is_near_route == comes_near(kit, task.step, record, plan, route)
+    if is_near_route or needed.any(later => later.waits_for(task)) { needed.push(task) }
   }
 
   needed.reversed()
 }
 
+fn moves_any_of(pieces: Set<Label>, step: Step, record: Layout, plan: Layout) -> Bool {
+  claim result == any piece: Label {
+    (piece == step.piece or rides_on(step.piece, piece, record, plan)) and pieces.has(piece)
+  }
+
+  pieces.has(step.piece) or carried_by(step.piece, record, plan).any(hold => pieces.has(hold))
+}
+
+// A test of the route on the record would be accepted. `Round.record_test` claims the same terms.
+pub spec fn is_built(kit: Kit, record: Layout, plan: Layout, route: [Label]) -> Bool {
+  route.all(piece => survey(kit, plan).has(piece))
+    and is_same_arrangement(survey(kit, record), survey(kit, plan), route, kit.reach)
+}
+
 pub fn built_routes(kit: Kit, record: Layout, round: Round) -> List<Label> {
+  claim every name: Label {
+    result.has(name)
+      == (round.routes.get(name) is some(route)
+        and is_built(kit, record, round.layout, route.pieces))
+  }
+
   (wall, plan) = (survey(kit, record), survey(kit, round.layout))
-  round.routes.filter((_, route) => route.is_built(wall, plan, kit.reach)).keys().sorted()
+  var built = List<Label>()
+  for name, route in round.routes {
+    if route.is_built(wall, plan, kit.reach) { built.push(name) }
+  }
+
+  built.sorted()
 }
