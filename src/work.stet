@@ -13,6 +13,8 @@ import ./scene {
   same_bolts_give_same_spot, survey,
 }
 
+// A block's steps wait for holds to come off it. An installation waits for its own piece, and those
+// in its way, to be removed. A hold goes on a block only after that block's steps.
 pub spec fn waits_for(kit: Kit, step: Step, other: Step) -> Bool {
   match (step.action, other.action) {
     (:remove, :remove) => is_bolted_to(other.placement, step.piece)
@@ -163,7 +165,6 @@ pub fn needed_by(
 
     near = if task.step.action is :remove { near_now } else { near_in_plan }
     is_near_route = moves_any_of(near, task.step, record, plan)
-    prove is_near_route == comes_near(kit, task.step, record, plan, route)
     if is_near_route or needed.any(later => later.waits_for(task)) { needed.push(task) }
   }
 

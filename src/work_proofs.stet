@@ -1,4 +1,4 @@
-// The proofs that a crew that follows a job's view is never stuck.
+// The proofs that a crew that follows a job's view is never stuck, and gets its routes built.
 part of work
 
 // While steps are left, the first is ready. With none left, the record is the plan.
@@ -11,6 +11,7 @@ pub proof fn first_step_is_ready(kit: Kit, record: Layout, plan: Layout) {
   if changeover(record, plan) returns steps { changeover_is_in_order(kit, record, plan, steps) }
 }
 
+// A step only waits for those of an earlier stage.
 proof fn changeover_is_in_order(kit: Kit, record: Layout, plan: Layout, steps: [Step]) {
   require every step in steps { is_listed(step, record, plan) }
   require every k in 1..steps.size { stage(steps[k - 1]) <= stage(steps[k]) }
@@ -140,7 +141,6 @@ pub proof fn needed_steps_build_the_route(
   claim are_accepted(kit, steps, record)
   claim if route.all(own => survey(kit, plan).has(own)) { is_built(kit, after, plan, route) }
 
-  prove are_self_contained(kit, steps, record, plan)
   prove every at in 0..steps.size { not is_blocked(kit, steps[at], steps[..at], record) } by {
     step_in_order_is_free(kit, steps, record, plan, at)
   }
@@ -160,6 +160,7 @@ pub proof fn needed_steps_build_the_route(
   }
 }
 
+// Once the needed steps are done, a piece is as planned if it's near the route, or is meant to be.
 proof fn near_piece_ends_as_planned(
   kit: Kit,
   record: Layout,
@@ -181,12 +182,12 @@ proof fn near_piece_ends_as_planned(
 
   same_bolts_give_same_spot(kit, after, plan, piece)
   same_bolts_give_same_spot(kit, after, record, piece)
-  same_bolts_give_same_spot(kit, record, plan, piece)
   near_plan_ends_as_planned(kit, record, plan, route, steps, after, piece)
   end_is_old_or_planned(kit, record, plan, steps, after, piece)
   near_record_is_cleared(kit, record, plan, route, steps, after, piece)
 }
 
+// What the plan has near the route is installed, and so is its block.
 proof fn near_plan_ends_as_planned(
   kit: Kit,
   record: Layout,
@@ -207,12 +208,10 @@ proof fn near_plan_ends_as_planned(
       and plan.get(piece) is some(placement) {
     own = Step { action: :install, piece, placement }
     prove comes_near(kit, own, record, plan, route)
-    prove record.get(piece) == placement or steps.has(own)
     prove after.get(piece) == placement
     if placement.mount is :block(on) and plan.get(on.block) is some(carrier) {
       its_block = Step { action: :install, piece: on.block, placement: carrier }
       prove waits_for(kit, own, its_block)
-      prove record.get(piece) != placement or comes_near(kit, its_block, record, plan, route)
       prove record.get(on.block) == carrier or steps.has(its_block)
     }
   }
@@ -256,6 +255,7 @@ proof fn end_is_old_or_planned(
   }
 }
 
+// What the record has near the route only stays there if the plan has it there too.
 proof fn near_record_is_cleared(
   kit: Kit,
   record: Layout,
@@ -281,6 +281,7 @@ proof fn near_record_is_cleared(
     if placement.mount is :block(on)
         and record.get(on.block) is some(carrier)
         and plan.get(piece) == placement {
+      // The hold has no step, but its block's removal carries it away from the route.
       its_block = Step { action: :remove, piece: on.block, placement: carrier }
       prove comes_near(kit, its_block, record, plan, route)
       prove plan.get(on.block) == carrier or steps.has(its_block)
