@@ -197,10 +197,11 @@ pub State is saved_state.Stored {
     kept_plans_untouched = tx.keeps_rule("a job never changes a round", plans_untouched)
     proved require kept_plans_untouched
 
-    // These are proved of every change, and never run.
+    // These are proved of every change, and never run. The first two are steps toward the third.
     if not tx.skips_proof {
       proved require if before.is_valid() { after.has_sound_rounds() }
       proved require if before.is_valid() { after.has_sound_jobs() }
+      proved require if before.is_valid() { after.is_valid() }
       proved require if before.is_valid() { after.has_no_stale_test(before) }
     }
   }
