@@ -3,7 +3,8 @@
 An HTTP service where route setters share a wall plan across the rounds of a competition. It merges
 what their tablets did offline, carries holds along with their blocks, and withdraws a route's test
 when anything within reach changes. The chief setter gets the clashes, and the steps from one
-round's wall to the next. NOTES.md has the open questions and the smaller rules.
+round's wall to the next, which a crew can work through together as a job. NOTES.md has the open
+questions and the smaller rules.
 
 ## Running it
     stet build
@@ -43,6 +44,13 @@ call $cup/rounds --json '{"name":"final","copy_of":"semi"}'
 turned='{"mount":{"on":"wall","column":10,"row":8},"angle":90}'
 call $cup/rounds/semi/uploads --json '{"changes":{"box":{"was":'$box',"now":'$turned'}}}'
 call $cup/rounds/final/changeover
+
+# Start on that, see what red needs, and mark it as done.
+call $cup/rounds/final/job --json '{}'
+call "$cup/rounds/final/job?route=red"
+call $cup/rounds/final/job/marks --json '{"steps":[
+  {"action":"remove","piece":"box","placement":'$turned'},
+  {"action":"install","piece":"box","placement":'$box'}]}'
 ```
 
 ## The API
@@ -59,11 +67,11 @@ Below, C is `/competitions/:id` and R is `C/rounds/:name`. An error has `error`,
 | `POST /join`, `/login`, `/logout` | anyone | The first two take `name` and `password`, and give a `token`. `/join` also takes the join `code`, if one is set |
 | `POST /competitions` | signed in | Creates one, with the caller as its chief setter |
 | `GET /competitions?from=` | signed in | Lists the caller's. Pass `next` as `from` for more |
-| `GET C` | team | Shows the wall, the reach, the rounds and the team |
+| `GET C` | team | Shows the wall, the reach, the rounds, the team, and the round that has a `job` |
 | `DELETE C` | chief | Deletes it all |
 | `PUT`, `DELETE C/setters/:name` | chief | Adds or dismisses a setter, who may also leave |
 | `GET`, `POST C/pieces` | team | Lists or adds to the stock of holds and blocks |
-| `POST C/rounds`, `DELETE R` | chief | Adds a round after the others, or deletes one |
+| `POST C/rounds`, `DELETE R` | chief | Adds a round after the others, or deletes one. One with a job gets 409 `job_open` |
 | `GET R` | team | Shows the `placements`, the `positions` that they lead to, and the `routes` |
 | `POST R/uploads` | team | Merges `changes`, and lists what was `merged`, the `clashes`, and the routes `withdrawn` |
 | `PUT`, `DELETE R/routes/:route` | team | Sets a route's `pieces` in place of the list that `was` there, or deletes it |
@@ -72,6 +80,10 @@ Below, C is `/competitions/:id` and R is `C/rounds/:name`. An error has `error`,
 | `POST R/clashes/:clash/accept` | chief | Makes the change. `current` has to be the piece's placement, as in the list, or it's 409 `piece_changed`. Then `remove` has to list the pieces in its way, which go into storage |
 | `POST R/clashes/:clash/reject` | chief | Leaves the plan as it is |
 | `GET R/changeover?from=` | chief | Lists the `steps` that lead to R from the round before, or from the one named |
+| `POST R/job` | chief | Starts a job from the round named in `from`, or else as a changeover does, and gives its view. If the competition has one, it's 409 `job_open` |
+| `GET R/job?route=` | team | Gives the job's view, with all the steps or just those that one route needs |
+| `POST R/job/marks` | team | Records `steps` as done, and gives the view and the indexes of those that were `skipped` |
+| `DELETE R/job` | chief | Ends the job, finished or not |
 
 **A tablet** keeps the `placements` that it last fetched. Back online, it uploads each piece that it
 changed, as it `was` and as it is `now`, where null or a missing one means storage. Then it sends
@@ -88,25 +100,49 @@ A route's `was` is the list that the tablet last saw, in order, and null or a mi
 it saw no such route. If the route already has exactly `pieces`, it stays as it is, with its status.
 Otherwise it has to be as `was` says, or the answer is 409 `route_changed`.
 
+**A job** keeps a record of what's really bolted on while R is put up. Its view has that record as
+`placements`, R's `open_clashes`, the `steps` from the record to R's plan as it is now, and the
+routes that are `built`, for which a test on the record would be accepted. A removal's `goes_back`
+says whether its piece is to be installed again. A step is `ready` unless it waits for one that's
+left:
+- A block's steps wait for the removals of holds from it.
+- An installation waits for the removal of its own piece, and of each piece that's in its way.
+- Installing a hold on a block waits for that block's steps.
+
+A route needs each step that takes a piece, or a hold that it carries, from or to a position within
+reach of where the plan has the route's pieces. It also needs whatever those wait for.
+
+**A mark** has an `action`, a `piece` and a `placement`. It says what was done, so it needn't be
+listed or ready, and that's how to undo a slip. Marks are applied in order, once they've all passed
+an upload's checks for pieces and holes. Removing a piece that doesn't have that placement is
+skipped, and so is installing one that does. Installing a piece that has another placement gets 409
+`piece_changed`, and otherwise `in_the_way` if its room is taken. A refusal records nothing, and
+`field` names the step.
+
 **Limits.** A chief has 100 competitions. Each has 100 people, 30 rounds and 2,000 pieces, and a
 block has 100 holes. A round has 2,000 open clashes, and 100 routes of 100 pieces. `remove` lists up
-to 2,000 pieces. A body that may name the whole stock has up to 2 MiB, and any other 64 KiB.
+to 2,000 pieces, and a request marks up to 4,000 steps. A body that may name the whole stock has up
+to 2 MiB, and any other 64 KiB.
 
 ## What's proved, and what's only tested
-A round's layout is a map from piece to placement, so it can't have a hold in two places.
+A round's layout and a job's record are maps from piece to placement, so neither can have a hold in
+two places.
 
 **Proved of every request that saves something,** including any that's added later:
 - Every saved round is sound, whether it's new, copied or edited. Each piece in its plan or its
   clashes is in that competition's stock, and is in storage or on a hole that exists. Its routes use
   only pieces from that stock, and no two pieces in its plan collide.
+- Each piece in a job's record is in the stock and on a hole that exists, and no two collide.
 - A new or copied round has no tested route. A route is tested after an edit of the wall only if it
   was before, with the same pieces, and nothing within reach has changed. A series of such edits
   can't add up to a change.
 - Only its team changes a competition. Only the chief adds or dismisses a setter, closes a clash or
   deletes a round. The wall, the reach and the pieces' shapes never change.
+- Only its team marks a job, and only the chief starts or ends one. Short of deleting the
+  competition, a request that changes a job changes no round, and none deletes an open job's round.
 
-The last of those is also checked at every save. The first two aren't: they hold of a store that
-began empty and that only this code has written.
+The last two of those are also checked at every save. The first three aren't: they hold of a store
+that began empty and that only this code has written.
 
 **Proved of the functions that do the work:**
 - **Uploads.** Each change is either in the plan, with both setters' edits, or among the open
@@ -147,18 +183,32 @@ began empty and that only this code has written.
   off blocks, pieces off the wall, pieces onto the wall, and holds onto blocks. A block's step
   `carries` just the holds that are on it at that moment. The list starts from the round that the
   chief names, or else the one before, or else a bare wall.
+- **Marks.** A request's marks are refused, and record nothing, exactly if one names a piece or a
+  hole that doesn't exist, puts a block on a block, or installs a piece that has another placement
+  or no room. Otherwise they're applied in order, and `skipped` has just those that changed nothing.
+  Which error and `field` a refusal gets is only tested.
+- **A job's steps.** They're the changeover from the record to the plan, with `ready` and
+  `goes_back` as above. While any are left, the first is ready. Marking any ready one is accepted,
+  and leaves just the others. With none left, the record is the plan.
+- **Built routes.** A route is listed as built on just the terms that a test on the record needs.
+  Then everything within its reach, in the record or in the plan, is bolted on as planned. `?route=`
+  lists just the steps that it needs, each after those that it waits for. Marking them is accepted,
+  and builds it if the plan has all its pieces on the wall. That they keep the whole list's order,
+  and that `built` is sorted, are only tested.
 - **Sign-up.** `/join` is the only route that signs anyone up, and it does so only after its check
   has passed. With a code set, that passes only for exactly the same text. That the code comes from
   `JOIN_CODE` and `code`, and that the right one is let in, are only tested.
-- **Privacy.** A handler can read a competition's stock and rounds only for a member of its team.
+- **Privacy.** A handler can read a competition's stock, rounds and job only for a member of its
+  team.
 
 **Where the proofs stop.** They trust the server library's sign-in and store. They're about calls
 that return, so they don't show that a request ends in time or can't panic, though working out the
 position or the room of a piece in a sound round can't. A request that panics saves nothing.
 
 **Only tested:** that each handler passes on what was sent and replies with what was worked out, for
-which generated sessions run on both the server and `Round`; that only the chief sees clashes or
+which generated sessions run on both the server and `Round`, and examples cover jobs; that a job
+starts from the right round, and that a second one is refused; that only the chief sees clashes or
 adds a round; that no reply tells an outsider what a team is doing; that whoever signs up can be
-added to a team; the limits on competitions, teams, rounds and pieces; requests that race; and
-crashes and disk faults during an upload. test/largest.stet sends the built server the largest
-requests, each of which takes a fraction of a second.
+added to a team; the limits on competitions, teams, rounds, pieces and marks; requests that race;
+and crashes and disk faults during an upload or a mark. test/largest.stet sends the built server the
+largest requests, each of which takes a fraction of a second.
