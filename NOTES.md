@@ -1,10 +1,14 @@
 # Notes
 
 ## Open questions about the spec
-- **Is a job's `from` in the body or the query?** The ticket doesn't say, and the changeover has it
-  in the query. So either is taken, the body's first, and the body may be left out.
-- **May the chief delete a competition that has a job?** Taken as yes, since the ticket only
-  protects the job's round. The job goes with the rest.
+- **What if a piece's true measurements don't fit a plan?** The ticket says that a correction gives
+  204 and moves nothing. But a larger block may cover another piece, and a shorter list may drop a
+  hole that's in use, against rules 4, 7 and 13. Those outrank it, so such a correction gets 409
+  until the team has moved the piece, in every round and in the job's record. The same goes for a
+  hole that an open clash wants, until the chief settles that.
+- **Does a correction withdraw tests?** The ticket doesn't say, and nothing on the real wall moves.
+  Taken as yes, by rule 2, for the routes within whose reach it changes a size or a position. A
+  piece that it brings within reach may have been moved since the test.
 
 ## Rules that must always hold
 1. One physical hold is never in two places in the same round, nor partway through a changeover.
@@ -30,6 +34,9 @@
 16. A job never changes a round's plan, tests or clashes.
 17. A competition has one job at most, and its round can't be deleted while it's open. Only the team
     sees or marks it, and only the chief starts or ends it.
+18. A correction never changes a placement, a route's list of pieces, or another piece's
+    measurements. A hold stays a hold, and a block a block.
+19. Only the chief corrects a piece, and a correction that's refused changes nothing.
 
 ## Other rules
 - The wall is one flat grid of holes. Blocks are rectangles, and don't stack.
@@ -82,6 +89,8 @@
   in storage. The first round's starts from a bare wall.
 - A job may start from its own round, and then has no steps. An unknown round gets its 404 before
   `job_open`, and a setter gets 403 for ending a job even if there's none.
+- A job's `from` may be in the body or the query. The body's wins, and the body may be left out.
+- The chief may delete a competition that has a job, and the job goes with it.
 - A job stays open when its last step is marked, and gets new steps if the plan changes. Ending it
   discards its record, so a later job starts from a round's plan again.
 - A mark has just `action`, `piece` and `placement`. Like any unknown field, a listed step's
@@ -91,7 +100,16 @@
   then gets 409 `already_done`, and the client has to fetch the view.
 - A route that isn't all on the wall in the plan is never built. It still needs the steps within
   reach of the pieces that are. `?route=` changes nothing in the view but which steps are listed.
-- A piece can't be reshaped or deleted once it's in the stock, so a mistake needs a new label.
+- A piece can't be deleted once it's in the stock, so one of the wrong kind needs a new label.
+- A correction gets its 400s first, then 403, then its label's 404, then `kind_differs`. If several
+  things stand in its way, it names one, and looks at the job's record last.
+- A correction that only adds, moves or drops holes that no hold is on withdraws no test. Nor does
+  correcting a piece that's in storage. Correcting it back doesn't restore a test.
+- A correction may put more pieces in an open clash's way, or none. The clash stays open, and keeps
+  its kind.
+- Uploads, tests and marks don't say which measurements the tablet had, so they're read with the
+  current ones. If a block's holes are renumbered, a hole's number means the new list's.
+- A correction doesn't say what it replaces, so of two for one piece, the later one wins.
 - Labels of pieces, rounds and routes have 1 to 32 letters, digits, - or _, and case matters.
 - The join code is checked before the name and the password, and case and spaces matter. A `code`
   that isn't text is a wrong one. With no join code set, `code` is ignored. Wrong codes aren't
