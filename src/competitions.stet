@@ -147,5 +147,8 @@ fn stock_error(refusal: StockRefusal) -> error.Error {
       error.with_field(taken, "pieces.{label}")
     }
     :too_many => error.conflict("the competition has too many pieces", code: "over_quota")
+    :unknown_piece => error.not_found()
+    :kind_differs =>
+      error.conflict("a hold can't become a block, or a block a hold", code: "kind_differs")
   }
 }

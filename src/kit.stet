@@ -39,15 +39,18 @@ pub data Block { width: Side, height: Side, holes: List<BlockHole> = [] }
 pub type Shape = hold(Hold) | block(Block)
 pub Shape is Json { tag = :member("kind") }
 
+fn Shape.is_same_kind(self, other: Shape) -> Bool { (self is :hold(_)) == (other is :hold(_)) }
+
 pub type Stock = Map<Label, Shape>
 
-// Nothing in a Kit changes once it's there, since plans and tests were made with it.
+// Plans and tests were made with a Kit, so it only gains pieces, unless one's measurements are
+// corrected. Then each of them has to be looked at again.
 pub type Kit { pub readonly wall: Wall, pub readonly reach: Reach, pub readonly pieces: Stock }
 pub Kit is store.Row
 
 pub fn Kit.new(wall: Wall, reach: Reach) -> Kit { Kit { wall, reach, pieces: Map() } }
 
-pub type StockRefusal = label_taken(Label) | too_many
+pub type StockRefusal = label_taken(Label) | too_many | unknown_piece | kind_differs
 
 // Adds all of the pieces, or none. A piece that's already there with the same shape is skipped.
 pub fn Kit.add_pieces(edit self, added: Stock) {
@@ -73,6 +76,15 @@ pub fn Kit.add_pieces(edit self, added: Stock) {
 
     @pieces[label] = shape
   }
+}
+
+// Returns the kit with new measurements for one piece.
+pub fn Kit.corrected(self, piece: Label, shape: Shape) -> Kit {
+  known = @pieces.get(piece) else fail StockRefusal.unknown_piece
+  if not shape.is_same_kind(known) { fail StockRefusal.kind_differs }
+  var kit = copy self
+  kit.pieces[piece] = shape
+  kit
 }
 
 pub fn Kit.extends(self, earlier: Kit) -> Bool {

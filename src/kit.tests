@@ -15,6 +15,17 @@ test "a label never comes to mean another piece" {
   expect kit.pieces == holds(0, 3)
 }
 
+test "a correction replaces one piece's measurements, and keeps its kind and its place in the list" {
+  var kit = empty_kit()
+  kit.add_pieces(holds(0, 3))
+  larger = Shape.hold(Hold { radius: 500 })
+  corrected = kit.corrected("h1", larger)
+  expect corrected.pieces.keys() == ["h0", "h1", "h2"]
+  expect corrected.pieces.values() == [:hold(Hold {}), larger, :hold(Hold {})]
+  expect kit.corrected("h3", larger) fails :unknown_piece
+  expect kit.corrected("h1", :block(Block { width: 1, height: 1 })) fails :kind_differs
+}
+
 test "a kit has at most 2,000 pieces" {
   var kit = empty_kit()
   kit.add_pieces(holds(0, 1_999))
