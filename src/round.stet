@@ -2,7 +2,7 @@
 import error
 import json { Json }
 import server/store
-import ./kit { Kit, Label, max_pieces }
+import ./kit { Kit, Label, max_pieces, Reach }
 import ./layout {
   all_fit, fits, in_the_way, is_clear, Layout, misfit, Placement, with_room_made, would_collide,
 }
@@ -129,6 +129,26 @@ pub spec fn Round.has_no_stale_test(self, was: Round, kit: Kit) -> Bool {
   }
 }
 
+// Returns the routes whose tests it withdrew, now that the wall has gone from `before` to `after`.
+fn Round.withdraw_tests(
+  edit self,
+  before: Scene,
+  after: Scene,
+  reach: Reach,
+  stamp: Stamp,
+) -> List<Label> {
+  claim names_withdrawals(result, old @routes, @routes)
+  claim has_exact_tests(old @routes, @routes, before, after, reach)
+
+  var routes = Routes()
+  for name, route in @routes { routes[name] = route.after_edit(before, after, reach, stamp) }
+
+  withdrawn =
+    routes.keys().filter(name => @routes[name].is_tested() and not routes[name].is_tested())
+  @routes = routes
+  withdrawn
+}
+
 // Every edit of the layout ends here. Returns the routes whose tests it withdrew.
 fn Round.replace_layout(edit self, kit: Kit, take layout: Layout, stamp: Stamp) -> List<Label> {
   claim identical(@layout, old layout) and @clashes == old @clashes
@@ -141,17 +161,31 @@ fn Round.replace_layout(edit self, kit: Kit, take layout: Layout, stamp: Stamp) 
     kit.reach,
   )
 
-  (before, after) = (survey(kit, @layout), survey(kit, layout))
-  var routes = Routes()
-  for name, route in @routes {
-    routes[name] = route.after_edit(before, after, kit.reach, stamp)
-  }
-
-  withdrawn =
-    routes.keys().filter(name => @routes[name].is_tested() and not routes[name].is_tested())
-  @routes = routes
+  withdrawn = @withdraw_tests(survey(kit, @layout), survey(kit, layout), kit.reach, stamp)
   @layout = layout
   withdrawn
+}
+
+// Takes the round from the kit `was` to `kit`, in which `piece` is corrected, and returns the
+// routes whose tests that withdrew. Nothing may be moved to suit it, so this fails if the plan or a
+// clash would be spoiled. `field` is the round's name in a refusal.
+pub fn Round.remeasure(
+  edit self,
+  was: Kit,
+  kit: Kit,
+  piece: Label,
+  field: Str,
+  stamp: Stamp,
+) -> List<Label> {
+  check_correction(kit, @layout, piece, field)
+  for clash in @clashes {
+    if misfit(kit, clash.piece, clash.wanted) is not none {
+      refusal = error.conflict("wants a hole that would no longer exist", code: "hole_in_use")
+      fail error.with_field(refusal, "{field}.clashes.{clash.id}")
+    }
+  }
+
+  @withdraw_tests(survey(was, @layout), survey(kit, @layout), kit.reach, stamp)
 }
 
 // `merged` and `clashes` name each of an upload's pieces once between them.
@@ -560,4 +594,20 @@ pub fn check_fits(kit: Kit, piece: Label, placement: Placement?, field: Str) {
   }
 
   fail error.with_field(refusal, field)
+}
+
+// Fails if `piece`, as it's measured in `kit`, leaves another in the layout with no hole or no
+// room.
+pub fn check_correction(kit: Kit, layout: Layout, piece: Label, field: Str) {
+  for other, placement in layout {
+    if misfit(kit, other, placement) is not none {
+      refusal = error.conflict("is on a hole that would no longer exist", code: "hole_in_use")
+      fail error.with_field(refusal, "{field}.placements.{other}")
+    }
+  }
+
+  if in_the_way(kit, layout, piece, layout.get(piece)).first() is some(other) {
+    refusal = error.conflict("is in room that the piece would need", code: "in_the_way")
+    fail error.with_field(refusal, "{field}.placements.{other}")
+  }
 }

@@ -1,7 +1,10 @@
 import random
+import ./kit { Shape }
 import ./layout { place }
 import ./merge { Change }
-import ./samples { blocks, holds, layout_of, on_wall, random_layout, sample_kit }
+import ./samples {
+  block_of, blocks, hold_of, holds, layout_of, on_block, on_wall, random_layout, sample_kit,
+}
 
 fn stamp(by: Str) -> Stamp { Stamp { by, at: Moment.epoch() } }
 
@@ -188,4 +191,78 @@ test "however the wall is edited, a tested route is as it was at its test" (seed
 
     expect round.routes["red"].is_tested() == is_intact
   }
+}
+
+// Corrects one piece of the sample kit, and returns the routes whose tests are withdrawn.
+fn Round.correct(edit self, piece: Label, shape: Shape) -> List<Label> {
+  kit = sample_kit()
+  @remeasure(kit, kit.corrected(piece, shape), piece, "semi", stamp("ann"))
+}
+
+test "a correction withdraws a test if it brings a piece within reach, from either side" {
+  var round = tested_round()
+  expect round.bolt_offline("bo", "crimp", on_wall(17, 10)).withdrawn.is_empty()
+  expect round.correct("crimp", hold_of(199)).is_empty()
+  expect round.correct("pinch", hold_of(2_000)).is_empty()
+
+  piece = each<Label>("crimp", "jug")
+  expect round.correct(piece, hold_of(200)) == ["red"]
+  expect round.routes["red"].status is :withdrawn(why)
+    and why.disturbed_by == [piece]
+    and why.withdrawn.by == "ann"
+}
+
+// The route "red" is one jug, on the first hole of a box at column 10, and has been tested.
+fn round_tested_on_box() -> Round {
+  var round = Round()
+  _ = round.redraw(layout_of([("box", on_wall(10, 10)), ("jug", on_block("box", 0))]))
+  round.set_route(sample_kit(), "red", ["jug"], seen: none)
+  round.record_test(sample_kit(), "red", ["jug"], round.layout, stamp("cy"))
+  round
+}
+
+test "a block's correction withdraws a test if it moves a hold or an edge, but not for a free hole" {
+  var round = round_tested_on_box()
+  expect round.correct("box", block_of(600, 200, [(250, 0)])).is_empty()
+  expect round.correct("box", block_of(600, 200, [(250, 0), (9, 9), (0, 50)])).is_empty()
+
+  // The last of these has the same circle around its corners.
+  (shape, changed) = each<(Shape, Label)>(
+    (block_of(600, 200, [(251, 0), (0, 50)]), "jug"),
+    (block_of(600, 200, [(0, 50), (250, 0)]), "jug"),
+    (block_of(700, 200, [(250, 0), (0, 50)]), "box"),
+    (block_of(600, 201, [(250, 0), (0, 50)]), "box"),
+  )
+  expect round.correct("box", shape) == ["red"]
+  expect round.routes["red"].status is :withdrawn(why) and why.disturbed_by == [changed]
+}
+
+test "a block can't grow over a hold or another block, though it may touch a block" {
+  var round = round_tested_on_box()
+  _ = round.bolt_offline("bo", "crimp", on_wall(10, 13))
+  _ = round.bolt_offline("bo", "wedge", on_wall(17, 10))
+  round.record_test(sample_kit(), "red", ["jug"], round.layout, stamp("cy"))
+  before = copy round
+  shape = each(block_of(600, 600, [(250, 0)]), block_of(801, 200, [(250, 0)]))
+  expect round.correct("box", shape) fails error.Error { code: "in_the_way", .. }
+  expect round == before
+  expect round.correct("box", block_of(800, 580, [(250, 0)])) == ["red"]
+}
+
+test "a block can't lose a hole that a hold is on, even in storage" {
+  var round = Round()
+  _ = round.redraw(layout_of([("jug", on_block("box", 1))]))
+  expect round.correct("box", block_of(600, 200, [(0, 50)])) fails error.Error {
+    code: "hole_in_use",
+    ..,
+  }
+}
+
+test "a block can't lose a hole that a clash wants, until that's settled" {
+  var round = round_tested_on_box()
+  clash = round.bolt_offline("bo", "jug", on_block("box", 1)).clashes[0]
+  one_hole = block_of(600, 200, [(250, 0)])
+  expect round.correct("box", one_hole) fails error.Error { code: "hole_in_use", .. }
+  round.reject(clash.id)
+  expect round.correct("box", one_hole).is_empty()
 }

@@ -2,7 +2,7 @@
 import random
 import ./changeover { Step }
 import ./geometry { Angle }
-import ./kit { Block, BlockHole, Hold, Kit, Label, Shape, Wall }
+import ./kit { Block, BlockHole, Hold, Kit, Label, Offset, Radius, Shape, Side, Wall }
 import ./layout { in_the_way, Index, Layout, OnBlock, OnWall, place, Placement }
 
 pub const holds: List<Label> = ["jug", "crimp", "sloper", "pinch"]
@@ -17,6 +17,12 @@ pub fn sample_kit() -> Kit {
     Map.of(blocks, label => (label, Shape.block(Block { width: 600, height: 200, holes })))
   )
   kit
+}
+
+pub fn hold_of(radius: Radius) -> Shape { :hold(Hold { radius }) }
+
+pub fn block_of(width: Side, height: Side, holes: [(Offset, Offset)]) -> Shape {
+  :block(Block { width, height, holes: holes.map(((x, y)) => BlockHole { x, y }) })
 }
 
 pub fn on_wall(column: Index, row: Index, angle: Angle = 0) -> Placement {

@@ -1,16 +1,18 @@
 // The wall as a climber meets it: where each piece ends up, and what's within reach of a route.
 import ./geometry { Angle, half_diagonal, is_turned, just_covers, Length, Point }
-import ./kit { Kit, Label, Reach }
+import ./kit { Kit, Label, Reach, Side }
 import ./layout { all_fit, fits, footprint, Layout, Placement, shape_of }
 
 // A piece on the wall. `carrier` is the placement of the block that it's on, if any. The other
-// fields follow from those two, and `radius` is that of a circle that covers the piece.
+// fields follow from those two and the kit. `radius` is that of a circle that covers the piece, and
+// a block has its `sides` too, since a correction may change them and leave the circle as it was.
 pub data Spot {
   placement: Placement,
   carrier: Placement?,
   point: Point,
   angle: Angle,
   radius: Length,
+  sides: (Side, Side)?,
 }
 
 // This leaves out the holds on a block that's in storage.
@@ -62,18 +64,22 @@ spec fn is_positioned(spot: Spot, kit: Kit) -> Bool {
 spec fn is_sized(spot: Spot, kit: Kit, piece: Label) -> Bool {
   shape = kit.pieces.get(piece) else return false
   match shape {
-    :hold(hold) => spot.radius == hold.radius
+    :hold(hold) => spot.radius == hold.radius and spot.sides is none
     :block(block) => just_covers(spot.radius, block.width, block.height)
+      and spot.sides == (block.width, block.height)
   }
 }
 
 fn spot_of(kit: Kit, layout: Layout, piece: Label, placement: Placement) -> Spot? {
   claim if layout.get(piece) == placement { describes(result, kit, layout, piece) }
 
-  radius: Length = match shape_of(kit, piece) {
+  shape = shape_of(kit, piece)
+  radius: Length = match shape {
     :hold(hold) => hold.radius
     :block(block) => half_diagonal(block.width, block.height)
   }
+
+  sides: (Side, Side)? = if shape is :block(block) { (block.width, block.height) } else { none }
 
   match placement.mount {
     :wall(on) => Spot {
@@ -82,6 +88,7 @@ fn spot_of(kit: Kit, layout: Layout, piece: Label, placement: Placement) -> Spot
       point: on.point(kit),
       angle: placement.angle,
       radius,
+      sides,
     }
     :block(on) => {
       carrier = try layout.get(on.block)
@@ -89,7 +96,8 @@ fn spot_of(kit: Kit, layout: Layout, piece: Label, placement: Placement) -> Spot
       :block(block) = shape_of(kit, on.block) else panic("a hold is on a hold")
       hole = block.holes[on.hole]
       point = bolt.point(kit).plus_turned(Point { x: hole.x, y: hole.y }, carrier.angle)
-      Spot { placement, carrier, point, angle: (carrier.angle + placement.angle) % 360, radius }
+      angle = (carrier.angle + placement.angle) % 360
+      Spot { placement, carrier, point, angle, radius, sides }
     }
   }
 }
@@ -169,7 +177,7 @@ pub proof fn route_is_bolted_as_it_was(
   claim if was.get(own)?.mount is some(:block(on)) { now.get(on.block) == was.get(on.block) }
 }
 
-// Returns the pieces that arrive, leave, move or turn within reach of the route.
+// Returns the pieces that arrive, leave, move, turn or change size within reach of the route.
 pub fn disturbances(before: Scene, after: Scene, route: [Label], reach: Reach) -> List<Label> {
   claim result.is_empty() == is_same_arrangement(before, after, route, reach)
   claim if result.is_empty() {
