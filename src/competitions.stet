@@ -140,7 +140,7 @@ fn add_pieces(caller: SignedIn<Text>, request: Request, id: Str, added: Pieces) 
   })
 }
 
-fn stock_error(refusal: StockRefusal) -> error.Error {
+pub fn stock_error(refusal: StockRefusal) -> error.Error {
   match refusal {
     :label_taken(label) => {
       taken = error.conflict("another piece has that label", code: "label_taken")

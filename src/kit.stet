@@ -92,3 +92,10 @@ pub fn Kit.extends(self, earlier: Kit) -> Bool {
     and @reach == earlier.reach
     and earlier.pieces.all((label, shape) => @pieces.get(label) == shape)
 }
+
+// The same, except that the pieces' measurements may differ.
+pub fn Kit.extends_or_corrects(self, earlier: Kit) -> Bool {
+  @wall == earlier.wall and @reach == earlier.reach and earlier.pieces.all((label, shape) => {
+    @pieces.get(label) is some(now) and now.is_same_kind(shape)
+  })
+}

@@ -15,6 +15,7 @@ import ./access
 import ./accounts
 import ./clashes
 import ./competitions
+import ./corrections
 import ./jobs
 import ./rounds
 import ./routes
@@ -37,6 +38,7 @@ claim never uses members.sign_up_with_identity
 fn add_routes(edit router: http.Router<Text>) {
   accounts.add_routes(edit router)
   competitions.add_routes(edit router)
+  corrections.add_routes(edit router)
   rounds.add_routes(edit router)
   clashes.add_routes(edit router)
   routes.add_routes(edit router)

@@ -7,13 +7,14 @@ import server/request_search
 import server/scenarios { Reply, TestClient, anonymous, as_user, kill, start, wait }
 import server/two_worlds
 import ./changeover { Step }
-import ./kit { Label }
+import ./kit { Label, Shape, Stock }
 import ./layout { in_the_way, Index, Layout, Placement }
 import ./merge { Change }
 import ./round { Round }
 import ./route { Stamp }
 import ./samples {
-  blocks, holds, install, layout_of, on_block, on_wall, random_layout, remove, sample_kit,
+  block_of, blocks, hold_of, holds, install, layout_of, on_block, on_wall, random_layout, remove,
+  sample_kit,
 }
 import ./scene { survey }
 
@@ -772,9 +773,9 @@ data Gym {
 
 fn at_column(column: Index) -> Placement { on_wall(column, 10) }
 
-// Plans two rounds, and has Ann start a job on the second. The wall has a hole every 200 mm, and
-// reach is a metre. Each route is a name and its one piece.
-fn set_up_job(semi_plan: Layout, final_plan: Layout, routes: [(Label, Label)] = []) -> Gym {
+// Plans two rounds. The wall has a hole every 200 mm, and reach is a metre. Each route is a name
+// and its one piece, and is in the second round.
+fn set_up_gym(semi_plan: Layout, final_plan: Layout, routes: [(Label, Label)] = []) -> Gym {
   ann = sign_up("ann")
   new = `{"name":"Cup","wall":{"columns":100,"rows":23,"spacing":200},"reach":1000}`
   cup = "/competitions/{ann.post("/competitions", new).text_at("id")}"
@@ -799,9 +800,15 @@ fn set_up_job(semi_plan: Layout, final_plan: Layout, routes: [(Label, Label)] = 
   }
 
   (job, bo, cy) = ("{final}/job", hire(ann, cup, "bo"), hire(ann, cup, "cy"))
-  started = ann.post(job, `{}`)
-  expect started.status() == 201 and started.body == bo.get(job).body
   Gym { ann, bo, cy, cup, semi, final, job }
+}
+
+// The same, and Ann starts a job on the second round.
+fn set_up_job(semi_plan: Layout, final_plan: Layout, routes: [(Label, Label)] = []) -> Gym {
+  gym = set_up_gym(semi_plan, final_plan, routes)
+  started = gym.ann.post(gym.job, `{}`)
+  expect started.status() == 201 and started.body == gym.bo.get(gym.job).body
+  gym
 }
 
 fn semi_holds() -> Layout {
@@ -1138,6 +1145,131 @@ test "when a job's start races with its round's deletion, just one of them happe
   })
 }
 
+fn correct(caller: TestClient, cup: Str, piece: Label, shape: Shape) -> Reply {
+  caller.put("{cup}/pieces/{piece}", json.encode(shape))
+}
+
+fn stock_of(member: TestClient, cup: Str) -> Stock {
+  json.decode<Stock>(member.get("{cup}/pieces").json_at("pieces"))
+}
+
+// Sets a route of one piece, and reports a test of it just as it is in the plan.
+fn set_and_test(setter: TestClient, round: Str, name: Label, piece: Label) {
+  own = "\"pieces\":[\"{piece}\"]"
+  expect setter.put("{round}/routes/{name}", "\{{own}}").status() == 200
+  report = "\{{own},\"placements\":{setter.get(round).json_at("placements")}}"
+  expect setter.post("{round}/routes/{name}/tests", report).status() == 200
+}
+
+test "the chief corrects a piece, which outlasts a restart and is what adding it compares with"
+    with scenarios {
+  with_server(() => {
+    Gym { ann, cup, .. } = set_up_gym(Map(), Map())
+    var expected = stock_of(ann, cup)
+    expected["a"] = hold_of(120)
+    for _ in 0..2 {
+      expect ann.put("{cup}/pieces/a", `{"kind":"hold","radius":120}`).status() == 204
+      expect stock_of(ann, cup) == expected
+      kill()
+      start([])
+      expect stock_of(ann, cup) == expected
+    }
+
+    added = `{"pieces":{"a":{"kind":"hold","radius":50}}}`
+    expect is_refused(ann.post("{cup}/pieces", added), 409, "label_taken")
+    expect ann.post("{cup}/pieces", added.replace("50", "120")).status() == 204
+    expect ann.put("{cup}/pieces/b", `{"kind":"hold"}`).status() == 204
+    expect stock_of(ann, cup)["b"] == hold_of(0)
+  })
+}
+
+test "a corrected hole moves its hold in every round, and changes nothing else" with scenarios {
+  with_server(() => {
+    a = ("a", on_block("box", 0))
+    d = ("d", at_column(90))
+    Gym { ann, bo, cup, semi, final, .. } = set_up_gym(
+      layout_of([("box", at_column(10)), a, d]),
+      layout_of([("box", on_wall(30, 10, 90)), a, d]),
+    )
+    for round in [semi, final] { set_and_test(bo, round, "green", "d") }
+    (old_semi, old_final) = (bo.get(semi), bo.get(final))
+    expect old_semi.json_at("positions.a") == `{"x":2200,"y":2000,"angle":0}`
+    expect old_final.json_at("positions.a") == `{"x":6000,"y":2200,"angle":90}`
+
+    expect correct(ann, cup, "box", block_of(800, 600, [(250, 0), (-200, 0)])).status() == 204
+    expect bo.get(semi).body == old_semi.body.replace(`"x":2200`, `"x":2250`)
+    expect bo.get(final).body == old_final.body.replace(`"y":2200`, `"y":2250`)
+    list = ann.get("{final}/changeover")
+    expect steps_in(list) == "remove box at 10, install box at 30"
+    expect each_step(list, "carries") == `["a"] ["a"]`
+  })
+}
+
+test "a hole that was missed takes a hold once it's corrected" with scenarios {
+  with_server(() => {
+    Gym { ann, bo, cup, semi, .. } = set_up_gym(layout_of([("box", at_column(10))]), Map())
+    expect is_refused(upload(bo, semi, [("b", none, on_block("box", 2))]), 400, "no_such_hole")
+    three_holes = block_of(800, 600, [(200, 0), (-200, 0), (0, 200)])
+    expect correct(ann, cup, "box", three_holes).status() == 204
+    expect upload(bo, semi, [("b", none, on_block("box", 2))]).json_at("merged") == `["b"]`
+    expect bo.get(semi).json_at("positions.b") == `{"x":2000,"y":2200,"angle":0}`
+  })
+}
+
+test "a block takes the holes that its corrected width covers" with scenarios {
+  with_server(() => {
+    Gym { ann, bo, cup, semi, .. } = set_up_gym(layout_of([("box", at_column(10))]), Map())
+    (width, column, clashes) =
+      each<(Int, Index, List<Text>)>((600, 12, []), (1_400, 13, ["b: hole"]))
+    expect correct(ann, cup, "box", block_of(width, 600, [(200, 0), (-200, 0)])).status() == 204
+    receipt = upload(bo, semi, [("b", none, at_column(column))])
+    expect clashes_in(receipt) == clashes and receipt.int_at("merged.size") == 1 - clashes.size
+  })
+}
+
+test "reach is measured to a hold's corrected edge" with scenarios {
+  with_server(() => {
+    plan = layout_of([("a", at_column(10)), ("b", at_column(17))])
+    Gym { ann, bo, cup, semi, .. } = set_up_gym(plan, Map())
+    is_corrected = each(true, false)
+    if is_corrected { expect correct(ann, cup, "b", hold_of(400)).status() == 204 }
+    set_and_test(bo, semi, "red", "a")
+    expect upload(bo, semi, [("b", at_column(17), on_wall(17, 10, 5))]).json_at("withdrawn")
+      == if is_corrected { `["red"]` } else { `[]` }
+  })
+}
+
+test "a correction needs the chief, a piece of that kind, and a shape that could be added"
+    with scenarios {
+  with_server(() => {
+    Gym { ann, bo, cup, .. } = set_up_gym(Map(), Map())
+    before = stock_of(ann, cup)
+    for radius in [120, 50] {
+      expect is_refused(correct(bo, cup, "a", hold_of(radius)), 403, "chief_only")
+    }
+
+    expect correct(sign_up("dee"), cup, "a", hold_of(120)).status() == 404
+    expect correct(ann, cup, "zz", hold_of(120)).status() == 404
+    expect is_refused(correct(ann, cup, "a", block_of(800, 600, [])), 409, "kind_differs")
+    expect is_refused(correct(ann, cup, "box", hold_of(50)), 409, "kind_differs")
+    for (piece, body) in [
+      ("a", `{"kind":"hold","radius":2001}`),
+      ("a", `{"kind":"hold","size":120}`),
+      ("a", `{"radius":120}`),
+      (
+        "box",
+        `{"kind":"block","width":300,"height":600,"holes":[{"x":200,"y":0},{"x":-200,"y":0}]}`,
+      ),
+    ] {
+      refused = ann.put("{cup}/pieces/{piece}", body)
+      added = ann.post("{cup}/pieces", "\{\"pieces\":\{\"new\":{body}}}")
+      expect added.status() == 400 and is_refused(refused, 400, added.text_at("error"))
+    }
+
+    expect stock_of(ann, cup) == before
+  })
+}
+
 test "a competition has at most 30 rounds and 2,000 pieces" with scenarios {
   with_server(() => {
     Team { ann, cup, .. } = set_up_team()
@@ -1289,6 +1421,12 @@ fn set_up_customer(name: Str) -> Customer {
     expect setter.post("{cup}/pieces", pieces).status() == 204
   }
 
+  // It's put back, so that adding the stock still works. The access test finds no request that
+  // works if a block is corrected here too.
+  for radius in [30, 0] {
+    expect correct(chief, cup, "jug", hold_of(radius)).status() == 204
+  }
+
   first = json.object().put("name", "{name}-semi").finish()
   second = json.object().put("name", "{name}-final").put("copy_of", "{name}-semi").finish()
   for new in [first, second] { expect chief.post("{cup}/rounds", new).status() == 201 }
@@ -1318,6 +1456,7 @@ fn set_up_customer(name: Str) -> Customer {
   Customer {
     people: [chief, setter],
     refused: [
+      (setter, "/competitions/:id/pieces/:label"),
       (setter, "/competitions/:id/rounds/:name/clashes/*"),
       (setter, "/competitions/:id/rounds/:name/changeover"),
       (setter, "POST DELETE /competitions/:id/rounds/:name/job"),

@@ -149,16 +149,27 @@ pub State is saved_state.Stored {
     kept_none_left = tx.keeps_rule("a competition's rows are deleted with it", none_left)
     proved require kept_none_left
 
-    kit_only_grows = competitions.all_changes(before.competitions, (id, old_row, new_row) => {
+    kit_stays = competitions.all_changes(before.competitions, (id, old_row, new_row) => {
+      reader = private_rows.read_as(id)
+      was = old_row?.read(reader) else return true
+      now = new_row?.read(reader) else return true
+      now.kit.extends_or_corrects(was.kit)
+    })
+
+    kept_kit_stays =
+      tx.keeps_rule("the wall, the reach and the pieces' labels and kinds never change", kit_stays)
+    proved require kept_kit_stays
+
+    corrected_by_chief = competitions.all_changes(before.competitions, (id, old_row, new_row) => {
+      if before.role(id, tx.user_id) == :chief { return true }
       reader = private_rows.read_as(id)
       was = old_row?.read(reader) else return true
       now = new_row?.read(reader) else return true
       now.kit.extends(was.kit)
     })
 
-    kept_kit_only_grows =
-      tx.keeps_rule("the wall, the reach and the pieces' shapes never change", kit_only_grows)
-    proved require kept_kit_only_grows
+    kept_corrected_by_chief = tx.keeps_rule("only the chief corrects a piece", corrected_by_chief)
+    proved require kept_corrected_by_chief
 
     by_chief = roles.all_changes(before.roles, ((id, member), _, role) => {
       is_founding = not before.competitions.has(id) and member == tx.user_id

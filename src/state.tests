@@ -1,19 +1,19 @@
 // These tests break each rule in `State.rules` on purpose. The routes never do, so nothing else
 // would notice if a rule were weakened or removed.
 
-import ./kit { Hold, Radius, Reach, Wall }
+import ./kit { Reach, Shape, Wall }
 import ./merge { Change }
 import ./route { Stamp }
-import ./samples { holds, layout_of, on_wall, sample_kit }
+import ./samples { block_of, hold_of, holds, layout_of, on_wall, sample_kit }
 
 fn competition(
   id: Str,
   name: Title,
   reach: Reach = 500,
-  radius: Radius = 0,
+  pieces: List<(Label, Shape)> = [("jug", hold_of(0))],
 ) -> Private<Competition> {
   var kit = Kit(Wall { columns: 10, rows: 10, spacing: 100 }, reach)
-  kit.add_pieces(Map.of_pairs([("jug", :hold(Hold { radius }))]))
+  kit.add_pieces(Map.of_pairs(pieces))
   Private(id, Competition { name, kit })
 }
 
@@ -69,9 +69,22 @@ test "only the chief chooses the team" {
   expect not is_allowed("cy", state => state.roles.put(("cup", "cy"), :chief))
 }
 
-test "the wall, the reach and the pieces' shapes never change" {
-  changed = each(competition("cup", "Cup", reach: 400), competition("cup", "Cup", radius: 1))
+test "the wall, the reach and the pieces' labels and kinds never change" {
+  changed = each(
+    competition("cup", "Cup", reach: 400),
+    competition("cup", "Cup", pieces: [("crimp", hold_of(0))]),
+    competition("cup", "Cup", pieces: [("jug", block_of(1, 1, []))]),
+  )
   expect not is_allowed("ann", state => state.competitions.put("cup", changed))
+}
+
+fn correct_jug(edit state: State) {
+  state.competitions.put("cup", competition("cup", "Cup", pieces: [("jug", hold_of(1))]))
+}
+
+test "only the chief corrects a piece" {
+  expect is_allowed("ann", state => correct_jug(edit state))
+  expect not is_allowed(each("bo", "cy"), state => correct_jug(edit state))
 }
 
 test "only its team changes a round" {
