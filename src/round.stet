@@ -91,6 +91,14 @@ pub fn Round.successor(self) -> Round {
   Round { layout: @layout, routes, clashes: [] }
 }
 
+// They have the same placements, routes' lists and clashes, so only their tests may differ.
+pub fn Round.has_same_plan(self, other: Round) -> Bool {
+  @layout == other.layout
+    and @clashes == other.clashes
+    and @routes.all((name, route) => other.routes.get(name)?.pieces == route.pieces)
+    and other.routes.all((name, _) => @routes.has(name))
+}
+
 // A route stays tested just if nothing within its reach has changed.
 spec fn has_exact_tests(was: Routes, now: Routes, before: Scene, after: Scene, reach: Int) -> Bool {
   every name: Label {

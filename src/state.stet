@@ -99,6 +99,10 @@ spec fn State.has_no_stale_test(self, before: State) -> Bool {
   }
 }
 
+fn is_correction(before: Competition?, after: Competition?) -> Bool {
+  before is some(was) and after is some(now) and not now.kit.extends(was.kit)
+}
+
 pub proof fn new_state_is_valid() { claim State {}.is_valid() }
 
 pub State is saved_state.Stored {
@@ -161,15 +165,26 @@ pub State is saved_state.Stored {
     proved require kept_kit_stays
 
     corrected_by_chief = competitions.all_changes(before.competitions, (id, old_row, new_row) => {
-      if before.role(id, tx.user_id) == :chief { return true }
       reader = private_rows.read_as(id)
-      was = old_row?.read(reader) else return true
-      now = new_row?.read(reader) else return true
-      now.kit.extends(was.kit)
+      before.role(id, tx.user_id) == :chief
+        or not is_correction(old_row?.read(reader), new_row?.read(reader))
     })
 
     kept_corrected_by_chief = tx.keeps_rule("only the chief corrects a piece", corrected_by_chief)
     proved require kept_corrected_by_chief
+
+    same_plans = competitions.all_changes(before.competitions, (id, old_row, new_row) => {
+      reader = private_rows.read_as(id)
+      if not is_correction(old_row?.read(reader), new_row?.read(reader)) { return true }
+      rounds.all_changes(before.rounds, (_, old_round, new_round) => {
+        old_round?.read(reader) is some(was)
+          and new_round?.read(reader) is some(now)
+          and now.has_same_plan(was)
+      })
+    })
+
+    kept_same_plans = tx.keeps_rule("a correction changes only a round's tests", same_plans)
+    proved require kept_same_plans
 
     by_chief = roles.all_changes(before.roles, ((id, member), _, role) => {
       is_founding = not before.competitions.has(id) and member == tx.user_id

@@ -2,7 +2,7 @@
 // would notice if a rule were weakened or removed.
 
 import ./kit { Reach, Shape, Wall }
-import ./merge { Change }
+import ./merge { Change, Upload }
 import ./route { Stamp }
 import ./samples { block_of, hold_of, holds, layout_of, on_wall, sample_kit }
 
@@ -128,5 +128,24 @@ test "a job never changes a round" {
   expect not is_allowed_in_job("ann", state => {
     put_job(edit state, "semi")
     state.rounds.put(("cup", each("semi", "final")), Private("cup", Round()))
+  })
+}
+
+test "a correction changes only a round's tests" {
+  var round = round_with_clashes()
+  stamp = Stamp { by: "ann", at: Moment.epoch() }
+  match each(0..3) {
+    0 => round.reject("1-jug")
+    1 => round.set_route(sample_kit(), "red", ["jug"], seen: none)
+    else => {
+      box: Upload = Map.of_pairs([("box", Change { was: none, now: on_wall(50, 5) })])
+      _ = round.upload(sample_kit(), box, "2", stamp)
+    }
+  }
+
+  is_corrected = each(false, true)
+  expect is_corrected != is_allowed("ann", state => {
+    if is_corrected { correct_jug(edit state) }
+    state.rounds.put(("cup", "semi"), Private("cup", round))
   })
 }
