@@ -1270,6 +1270,127 @@ test "a correction needs the chief, a piece of that kind, and a shape that could
   })
 }
 
+fn status_of(member: TestClient, round: Str, route: Label) -> Text {
+  member.get(round).text_at("routes.{route}.status.is")
+}
+
+test "a correction withdraws the tests that it disturbs, in every round, and a repeat withdraws none"
+    with scenarios {
+  with_server(() => {
+    plan = layout_of([("a", at_column(10)), ("b", at_column(17)), ("d", at_column(90))])
+    Gym { ann, bo, cup, semi, final, .. } = set_up_gym(plan, plan)
+    for round in [semi, final] {
+      set_and_test(bo, round, "red", "a")
+      set_and_test(bo, round, "green", "d")
+    }
+
+    // Red was never climbed with b at this angle, which didn't matter while b was out of reach.
+    turn = upload(bo, semi, [("b", at_column(17), on_wall(17, 10, 5))])
+    expect turn.json_at("withdrawn") == `[]`
+    expect correct(ann, cup, "b", hold_of(400)).status() == 204
+    kill()
+    start([])
+    for round in [semi, final] {
+      expect bo.get(round).json_at("routes.red.status.disturbed_by") == `["b"]`
+      expect bo.get(round).text_at("routes.red.status.withdrawn.by") == "ann"
+      expect status_of(bo, round, "green") == "tested"
+    }
+
+    set_and_test(bo, semi, "red", "a")
+    tested = bo.get(semi).body
+    expect correct(ann, cup, "b", hold_of(400)).status() == 204 and bo.get(semi).body == tested
+  })
+}
+
+// This is wide enough to cover the third hole on each side, and has lost its second hole.
+fn wide_box() -> Shape { block_of(1_400, 600, [(200, 0)]) }
+
+test "a correction that one round has no place for names the piece, and changes no round"
+    with scenarios {
+  with_server(() => {
+    box = ("box", at_column(10))
+    (placement, code) = each((at_column(13), "in_the_way"), (on_block("box", 1), "hole_in_use"))
+    (spoiled, spared) = each(("semi", "final"), ("final", "semi"))
+    Gym { ann, bo, cup, semi, final, .. } = set_up_gym(layout_of([box]), layout_of([box]))
+    _ = upload(bo, "{cup}/rounds/{spoiled}", [("b", none, placement)])
+    for round in [semi, final] { set_and_test(bo, round, "red", "box") }
+    paths: List<Text> = [semi, final, "{cup}/pieces"]
+    before = paths.map(path => bo.get(path).body)
+
+    refused = correct(ann, cup, "box", wide_box())
+    expect is_refused(refused, 409, code)
+    expect refused.text_at("field") == "rounds.{spoiled}.placements.b"
+    expect paths.map(path => bo.get(path).body) == before
+
+    _ = upload(bo, "{cup}/rounds/{spoiled}", [("b", placement, none)])
+    expect correct(ann, cup, "box", wide_box()).status() == 204
+    expect status_of(bo, "{cup}/rounds/{spared}", "red") == "withdrawn"
+  })
+}
+
+test "a correction waits for a job's record to have a place for it too" with scenarios {
+  with_server(() => {
+    plan = layout_of([("box", at_column(10))])
+    (placement, code) = each((at_column(13), "in_the_way"), (on_block("box", 1), "hole_in_use"))
+    Gym { ann, bo, cup, final, job, .. } = set_up_job(plan, plan)
+    set_and_test(bo, final, "red", "box")
+    expect mark(bo, job, [install("b", placement)]).status() == 200
+    refused = correct(ann, cup, "box", wide_box())
+    expect is_refused(refused, 409, code) and refused.text_at("field") == "job.placements.b"
+    expect status_of(bo, final, "red") == "tested"
+
+    expect mark(bo, job, [remove("b", placement)]).status() == 200
+    expect correct(ann, cup, "box", wide_box()).status() == 204
+    expect record_in(bo.get(job)) == plan and bo.get(job).json_at("built") == `["red"]`
+    expect is_refused(mark(bo, job, [install("b", at_column(13))]), 409, "in_the_way")
+  })
+}
+
+test "a correction names the clash that wants a hole it would drop" with scenarios {
+  with_server(() => {
+    Gym { ann, bo, cup, semi, .. } = set_up_gym(Map(), Map())
+    id = upload(bo, semi, [("b", none, on_block("box", 1))]).text_at("clashes.0.id")
+    refused = correct(ann, cup, "box", wide_box())
+    expect is_refused(refused, 409, "hole_in_use")
+    expect refused.text_at("field") == "rounds.semi.clashes.{id}"
+    expect ann.post("{semi}/clashes/{id}/reject", "").status() == 204
+    expect correct(ann, cup, "box", wide_box()).status() == 204
+  })
+}
+
+test "when a block's correction races with an upload beside it, just one gets the room"
+    with scenarios {
+  with_server(() => {
+    Gym { ann, bo, cup, semi, .. } = set_up_gym(layout_of([("box", at_column(10))]), Map())
+    replies = simulate(only: [], () => tasks.map_index(2, i => {
+      if i == 0 { return correct(ann, cup, "box", wide_box()) }
+      upload(bo, semi, [("b", none, at_column(13))])
+    }))
+
+    if stock_of(bo, cup)["box"] == wide_box() {
+      expect replies[0].status() == 204 and clashes_in(replies[1]) == ["b: hole"]
+    } else {
+      expect is_refused(replies[0], 409, "in_the_way") and replies[1].json_at("merged") == `["b"]`
+    }
+  })
+}
+
+test "whatever fails, a correction and its withdrawals are kept together or not at all"
+    with scenarios {
+  with_server(() => {
+    plan = layout_of([("a", at_column(10))])
+    Gym { ann, bo, cup, semi, final, .. } = set_up_gym(plan, plan)
+    for round in [semi, final] { set_and_test(bo, round, "red", "a") }
+    reply = simulate(() => correct(ann, cup, "a", hold_of(500)))
+
+    is_kept = stock_of(bo, cup)["a"] == hold_of(500)
+    expect is_kept or reply.end is not :status(204)
+    for round in [semi, final] {
+      expect status_of(bo, round, "red") == if is_kept { "withdrawn" } else { "tested" }
+    }
+  })
+}
+
 test "a competition has at most 30 rounds and 2,000 pieces" with scenarios {
   with_server(() => {
     Team { ann, cup, .. } = set_up_team()
