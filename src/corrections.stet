@@ -5,12 +5,15 @@ import server/verbs { Verbs }
 import ./access { Viewer }
 import ./competitions { stock_error }
 import ./kit { Label, Shape }
+import ./limits
 import ./round { check_correction }
 import ./route { Stamp }
 import ./state { database, State }
 
 pub fn add_routes(edit router: http.Router<Text>) {
-  router.write("PUT /competitions/:id/pieces/:label", correct)
+  router.with(limits.all_rounds, group => {
+    group.write("PUT /competitions/:id/pieces/:label", correct)
+  })
 }
 
 fn correct(

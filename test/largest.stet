@@ -6,6 +6,7 @@ import settings
 import web
 
 const pieces = 2_000
+const rounds = 30
 const routes = 100
 const route_size = 100
 
@@ -60,8 +61,8 @@ fn check_size(reply: json.Doc, field: Str, expected: Int) {
   if size != expected { panic("{field} has {size} items, and not {expected}") }
 }
 
-fn block_of_100_holes() -> Text {
-  holes = List.filled_by(100, i => "\{\"x\":{i % 10},\"y\":{i / 10}}").join(",")
+fn block_of_100_holes(shift: Int = 0) -> Text {
+  holes = List.filled_by(100, i => "\{\"x\":{i % 10 + shift},\"y\":{i / 10}}").join(",")
   "\{\"kind\":\"block\",\"width\":300,\"height\":300,\"holes\":[{holes}]}"
 }
 
@@ -165,6 +166,57 @@ fn add_holds_and_blocks(api: web.Client, cup: Url) {
   _ = send(api, "POST", "{cup}/pieces", "\{\"pieces\":{stock}}")
 }
 
+// The second hundred pieces are holds on the first block, and the rest are blocks.
+fn is_rider(number: Int) -> Bool { route_size <= number < 2 * route_size }
+
+fn slot_or_hole(number: Int, angle: Int = 0) -> Text {
+  if not is_rider(number) { return slot(number, angle) }
+  mount = "\{\"on\":\"block\",\"block\":\"{label(0)}\",\"hole\":{number - route_size}}"
+  "\{\"mount\":{mount},\"angle\":{angle}}"
+}
+
+// Fills every round with pieces, tested routes and clashes, since a correction looks at them all.
+fn correct_in_every_round(api: web.Client, cup: Url) {
+  block = block_of_100_holes()
+  for from in 0..pieces by 1_000 {
+    stock = by_piece(from, from + 1_000, i => if is_rider(i) { `{"kind":"hold"}` } else { block })
+    _ = send(api, "POST", "{cup}/pieces", "\{\"pieces\":{stock}}")
+  }
+
+  first: Url = "{cup}/rounds/{label(0)}"
+  _ = send(api, "POST", "{cup}/rounds", json.object().put("name", label(0)).finish())
+  _ = send(api, "POST", "{first}/uploads", changes(0, _ => "null", i => slot_or_hole(i)))
+  own = json.encode(List.filled_by(route_size, i => label(i)).reversed())
+  for i in 0..routes {
+    _ = send(api, "PUT", "{first}/routes/{label(i)}", "\{\"pieces\":{own}}")
+  }
+
+  report = "\{\"pieces\":{own},\"placements\":{by_piece(0, 2 * route_size, i => slot_or_hole(i))}}"
+  disputed = changes(0, i => slot_or_hole(i, 1), i => slot_or_hole(i, 2))
+  for number in 0..rounds {
+    copied = json.object().put("name", label(number)).put("copy_of", label(0)).finish()
+    if number > 0 { _ = send(api, "POST", "{cup}/rounds", copied) }
+    round: Url = "{cup}/rounds/{label(number)}"
+    for i in 0..routes {
+      _ = send(api, "POST", "{round}/routes/{label(i)}/tests", report)
+    }
+
+    check_size(send(api, "POST", "{round}/uploads", disputed), "clashes", pieces)
+  }
+
+  last: Url = "{cup}/rounds/{label(rounds - 1)}"
+  _ = send(api, "POST", "{last}/job", `{}`)
+  for (piece, status, what) in [
+    (pieces - 1, "tested", "correct a block that's out of reach"),
+    (0, "withdrawn", "correct a block that moves 100 holds in every route's reach"),
+  ] {
+    shape = block_of_100_holes(shift: 1).replace("300", "310")
+    _ = send(api, "PUT", "{cup}/pieces/{label(piece)}", shape, what)
+    found = send(api, "GET", last).at("routes").at(label(0)).at("status").at("is").text()
+    if found != status { panic("the route is {found}, and not {status}") }
+  }
+}
+
 fn main() {
   url = settings.url("URL") else panic("URL isn't set")
   var api = web.Client { site: web.site(url) }, server = start()
@@ -246,6 +298,10 @@ fn main() {
   third: Url = "/competitions/{send(api, "POST", "/competitions", new).at("id").text()}"
   add_holds_and_blocks(api, third)
   turn_all_in_a_job(api, third, (i, angle) => packed(i, angle))
+
+  Console.print("Corrections with 30 full rounds:")
+  fourth = send(api, "POST", "/competitions", new).at("id").text()
+  correct_in_every_round(api, "/competitions/{fourth}")
 
   if exec.stop(server, :term, 10s) is not :exited(0) { panic("the server didn't stop cleanly") }
 }
