@@ -78,8 +78,29 @@ pub fn Kit.add_pieces(edit self, added: Stock) {
   }
 }
 
+// The two kits differ in nothing but this piece's measurements.
+pub spec fn Kit.corrects(self, was: Kit, piece: Label) -> Bool {
+  @wall == was.wall
+    and @reach == was.reach
+    and @pieces.get(piece) is some(shape)
+    and was.pieces.get(piece) is some(known)
+    and shape.is_same_kind(known)
+    and every other: Label {
+      other == piece or @pieces.get(other) == was.pieces.get(other)
+    }
+}
+
 // Returns the kit with new measurements for one piece.
 pub fn Kit.corrected(self, piece: Label, shape: Shape) -> Kit {
+  claim succeeds == match (@pieces.get(piece), shape) {
+    (some(:hold(_)), :hold(_)) | (some(:block(_)), :block(_)) => true
+    else => false
+  }
+
+  claim if succeeds {
+    result.pieces.get(piece) == shape and result.corrects(self, piece)
+  }
+
   known = @pieces.get(piece) else fail StockRefusal.unknown_piece
   if not shape.is_same_kind(known) { fail StockRefusal.kind_differs }
   var kit = copy self

@@ -119,11 +119,15 @@ spec fn names_withdrawals(names: [Label], was: Routes, now: Routes) -> Bool {
   }
 }
 
-// While the layout stays the same, a route may be newly tested. Otherwise, each tested route was
-// already tested with these pieces, and nothing within its reach has changed.
+// While the layout and the kit stay the same, a route may be newly tested.
 pub spec fn Round.has_no_stale_test(self, was: Round, kit: Kit) -> Bool {
-  if identical(@layout, was.layout) { return true }
-  if survey(kit, was.layout) returns before {
+  identical(@layout, was.layout) or @has_undisturbed_tests(kit, was, kit)
+}
+
+// Each tested route was already tested with these pieces, and everything within its reach has the
+// position and the size that it had with `old_kit`.
+pub spec fn Round.has_undisturbed_tests(self, kit: Kit, was: Round, old_kit: Kit) -> Bool {
+  if survey(old_kit, was.layout) returns before {
     if survey(kit, @layout) returns after {
       every name, route in @routes {
         if route.is_tested() {
@@ -185,6 +189,23 @@ pub fn Round.remeasure(
   field: Str,
   stamp: Stamp,
 ) -> List<Label> {
+  claim if kit.corrects(was, piece) and (old self).is_sound(was) {
+    succeeds == (old self).is_sound(kit) and if succeeds { @is_sound(kit) }
+  }
+
+  claim if fails { identical(self, old self) }
+  claim @has_same_plan(old self)
+  claim if succeeds { names_withdrawals(result, old @routes, @routes) }
+  claim if succeeds {
+    has_exact_tests(old @routes, @routes, survey(was, @layout), survey(kit, @layout), kit.reach)
+  }
+
+  // It needn't be saved again unless a test was withdrawn.
+  claim if succeeds {
+    @has_undisturbed_tests(kit, old self, was)
+      and if result.is_empty() { (old self).has_undisturbed_tests(kit, old self, was) }
+  }
+
   check_correction(kit, @layout, piece, field)
   for clash in @clashes {
     if misfit(kit, clash.piece, clash.wanted) is not none {
@@ -607,6 +628,12 @@ pub fn check_fits(kit: Kit, piece: Label, placement: Placement?, field: Str) {
 // Fails if `piece`, as it's measured in `kit`, leaves another in the layout with no hole or no
 // room.
 pub fn check_correction(kit: Kit, layout: Layout, piece: Label, field: Str) {
+  claim every was: Kit {
+    if kit.corrects(was, piece) and is_clear(was, layout) {
+      succeeds == (all_fit(kit, layout) and is_clear(kit, layout))
+    }
+  }
+
   for other, placement in layout {
     if misfit(kit, other, placement) is not none {
       refusal = error.conflict("is on a hole that would no longer exist", code: "hole_in_use")
