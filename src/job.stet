@@ -4,7 +4,7 @@ import server/store
 import ./changeover { Step }
 import ./kit { Kit, Label }
 import ./layout { all_fit, fits, in_the_way, is_clear, Layout, Placement, would_collide }
-import ./round { check_fits }
+import ./round { check_correction, check_fits }
 
 // `round` is the one that's being put up.
 pub type Job { pub readonly round: Label, pub readonly record: Layout }
@@ -27,6 +27,15 @@ pub proof fn job_stays_sound(job: Job, kit: Kit, grown: Kit) {
   require job.is_sound(kit), grown.extends(kit)
 
   claim job.is_sound(grown)
+}
+
+// Fails if the record would be spoiled by `kit`, in which `piece` is corrected.
+pub fn Job.check_correction(self, kit: Kit, piece: Label) {
+  claim every was: Kit {
+    if kit.corrects(was, piece) and @is_sound(was) { succeeds == @is_sound(kit) }
+  }
+
+  check_correction(kit, @record, piece, "job")
 }
 
 // Returns where the record has `piece` once `steps` have been marked, starting from `start`.

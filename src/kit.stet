@@ -55,6 +55,7 @@ pub type StockRefusal = label_taken(Label) | too_many | unknown_piece | kind_dif
 // Adds all of the pieces, or none. A piece that's already there with the same shape is skipped.
 pub fn Kit.add_pieces(edit self, added: Stock) {
   claim @wall == old @wall and @reach == old @reach
+  claim @extends(old self)
   claim every label: Label {
     @pieces.get(label)
       == ((old @pieces).get(label) else if succeeds { added.get(label) } else { none })

@@ -124,6 +124,14 @@ pub spec fn Round.has_no_stale_test(self, was: Round, kit: Kit) -> Bool {
   identical(@layout, was.layout) or @has_undisturbed_tests(kit, was, kit)
 }
 
+// This is the round `was`, once it has been taken from `old_kit` to `kit`.
+pub spec fn Round.is_remeasured(self, kit: Kit, was: Round, old_kit: Kit) -> Bool {
+  identical(@layout, was.layout)
+    and @has_same_plan(was)
+    and @has_undisturbed_tests(kit, was, old_kit)
+    and if was.is_sound(old_kit) { @is_sound(kit) }
+}
+
 // Each tested route was already tested with these pieces, and everything within its reach has the
 // position and the size that it had with `old_kit`.
 pub spec fn Round.has_undisturbed_tests(self, kit: Kit, was: Round, old_kit: Kit) -> Bool {
@@ -190,20 +198,19 @@ pub fn Round.remeasure(
   stamp: Stamp,
 ) -> List<Label> {
   claim if kit.corrects(was, piece) and (old self).is_sound(was) {
-    succeeds == (old self).is_sound(kit) and if succeeds { @is_sound(kit) }
+    succeeds == (old self).is_sound(kit)
   }
 
   claim if fails { identical(self, old self) }
-  claim @has_same_plan(old self)
   claim if succeeds { names_withdrawals(result, old @routes, @routes) }
   claim if succeeds {
     has_exact_tests(old @routes, @routes, survey(was, @layout), survey(kit, @layout), kit.reach)
   }
 
   // It needn't be saved again unless a test was withdrawn.
-  claim if succeeds {
-    @has_undisturbed_tests(kit, old self, was)
-      and if result.is_empty() { (old self).has_undisturbed_tests(kit, old self, was) }
+  claim if succeeds and kit.corrects(was, piece) {
+    @is_remeasured(kit, old self, was)
+      and if result.is_empty() { (old self).is_remeasured(kit, old self, was) }
   }
 
   check_correction(kit, @layout, piece, field)

@@ -99,6 +99,21 @@ spec fn State.has_no_stale_test(self, before: State) -> Bool {
   }
 }
 
+// No test outlives a correction within its reach, in any round.
+spec fn State.has_no_mismeasured_test(self, before: State) -> Bool {
+  every id: Text {
+    every name: Text {
+      if before.saved_competition(id) is some(earlier)
+          and @saved_competition(id) is some(competition)
+          and not competition.kit.extends(earlier.kit)
+          and @saved_round(id, name) is some(round) {
+        before.saved_round(id, name) is some(was)
+          and round.has_undisturbed_tests(competition.kit, was, earlier.kit)
+      }
+    }
+  }
+}
+
 fn is_correction(before: Competition?, after: Competition?) -> Bool {
   before is some(was) and after is some(now) and not now.kit.extends(was.kit)
 }
@@ -229,6 +244,7 @@ pub State is saved_state.Stored {
       proved require if before.is_valid() { after.has_sound_jobs() }
       proved require if before.is_valid() { after.is_valid() }
       proved require if before.is_valid() { after.has_no_stale_test(before) }
+      proved require if before.is_valid() { after.has_no_mismeasured_test(before) }
     }
   }
 }
