@@ -7,7 +7,7 @@ import server/request_search
 import server/scenarios { Reply, TestClient, anonymous, as_user, kill, start, wait }
 import server/two_worlds
 import ./changeover { Step }
-import ./kit { Label, Shape, Stock }
+import ./kit { Kit, Label, Shape, Stock }
 import ./layout { in_the_way, Index, Layout, Placement }
 import ./merge { Change }
 import ./round { Round }
@@ -1404,12 +1404,12 @@ test "a competition has at most 30 rounds and 2,000 pieces" with scenarios {
   })
 }
 
-type Action = upload | accept | reject | test_route | copy_round | crash
+type Action = upload | accept | reject | test_route | copy_round | correct | crash
 type Actions = List<Action> where it.size <= 12
 
 // Expects the server to show `model` as the round at `path`, with the same clashes.
-fn expect_same_round(chief: TestClient, path: Str, model: Round) {
-  (kit, plan, open) = (sample_kit(), chief.get(path), chief.get("{path}/clashes"))
+fn expect_same_round(chief: TestClient, path: Str, model: Round, kit: Kit) {
+  (plan, open) = (chief.get(path), chief.get("{path}/clashes"))
   expect json.decode<Layout>(plan.json_at("placements")) == model.layout
   for piece, spot in survey(kit, model.layout) {
     position = json.object().put("x", spot.point.x).put("y", spot.point.y).put("angle", spot.angle)
@@ -1431,13 +1431,35 @@ fn expect_same_round(chief: TestClient, path: Str, model: Round) {
   }
 }
 
+// A block keeps two holes, since the uploads use both.
+fn random_shape(edit rng: random.Rng, piece: Label) -> Shape {
+  if holds.has(piece) { return hold_of(200 * rng.below(3)) }
+  block_of(500 + 300 * rng.below(3), 200, [(50 * rng.below(6), 0), (0, 50)])
+}
+
+// Returns the rounds as the correction leaves them, or none if one of them refuses it.
+fn remeasured(
+  take rounds: List<(Text, Round)>,
+  was: Kit,
+  kit: Kit,
+  piece: Label,
+  stamp: Stamp,
+) -> List<(Text, Round)>? {
+  for edit entry in rounds {
+    _ = entry.1.remeasure(was, kit, piece, "", stamp) catch _ { return none }
+  }
+
+  rounds
+}
+
 // The proofs end at Round's methods. This covers what the routes pass to them, save and reply.
 test "the server keeps the round that Round's methods make" (actions: Actions, seed: u64)
     with scenarios {
   set_time_limit(5m)
   with_server(() => {
     Team { ann, bo, cup, semi } = set_up_team()
-    (kit, pieces) = (sample_kit(), holds + blocks)
+    pieces = holds + blocks
+    var kit = sample_kit(), earlier = List<(Text, Round)>()
     expect ann.post("{cup}/pieces", "\{\"pieces\":{json.encode(kit.pieces)}}").status() == 204
     var rng = random.new(seed), model = Round(), path = copy semi
     var seen: List<Layout> = [Map()]
@@ -1482,8 +1504,26 @@ test "the server keeps the round that Round's methods make" (actions: Actions, s
         :copy_round => {
           new = json.object().put("name", "r{turn}").put("copy_of", path.cut_last('/').1 else "")
           expect ann.post("{cup}/rounds", new.finish()).status() == 201
+          earlier.push((path, model))
           model = model.successor()
           path = "{cup}/rounds/r{turn}"
+        }
+        :correct => {
+          piece = pieces[rng.below(pieces.size)]
+          shape = random_shape(edit rng, piece)
+          corrected = kit.corrected(piece, shape)
+          reply = correct(ann, cup, piece, shape)
+          if remeasured(earlier + [(path, model)], kit, corrected, piece, stamp) is some(rounds) {
+            expect reply.status() == 204
+            kit = corrected
+            earlier = rounds[..rounds.size - 1]
+            model = rounds[rounds.size - 1].1
+          } else {
+            expect is_refused(reply, 409, "in_the_way")
+          }
+
+          expect stock_of(ann, cup) == kit.pieces
+          for (its_path, round) in earlier { expect_same_round(ann, its_path, round, kit) }
         }
         :crash => {
           kill()
@@ -1492,7 +1532,7 @@ test "the server keeps the round that Round's methods make" (actions: Actions, s
       }
 
       seen.push(model.layout)
-      expect_same_round(ann, path, model)
+      expect_same_round(ann, path, model, kit)
     }
   })
 }
