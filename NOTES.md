@@ -105,8 +105,8 @@
   things stand in its way, it names one, and looks at the job's record last.
 - A correction that only adds, moves or drops holes that no hold is on withdraws no test. Nor does
   correcting a piece that's in storage. Correcting it back doesn't restore a test.
-- A correction may put more pieces in an open clash's way, or none. The clash stays open, and keeps
-  its kind.
+- A correction may change which pieces are in an open clash's way. The clash stays open, and keeps
+  its kind, even if none are left.
 - Uploads, tests and marks don't say which measurements the tablet had, so they're read with the
   current ones. If a block's holes are renumbered, a hole's number means the new list's.
 - A correction doesn't say what it replaces, so of two for one piece, the later one wins.

@@ -71,6 +71,7 @@ Below, C is `/competitions/:id` and R is `C/rounds/:name`. An error has `error`,
 | `DELETE C` | chief | Deletes it all |
 | `PUT`, `DELETE C/setters/:name` | chief | Adds or dismisses a setter, who may also leave |
 | `GET`, `POST C/pieces` | team | Lists or adds to the stock of holds and blocks |
+| `PUT C/pieces/:label` | chief | Corrects a piece's measurements. The body is its whole shape, as when it's added |
 | `POST C/rounds`, `DELETE R` | chief | Adds a round after the others, or deletes one. One with a job gets 409 `job_open` |
 | `GET R` | team | Shows the `placements`, the `positions` that they lead to, and the `routes` |
 | `POST R/uploads` | team | Merges `changes`, and lists what was `merged`, the `clashes`, and the routes `withdrawn` |
@@ -99,6 +100,18 @@ merged.
 A route's `was` is the list that the tablet last saw, in order, and null or a missing one means that
 it saw no such route. If the route already has exactly `pieces`, it stays as it is, with its status.
 Otherwise it has to be as `was` says, or the answer is 409 `route_changed`.
+
+**A correction** applies at once, in every round and in a job's record. The piece keeps its label
+and its placements, and a block's holes are numbered by the new list. A test is withdrawn if that
+changes the size or the position of anything within its reach, by the old measurements or the new.
+A correction never moves a piece to make room, so it may be refused with 409, and then changes
+nothing:
+- `kind_differs`, if a hold would become a block, or a block a hold.
+- `hole_in_use`, if a block would lose a hole that a hold is on, or that an open clash wants.
+- `in_the_way`, if a block would need another piece's room.
+
+For the last two, `field` says what to move or settle first, as in `rounds.semi.placements.jug`,
+`rounds.semi.clashes.ID` or `job.placements.jug`.
 
 **A job** keeps a record of what's really bolted on while R is put up. Its view has that record as
 `placements`, R's `open_clashes`, the `steps` from the record to R's plan as it is now, and the
@@ -133,11 +146,12 @@ two places.
   clashes is in that competition's stock, and is in storage or on a hole that exists. Its routes use
   only pieces from that stock, and no two pieces in its plan collide.
 - Each piece in a job's record is in the stock and on a hole that exists, and no two collide.
-- A new or copied round has no tested route. A route is tested after an edit of the wall only if it
-  was before, with the same pieces, and nothing within reach has changed. A series of such edits
-  can't add up to a change.
-- Only its team changes a competition. Only the chief adds or dismisses a setter, closes a clash or
-  deletes a round. The wall, the reach and the pieces' shapes never change.
+- A new or copied round has no tested route. A route is tested after an edit of the wall, or a
+  correction, only if it was before, with the same pieces, and nothing within reach has changed. A
+  series of such edits can't add up to a change.
+- Only its team changes a competition. Only the chief adds or dismisses a setter, closes a clash,
+  deletes a round or corrects a piece. The wall, the reach and the pieces' labels and kinds never
+  change. A correction changes no round's placements, routes' lists or clashes.
 - Only its team marks a job, and only the chief starts or ends one. Short of deleting the
   competition, a request that changes a job changes no round, and none deletes an open job's round.
 
@@ -169,6 +183,12 @@ that began empty and that only this code has written.
   upload or an accepted clash, the route stays tested exactly if nothing within reach has changed,
   and the receipt names the routes that don't. No other edit of a round moves a piece or makes a
   route tested. Who and what a withdrawal names is only tested.
+- **Corrections.** One gives its piece just the shape that was asked for, and changes no other
+  piece, no job and no other competition. If the piece already has that shape, nothing changes. The
+  chief's correction of a piece in the stock, to a shape of its kind, is refused exactly if it would
+  leave a round or the job's record unsound. In each round, a route stays tested exactly if nothing
+  within reach has changed its position or its size. That a refusal saves nothing rests on the
+  store, which discards a change that fails. Which error and `field` it gets is only tested.
 - **Positions.** A piece on the wall is at its hole. A hold on a block is at that block's hole,
   moved and turned with the block, to the nearest millimetre. For reach, a block is the smallest
   circle of whole millimetres around its corners. Right angles are proved exact. Other angles rest
@@ -210,5 +230,6 @@ which generated sessions run on both the server and `Round`, and examples cover 
 starts from the right round, and that a second one is refused; that only the chief sees clashes or
 adds a round; that no reply tells an outsider what a team is doing; that whoever signs up can be
 added to a team; the limits on competitions, teams, rounds, pieces and marks; requests that race;
-and crashes and disk faults during an upload or a mark. test/largest.stet sends the built server the
-largest requests, each of which takes a fraction of a second.
+and crashes and disk faults during an upload, a mark or a correction. test/largest.stet sends the
+built server the largest requests, each of which takes a fraction of a second. The slowest is a
+correction that withdraws every test in 30 full rounds, at about half a second.
