@@ -1434,7 +1434,10 @@ fn expect_same_round(chief: TestClient, path: Str, model: Round, kit: Kit) {
 // A block keeps two holes, since the uploads use both.
 fn random_shape(edit rng: random.Rng, piece: Label) -> Shape {
   if holds.has(piece) { return hold_of(200 * rng.below(3)) }
-  block_of(500 + 300 * rng.below(3), 200, [(50 * rng.below(6), 0), (0, 50)])
+  block_of(500 + 1_500 * rng.below(3), 200 + 1_000 * rng.below(2), [
+    (50 * rng.below(6), 0),
+    (0, 50),
+  ])
 }
 
 // Returns the rounds as the correction leaves them, or none if one of them refuses it.
@@ -1509,7 +1512,8 @@ test "the server keeps the round that Round's methods make" (actions: Actions, s
           path = "{cup}/rounds/r{turn}"
         }
         :correct => {
-          piece = pieces[rng.below(pieces.size)]
+          choices = if rng.below(4) == 0 { holds } else { blocks }
+          piece = choices[rng.below(choices.size)]
           shape = random_shape(edit rng, piece)
           corrected = kit.corrected(piece, shape)
           reply = correct(ann, cup, piece, shape)
