@@ -141,10 +141,14 @@ to 2 MiB, and any other 64 KiB.
 A round's layout and a job's record are maps from piece to placement, so neither can have a hold in
 two places.
 
+Below, a piece's *placement* is its mount and angle, and its *position* is where that puts it on the
+wall. A hold keeps its placement when its block moves. Pieces *collide* if they need the same room,
+as Holes describes.
+
 **Proved of every request that saves something,** including any that's added later:
-- Every saved round is sound, whether it's new, copied or edited. Each piece in its plan or its
-  clashes is in that competition's stock, and is in storage or on a hole that exists. Its routes use
-  only pieces from that stock, and no two pieces in its plan collide.
+- Each piece in a round's plan or clashes is in that competition's stock, and is in storage or on a
+  hole that exists. Its routes use only pieces from that stock, and no two pieces in its plan
+  collide.
 - Each piece in a job's record is in the stock and on a hole that exists, and no two collide.
 - A new or copied round has no tested route. A route is tested after an edit of the wall, or a
   correction, only if it was before, with the same pieces, and nothing within reach has changed. A
@@ -160,35 +164,38 @@ that began empty and that only this code has written.
 
 **Proved of the functions that do the work:**
 - **Uploads.** Each change is either in the plan, with both setters' edits, or among the open
-  clashes, with what its setter wanted. No other piece moves, no open clash is lost, and the receipt
-  names each piece once. No hold gets a new mount on a block whose own change was held back, or on a
-  stored block that the upload didn't name as stored. A change is held back only for that, or if
-  someone else changed the piece in a way that can't be combined with it, or it has no room. So a
-  tablet that's up to date, drew no collision and named the stored blocks that it put holds on gets
-  just what it drew. An upload is refused only for a piece or a hole that doesn't exist, a block on
-  a block, or if what it holds back and the open clashes come to over 2,000. It then changes
-  nothing. A change that's sent again opens no second clash while its first is open, whatever has
-  happened to the plan. A new clash has the first kind that applies. That clashes' ids differ is
-  only tested.
-- **Clashes.** Accepting one makes its change, takes off just the pieces in its way, and closes just
-  that clash. It's refused, and changes nothing, exactly if there's no such clash, its piece isn't
-  placed as the chief said, or they didn't name all of the pieces in its way. Rejecting one closes
-  just that clash, and leaves the plan alone.
+  clashes, with what its setter wanted. No other placement changes, no open clash is lost, and the
+  receipt names each piece once. An upload is refused only for a piece or a hole that doesn't exist,
+  a block on a block, or if what it holds back and the open clashes come to over 2,000. It then
+  changes nothing.
+- **What's held back.** No upload gives a hold a new mount on a block whose own change was held
+  back, or on a stored block that it didn't name as stored. Any other change is held back only if it
+  can't be combined with someone else's, or has no room. So a tablet that's up to date, drew no
+  collision and named the stored blocks that it put holds on gets just what it drew.
+- **Clashes.** A new one has the first kind that applies, and sending its change again opens no
+  second one while it's open. Accepting one makes its change, closes just that clash, and stores
+  just the pieces in its way. If one of those is a block, its holds leave the wall with it, and
+  aren't listed. An accept is refused, and changes nothing, exactly if there's no such clash, its
+  piece isn't placed as the chief said, or they didn't name all of the pieces in its way. Rejecting
+  one closes just that clash, and leaves the plan alone. That clashes' ids differ is only tested.
 - **Routes.** Setting one replaces only the list that its caller said was there, and leaves a route
   that already has those pieces as it is. It's refused, and changes no route, exactly if the route
   has neither list, a piece isn't in the stock, or there would be too many routes. Only setting or
   deleting a route changes its list.
 - **Tests.** A test is recorded exactly if it lists the route's pieces, those are all on the wall,
-  its placements fit, and everything within reach is the same on the tablet as in the plan. After an
-  upload or an accepted clash, the route stays tested exactly if nothing within reach has changed,
-  and the receipt names the routes that don't. No other edit of a round moves a piece or makes a
-  route tested. Who and what a withdrawal names is only tested.
-- **Corrections.** One gives its piece just the shape that was asked for, and changes no other
-  piece, no job and no other competition. If the piece already has that shape, nothing changes. The
-  chief's correction of a piece in the stock, to a shape of its kind, is refused exactly if it would
-  leave a round or the job's record unsound. In each round, a route stays tested exactly if nothing
-  within reach has changed its position or its size. That a refusal saves nothing rests on the
-  store, which discards a change that fails. Which error and `field` it gets is only tested.
+  its placements pass an upload's checks for pieces and holes, and they match the plan everywhere
+  within reach, by the current measurements. After an upload or an accepted clash, the route stays
+  tested exactly if nothing within reach has changed, and the receipt names the routes that don't.
+  No other edit of a round changes a placement, and only a test makes a route tested. Who and what a
+  withdrawal names is only tested.
+- **Corrections.** One gives its piece just the shape that was asked for. It changes no other
+  piece's shape, no placement in a job's record, and no other competition. If the piece already has
+  that shape, nothing changes. The chief's correction of a piece in the stock, to a shape of its
+  kind, is refused exactly if pieces would collide in a round or the job's record, or a hold or an
+  open clash would lose its hole. A test is withdrawn if anything within its reach changes position
+  or size. That the other tests are still there once it's saved is only tested, and so is which
+  error and `field` a refusal gets. That a refusal saves nothing rests on the store, which discards
+  a change that fails.
 - **Positions.** A piece on the wall is at its hole. A hold on a block is at that block's hole,
   moved and turned with the block, to the nearest millimetre. For reach, a block is the smallest
   circle of whole millimetres around its corners. Right angles are proved exact. Other angles rest
@@ -219,11 +226,17 @@ that began empty and that only this code has written.
   has passed. With a code set, that passes only for exactly the same text. That the code comes from
   `JOIN_CODE` and `code`, and that the right one is let in, are only tested.
 - **Privacy.** A handler can read a competition's stock, rounds and job only for a member of its
-  team.
+  team. That a dismissed setter can't get an earlier reply by repeating its request is only tested.
 
-**Where the proofs stop.** They trust the server library's sign-in and store. They're about calls
-that return, so they don't show that a request ends in time or can't panic, though working out the
-position or the room of a piece in a sound round can't. A request that panics saves nothing.
+**Where the proofs stop.**
+- They know a block's hole only by its number in the current list. So if a correction renumbers the
+  holes, they don't show that a test, an upload or a job's record still means the same real hole.
+  **A route can then be shown as tested or built with a hold in another hole than the one that was
+  climbed or bolted** (see REVIEWS.md). To avoid that, keep a block's holes in their order, and add
+  a missed one at the end.
+- They trust the server library's sign-in and store.
+- They don't show that a request ends in time or can't panic, though working out the position or the
+  room of a piece in a saved round can't. A request that panics saves nothing.
 
 **Only tested:** that each handler passes on what was sent and replies with what was worked out, for
 which generated sessions run on both the server and `Round`, and examples cover jobs; that a job
