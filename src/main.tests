@@ -1358,6 +1358,36 @@ test "a correction names the clash that wants a hole it would drop" with scenari
   })
 }
 
+test "a correction can't renumber a block's holes, so an offline test still means the same ones"
+    with scenarios {
+  with_server(() => {
+    plan = layout_of([("box", at_column(10)), ("a", on_block("box", 0)), ("b", at_column(13))])
+    Gym { ann, bo, cup, semi, .. } = set_up_gym(plan, Map())
+    expect set_red(bo, semi, ["a"]).status() == 200
+    before = stock_of(ann, cup)
+
+    // The last is also wide enough to cover b.
+    for renumbered in [
+      block_of(800, 600, [(-300, 200), (200, 0), (-200, 0)]),
+      block_of(800, 600, [(-200, 0), (200, 0)]),
+      block_of(1_400, 600, [(-200, 0), (200, 0)]),
+    ] {
+      expect is_refused(correct(ann, cup, "box", renumbered), 409, "holes_changed")
+      expect stock_of(ann, cup) == before
+      expect bo.get(semi).json_at("positions.a") == `{"x":2200,"y":2000,"angle":0}`
+    }
+
+    for x in [200, 250] {
+      missed_hole_last = block_of(800, 600, [(x, 0), (-200, 0), (-300, 200)])
+      expect correct(ann, cup, "box", missed_hole_last).status() == 204
+    }
+
+    expect bo.get(semi).json_at("positions.a") == `{"x":2250,"y":2000,"angle":0}`
+    report = "\{\"pieces\":[\"a\"],\"placements\":{json.encode(plan)}}"
+    expect bo.post("{semi}/routes/red/tests", report).status() == 200
+  })
+}
+
 test "when a block's correction races with an upload beside it, just one gets the room"
     with scenarios {
   with_server(() => {
