@@ -1388,6 +1388,25 @@ test "a correction can't renumber a block's holes, so an offline test still mean
   })
 }
 
+test "a correction can't drop a free hole, which an offline tablet may be using" with scenarios {
+  with_server(() => {
+    Gym { ann, bo, cup, semi, .. } = set_up_gym(Map(), Map())
+    one_hole = block_of(800, 600, [(200, 0)])
+    expect is_refused(correct(ann, cup, "box", one_hole), 409, "holes_changed")
+    no_holes = `{"kind":"block","width":800,"height":600}`
+    expect is_refused(ann.put("{cup}/pieces/box", no_holes), 409, "holes_changed")
+
+    receipt = upload(bo, semi, [
+      ("box", none, at_column(10)),
+      ("a", none, on_block("box", 1)),
+      ("d", none, at_column(90)),
+    ])
+    expect receipt.json_at("merged") == `["box","a","d"]`
+    expect bo.get(semi).json_at("positions.a") == `{"x":1800,"y":2000,"angle":0}`
+    expect is_refused(correct(ann, cup, "box", one_hole), 409, "holes_changed")
+  })
+}
+
 test "when a block's correction races with an upload beside it, just one gets the room"
     with scenarios {
   with_server(() => {
