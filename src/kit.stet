@@ -41,6 +41,25 @@ pub Shape is Json { tag = :member("kind") }
 
 fn Shape.is_same_kind(self, other: Shape) -> Bool { (self is :hold(_)) == (other is :hold(_)) }
 
+// Tablets that are offline know a hole only by its number. So a hole may be remeasured and more may
+// follow the last, but none may go, or have its position given to another number.
+fn Shape.keeps_holes(self, earlier: Shape) -> Bool {
+  claim if self is :block(now) and earlier is :block(was) {
+    result
+      == (now.holes.size >= was.holes.size and every i, hole in was.holes {
+        every j, other in now.holes { other != hole or j == i }
+      })
+  }
+
+  (:block(now), :block(was)) = (self, earlier) else return true
+  if now.holes.size < was.holes.size { return false }
+  for number, hole in now.holes {
+    if was.holes.get(number) != hole and was.holes.has(hole) { return false }
+  }
+
+  true
+}
+
 pub type Stock = Map<Label, Shape>
 
 // Plans and tests were made with a Kit, so it only gains pieces, unless one's measurements are
@@ -119,5 +138,11 @@ pub fn Kit.extends(self, earlier: Kit) -> Bool {
 pub fn Kit.extends_or_corrects(self, earlier: Kit) -> Bool {
   @wall == earlier.wall and @reach == earlier.reach and earlier.pieces.all((label, shape) => {
     @pieces.get(label) is some(now) and now.is_same_kind(shape)
+  })
+}
+
+pub fn Kit.keeps_holes(self, earlier: Kit) -> Bool {
+  earlier.pieces.all((label, shape) => {
+    @pieces.get(label) is some(now) and (now == shape or now.keeps_holes(shape))
   })
 }

@@ -179,6 +179,16 @@ pub State is saved_state.Stored {
       tx.keeps_rule("the wall, the reach and the pieces' labels and kinds never change", kit_stays)
     proved require kept_kit_stays
 
+    holes_stay = competitions.all_changes(before.competitions, (id, old_row, new_row) => {
+      reader = private_rows.read_as(id)
+      was = old_row?.read(reader) else return true
+      now = new_row?.read(reader) else return true
+      now.kit.keeps_holes(was.kit)
+    })
+
+    kept_holes_stay = tx.keeps_rule("a block's holes are never dropped or renumbered", holes_stay)
+    proved require kept_holes_stay
+
     corrected_by_chief = competitions.all_changes(before.competitions, (id, old_row, new_row) => {
       reader = private_rows.read_as(id)
       before.role(id, tx.user_id) == :chief

@@ -1,7 +1,7 @@
 // These tests break each rule in `State.rules` on purpose. The routes never do, so nothing else
 // would notice if a rule were weakened or removed.
 
-import ./kit { Reach, Shape, Wall }
+import ./kit { Offset, Reach, Shape, Wall }
 import ./merge { Change, Upload }
 import ./route { Stamp }
 import ./samples { block_of, hold_of, holds, layout_of, on_wall, sample_kit }
@@ -10,10 +10,11 @@ fn competition(
   id: Str,
   name: Title,
   reach: Reach = 500,
-  pieces: List<(Label, Shape)> = [("jug", hold_of(0))],
+  jug: (Label, Shape) = ("jug", hold_of(0)),
+  holes: List<(Offset, Offset)> = [(1, 0), (2, 0)],
 ) -> Private<Competition> {
   var kit = Kit(Wall { columns: 10, rows: 10, spacing: 100 }, reach)
-  kit.add_pieces(Map.of_pairs(pieces))
+  kit.add_pieces(Map.of_pairs([jug, ("box", block_of(100, 100, holes))]))
   Private(id, Competition { name, kit })
 }
 
@@ -72,14 +73,27 @@ test "only the chief chooses the team" {
 test "the wall, the reach and the pieces' labels and kinds never change" {
   changed = each(
     competition("cup", "Cup", reach: 400),
-    competition("cup", "Cup", pieces: [("crimp", hold_of(0))]),
-    competition("cup", "Cup", pieces: [("jug", block_of(1, 1, []))]),
+    competition("cup", "Cup", jug: ("crimp", hold_of(0))),
+    competition("cup", "Cup", jug: ("jug", block_of(1, 1, []))),
   )
   expect not is_allowed("ann", state => state.competitions.put("cup", changed))
 }
 
+test "a block's holes are never dropped or renumbered" {
+  (holes, is_kept) = each<(List<(Offset, Offset)>, Bool)>(
+    ([(3, 0), (2, 0)], true),
+    ([(1, 0), (2, 0), (3, 0)], true),
+    ([(1, 0)], false),
+    ([(2, 0), (1, 0)], false),
+    ([(2, 0), (3, 0)], false),
+    ([(3, 0), (2, 0), (1, 0)], false),
+  )
+  corrected = competition("cup", "Cup", holes: holes)
+  expect is_allowed("ann", state => state.competitions.put("cup", corrected)) == is_kept
+}
+
 fn correct_jug(edit state: State) {
-  state.competitions.put("cup", competition("cup", "Cup", pieces: [("jug", hold_of(1))]))
+  state.competitions.put("cup", competition("cup", "Cup", jug: ("jug", hold_of(1))))
 }
 
 test "only the chief corrects a piece" {
