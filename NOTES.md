@@ -1,14 +1,7 @@
 # Notes
 
 ## Open questions about the spec
-- **What if a piece's true measurements don't fit a plan?** The ticket says that a correction gives
-  204 and moves nothing. But a larger block may cover another piece, and a shorter list may drop a
-  hole that's in use, against rules 4, 7 and 13. Those outrank it, so such a correction gets 409
-  until the team has moved the piece, in every round and in the job's record. The same goes for a
-  hole that an open clash wants, until the chief settles that.
-- **Does a correction withdraw tests?** The ticket doesn't say, and nothing on the real wall moves.
-  Taken as yes, by rule 2, for the routes within whose reach it changes a size or a position. A
-  piece that it brings within reach may have been moved since the test.
+None.
 
 ## Rules that must always hold
 1. One physical hold is never in two places in the same round, nor partway through a changeover.
@@ -37,6 +30,7 @@
 18. A correction never changes a placement, a route's list of pieces, or another piece's
     measurements. A hold stays a hold, and a block a block.
 19. Only the chief corrects a piece, and a correction that's refused changes nothing.
+20. No correction drops a block's hole, or gives a hole's position to another number.
 
 ## Other rules
 - The wall is one flat grid of holes. Blocks are rectangles, and don't stack.
@@ -101,14 +95,15 @@
 - A route that isn't all on the wall in the plan is never built. It still needs the steps within
   reach of the pieces that are. `?route=` changes nothing in the view but which steps are listed.
 - A piece can't be deleted once it's in the stock, so one of the wrong kind needs a new label.
-- A correction gets its 400s first, then 403, then its label's 404, then `kind_differs`. If several
-  things stand in its way, it names one, and looks at the job's record last.
-- A correction that only adds, moves or drops holes that no hold is on withdraws no test. Nor does
+- A correction gets its 400s first, then 403, then its label's 404, then its 409s in README.md's
+  order. If several pieces stand in its way, it names one, and looks at the job's record last. Every
+  round counts, even one that's over.
+- A correction that only adds or remeasures holes that no hold is on withdraws no test. Nor does
   correcting a piece that's in storage. Correcting it back doesn't restore a test.
 - A correction may change which pieces are in an open clash's way. The clash stays open, and keeps
   its kind, even if none are left.
 - Uploads, tests and marks don't say which measurements the tablet had, so they're read with the
-  current ones. If a block's holes are renumbered, a hole's number means the new list's.
+  current ones.
 - A correction doesn't say what it replaces, so of two for one piece, the later one wins.
 - Labels of pieces, rounds and routes have 1 to 32 letters, digits, - or _, and case matters.
 - The join code is checked before the name and the password, and case and spaces matter. A `code`

@@ -102,16 +102,17 @@ it saw no such route. If the route already has exactly `pieces`, it stays as it 
 Otherwise it has to be as `was` says, or the answer is 409 `route_changed`.
 
 **A correction** applies at once, in every round and in a job's record. The piece keeps its label
-and its placements, and a block's holes are numbered by the new list. A test is withdrawn if that
-changes the size or the position of anything within its reach, by the old measurements or the new.
-A correction never moves a piece to make room, so it may be refused with 409, and then changes
-nothing:
+and its placements. A test is withdrawn if that changes the size or the position of anything within
+its reach, by the old measurements or the new. A correction may be refused with 409, and then
+changes nothing. The first of these that applies is given:
 - `kind_differs`, if a hold would become a block, or a block a hold.
-- `hole_in_use`, if a block would lose a hole that a hold is on, or that an open clash wants.
-- `in_the_way`, if a block would need another piece's room.
+- `holes_changed`, if a block's list of holes is shorter than it was, or has one of the block's
+  present hole positions under another number. That goes for unused holes too.
+- `in_the_way`, if a block would need another piece's room. Nothing is moved to make room, and
+  `field` says what to move first, as in `rounds.semi.placements.jug` or `job.placements.jug`.
 
-For the last two, `field` says what to move or settle first, as in `rounds.semi.placements.jug`,
-`rounds.semi.clashes.ID` or `job.placements.jug`.
+**A hole's number always means the same real hole,** however it's remeasured, and a hole can't be
+removed. So keep a block's holes in their order, and add a missed one at the end.
 
 **A job** keeps a record of what's really bolted on while R is put up. Its view has that record as
 `placements`, R's `open_clashes`, the `steps` from the record to R's plan as it is now, and the
@@ -155,7 +156,8 @@ as Holes describes.
   series of such edits can't add up to a change.
 - Only its team changes a competition. Only the chief adds or dismisses a setter, closes a clash,
   deletes a round or corrects a piece. The wall, the reach and the pieces' labels and kinds never
-  change. A correction changes no round's placements, routes' lists or clashes.
+  change. No block loses a hole, or has a hole's position given to another number. A correction
+  changes no round's placements, routes' lists or clashes.
 - Only its team marks a job, and only the chief starts or ends one. Short of deleting the
   competition, a request that changes a job changes no round, and none deletes an open job's round.
 
@@ -191,11 +193,11 @@ that began empty and that only this code has written.
 - **Corrections.** One gives its piece just the shape that was asked for. It changes no other
   piece's shape, no placement in a job's record, and no other competition. If the piece already has
   that shape, nothing changes. The chief's correction of a piece in the stock, to a shape of its
-  kind, is refused exactly if pieces would collide in a round or the job's record, or a hold or an
-  open clash would lose its hole. A test is withdrawn if anything within its reach changes position
-  or size. That the other tests are still there once it's saved is only tested, and so is which
-  error and `field` a refusal gets. That a refusal saves nothing rests on the store, which discards
-  a change that fails.
+  kind, is refused exactly if it drops or renumbers a hole, or pieces would collide in a round or
+  the job's record. A test is withdrawn if anything within its reach changes position or size. That
+  the other tests are still there once it's saved is only tested, and so is which error and `field`
+  a refusal gets. That a refusal saves nothing rests on the store, which discards a change that
+  fails.
 - **Positions.** A piece on the wall is at its hole. A hold on a block is at that block's hole,
   moved and turned with the block, to the nearest millimetre. For reach, a block is the smallest
   circle of whole millimetres around its corners. Right angles are proved exact. Other angles rest
@@ -229,11 +231,8 @@ that began empty and that only this code has written.
   team. That a dismissed setter can't get an earlier reply by repeating its request is only tested.
 
 **Where the proofs stop.**
-- They know a block's hole only by its number in the current list. So if a correction renumbers the
-  holes, they don't show that a test, an upload or a job's record still means the same real hole.
-  **A route can then be shown as tested or built with a hold in another hole than the one that was
-  climbed or bolted** (see REVIEWS.md). To avoid that, keep a block's holes in their order, and add
-  a missed one at the end.
+- They know a block's hole only by its number. They can't tell a remeasured hole from another real
+  one, as when a list is both reordered and remeasured, or reordered over several corrections.
 - They trust the server library's sign-in and store.
 - They don't show that a request ends in time or can't panic, though working out the position or the
   room of a piece in a saved round can't. A request that panics saves nothing.

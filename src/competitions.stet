@@ -150,5 +150,7 @@ pub fn stock_error(refusal: StockRefusal) -> error.Error {
     :unknown_piece => error.not_found()
     :kind_differs =>
       error.conflict("a hold can't become a block, or a block a hold", code: "kind_differs")
+    :holes_changed =>
+      error.conflict("a block's holes can't be dropped or renumbered", code: "holes_changed")
   }
 }

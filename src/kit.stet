@@ -41,15 +41,20 @@ pub Shape is Json { tag = :member("kind") }
 
 fn Shape.is_same_kind(self, other: Shape) -> Bool { (self is :hold(_)) == (other is :hold(_)) }
 
+spec fn has_same_numbers(was: [BlockHole], now: [BlockHole]) -> Bool {
+  now.size >= was.size and every i, hole in was {
+    every j, other in now { other != hole or j == i }
+  }
+}
+
 // Tablets that are offline know a hole only by its number. So a hole may be remeasured and more may
 // follow the last, but none may go, or have its position given to another number.
 fn Shape.keeps_holes(self, earlier: Shape) -> Bool {
   claim if self is :block(now) and earlier is :block(was) {
-    result
-      == (now.holes.size >= was.holes.size and every i, hole in was.holes {
-        every j, other in now.holes { other != hole or j == i }
-      })
+    result == has_same_numbers(was.holes, now.holes)
   }
+
+  claim if self == earlier or self is :hold(_) { result }
 
   (:block(now), :block(was)) = (self, earlier) else return true
   if now.holes.size < was.holes.size { return false }
@@ -69,7 +74,7 @@ pub Kit is store.Row
 
 pub fn Kit.new(wall: Wall, reach: Reach) -> Kit { Kit { wall, reach, pieces: Map() } }
 
-pub type StockRefusal = label_taken(Label) | too_many | unknown_piece | kind_differs
+pub type StockRefusal = label_taken(Label) | too_many | unknown_piece | kind_differs | holes_changed
 
 // Adds all of the pieces, or none. A piece that's already there with the same shape is skipped.
 pub fn Kit.add_pieces(edit self, added: Stock) {
@@ -98,13 +103,14 @@ pub fn Kit.add_pieces(edit self, added: Stock) {
   }
 }
 
-// The two kits differ in nothing but this piece's measurements.
+// The two kits differ in nothing but this piece's measurements, and its holes keep their numbers.
 pub spec fn Kit.corrects(self, was: Kit, piece: Label) -> Bool {
   @wall == was.wall
     and @reach == was.reach
     and @pieces.get(piece) is some(shape)
     and was.pieces.get(piece) is some(known)
     and shape.is_same_kind(known)
+    and shape.keeps_holes(known)
     and every other: Label {
       other == piece or @pieces.get(other) == was.pieces.get(other)
     }
@@ -113,7 +119,8 @@ pub spec fn Kit.corrects(self, was: Kit, piece: Label) -> Bool {
 // Returns the kit with new measurements for one piece.
 pub fn Kit.corrected(self, piece: Label, shape: Shape) -> Kit {
   claim succeeds == match (@pieces.get(piece), shape) {
-    (some(:hold(_)), :hold(_)) | (some(:block(_)), :block(_)) => true
+    (some(:hold(_)), :hold(_)) => true
+    (some(:block(was)), :block(now)) => has_same_numbers(was.holes, now.holes)
     else => false
   }
 
@@ -123,6 +130,7 @@ pub fn Kit.corrected(self, piece: Label, shape: Shape) -> Kit {
 
   known = @pieces.get(piece) else fail StockRefusal.unknown_piece
   if not shape.is_same_kind(known) { fail StockRefusal.kind_differs }
+  if not shape.keeps_holes(known) { fail StockRefusal.holes_changed }
   var kit = copy self
   kit.pieces[piece] = shape
   kit

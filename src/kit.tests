@@ -1,3 +1,5 @@
+import ./samples { block_of, sample_kit }
+
 fn empty_kit() -> Kit { Kit(Wall { columns: 10, rows: 10, spacing: 100 }, 500) }
 
 fn holds(from: Int, to: Int) -> Stock {
@@ -24,6 +26,26 @@ test "a correction replaces one piece's measurements, and keeps its kind and its
   expect corrected.pieces.values() == [:hold(Hold {}), larger, :hold(Hold {})]
   expect kit.corrected("h3", larger) fails :unknown_piece
   expect kit.corrected("h1", :block(Block { width: 1, height: 1 })) fails :kind_differs
+}
+
+test "a correction may remeasure a block's holes and add to them, but not drop or renumber one" {
+  kit = sample_kit()
+  (holes, is_allowed) = each<(List<(Offset, Offset)>, Bool)>(
+    ([(251, 0), (0, 49)], true),
+    ([(250, 0), (0, 50), (9, 9)], true),
+    ([], false),
+    ([(250, 0)], false),
+    ([(0, 50)], false),
+    ([(0, 50), (250, 0)], false),
+    ([(250, 0), (9, 9), (0, 50)], false),
+    ([(9, 9), (250, 0)], false),
+  )
+  shape = block_of(600, 200, holes)
+  if is_allowed {
+    expect kit.corrected("box", shape).pieces["box"] == shape
+  } else {
+    expect kit.corrected("box", shape) fails :holes_changed
+  }
 }
 
 test "a kit has at most 2,000 pieces" {

@@ -1302,27 +1302,26 @@ test "a correction withdraws the tests that it disturbs, in every round, and a r
   })
 }
 
-// This is wide enough to cover the third hole on each side, and has lost its second hole.
-fn wide_box() -> Shape { block_of(1_400, 600, [(200, 0)]) }
+// This is wide enough to cover the third hole on each side.
+fn wide_box() -> Shape { block_of(1_400, 600, [(200, 0), (-200, 0)]) }
 
 test "a correction that one round has no place for names the piece, and changes no round"
     with scenarios {
   with_server(() => {
     box = ("box", at_column(10))
-    (placement, code) = each((at_column(13), "in_the_way"), (on_block("box", 1), "hole_in_use"))
     (spoiled, spared) = each(("semi", "final"), ("final", "semi"))
     Gym { ann, bo, cup, semi, final, .. } = set_up_gym(layout_of([box]), layout_of([box]))
-    _ = upload(bo, "{cup}/rounds/{spoiled}", [("b", none, placement)])
+    _ = upload(bo, "{cup}/rounds/{spoiled}", [("b", none, at_column(13))])
     for round in [semi, final] { set_and_test(bo, round, "red", "box") }
     paths: List<Text> = [semi, final, "{cup}/pieces"]
     before = paths.map(path => bo.get(path).body)
 
     refused = correct(ann, cup, "box", wide_box())
-    expect is_refused(refused, 409, code)
+    expect is_refused(refused, 409, "in_the_way")
     expect refused.text_at("field") == "rounds.{spoiled}.placements.b"
     expect paths.map(path => bo.get(path).body) == before
 
-    _ = upload(bo, "{cup}/rounds/{spoiled}", [("b", placement, none)])
+    _ = upload(bo, "{cup}/rounds/{spoiled}", [("b", at_column(13), none)])
     expect correct(ann, cup, "box", wide_box()).status() == 204
     expect status_of(bo, "{cup}/rounds/{spared}", "red") == "withdrawn"
   })
@@ -1331,30 +1330,36 @@ test "a correction that one round has no place for names the piece, and changes 
 test "a correction waits for a job's record to have a place for it too" with scenarios {
   with_server(() => {
     plan = layout_of([("box", at_column(10))])
-    (placement, code) = each((at_column(13), "in_the_way"), (on_block("box", 1), "hole_in_use"))
     Gym { ann, bo, cup, final, job, .. } = set_up_job(plan, plan)
     set_and_test(bo, final, "red", "box")
-    expect mark(bo, job, [install("b", placement)]).status() == 200
+    expect mark(bo, job, [install("b", at_column(13))]).status() == 200
     refused = correct(ann, cup, "box", wide_box())
-    expect is_refused(refused, 409, code) and refused.text_at("field") == "job.placements.b"
+    expect is_refused(refused, 409, "in_the_way") and refused.text_at("field") == "job.placements.b"
     expect status_of(bo, final, "red") == "tested"
 
-    expect mark(bo, job, [remove("b", placement)]).status() == 200
+    expect mark(bo, job, [remove("b", at_column(13))]).status() == 200
     expect correct(ann, cup, "box", wide_box()).status() == 204
     expect record_in(bo.get(job)) == plan and bo.get(job).json_at("built") == `["red"]`
     expect is_refused(mark(bo, job, [install("b", at_column(13))]), 409, "in_the_way")
   })
 }
 
-test "a correction names the clash that wants a hole it would drop" with scenarios {
+test "a correction can't drop a hole that a plan, a job's record or a clash uses" with scenarios {
   with_server(() => {
-    Gym { ann, bo, cup, semi, .. } = set_up_gym(Map(), Map())
-    id = upload(bo, semi, [("b", none, on_block("box", 1))]).text_at("clashes.0.id")
-    refused = correct(ann, cup, "box", wide_box())
-    expect is_refused(refused, 409, "hole_in_use")
-    expect refused.text_at("field") == "rounds.semi.clashes.{id}"
-    expect ann.post("{semi}/clashes/{id}/reject", "").status() == 204
-    expect correct(ann, cup, "box", wide_box()).status() == 204
+    Gym { ann, bo, cup, semi, job, .. } = set_up_job(Map(), Map())
+    hole = on_block("box", 1)
+    used = match each(0..3) {
+      0 => upload(bo, semi, [("box", none, none), ("b", none, hole)])
+      1 => mark(bo, job, [install("b", hole)])
+      else => upload(bo, semi, [("b", none, hole)])
+    }
+
+    expect used.status() == 200
+    expect is_refused(
+      correct(ann, cup, "box", block_of(800, 600, [(200, 0)])),
+      409,
+      "holes_changed",
+    )
   })
 }
 

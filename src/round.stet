@@ -187,8 +187,8 @@ fn Round.replace_layout(edit self, kit: Kit, take layout: Layout, stamp: Stamp) 
 }
 
 // Takes the round from the kit `was` to `kit`, in which `piece` is corrected, and returns the
-// routes whose tests that withdrew. Nothing may be moved to suit it, so this fails if the plan or a
-// clash would be spoiled. `field` is the round's name in a refusal.
+// routes whose tests that withdrew. Nothing may be moved to suit it, so this fails if it needs
+// another piece's room. `field` is the round's name in a refusal.
 pub fn Round.remeasure(
   edit self,
   was: Kit,
@@ -214,13 +214,6 @@ pub fn Round.remeasure(
   }
 
   check_correction(kit, @layout, piece, field)
-  for clash in @clashes {
-    if misfit(kit, clash.piece, clash.wanted) is not none {
-      refusal = error.conflict("wants a hole that would no longer exist", code: "hole_in_use")
-      fail error.with_field(refusal, "{field}.clashes.{clash.id}")
-    }
-  }
-
   @withdraw_tests(survey(was, @layout), survey(kit, @layout), kit.reach, stamp)
 }
 
@@ -632,19 +625,11 @@ pub fn check_fits(kit: Kit, piece: Label, placement: Placement?, field: Str) {
   fail error.with_field(refusal, field)
 }
 
-// Fails if `piece`, as it's measured in `kit`, leaves another in the layout with no hole or no
-// room.
+// Fails if `piece`, as it's measured in `kit`, leaves another in the layout with no room.
 pub fn check_correction(kit: Kit, layout: Layout, piece: Label, field: Str) {
   claim every was: Kit {
-    if kit.corrects(was, piece) and is_clear(was, layout) {
-      succeeds == (all_fit(kit, layout) and is_clear(kit, layout))
-    }
-  }
-
-  for other, placement in layout {
-    if misfit(kit, other, placement) is not none {
-      refusal = error.conflict("is on a hole that would no longer exist", code: "hole_in_use")
-      fail error.with_field(refusal, "{field}.placements.{other}")
+    if kit.corrects(was, piece) and all_fit(was, layout) and is_clear(was, layout) {
+      all_fit(kit, layout) and succeeds == is_clear(kit, layout)
     }
   }
 

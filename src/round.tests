@@ -1,5 +1,5 @@
 import random
-import ./kit { Shape }
+import ./kit { Offset, Shape }
 import ./layout { place }
 import ./merge { Change }
 import ./samples {
@@ -223,13 +223,12 @@ fn round_tested_on_box() -> Round {
 
 test "a block's correction withdraws a test if it moves a hold or an edge, but not for a free hole" {
   var round = round_tested_on_box()
-  expect round.correct("box", block_of(600, 200, [(250, 0)])).is_empty()
-  expect round.correct("box", block_of(600, 200, [(250, 0), (9, 9), (0, 50)])).is_empty()
+  expect round.correct("box", block_of(600, 200, [(250, 0), (9, 9)])).is_empty()
+  expect round.correct("box", block_of(600, 200, [(250, 0), (0, 50), (9, 9)])).is_empty()
 
   // The last of these has the same circle around its corners.
   (shape, changed) = each<(Shape, Label)>(
     (block_of(600, 200, [(251, 0), (0, 50)]), "jug"),
-    (block_of(600, 200, [(0, 50), (250, 0)]), "jug"),
     (block_of(700, 200, [(250, 0), (0, 50)]), "box"),
     (block_of(600, 201, [(250, 0), (0, 50)]), "box"),
   )
@@ -243,26 +242,9 @@ test "a block can't grow over a hold or another block, though it may touch a blo
   _ = round.bolt_offline("bo", "wedge", on_wall(17, 10))
   round.record_test(sample_kit(), "red", ["jug"], round.layout, stamp("cy"))
   before = copy round
-  shape = each(block_of(600, 600, [(250, 0)]), block_of(801, 200, [(250, 0)]))
+  holes: List<(Offset, Offset)> = [(250, 0), (0, 50)]
+  shape = each(block_of(600, 600, holes), block_of(801, 200, holes))
   expect round.correct("box", shape) fails error.Error { code: "in_the_way", .. }
   expect round == before
-  expect round.correct("box", block_of(800, 580, [(250, 0)])) == ["red"]
-}
-
-test "a block can't lose a hole that a hold is on, even in storage" {
-  var round = Round()
-  _ = round.redraw(layout_of([("jug", on_block("box", 1))]))
-  expect round.correct("box", block_of(600, 200, [(0, 50)])) fails error.Error {
-    code: "hole_in_use",
-    ..,
-  }
-}
-
-test "a block can't lose a hole that a clash wants, until that's settled" {
-  var round = round_tested_on_box()
-  clash = round.bolt_offline("bo", "jug", on_block("box", 1)).clashes[0]
-  one_hole = block_of(600, 200, [(250, 0)])
-  expect round.correct("box", one_hole) fails error.Error { code: "hole_in_use", .. }
-  round.reject(clash.id)
-  expect round.correct("box", one_hole).is_empty()
+  expect round.correct("box", block_of(800, 580, holes)) == ["red"]
 }

@@ -210,7 +210,7 @@ fn correct_in_every_round(api: web.Client, cup: Url) {
     (pieces - 1, "tested", "correct a block that's out of reach"),
     (0, "withdrawn", "correct a block that moves 100 holds in every route's reach"),
   ] {
-    shape = block_of_100_holes(shift: 1).replace("300", "310")
+    shape = block_of_100_holes(shift: 10).replace("300", "310")
     _ = send(api, "PUT", "{cup}/pieces/{label(piece)}", shape, what)
     found = send(api, "GET", last).at("routes").at(label(0)).at("status").at("is").text()
     if found != status { panic("the route is {found}, and not {status}") }
