@@ -1445,6 +1445,82 @@ test "whatever fails, a correction and its withdrawals are kept together or not 
   })
 }
 
+// Cy has moved a onto the box, and Bo's tablet still has it at column 30.
+fn set_up_unseen_hold() -> Gym {
+  gym = set_up_gym(layout_of([("box", at_column(10)), ("a", at_column(30))]), Map())
+  moved = upload(gym.cy, gym.semi, [("a", at_column(30), on_block("box", 0))])
+  expect moved.json_at("merged") == `["a"]`
+  gym
+}
+
+test "storing a block doesn't take down a hold that the tablet never saw on it" with scenarios {
+  with_server(() => {
+    Gym { ann, bo, semi, .. } = set_up_unseen_hold()
+    for _ in 0..2 {
+      receipt = upload(bo, semi, [("box", at_column(10), none), ("d", none, at_column(11))])
+      expect receipt.json_at("merged") == `[]`
+      expect clashes_in(receipt) == ["box: block", "d: hole"]
+      expect clashes_in(ann.get("{semi}/clashes")) == ["box: block", "d: hole"]
+      expect bo.get(semi).json_at("positions.a") == `{"x":2200,"y":2000,"angle":0}`
+    }
+  })
+}
+
+test "naming a hold somewhere else doesn't store its block, and moving a block needs no names"
+    with scenarios {
+  with_server(() => {
+    Gym { bo, cy, semi, .. } = set_up_unseen_hold()
+    plan = record_in(bo.get(semi))
+    receipt = upload(bo, semi, [("box", at_column(10), none), ("a", at_column(30), at_column(32))])
+    expect clashes_in(receipt) == ["a: hold", "box: block"] and record_in(bo.get(semi)) == plan
+
+    expect upload(cy, semi, [("box", at_column(10), at_column(50))]).json_at("merged") == `["box"]`
+    expect bo.get(semi).json_at("positions.a") == `{"x":10200,"y":2000,"angle":0}`
+  })
+}
+
+// The box is at column 10, with a and b on it.
+fn full_box() -> Layout {
+  layout_of([("box", at_column(10)), ("a", on_block("box", 0)), ("b", on_block("box", 1))])
+}
+
+test "a block is stored once the upload names every hold on it" with scenarios {
+  with_server(() => {
+    Gym { bo, semi, .. } = set_up_gym(full_box(), Map())
+    set_and_test(bo, semi, "red", "a")
+    changes: List<(Label, Placement?, Placement?)> = [
+      ("box", at_column(10), none),
+      ("a", on_block("box", 0), on_block("box", 0)),
+    ]
+    first = upload(bo, semi, changes)
+    expect first.json_at("merged") == `["a"]` and clashes_in(first) == ["box: block"]
+    expect status_of(bo, semi, "red") == "tested"
+
+    second = upload(bo, semi, changes + [("b", on_block("box", 1), at_column(30))])
+    expect second.json_at("merged") == `["box","a","b"]`
+    expect second.json_at("withdrawn") == `["red"]`
+    plan = bo.get(semi)
+    expect plan.json_at("placements.a") == json.encode(on_block("box", 0))
+    expect plan.json_at("positions") == `{"b":{"x":6000,"y":2000,"angle":0}}`
+  })
+}
+
+test "when storing a block races with putting a hold on it, the hold stays on the wall"
+    with scenarios {
+  with_server(() => {
+    Gym { bo, cy, semi, .. } =
+      set_up_gym(layout_of([("box", at_column(10)), ("a", at_column(30))]), Map())
+    replies = simulate(only: [], () => tasks.map_index(2, i => {
+      if i == 0 { return upload(bo, semi, [("box", at_column(10), none)]) }
+      upload(cy, semi, [("a", at_column(30), on_block("box", 0))])
+    }))
+
+    clashes = clashes_in(replies[0]) + clashes_in(replies[1])
+    expect clashes
+      == if bo.get(semi).int_at("positions.a.x") == 2_200 { ["box: block"] } else { ["a: block"] }
+  })
+}
+
 test "a competition has at most 30 rounds and 2,000 pieces" with scenarios {
   with_server(() => {
     Team { ann, cup, .. } = set_up_team()
