@@ -1,7 +1,7 @@
 // The steps that turn one round's wall into another's.
 import json { Json }
 import ./kit { Kit, Label }
-import ./layout { is_clear, Layout, Placement, would_collide }
+import ./layout { is_bolted_to, is_clear, Layout, Placement, would_collide }
 
 pub type Action = remove | install
 
@@ -36,10 +36,6 @@ pub spec fn stage(step: Step) -> Int {
     (:install, :wall(_)) => 3
     (:install, :block(_)) => 4
   }
-}
-
-pub spec fn is_bolted_to(placement: Placement?, block: Label) -> Bool {
-  placement?.mount is some(:block(on)) and on.block == block
 }
 
 // The hold has the same place on `block` in both rounds.

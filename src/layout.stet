@@ -28,6 +28,20 @@ pub fn place(edit layout: Layout, piece: Label, placement: Placement?) {
   if placement is some(given) { layout[piece] = given } else { layout.swap_remove(piece) }
 }
 
+pub spec fn is_bolted_to(placement: Placement?, block: Label) -> Bool {
+  placement?.mount is some(:block(on)) and on.block == block
+}
+
+// The piece is bolted to the wall, or to a block that is.
+spec fn is_on_wall(layout: Layout, piece: Label) -> Bool {
+  placement = layout.get(piece) else return false
+  if placement.mount is :block(on) { layout.has(on.block) } else { true }
+}
+
+pub spec fn leaves_wall(was: Layout, now: Layout, piece: Label) -> Bool {
+  is_on_wall(was, piece) and not is_on_wall(now, piece)
+}
+
 // The piece is in the stock, and is either in storage or on a hole that exists. Only a hold goes on
 // a block.
 pub spec fn fits(kit: Kit, piece: Label, placement: Placement?) -> Bool {

@@ -4,7 +4,8 @@ import json { Json }
 import server/store
 import ./kit { Kit, Label, max_pieces, Reach }
 import ./layout {
-  all_fit, fits, in_the_way, is_clear, Layout, misfit, Placement, with_room_made, would_collide,
+  all_fit, fits, in_the_way, is_bolted_to, is_clear, Layout, leaves_wall, misfit, Placement,
+  with_room_made, would_collide,
 }
 import ./merge {
   aim, Change, ClashKind, edited, have_blocks, have_room, HeldBack, is_disputed, merge, Upload,
@@ -287,6 +288,17 @@ pub fn Round.upload(edit self, kit: Kit, upload: Upload, upload_id: Str, stamp: 
           @layout.has(on.block)
         }
       }
+    }
+  }
+
+  // Nothing leaves the wall unless the upload names it. If a hold leaves on a block, the tablet had
+  // it on that block.
+  claim every piece: Label {
+    if leaves_wall(old @layout, @layout, piece) {
+      upload.get(piece) is some(change)
+        and if @layout.get(piece)?.mount is some(:block(on)) {
+          is_bolted_to(change.was, on.block) or is_bolted_to(change.now, on.block)
+        }
     }
   }
 

@@ -1,11 +1,12 @@
 // What's left for a crew to do between a job's record and the plan, and what has to wait for what.
 part work_proofs
 
-import ./changeover { carried_by, changeover, is_bolted_to, is_listed, rides_on, stage, Step }
+import ./changeover { carried_by, changeover, is_listed, rides_on, stage, Step }
 import ./job { are_accepted, is_blocked, marked }
 import ./kit { Kit, Label }
 import ./layout {
-  all_fit, fits, Footprint, footprint, is_clear, is_footprint, Layout, Placement, would_collide,
+  all_fit, fits, Footprint, footprint, is_bolted_to, is_clear, is_footprint, Layout, Placement,
+  would_collide,
 }
 import ./round { Round }
 import ./scene {
