@@ -31,11 +31,14 @@ None.
     measurements. A hold stays a hold, and a block a block.
 19. Only the chief corrects a piece, and a correction that's refused changes nothing.
 20. No correction drops a block's hole, or gives a hole's position to another number.
+21. In a plan, no hold leaves the wall on its block unless the request that stored the block named
+    that hold.
 
 ## Other rules
 - The wall is one flat grid of holes. Blocks are rectangles, and don't stack.
-- Holds stay bolted to a block that's taken off the wall, and come back with it. That goes for one
-  that was merged before the block was stored, even if the tablet that stored it hadn't seen it.
+- Holds stay bolted to a block that's taken off the wall, and come back with it.
+- Naming a hold in any hole of a block is enough to store that block. If the hold's own change is
+  held back, it goes into storage on the block.
 - If one setter moves a hold and another turns it, it gets both edits, and may end up as neither
   drew it. The angle is relative to the new mount, so 45° on the wall becomes 135° on a block that's
   turned by 90°.

@@ -93,9 +93,11 @@ for a day. A piece's mount and its angle merge separately. A change that disagre
 else's is a `hold` clash. One that gives a hold a new mount on a block is a `block` clash if the
 upload's change to that block is held back, or if the block ends up in storage and the upload
 doesn't name it with `now` as storage. So to put holds on a stored block, name the block too, even
-if it's unchanged. A change that needs room that's taken is a `hole` clash. The first of those kinds
-that applies is the one that's given. A clash waits for the chief, while the rest of the upload is
-merged.
+if it's unchanged. Storing a block that's on the wall is a `block` clash too, if the plan has a hold
+on it that the upload doesn't name with `was` or `now` on that block. So to store a block, name its
+holds too, even if they're unchanged. A change that needs room that's taken is a `hole` clash. The
+first of those kinds that applies is the one that's given. A clash waits for the chief, while the
+rest of the upload is merged.
 
 A route's `was` is the list that the tablet last saw, in order, and null or a missing one means that
 it saw no such route. If the route already has exactly `pieces`, it stays as it is, with its status.
@@ -171,9 +173,12 @@ that began empty and that only this code has written.
   a block on a block, or if what it holds back and the open clashes come to over 2,000. It then
   changes nothing.
 - **What's held back.** No upload gives a hold a new mount on a block whose own change was held
-  back, or on a stored block that it didn't name as stored. Any other change is held back only if it
-  can't be combined with someone else's, or has no room. So a tablet that's up to date, drew no
-  collision and named the stored blocks that it put holds on gets just what it drew.
+  back, or on a stored block that it didn't name as stored. Nothing leaves the wall unless the
+  upload names it, and a hold leaves on a block only if the upload names it on that block. A change
+  that would store a block with any other hold is held back. Any other change is held back only if
+  it can't be combined with someone else's, or has no room. So a tablet that's up to date and drew
+  no collision gets just what it drew, if it named the stored blocks that it put holds on, and the
+  holds on the blocks that it stored.
 - **Clashes.** A new one has the first kind that applies, and sending its change again opens no
   second one while it's open. Accepting one makes its change, closes just that clash, and stores
   just the pieces in its way. If one of those is a block, its holds leave the wall with it, and

@@ -257,7 +257,8 @@ test "a hold that's added offline goes along with a block that someone else has 
     expect ann.get(semi).json_at("positions.jug") == `{"x":2000,"y":750,"angle":105}`
 
     // It stays on the block in storage.
-    _ = upload(ann, semi, [("box", on_wall(20, 5, 90), none)])
+    jug = on_block("box", 0, 15)
+    _ = upload(ann, semi, [("box", on_wall(20, 5, 90), none), ("jug", jug, jug)])
     expect ann.get(semi).json_at("positions") == `{}`
     _ = upload(ann, semi, [("box", none, on_wall(10, 10))])
     expect ann.get(semi).json_at("positions.jug") == `{"x":1250,"y":1000,"angle":15}`

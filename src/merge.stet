@@ -2,7 +2,8 @@
 import json { Json }
 import ./kit { Kit, Label }
 import ./layout {
-  all_fit, fits, Footprint, footprint, is_clear, Layout, place, Placement, would_collide,
+  all_fit, fits, Footprint, footprint, is_bolted_to, is_clear, Layout, place, Placement,
+  would_collide,
 }
 
 // What a tablet last saw of a piece, and what it has made of it. None means that it's in storage.
@@ -11,8 +12,9 @@ pub data Change is Json { was: Placement?, now: Placement? }
 // An upload's changes happen at once, so two holds can swap holes.
 pub type Upload = Map<Label, Change>
 
-// Two setters want different things of one piece, two pieces need the same hole, or a hold is to go
-// on a block that was held back or is in storage.
+// Two setters want different things of one piece, or two pieces need the same hole. In a `block`
+// clash, a hold is to go on a block that was held back or is in storage, or a block is to be stored
+// with a hold that the tablet didn't have on it.
 pub type ClashKind = hold | hole | block
 
 // A change that was left for the chief setter to decide.
@@ -79,6 +81,18 @@ spec fn names_as_stored(upload: Upload, block: Label) -> Bool {
   upload.get(block) is some(change) and change.now is none
 }
 
+spec fn names_on(upload: Upload, hold: Label, block: Label) -> Bool {
+  upload.get(hold) is some(change)
+    and (is_bolted_to(change.was, block) or is_bolted_to(change.now, block))
+}
+
+// The plan has a hold on the block that the upload doesn't name as on it.
+spec fn has_unseen_hold(current: Layout, upload: Upload, block: Label) -> Bool {
+  any hold, placement in current {
+    is_bolted_to(placement, block) and not names_on(upload, hold, block)
+  }
+}
+
 // Each change is either merged, or held back with what its setter wanted. No other piece moves.
 pub spec fn is_accounted_for(
   current: Layout,
@@ -93,6 +107,10 @@ pub spec fn is_accounted_for(
   }
 
   wanted = edited(change, was)
+  if was is not none and wanted is none and has_unseen_hold(current, upload, piece) {
+    return held == HeldBack { kind: :block, wanted } and now == was
+  }
+
   if new_block(was, wanted) is some(block)
       and (merged.held_back.has(block)
         or not (merged.layout.has(block) or names_as_stored(upload, block))) {
@@ -107,7 +125,7 @@ pub spec fn is_accounted_for(
 pub spec fn aim(current: Layout, upload: Upload, piece: Label) -> Placement? {
   was = current.get(piece)
   change = upload.get(piece) else return was
-  if is_disputed(change, was) { was } else { edited(change, was) }
+  if objection(current, upload, piece) is none { edited(change, was) } else { was }
 }
 
 // Nothing else is aimed at the room that these pieces need, and whatever is there now is one of
@@ -122,9 +140,10 @@ pub spec fn have_room(kit: Kit, current: Layout, upload: Upload, group: [Label])
   }
 }
 
-// Nobody disputes the block, and it's aimed at the wall or the upload names it as stored.
+// Nothing objects to the block's change, and it's aimed at the wall or the upload names it as
+// stored.
 spec fn is_usable(current: Layout, upload: Upload, block: Label) -> Bool {
-  dispute(current, upload, block) is none
+  objection(current, upload, block) is none
     and (aim(current, upload, block) is not none or names_as_stored(upload, block))
 }
 
@@ -155,10 +174,10 @@ pub fn merge(kit: Kit, current: Layout, upload: Upload) -> Merged {
     }
   }
 
-  Merged { layout: proposed, held_back: disputed } = reconcile_all(current, upload)
-  usable = usable_blocks(upload, proposed, disputed)
+  Merged { layout: proposed, held_back: objections } = reconcile_all(current, upload)
+  usable = usable_blocks(upload, proposed, objections)
   layout = without_blocked_moves(kit, current, proposed, usable)
-  var held_back = disputed
+  var held_back = objections
   for piece, wanted in proposed {
     invariant every other: Label {
       held_back.get(other)
@@ -167,7 +186,7 @@ pub fn merge(kit: Kit, current: Layout, upload: Upload) -> Merged {
             and not _rest.has(other) {
               HeldBack { kind: why_blocked(its, proposed, layout, usable), wanted: its }
             } else {
-              dispute(current, upload, other)
+              objection(current, upload, other)
             }
     }
 
@@ -178,7 +197,7 @@ pub fn merge(kit: Kit, current: Layout, upload: Upload) -> Merged {
 
   prove every block: Label {
     held_back.has(block)
-      == (dispute(current, upload, block) is not none or layout.get(block) != proposed.get(block))
+      == (objection(current, upload, block) is not none or layout.get(block) != proposed.get(block))
   }
 
   prove every piece: Label {
@@ -204,7 +223,8 @@ fn why_blocked(
 }
 
 // A tablet that's up to date, and has drawn a wall with no collision, gets just what it drew, so
-// long as it names each stored block that it puts a hold on.
+// long as it names each stored block that it puts a hold on, and each hold on a block that it
+// stores.
 pub proof fn lone_setter_never_clashes(kit: Kit, current: Layout, upload: Upload, drawn: Layout) {
   require is_clear(kit, drawn)
   require every piece: Label {
@@ -215,6 +235,12 @@ pub proof fn lone_setter_never_clashes(kit: Kit, current: Layout, upload: Upload
   require every piece: Label {
     if new_block(current.get(piece), drawn.get(piece)) is some(block) {
       drawn.has(block) or upload.has(block)
+    }
+  }
+
+  require every hold, placement in current {
+    if placement.mount is :block(on) and current.has(on.block) and not drawn.has(on.block) {
+      upload.has(hold)
     }
   }
 
@@ -233,9 +259,10 @@ pub proof fn lone_setter_never_clashes(kit: Kit, current: Layout, upload: Upload
 fn reconcile_all(current: Layout, upload: Upload) -> Merged {
   claim every piece: Label { result.layout.get(piece) == aim(current, upload, piece) }
   claim every piece: Label {
-    result.held_back.get(piece) == dispute(current, upload, piece)
+    result.held_back.get(piece) == objection(current, upload, piece)
   }
 
+  must_stay = blocks_with_unseen_holds(current, upload)
   var layout = copy current, held_back = Map<Label, HeldBack>()
   for piece, change in upload {
     invariant every other: Label {
@@ -244,10 +271,15 @@ fn reconcile_all(current: Layout, upload: Upload) -> Merged {
     }
 
     invariant every other: Label {
-      held_back.get(other) == if _rest.has(other) { none } else { dispute(current, upload, other) }
+      held_back.get(other)
+        == if _rest.has(other) { none } else { objection(current, upload, other) }
     }
 
     match reconcile(change, current.get(piece)) {
+      :agreed(none) if current.has(piece) and must_stay.has(piece) => held_back[piece] = HeldBack {
+        kind: :block,
+        wanted: none,
+      }
       :agreed(placement) => place(edit layout, piece, placement)
       :disputed => held_back[piece] = HeldBack { kind: :hold, wanted: change.now }
     }
@@ -256,20 +288,40 @@ fn reconcile_all(current: Layout, upload: Upload) -> Merged {
   Merged { layout, held_back }
 }
 
-spec fn dispute(current: Layout, upload: Upload, piece: Label) -> HeldBack? {
-  change = try upload.get(piece)
-  if is_disputed(change, current.get(piece)) {
-    HeldBack { kind: :hold, wanted: change.now }
-  } else {
-    none
+// Why the piece's change is held back, even if there's room for everything.
+pub spec fn objection(current: Layout, upload: Upload, piece: Label) -> HeldBack? {
+  (change, was) = (try upload.get(piece), current.get(piece))
+  if is_disputed(change, was) { return HeldBack { kind: :hold, wanted: change.now } }
+  if was is not none and edited(change, was) is none and has_unseen_hold(current, upload, piece) {
+    return HeldBack { kind: :block, wanted: none }
   }
+
+  none
+}
+
+fn blocks_with_unseen_holds(current: Layout, upload: Upload) -> Set<Label> {
+  claim every block: Label { result.has(block) == has_unseen_hold(current, upload, block) }
+
+  var blocks = Set<Label>()
+  for hold, placement in current {
+    :block(on) = placement.mount else continue
+    is_seen = upload.get(hold) is some(change)
+      and (block_under(change.was) == on.block or block_under(change.now) == on.block)
+    if not is_seen { blocks.add(on.block) }
+  }
+
+  blocks
+}
+
+fn block_under(placement: Placement?) -> Label? {
+  if placement?.mount is some(:block(on)) { on.block } else { none }
 }
 
 // Returns the pieces that may take a new hold, if they're blocks and find room themselves.
-fn usable_blocks(upload: Upload, proposed: Layout, disputed: Map<Label, HeldBack>) -> Set<Label> {
+fn usable_blocks(upload: Upload, proposed: Layout, objections: Map<Label, HeldBack>) -> Set<Label> {
   claim every block: Label {
     result.has(block)
-      == (not disputed.has(block) and (proposed.has(block) or names_as_stored(upload, block)))
+      == (not objections.has(block) and (proposed.has(block) or names_as_stored(upload, block)))
   }
 
   var usable = Set.of(proposed.keys())
@@ -282,7 +334,7 @@ fn usable_blocks(upload: Upload, proposed: Layout, disputed: Map<Label, HeldBack
     if change.now is none { usable.add(piece) }
   }
 
-  usable.retain(piece => not disputed.has(piece))
+  usable.retain(piece => not objections.has(piece))
   usable
 }
 

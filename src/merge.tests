@@ -119,12 +119,59 @@ test "a hold that's only turned, or is already there, merges though its block is
   expect kinds(merged) == ["box: hold"]
 }
 
-test "a tablet that's up to date, and names its stored blocks, gets just what it drew" (seed: u64) {
+// The box is at column 10, with the jug on it.
+fn box_with_jug() -> Layout {
+  layout_of([("box", on_wall(10, 10)), ("jug", on_block("box", 0))])
+}
+
+fn store_box() -> Upload {
+  Map.of_pairs([("box", Change { was: on_wall(10, 10), now: none })])
+}
+
+test "a block is stored only if its hold's was or now is on it, in any hole" {
+  (was, now, expected) = each<(Placement?, Placement?, List<Text>)>(
+    (on_block("box", 0), none, []),
+    (on_block("box", 1), on_block("box", 1), []),
+    (none, on_block("box", 0), []),
+    (none, on_block("box", 1), ["jug: hold"]),
+    (none, none, ["box: block"]),
+    (on_wall(1, 1), on_wall(1, 1, 90), ["box: block"]),
+    (on_block("wedge", 0), on_block("wedge", 0), ["box: block"]),
+  )
+  var upload = store_box()
+  upload["jug"] = Change { was, now }
+  expect kinds(merge(sample_kit(), box_with_jug(), upload)) == expected
+}
+
+test "a block that stays for an unseen hold takes no new one" {
+  var upload = store_box()
+  upload["crimp"] = Change { was: none, now: on_block("box", 1) }
+  merged = merge(sample_kit(), box_with_jug(), upload)
+  expect merged.layout == box_with_jug() and kinds(merged) == ["box: block", "crimp: block"]
+}
+
+test "an unseen hold doesn't matter to a block that's disputed, or already stored" {
+  (box, expected) = each<(Placement?, List<Text>)>((on_wall(20, 10), ["box: hold"]), (none, []))
+  var current = box_with_jug()
+  place(edit current, "box", box)
+  merged = merge(sample_kit(), current, store_box())
+  expect merged.layout == current and kinds(merged) == expected
+}
+
+test "a tablet that's up to date, and names its stored blocks and their holds, gets what it drew" (
+  seed: u64,
+) {
   var rng = random.new(seed)
   (was, now) = (random_layout(edit rng), random_layout(edit rng))
   var upload = difference(was, now)
   for block in blocks {
     if not now.has(block) { upload[block] = Change { was: was.get(block), now: none } }
+  }
+
+  for hold, placement in was {
+    if placement.mount is :block(on) and was.has(on.block) and not now.has(on.block) {
+      upload[hold] = Change { was: placement, now: now.get(hold) }
+    }
   }
 
   expect merge(sample_kit(), was, upload) == Merged { layout: now, held_back: Map() }

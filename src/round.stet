@@ -8,7 +8,8 @@ import ./layout {
   with_room_made, would_collide,
 }
 import ./merge {
-  aim, Change, ClashKind, edited, have_blocks, have_room, HeldBack, is_disputed, merge, Upload,
+  aim, Change, ClashKind, edited, have_blocks, have_room, HeldBack, is_disputed, merge, objection,
+  Upload,
 }
 import ./route { Pieces, Route, Stamp }
 import ./scene { is_same_arrangement, Scene, survey }
@@ -333,12 +334,13 @@ pub fn Round.upload(edit self, kit: Kit, upload: Upload, upload_id: Str, stamp: 
     }
   }
 
-  // A change that nobody disputes, and that has its room and its block, doesn't wait for the chief.
+  // A change doesn't wait for the chief if nobody disputes it, it stores no unseen hold, and it has
+  // its room and its block.
   claim if succeeds {
     every group: List<Label> {
       if have_room(kit, old @layout, upload, group) and have_blocks(old @layout, upload, group) {
-        every piece, change in upload {
-          if group.has(piece) and not is_disputed(change, (old @layout).get(piece)) {
+        every piece, _ in upload {
+          if group.has(piece) and objection(old @layout, upload, piece) is none {
             result.merged.has(piece)
           }
         }
