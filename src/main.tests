@@ -1522,6 +1522,98 @@ test "when storing a block races with putting a hold on it, the hold stays on th
   })
 }
 
+// Returns each clash's piece in the chief's list, with what's in its way and what would be carried.
+fn costs_in(chief: TestClient, round: Str) -> List<Text> {
+  open = chief.get("{round}/clashes")
+  List
+    .filled_by(open.int_at("clashes.size"), at => {
+      (blockers, carried) =
+        (open.json_at("clashes.{at}.in_the_way"), open.json_at("clashes.{at}.carried"))
+      "{open.text_at("clashes.{at}.piece")} {blockers} {carried}"
+    })
+    .sorted()
+}
+
+test "an accept doesn't take down holds that were put on a block after the chief looked"
+    with scenarios {
+  with_server(() => {
+    Gym { ann, bo, cy, semi, .. } = set_up_gym(layout_of([("box", at_column(10))]), Map())
+    expect clashes_in(upload(bo, semi, [("d", none, at_column(11))])) == ["d: hole"]
+    seen = ann.get("{semi}/clashes")
+    accept = "{clash_over(ann, semi, "d")}/accept"
+    _ = upload(cy, semi, [("b", none, on_block("box", 1)), ("a", none, on_block("box", 0))])
+    plan = ann.get(semi).body
+
+    too_few: List<(List<Label>, Label)> = [(["box"], "a"), (["box", "a"], "b"), (["a"], "box")]
+    for (named, missing) in too_few {
+      refused = ann.post(accept, accepting(none, named))
+      expect is_refused(refused, 409, "in_the_way") and ann.get(semi).body == plan
+      expect refused.text_at("field") == "placements.{missing}"
+    }
+
+    expect seen.json_at("clashes.0.in_the_way") == `["box"]`
+    expect seen.json_at("clashes.0.carried") == `[]`
+    expect costs_in(ann, semi) == [`d ["box"] ["a","b"]`]
+    expect ann.post(accept, accepting(none, ["box", "a", "b"])).body
+      == `{"removed":["box"],"carried":["a","b"],"withdrawn":[]}`
+    settled = ann.get(semi)
+    expect settled.json_at("positions") == `{"d":{"x":2200,"y":2000,"angle":0}}`
+    expect record_in(settled)
+      == layout_of([("a", on_block("box", 0)), ("b", on_block("box", 1)), ("d", at_column(11))])
+  })
+}
+
+test "accepting a block into storage needs the chief to name its holds" with scenarios {
+  with_server(() => {
+    Gym { ann, bo, semi, .. } = set_up_unseen_hold()
+    _ = upload(bo, semi, [("box", at_column(10), none), ("d", none, at_column(11))])
+    accept = "{clash_over(ann, semi, "box")}/accept"
+    expect is_refused(ann.post(accept, accepting(at_column(10))), 409, "in_the_way")
+    expect costs_in(ann, semi) == [`box [] ["a"]`, `d ["box"] ["a"]`]
+
+    expect ann.post(accept, accepting(at_column(10), ["a"])).body
+      == `{"removed":[],"carried":["a"],"withdrawn":[]}`
+    plan = ann.get(semi)
+    expect record_in(plan) == layout_of([("a", on_block("box", 0))])
+    expect plan.json_at("positions") == `{}` and costs_in(ann, semi) == ["d [] []"]
+  })
+}
+
+test "a hold that takes its own block's room isn't carried off on it" with scenarios {
+  with_server(() => {
+    Gym { ann, bo, semi, .. } = set_up_gym(full_box(), Map())
+    expect clashes_in(upload(bo, semi, [("a", on_block("box", 0), at_column(11))])) == ["a: hole"]
+    expect costs_in(ann, semi) == [`a ["box"] ["b"]`]
+    consent = accepting(on_block("box", 0), ["box", "b"])
+    expect ann.post("{clash_over(ann, semi, "a")}/accept", consent).status() == 200
+    plan = ann.get(semi)
+    expect plan.json_at("placements.a") == json.encode(at_column(11))
+    expect plan.json_at("positions") == `{"a":{"x":2200,"y":2000,"angle":0}}`
+  })
+}
+
+test "when an accept races with a hold for the block in its way, the hold stays on the wall"
+    with scenarios {
+  with_server(() => {
+    Gym { ann, bo, cy, semi, .. } =
+      set_up_gym(layout_of([("box", at_column(10)), ("a", at_column(30))]), Map())
+    id = upload(bo, semi, [("d", none, at_column(11))]).text_at("clashes.0.id")
+    replies = simulate(only: [], () => tasks.map_index(2, i => {
+      if i == 0 {
+        return ann.post("{semi}/clashes/{id}/accept", accepting(none, ["box"]))
+      }
+
+      upload(cy, semi, [("a", at_column(30), on_block("box", 0))])
+    }))
+
+    if ann.get(semi).int_at("positions.a.x") == 2_200 {
+      expect is_refused(replies[0], 409, "in_the_way")
+    } else {
+      expect replies[0].status() == 200 and clashes_in(replies[1]) == ["a: block"]
+    }
+  })
+}
+
 test "a competition has at most 30 rounds and 2,000 pieces" with scenarios {
   with_server(() => {
     Team { ann, cup, .. } = set_up_team()
