@@ -523,6 +523,14 @@ pub fn Round.accept(
         and any clash in old @clashes { clash.id == clash_id and clash.piece == piece })
   }
 
+  // Nor does anything else leave the wall unless they named it, even on a block.
+  claim every piece: Label {
+    if leaves_wall(old @layout, @layout, piece) {
+      may_remove.has(piece)
+        or any clash in old @clashes { clash.id == clash_id and clash.piece == piece }
+    }
+  }
+
   position = @find_clash(clash_id)
   Clash { piece, wanted, .. } = @clashes[position]
   if @layout.get(piece) != seen {
