@@ -13,7 +13,7 @@ None.
 7. Each placed piece is in the stock, and on a hole that exists.
 8. A hold on a block moves and turns with it.
 9. Accepting a clash replaces only the placement that the chief named. It takes off only pieces that
-   are in its way, and that the chief named.
+   are in its way or are carried off on a block, and that the chief named.
 10. Setting a route replaces only the list that its caller named.
 11. No upload bolts a hold to a block whose own change it held back, or to a stored block that it
     didn't name as stored.
@@ -52,9 +52,10 @@ None.
 - If a tablet names a block as stored and unchanged, and someone has since put it up, its new holds
   are merged onto the block on the wall, and may withdraw a test.
 - An accept's `remove` names pieces, not placements. So one that's listed and is still in the way
-  goes into storage, even if someone turned it after the chief looked.
-- Accepting a `block` clash bolts the hold to the block wherever that is then, even in storage.
-  Settling a block's own clash leaves its holds' clashes open.
+  goes into storage, even if someone turned it after the chief looked. If several aren't listed,
+  `field` names one that's in the way before one that's carried.
+- Accepting a hold's `block` clash bolts the hold to the block wherever that is then, even in
+  storage. Settling a block's own clash leaves its holds' clashes open.
 - A block takes every hole under it or at its edge. Blocks may touch, and may overhang the wall.
 - Two holds clash only over the same hole of the wall, or of one block. So a hold may go in a hole
   at a block's middle, where the block's own bolt is, and two holds may meet at the edges of

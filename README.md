@@ -77,8 +77,8 @@ Below, C is `/competitions/:id` and R is `C/rounds/:name`. An error has `error`,
 | `POST R/uploads` | team | Merges `changes`, and lists what was `merged`, the `clashes`, and the routes `withdrawn` |
 | `PUT`, `DELETE R/routes/:route` | team | Sets a route's `pieces` in place of the list that `was` there, or deletes it |
 | `POST R/routes/:route/tests` | team | Records a test of `pieces` among `placements`, or says with a 409 what differs in the plan |
-| `GET R/clashes?skip=` | chief | Lists 100 open clashes, each with what's `wanted`, `current` and `in_the_way` |
-| `POST R/clashes/:clash/accept` | chief | Makes the change. `current` has to be the piece's placement, as in the list, or it's 409 `piece_changed`. Then `remove` has to list the pieces in its way, which go into storage |
+| `GET R/clashes?skip=` | chief | Lists 100 open clashes, each with what's `wanted`, `current`, `in_the_way` and `carried` |
+| `POST R/clashes/:clash/accept` | chief | Makes the change. `current` has to be the piece's placement, as in the list, or it's 409 `piece_changed`. Then `remove` has to list what's `in_the_way` and `carried`, or it's 409 `in_the_way`. Lists what was `removed` to storage, what was `carried`, and the routes `withdrawn` |
 | `POST R/clashes/:clash/reject` | chief | Leaves the plan as it is |
 | `GET R/changeover?from=` | chief | Lists the `steps` that lead to R from the round before, or from the one named |
 | `POST R/job` | chief | Starts a job from the round named in `from`, or else as a changeover does, and gives its view. If the competition has one, it's 409 `job_open` |
@@ -98,6 +98,10 @@ on it that the upload doesn't name with `was` or `now` on that block. So to stor
 holds too, even if they're unchanged. A change that needs room that's taken is a `hole` clash. The
 first of those kinds that applies is the one that's given. A clash waits for the chief, while the
 rest of the upload is merged.
+
+A clash's `carried` has the holds, sorted, that accepting it would take off the wall on a block: one
+that's in its way, or its own piece going into storage. They stay bolted to their block. The clash's
+own piece is never among them.
 
 A route's `was` is the list that the tablet last saw, in order, and null or a missing one means that
 it saw no such route. If the route already has exactly `pieces`, it stays as it is, with its status.
@@ -181,10 +185,12 @@ that began empty and that only this code has written.
   holds on the blocks that it stored.
 - **Clashes.** A new one has the first kind that applies, and sending its change again opens no
   second one while it's open. Accepting one makes its change, closes just that clash, and stores
-  just the pieces in its way. If one of those is a block, its holds leave the wall with it, and
-  aren't listed. An accept is refused, and changes nothing, exactly if there's no such clash, its
-  piece isn't placed as the chief said, or they didn't name all of the pieces in its way. Rejecting
-  one closes just that clash, and leaves the plan alone. That clashes' ids differ is only tested.
+  just the pieces in its way. Nothing but its own piece leaves the wall unless the chief named it,
+  and the reply's `carried` has just the other holds that leave on a block. An accept is refused,
+  and changes nothing, exactly if there's no such clash, its piece isn't placed as the chief said,
+  or they didn't name all that's in its way or would be carried. Rejecting one closes just that
+  clash, and leaves the plan alone. That clashes' ids differ, and that `carried` is sorted, are only
+  tested.
 - **Routes.** Setting one replaces only the list that its caller said was there, and leaves a route
   that already has those pieces as it is. It's refused, and changes no route, exactly if the route
   has neither list, a piece isn't in the stock, or there would be too many routes. Only setting or

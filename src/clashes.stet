@@ -4,7 +4,7 @@ import server/http { Request, Response, SignedIn }
 import server/verbs { Verbs }
 import ./access
 import ./kit { Label }
-import ./layout { in_the_way, Placement }
+import ./layout { displaced_by, Placement }
 import ./limits
 import ./merge { ClashKind }
 import ./round { Removals }
@@ -19,7 +19,8 @@ pub fn add_routes(edit router: http.Router<Text>) {
   })
 }
 
-// `current` and `in_the_way` describe the plan as it is now, and not as it was at the upload.
+// `current`, `in_the_way` and `carried` describe the plan as it is now, and not as it was at the
+// upload.
 data OpenClash {
   id: Text,
   kind: ClashKind,
@@ -27,6 +28,7 @@ data OpenClash {
   wanted: Placement?,
   current: Placement?,
   in_the_way: List<Label>,
+  carried: List<Label>,
   uploaded: Stamp,
 }
 
@@ -47,14 +49,18 @@ fn list(
     viewer.require_chief()
     (round, kit) = (viewer.round(state, name), viewer.competition(state).kit)
     page = round.clashes[min(paging.skip, round.clashes.size)..].first_items(page_size)
-    clashes = page.map(clash => OpenClash {
-      id: clash.id,
-      kind: clash.kind,
-      piece: clash.piece,
-      wanted: clash.wanted,
-      current: round.layout.get(clash.piece),
-      in_the_way: in_the_way(kit, round.layout, clash.piece, clash.wanted),
-      uploaded: clash.uploaded,
+    clashes = page.map(clash => {
+      displaced = displaced_by(kit, round.layout, clash.piece, clash.wanted)
+      OpenClash {
+        id: clash.id,
+        kind: clash.kind,
+        piece: clash.piece,
+        wanted: clash.wanted,
+        current: round.layout.get(clash.piece),
+        in_the_way: displaced.in_the_way,
+        carried: displaced.carried,
+        uploaded: clash.uploaded,
+      }
     })
 
     OpenClashes { clashes, total: round.clashes.size }

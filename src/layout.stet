@@ -203,6 +203,44 @@ pub fn in_the_way(kit: Kit, layout: Layout, piece: Label, placement: Placement?)
   blockers.sorted()
 }
 
+// If `piece` were placed like this, the hold would leave the wall on a block: one that's in the
+// way, or `piece` itself as it goes into storage.
+pub spec fn would_carry(
+  kit: Kit,
+  layout: Layout,
+  piece: Label,
+  placement: Placement?,
+  hold: Label,
+) -> Bool {
+  some(:block(on)) = layout.get(hold)?.mount else return false
+  if hold == piece { return false }
+  if on.block == piece { return layout.has(piece) and placement is none }
+  would_collide(kit, piece, placement, on.block, layout.get(on.block))
+}
+
+// What else comes down for a piece to get a placement. The `carried` holds stay on their blocks.
+pub data Displaced { in_the_way: List<Label>, carried: List<Label> }
+
+pub fn displaced_by(kit: Kit, layout: Layout, piece: Label, placement: Placement?) -> Displaced {
+  claim every other: Label {
+    result.in_the_way.has(other) == would_collide(kit, piece, placement, other, layout.get(other))
+  }
+
+  claim every hold: Label {
+    result.carried.has(hold) == would_carry(kit, layout, piece, placement, hold)
+  }
+
+  blockers = in_the_way(kit, layout, piece, placement)
+  var stored = Set.of(blockers)
+  if placement is none and layout.has(piece) { stored.add(piece) }
+  var carried = List<Label>()
+  for hold, its in layout {
+    if its.mount is :block(on) and stored.has(on.block) and hold != piece { carried.push(hold) }
+  }
+
+  Displaced { in_the_way: blockers, carried: carried.sorted() }
+}
+
 // Returns the layout with `piece` placed like this, and whatever was in its way put into storage.
 pub fn with_room_made(kit: Kit, layout: Layout, piece: Label, placement: Placement?) -> Layout {
   claim result.get(piece) == placement

@@ -8,7 +8,7 @@ import server/scenarios { Reply, TestClient, anonymous, as_user, kill, start, wa
 import server/two_worlds
 import ./changeover { Step }
 import ./kit { Kit, Label, Shape, Stock }
-import ./layout { in_the_way, Index, Layout, Placement }
+import ./layout { in_the_way, Index, Layout, Placement, with_room_made }
 import ./merge { Change }
 import ./round { Round }
 import ./route { Stamp }
@@ -1651,6 +1651,14 @@ fn expect_same_round(chief: TestClient, path: Str, model: Round, kit: Kit) {
     if clash.wanted is some(wanted) { expect shown.at("wanted").decode<Placement>() == wanted }
     expect shown.at("in_the_way").decode<List<Label>>()
       == in_the_way(kit, model.layout, clash.piece, clash.wanted)
+
+    // The carried holds are those that would keep their placements, and lose their positions.
+    after = with_room_made(kit, model.layout, clash.piece, clash.wanted)
+    carried = survey(kit, model.layout).keys().filter(piece => {
+      piece != clash.piece and after.has(piece) and not survey(kit, after).has(piece)
+    })
+
+    expect shown.at("carried").decode<List<Label>>() == carried.sorted()
   }
 }
 

@@ -4,8 +4,8 @@ import json { Json }
 import server/store
 import ./kit { Kit, Label, max_pieces, Reach }
 import ./layout {
-  all_fit, fits, in_the_way, is_bolted_to, is_clear, Layout, leaves_wall, misfit, Placement,
-  with_room_made, would_collide,
+  all_fit, Displaced, displaced_by, fits, in_the_way, is_bolted_to, is_clear, Layout, leaves_wall,
+  misfit, Placement, with_room_made, would_carry, would_collide,
 }
 import ./merge {
   aim, Change, ClashKind, edited, have_blocks, have_room, HeldBack, is_disputed, merge, objection,
@@ -452,10 +452,10 @@ pub fn Round.reject(edit self, clash_id: Str) {
   _ = @clashes.remove(@find_clash(clash_id))
 }
 
-// Each piece in a clash's way is looked for in this list, while all other writers wait.
+// Each piece that an accept takes down is looked for in this list, while all other writers wait.
 pub type Removals = List<Label> where it.size <= max_pieces, "can have at most 2,000 pieces"
 
-pub data Settlement is Json { removed: List<Label>, withdrawn: List<Label> }
+pub data Settlement is Json { removed: List<Label>, carried: List<Label>, withdrawn: List<Label> }
 
 spec fn is_carried_out(kit: Kit, clash: Clash, was: Layout, now: Layout, removed: [Label]) -> Bool {
   every piece: Label {
@@ -474,7 +474,7 @@ spec fn is_carried_out(kit: Kit, clash: Clash, was: Layout, now: Layout, removed
 
 // Closes a clash by making its change, and puts the pieces that are in the way into storage. The
 // plan may have changed since the chief looked, so the clash's piece has to be as it was `seen`,
-// and those in its way have to be among `may_remove`.
+// and whatever else would come down, even on a block, has to be among `may_remove`.
 pub fn Round.accept(
   edit self,
   kit: Kit,
@@ -496,12 +496,15 @@ pub fn Round.accept(
   )
 
   // It's refused only if there's no such clash, its piece isn't as the chief saw it, or they didn't
-  // name a piece that's in the way.
+  // name a piece that's in the way or would be carried off.
   claim succeeds
     == ((old @clashes).first_where(it => it.id == clash_id) is some(clash)
       and (old @layout).get(clash.piece) == seen
       and every other, its in old @layout {
-        if would_collide(kit, clash.piece, clash.wanted, other, its) { may_remove.has(other) }
+        if would_collide(kit, clash.piece, clash.wanted, other, its)
+            or would_carry(kit, old @layout, clash.piece, clash.wanted, other) {
+          may_remove.has(other)
+        }
       })
 
   claim if fails { identical(self, old self) }
@@ -531,21 +534,30 @@ pub fn Round.accept(
     }
   }
 
+  // `carried` has just the other holds that leave the wall, and stay on their blocks.
+  claim if succeeds and (old self).is_sound(kit) {
+    (old @clashes).first_where(it => it.id == clash_id) is some(clash) and every hold: Label {
+      result.carried.has(hold)
+        == (hold != clash.piece and leaves_wall(old @layout, @layout, hold) and @layout.has(hold))
+    }
+  }
+
   position = @find_clash(clash_id)
   Clash { piece, wanted, .. } = @clashes[position]
   if @layout.get(piece) != seen {
     fail error.conflict("the piece isn't where current says", code: "piece_changed")
   }
 
-  removed = in_the_way(kit, @layout, piece, wanted)
-  if removed.first_where(other => not may_remove.has(other)) is some(other) {
-    refusal = error.conflict("is in the way, and isn't listed in remove", code: "in_the_way")
+  Displaced { in_the_way: removed, carried } = displaced_by(kit, @layout, piece, wanted)
+  if (removed + carried).first_where(other => not may_remove.has(other)) is some(other) {
+    refusal =
+      error.conflict("would have to come down, and isn't listed in remove", code: "in_the_way")
     fail error.with_field(refusal, "placements.{other}")
   }
 
   layout = with_room_made(kit, @layout, piece, wanted)
   _ = @clashes.remove(position)
-  Settlement { removed, withdrawn: @replace_layout(kit, layout, stamp) }
+  Settlement { removed, carried, withdrawn: @replace_layout(kit, layout, stamp) }
 }
 
 fn Round.find_clash(self, id: Str) -> Int { error.found(@clashes.find_where(it => it.id == id)) }

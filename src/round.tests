@@ -104,6 +104,29 @@ test "accepting a clash over a hole removes only pieces that the chief named and
   expect round.layout == layout_of([("box", on_wall(10, 10)), ("pinch", on_wall(30, 10))])
 }
 
+test "a block that an accept moves keeps its holds on the wall, and one in its way doesn't" {
+  var round = Round()
+  _ = round.redraw(layout_of([
+    ("box", on_wall(10, 10)),
+    ("jug", on_block("box", 0)),
+    ("wedge", on_wall(30, 10)),
+    ("pinch", on_block("wedge", 0)),
+    ("crimp", on_block("wedge", 1)),
+  ]))
+  clash = round.bolt_offline("bo", "box", on_wall(31, 10)).clashes[0]
+  expect round.accept(sample_kit(), clash.id, on_wall(10, 10), holds + blocks, stamp("ann"))
+    == Settlement { removed: ["wedge"], carried: ["crimp", "pinch"], withdrawn: [] }
+}
+
+test "accepting that a block is stored carries nothing if it already is" {
+  var round = Round()
+  _ = round.redraw(layout_of([("box", on_wall(10, 10)), ("jug", on_block("box", 0))]))
+  store: Upload = Map.of_pairs([("box", Change { was: on_wall(10, 10), now: none })])
+  clash = round.upload(sample_kit(), store, "2", stamp("cy")).clashes[0]
+  _ = round.redraw(layout_of([("jug", on_block("box", 0))]))
+  expect round.accept(sample_kit(), clash.id, none, [], stamp("ann")).carried.is_empty()
+}
+
 // Returns a round whose route "red" is one jug, at column 10 and row 10, and has been tested.
 fn tested_round() -> Round {
   var round = Round()
