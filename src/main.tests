@@ -1614,6 +1614,41 @@ test "when an accept races with a hold for the block in its way, the hold stays 
   })
 }
 
+test "a round that the next changeover starts from is deleted only if the chief names that one"
+    with scenarios {
+  with_server(() => {
+    Gym { ann, bo, cup, semi, final, .. } =
+      set_up_gym(layout_of([("b", at_column(31))]), layout_of([("c", at_column(30))]))
+    for query in ["", "?next=semi", "?next=", "?next=Final", "?next=no%20label", "?next=%ff"] {
+      expect is_refused(ann.delete("{semi}{query}"), 409, "round_needed")
+    }
+
+    expect bo.delete("{semi}?next=final").status() == 403
+    expect steps_in(ann.get("{final}/changeover")) == "remove b at 31, install c at 30"
+
+    expect ann.post("{cup}/rounds", `{"name":"extra","copy_of":"final"}`).status() == 201
+    expect ann.delete("{cup}/rounds/extra").status() == 204
+    expect ann.delete("{semi}?next=final").status() == 204
+  })
+}
+
+test "next is ignored for an empty or a last round, and older refusals come first" with scenarios {
+  with_server(() => {
+    query = each("", "?next=heats", "?next=no%20label", "?next=%ff", "?next=a&next=b")
+    Gym { ann, bo, cup, semi, final, job, .. } =
+      set_up_job(Map(), layout_of([("c", at_column(30))]))
+    expect ann.post("{cup}/rounds", `{"name":"extra","copy_of":"final"}`).status() == 201
+    expect bo.delete("{final}{query}").status() == 403
+    expect ann.delete("{cup}/rounds/heats{query}").status() == 404
+    expect is_refused(ann.delete("{final}{query}"), 409, "job_open")
+    expect ann.delete(job).status() == 204
+    expect is_refused(ann.delete("{final}{query}"), 409, "round_needed")
+
+    expect ann.delete("{semi}{query}").status() == 204
+    expect ann.delete("{cup}/rounds/extra{query}").status() == 204
+  })
+}
+
 test "a competition has at most 30 rounds and 2,000 pieces" with scenarios {
   with_server(() => {
     Team { ann, cup, .. } = set_up_team()
