@@ -1649,6 +1649,46 @@ test "next is ignored for an empty or a last round, and older refusals come firs
   })
 }
 
+// Each round has a piece that no other has, or nothing. So a changeover that removes that piece
+// depends on the round, wherever the two are in the order.
+test "no changeover loses its removals to a deletion, unless the chief names its round" (seed: u64)
+    with scenarios {
+  set_time_limit(5m)
+  with_server(() => {
+    Team { ann, cup, semi, .. } = set_up_team()
+    expect ann.delete(semi).status() == 204
+    var rng = random.new(seed), names: List<Label> = ["jug", "crimp", "sloper"]
+    rng.shuffle(edit names)
+    for name in names {
+      expect ann.post("{cup}/rounds", json.object().put("name", name).finish()).status() == 201
+      placements: List<Placement?> = [none, on_wall(1, 1), on_block("box", 0)]
+      placement = placements[rng.below(placements.size)]
+      receipt = upload(ann, "{cup}/rounds/{name}", [("box", none, none), (name, none, placement)])
+      expect receipt.json_at("clashes") == `[]`
+    }
+
+    while rng.choice(names) is some(chosen) {
+      deleted: Label = copy chosen
+      next: Label? = names.get(rng.below(names.size + 1))
+      is_spoiling = names.any(name => {
+        steps = steps_in(ann.get("{cup}/rounds/{name}/changeover"))
+        steps.contains("remove {deleted}") and next != name
+      })
+
+      query = if next is some(name) { "?next={name}" } else { "" }
+      reply = ann.delete("{cup}/rounds/{deleted}{query}")
+      if is_spoiling {
+        expect is_refused(reply, 409, "round_needed")
+      } else {
+        expect reply.status() == 204
+        names.retain(name => name != deleted)
+      }
+
+      expect ann.get(cup).json_at("rounds") == json.encode(names)
+    }
+  })
+}
+
 test "a competition has at most 30 rounds and 2,000 pieces" with scenarios {
   with_server(() => {
     Team { ann, cup, .. } = set_up_team()
