@@ -83,6 +83,9 @@ None.
   matches no route, not even a missing one. Deleting a route needs no `was`, so a stale tablet can
   do that.
 - A copied round has its source's placements and routes, but not its tests or clashes.
+- Deleting a round gets its 403, 404 and `job_open` before `round_needed`. A hold on a stored block
+  counts as a placement there, and `next` is needed even if the next round's job has started. A
+  `next` that isn't one label is a wrong one, and never gets 400.
 - A changeover removes and installs a piece that's only turned. It includes work on blocks that are
   in storage. The first round's starts from a bare wall.
 - A job may start from its own round, and then has no steps. An unknown round gets its 404 before

@@ -72,7 +72,8 @@ Below, C is `/competitions/:id` and R is `C/rounds/:name`. An error has `error`,
 | `PUT`, `DELETE C/setters/:name` | chief | Adds or dismisses a setter, who may also leave |
 | `GET`, `POST C/pieces` | team | Lists or adds to the stock of holds and blocks |
 | `PUT C/pieces/:label` | chief | Corrects a piece's measurements. The body is its whole shape, as when it's added |
-| `POST C/rounds`, `DELETE R` | chief | Adds a round after the others, or deletes one. One with a job gets 409 `job_open` |
+| `POST C/rounds` | chief | Adds a round after the others |
+| `DELETE R?next=` | chief | Deletes a round. One with a job gets 409 `job_open`, and one that the next round starts from needs `next` |
 | `GET R` | team | Shows the `placements`, the `positions` that they lead to, and the `routes` |
 | `POST R/uploads` | team | Merges `changes`, and lists what was `merged`, the `clashes`, and the routes `withdrawn` |
 | `PUT`, `DELETE R/routes/:route` | team | Sets a route's `pieces` in place of the list that `was` there, or deletes it |
@@ -119,6 +120,10 @@ changes nothing. The first of these that applies is given:
 
 **A hole's number always means the same real hole,** however it's remeasured, and a hole can't be
 removed. So keep a block's holes in their order, and add a missed one at the end.
+
+**Keep a round until the next is up,** since the next one's changeover and job start from its plan.
+Deleting a round that has any placement, and a round after it, needs `?next=` with the name of the
+round that follows, or it's 409 `round_needed`. For any other round, `next` is ignored.
 
 **A job** keeps a record of what's really bolted on while R is put up. Its view has that record as
 `placements`, R's `open_clashes`, the `steps` from the record to R's plan as it is now, and the
@@ -251,8 +256,9 @@ that began empty and that only this code has written.
 **Only tested:** that each handler passes on what was sent and replies with what was worked out, for
 which generated sessions run on both the server and `Round`, and examples cover jobs; that a job
 starts from the right round, and that a second one is refused; that only the chief sees clashes or
-adds a round; that no reply tells an outsider what a team is doing; that whoever signs up can be
-added to a team; the limits on competitions, teams, rounds, pieces and marks; requests that race;
-and crashes and disk faults during an upload, a mark or a correction. test/largest.stet sends the
-built server the largest requests, each of which takes a fraction of a second. The slowest is a
-correction that withdraws every test in 30 full rounds, at about half a second.
+adds a round; when deleting a round needs `next`; that no reply tells an outsider what a team is
+doing; that whoever signs up can be added to a team; the limits on competitions, teams, rounds,
+pieces and marks; requests that race; and crashes and disk faults during an upload, a mark or a
+correction. test/largest.stet sends the built server the largest requests, each of which takes a
+fraction of a second. The slowest is a correction that withdraws every test in 30 full rounds, at
+about half a second.

@@ -241,7 +241,7 @@ test "the chief adds rounds, which may start as copies and then go their own way
     expect bo.get("{cup}/rounds/final").text_at("placements.jug.mount.on") == "wall"
     expect bo.get(semi).text_at("placements.jug.mount.on") == "block"
 
-    expect bo.delete(semi).status() == 403 and ann.delete(semi).status() == 204
+    expect bo.delete(semi).status() == 403 and ann.delete("{semi}?next=final").status() == 204
     expect bo.get(semi).status() == 404 and bo.get(cup).json_at("rounds") == `["final"]`
     expect ann.delete(cup).status() == 204
   })
@@ -754,7 +754,7 @@ test "a changeover starts from the round before, even after one is deleted" with
     expect list.text_at("from") == "small" and list.text_at("steps.0.piece") == "crimp"
     expect list.int_at("open_clashes") == 1
 
-    expect ann.delete("{cup}/rounds/small").status() == 204
+    expect ann.delete("{cup}/rounds/small?next=big").status() == 204
     later = ann.get("{cup}/rounds/big/changeover")
     expect later.text_at("from") == "semi" and later.text_at("steps.0.piece") == "jug"
     expect later.int_at("open_clashes") == 0
@@ -914,7 +914,7 @@ test "the chief starts and ends a competition's one job, which outlasts its sour
     expect mark(ann, "{semi}/job", []).status() == 404
 
     expect mark(bo, job, [remove("c", at_column(52))]).status() == 200
-    expect ann.delete(semi).status() == 204
+    expect ann.delete("{semi}?next=final").status() == 204
     kill()
     start([])
     expect steps_in(bo.get(job))

@@ -85,7 +85,18 @@ fn show(caller: SignedIn<Text>, request: Request, id: Str, name: Str) -> Plan {
   })
 }
 
-fn delete(caller: SignedIn<Text>, request: Request, id: Str, name: Str) -> Response {
+data Following is http.Query { next: Label }
+
+// A round may still be on the wall, so the chief has to name the one whose changeover would lose
+// its removals. A `next` that can't be read names no round, and only matters if one is needed.
+fn delete(
+  caller: SignedIn<Text>,
+  request: Request,
+  id: Str,
+  name: Str,
+  query: http.Later<Following>,
+) -> Response {
+  named: Label? = query.read().next catch _ { none }
   database.write(request, caller, (state, tx) => {
     viewer = access.writer_for(state, tx, id)
     viewer.require_chief()
@@ -94,9 +105,17 @@ fn delete(caller: SignedIn<Text>, request: Request, id: Str, name: Str) -> Respo
     }
 
     var competition = viewer.competition(state)
-    _ = competition.rounds.remove(
-      error.found(competition.rounds.find_where(round => round == name))
-    )
+    position = error.found(competition.rounds.find_where(round => round == name))
+    if competition.rounds.get(position + 1) is some(next)
+        and named != next
+        and not viewer.round(state, name).layout.is_empty() {
+      fail error.conflict(
+        "the next round's changeover starts from this one, so name that round in next",
+        code: "round_needed",
+      )
+    }
+
+    _ = competition.rounds.remove(position)
     state.competitions.put(id, Private(id, competition))
     state.rounds.remove((id, name))
     http.empty(204)

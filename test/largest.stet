@@ -291,7 +291,8 @@ fn main() {
 
   Console.print("Jobs of blocks that are out of the routes' reach, and then within it:")
   turn_all_in_a_job(api, cup, (i, angle) => slot(i, angle))
-  for name in ["before", "after"] { _ = send(api, "DELETE", "{cup}/rounds/{name}") }
+  _ = send(api, "DELETE", "{cup}/rounds/before?next=after", what: "delete a full round")
+  _ = send(api, "DELETE", "{cup}/rounds/after")
   turn_all_in_a_job(api, cup, (i, angle) => on_wall(i % 100, i / 100, angle))
 
   Console.print("A job of holds on blocks:")
