@@ -166,6 +166,40 @@ fn add_holds_and_blocks(api: web.Client, cup: Url) {
   _ = send(api, "POST", "{cup}/pieces", "\{\"pieces\":{stock}}")
 }
 
+// The same holds, with their blocks close together. The last piece stays in storage.
+fn huddled(number: Int) -> Text {
+  if number == pieces - 1 { return "null" }
+  if number < 20 { on_wall(10 + number % 5, 10 + number / 5, 0) } else { packed(number, 0) }
+}
+
+// The last piece is a block that covers all the others, so each of its clashes carries every hold.
+fn carry_off_every_hold(api: web.Client, cup: Url) {
+  block = block_of_100_holes()
+  cover = `{"kind":"block","width":10000,"height":10000}`
+  stock = by_piece(0, pieces, i => {
+    if i < 20 { block } else if i < pieces - 1 { `{"kind":"hold"}` } else { cover }
+  })
+
+  _ = send(api, "POST", "{cup}/pieces", "\{\"pieces\":{stock}}")
+  _ = send(api, "POST", "{cup}/rounds", `{"name":"semi"}`)
+  semi: Url = "{cup}/rounds/semi"
+  uploads: Url = "{semi}/uploads"
+  _ = send(api, "POST", uploads, changes(0, _ => "null", i => huddled(i)))
+  for angle in 0..100 {
+    _ = send(api, "POST", uploads, changes(pieces - 1, _ => "null", _ => on_wall(12, 12, angle)))
+  }
+
+  blocks = "\{\"changes\":{by_piece(0, 20, i => "\{\"was\":{huddled(i)}}")}}"
+  check_size(send(api, "POST", uploads, blocks, "hold back storing every block"), "clashes", 20)
+
+  open = send(api, "GET", "{semi}/clashes", what: "list 100 clashes that carry every hold")
+  id = open.at("clashes").item(99).at("id").text()
+  consent = json.object().put("remove", List.filled_by(pieces, i => label(i))).finish()
+  accepted = send(api, "POST", "{semi}/clashes/{id}/accept", consent, "accept one")
+  check_size(accepted, "removed", 20)
+  check_size(accepted, "carried", pieces - 21)
+}
+
 // The second hundred pieces are holds on the first block, and the rest are blocks.
 fn is_rider(number: Int) -> Bool { route_size <= number < 2 * route_size }
 
@@ -299,6 +333,10 @@ fn main() {
   third: Url = "/competitions/{send(api, "POST", "/competitions", new).at("id").text()}"
   add_holds_and_blocks(api, third)
   turn_all_in_a_job(api, third, (i, angle) => packed(i, angle))
+
+  Console.print("Blocks that leave the wall with their holds:")
+  huddle = send(api, "POST", "/competitions", new).at("id").text()
+  carry_off_every_hold(api, "/competitions/{huddle}")
 
   Console.print("Corrections with 30 full rounds:")
   fourth = send(api, "POST", "/competitions", new).at("id").text()
