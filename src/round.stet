@@ -550,8 +550,7 @@ pub fn Round.accept(
 
   Displaced { in_the_way: removed, carried } = displaced_by(kit, @layout, piece, wanted)
   if (removed + carried).first_where(other => not may_remove.has(other)) is some(other) {
-    refusal =
-      error.conflict("would have to come down, and isn't listed in remove", code: "in_the_way")
+    refusal = error.conflict("is in the way, and isn't listed in remove", code: "in_the_way")
     fail error.with_field(refusal, "placements.{other}")
   }
 
