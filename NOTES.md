@@ -37,8 +37,8 @@ None.
 ## Other rules
 - The wall is one flat grid of holes. Blocks are rectangles, and don't stack.
 - Holds stay bolted to a block that's taken off the wall, and come back with it.
-- Naming a hold in any hole of a block is enough to store that block. If the hold's own change is
-  held back, it goes into storage on the block.
+- An upload that stores a block may name each of its holds in any of that block's holes. If a hold's
+  own change is held back, it goes into storage on the block.
 - If one setter moves a hold and another turns it, it gets both edits, and may end up as neither
   drew it. The angle is relative to the new mount, so 45° on the wall becomes 135° on a block that's
   turned by 90°.
@@ -107,6 +107,8 @@ None.
   round counts, even one that's over.
 - A correction that only adds or remeasures holes that no hold is on withdraws no test. Nor does
   correcting a piece that's in storage. Correcting it back doesn't restore a test.
+- A hole whose true position is the one that's listed for another takes two corrections. The first
+  has to remeasure that other hole.
 - A correction may change which pieces are in an open clash's way. The clash stays open, and keeps
   its kind, even if none are left.
 - Uploads, tests and marks don't say which measurements the tablet had, so they're read with the

@@ -259,6 +259,6 @@ starts from the right round, and that a second one is refused; that only the chi
 adds a round; when deleting a round needs `next`; that no reply tells an outsider what a team is
 doing; that whoever signs up can be added to a team; the limits on competitions, teams, rounds,
 pieces and marks; requests that race; and crashes and disk faults during an upload, a mark or a
-correction. test/largest.stet sends the built server the largest requests, each of which takes a
-fraction of a second. The slowest is a correction that withdraws every test in 30 full rounds, at
-about half a second.
+correction. test/largest.stet sends the built server the largest requests. Each takes a fraction of
+a second, except a correction that withdraws every test in 30 full rounds, which takes about a
+second.
