@@ -97,8 +97,9 @@ None.
 - A mark has just `action`, `piece` and `placement`. Like any unknown field, a listed step's
   `carries`, `goes_back` or `ready` gets 400 there.
 - A mark's piece and hole have to exist even if it would be skipped, but no job's 404 comes first.
-- A reply of over 1 MiB, as the largest jobs' views are, isn't kept for its idempotency key. A retry
-  then gets 409 `already_done`, and the client has to fetch the view.
+- A reply of over 1 MiB, as the largest jobs' views are, isn't kept for its idempotency key. When
+  memory is short, other large replies may not be kept either, whichever team has used it up. A
+  retry then gets 409 `already_done`, and the client has to fetch the round or the view.
 - A route that isn't all on the wall in the plan is never built. It still needs the steps within
   reach of the pieces that are. `?route=` changes nothing in the view but which steps are listed.
 - A piece can't be deleted once it's in the stock, so one of the wrong kind needs a new label.

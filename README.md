@@ -19,6 +19,10 @@ Guesses aren't limited, so choose a long, random code. If it's unset or empty, a
 There's no quota on bytes: one account can fill a 1 GB server in under a minute, and then every
 team's writes get 507.
 
+**There's no way to change a password, or to log out a lost tablet from another.** A logout ends
+only the session that sends it. A chief can shut a setter's lost tablet out of a competition by
+dismissing that setter, but nobody can shut out the chief's own.
+
 ```sh
 field() { python3 -c "import json, sys; print(json.load(sys.stdin)['$1'])"; }
 api=http://127.0.0.1:8080

@@ -1,4 +1,5 @@
-// These check a job's view on random walls, against the ticket's words and a crew that follows it.
+// These check a job's view on random walls, against a slow model of README.md's rules for it, and
+// with a crew that follows it.
 import random
 import ./layout { in_the_way }
 import ./merge { Change }
