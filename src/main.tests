@@ -6,7 +6,6 @@ import server/access_test { Customer }
 import server/request_search
 import server/scenarios { Reply, TestClient, anonymous, as_user, kill, start, wait }
 import server/two_worlds
-import ./changeover { Step }
 import ./kit { Kit, Label, Shape, Stock }
 import ./layout { in_the_way, Index, Layout, Placement, with_room_made }
 import ./merge { Change }
@@ -17,6 +16,8 @@ import ./samples {
   sample_kit,
 }
 import ./scene { survey }
+import ./server_tests/replies { clashes_in, each_step, is_refused, placements_in, steps_in }
+import ./server_tests/requests { correct, mark, report_test, set_and_test, set_route, upload }
 
 fn with_server(scenario: fn()) { scenarios.run(main, scenario) }
 
@@ -222,12 +223,6 @@ fn set_up_team() -> Team {
   Team { ann, bo: hire(ann, cup, "bo"), cup, semi: "{cup}/rounds/semi" }
 }
 
-// Each change is a piece, where the tablet last saw it, and where the tablet has it now.
-fn upload(setter: TestClient, round: Str, changes: [(Label, Placement?, Placement?)]) -> Reply {
-  by_piece = Map.of(changes, ((piece, was, now)) => (piece, Change { was, now }))
-  setter.post("{round}/uploads", "\{\"changes\":{json.encode(by_piece)}}")
-}
-
 test "the chief adds rounds, which may start as copies and then go their own ways" with scenarios {
   with_server(() => {
     Team { ann, bo, cup, semi } = set_up_team()
@@ -370,14 +365,6 @@ test "an accept can't list more pieces than a stock can have" with scenarios {
   })
 }
 
-// Reports a test of the route at `path`, whose one piece is the jug.
-fn report_test(tester: TestClient, path: Str, take placements: List<(Label, Placement)>) -> Reply {
-  tester.post(
-    "{path}/tests",
-    "\{\"pieces\":[\"jug\"],\"placements\":{json.encode(layout_of(placements))}}",
-  )
-}
-
 test "when an accept races with a reject, the clash is settled once" with scenarios {
   with_server(() => {
     Team { ann, bo, semi, .. } = set_up_team()
@@ -399,8 +386,9 @@ test "a nearby edit withdraws a test, and a distant one doesn't, even after a re
   with_server(() => {
     Team { ann, bo, semi, .. } = set_up_team()
     _ = upload(bo, semi, [("jug", none, on_wall(10, 10))])
-    expect bo.put("{semi}/routes/red", `{"pieces":["jug"]}`).text_at("status.is") == "untested"
-    expect report_test(bo, "{semi}/routes/red", [("jug", on_wall(10, 10))]).status() == 200
+    expect set_route(bo, semi, "red", ["jug"]).text_at("status.is") == "untested"
+    expect report_test(bo, semi, "red", ["jug"], layout_of([("jug", on_wall(10, 10))])).status()
+      == 200
     kill()
     start([])
 
@@ -417,28 +405,33 @@ test "a test from a tablet that's out of date counts only if the route's surroun
     with scenarios {
   with_server(() => {
     Team { ann, bo, semi, .. } = set_up_team()
-    red = "{semi}/routes/red"
     jug = ("jug", on_wall(10, 10))
     crimp = ("crimp", on_wall(12, 10))
-    expect report_test(bo, red, [jug]).status() == 404
-    expect bo.put(red, `{"pieces":["jug","nothing"]}`).text_at("field") == "pieces[1]"
-    _ = bo.put(red, `{"pieces":["jug"]}`)
-    expect report_test(bo, red, []).text_at("error") == "route_incomplete"
+    expect report_test(bo, semi, "red", ["jug"], layout_of([jug])).status() == 404
+    expect set_route(bo, semi, "red", ["jug", "nothing"]).text_at("field") == "pieces[1]"
+    _ = set_route(bo, semi, "red", ["jug"])
+    expect report_test(bo, semi, "red", ["jug"], Map()).text_at("error") == "route_incomplete"
 
     _ = upload(ann, semi, [
       ("jug", none, jug.1),
       ("crimp", none, crimp.1),
       ("box", none, on_wall(50, 10)),
     ])
-    expect report_test(bo, red, [jug]).text_at("field") == "placements.crimp"
-    expect report_test(bo, red, [jug, crimp, ("sloper", on_wall(9, 9))]).text_at("field")
+    expect report_test(bo, semi, "red", ["jug"], layout_of([jug])).text_at("field")
+      == "placements.crimp"
+    expect report_test(bo, semi, "red", ["jug"], layout_of([jug, crimp, ("sloper", on_wall(9, 9))]))
+        .text_at("field")
       == "placements.sloper"
-    expect report_test(bo, red, [jug, ("crimp", on_block("jug", 0))]).status() == 400
+    expect report_test(bo, semi, "red", ["jug"], layout_of([jug, ("crimp", on_block("jug", 0))]))
+        .status()
+      == 400
     expect bo.get(semi).text_at("routes.red.status.is") == "untested"
-    expect report_test(bo, red, [jug, crimp]).text_at("status.is") == "tested"
+    expect report_test(bo, semi, "red", ["jug"], layout_of([jug, crimp])).text_at("status.is")
+      == "tested"
 
-    _ = ann.put(red, `{"pieces":["jug","crimp"],"was":["jug"]}`)
-    expect report_test(bo, red, [jug, crimp]).text_at("error") == "route_differs"
+    _ = set_route(ann, semi, "red", ["jug", "crimp"], was: ["jug"])
+    expect report_test(bo, semi, "red", ["jug"], layout_of([jug, crimp])).text_at("error")
+      == "route_differs"
   })
 }
 
@@ -446,10 +439,10 @@ test "when a test races with a nearby edit, the route doesn't end up tested" wit
   with_server(() => {
     Team { ann, bo, semi, .. } = set_up_team()
     _ = upload(bo, semi, [("jug", none, on_wall(10, 10))])
-    _ = bo.put("{semi}/routes/red", `{"pieces":["jug"]}`)
+    _ = set_route(bo, semi, "red", ["jug"])
     replies = simulate(only: [], () => tasks.map_index(2, i => {
       if i == 0 {
-        return report_test(bo, "{semi}/routes/red", [("jug", on_wall(10, 10))])
+        return report_test(bo, semi, "red", ["jug"], layout_of([("jug", on_wall(10, 10))]))
       }
 
       upload(ann, semi, [("crimp", none, on_wall(11, 10))])
@@ -479,10 +472,6 @@ fn set_up_crew() -> Crew {
 // Returns the body of an accept by a chief who saw the clash's piece at `current`.
 fn accepting(current: Placement?, remove: [Label] = []) -> Text {
   "\{\"current\":{json.encode(current)},\"remove\":{json.encode(remove)}}"
-}
-
-fn is_refused(reply: Reply, status: Int, code: Str) -> Bool {
-  reply.status() == status and reply.text_at("error") == code
 }
 
 test "accepting a clash doesn't wipe an edit that the chief never saw" with scenarios {
@@ -540,21 +529,6 @@ test "when an accept races with a turn of its piece, the turn isn't lost" with s
   })
 }
 
-// Sets the route red, from a tablet that last saw it as `was`. None leaves that field out.
-fn set_red(setter: TestClient, round: Str, pieces: [Label], was: List<Label>? = none) -> Reply {
-  var body = json.object().put("pieces", pieces)
-  if was is some(seen) { body = body.put("was", seen) }
-  setter.put("{round}/routes/red", body.finish())
-}
-
-// Reports a test of the route red, just as it is in the plan.
-fn test_red(tester: TestClient, round: Str) {
-  plan = tester.get(round)
-  (pieces, placements) = (plan.json_at("routes.red.pieces"), plan.json_at("placements"))
-  report = "\{\"pieces\":{pieces},\"placements\":{placements}}"
-  expect tester.post("{round}/routes/red/tests", report).status() == 200
-}
-
 test "a stale tablet doesn't replace a route's list, or lose its test" with scenarios {
   with_server(() => {
     Crew { bo, cy, round, .. } = set_up_crew()
@@ -563,20 +537,24 @@ test "a stale tablet doesn't replace a route's list, or lose its test" with scen
       ("b", none, on_wall(12, 10)),
       ("c", none, on_wall(14, 10)),
     ])
-    expect set_red(bo, round, ["a"]).status() == 200
-    expect set_red(bo, round, ["a", "b"], was: ["a"]).status() == 200
-    test_red(bo, round)
+    expect set_route(bo, round, "red", ["a"]).status() == 200
+    expect set_route(bo, round, "red", ["a", "b"], was: ["a"]).status() == 200
+    expect report_test(bo, round, "red", ["a", "b"], placements_in(bo.get(round))).status() == 200
     tested = bo.get(round).json_at("routes.red")
     expect tested.starts_with(`{"pieces":["a","b"],"status":{"is":"tested"`)
 
-    expect is_refused(set_red(cy, round, ["a", "c"]), 409, "route_changed")
-    expect is_refused(set_red(cy, round, ["a", "c"], was: ["a"]), 409, "route_changed")
-    expect is_refused(set_red(cy, round, ["a", "c"], was: ["b", "a"]), 409, "route_changed")
+    expect is_refused(set_route(cy, round, "red", ["a", "c"]), 409, "route_changed")
+    expect is_refused(set_route(cy, round, "red", ["a", "c"], was: ["a"]), 409, "route_changed")
+    expect is_refused(
+      set_route(cy, round, "red", ["a", "c"], was: ["b", "a"]),
+      409,
+      "route_changed",
+    )
     expect bo.get(round).json_at("routes.red") == tested
-    expect set_red(cy, round, ["a", "b"], was: ["a"]).status() == 200
+    expect set_route(cy, round, "red", ["a", "b"], was: ["a"]).status() == 200
     expect bo.get(round).json_at("routes.red") == tested
 
-    expect set_red(cy, round, ["a", "b", "c"], was: ["a", "b"]).status() == 200
+    expect set_route(cy, round, "red", ["a", "b", "c"], was: ["a", "b"]).status() == 200
     expect bo.get(round).json_at("routes.red")
       == `{"pieces":["a","b","c"],"status":{"is":"untested"}}`
   })
@@ -585,20 +563,20 @@ test "a stale tablet doesn't replace a route's list, or lose its test" with scen
 test "a stale tablet doesn't bring back a deleted route" with scenarios {
   with_server(() => {
     Crew { bo, cy, round, .. } = set_up_crew()
-    expect set_red(bo, round, ["a"]).status() == 200
+    expect set_route(bo, round, "red", ["a"]).status() == 200
     expect bo.delete("{round}/routes/red").status() == 204
-    expect is_refused(set_red(cy, round, ["a", "c"], was: ["a"]), 409, "route_changed")
+    expect is_refused(set_route(cy, round, "red", ["a", "c"], was: ["a"]), 409, "route_changed")
     expect bo.get(round).json_at("routes") == `{}`
-    expect set_red(cy, round, ["a", "c"]).status() == 200
+    expect set_route(cy, round, "red", ["a", "c"]).status() == 200
   })
 }
 
 test "a route's mistakes are reported before its was, and only null means no route" with scenarios {
   with_server(() => {
     Crew { bo, round, .. } = set_up_crew()
-    expect is_refused(set_red(bo, round, ["z"], was: ["a"]), 400, "unknown_piece")
-    expect set_red(bo, round, [], was: ["a"]).status() == 400
-    expect is_refused(set_red(bo, round, ["a"], was: ["z"]), 409, "route_changed")
+    expect is_refused(set_route(bo, round, "red", ["z"], was: ["a"]), 400, "unknown_piece")
+    expect set_route(bo, round, "red", [], was: ["a"]).status() == 400
+    expect is_refused(set_route(bo, round, "red", ["a"], was: ["z"]), 409, "route_changed")
     red = "{round}/routes/red"
     expect is_refused(bo.put(red, `{"pieces":["a"],"was":[]}`), 409, "route_changed")
     expect bo.put(red, `{"pieces":["a"],"was":null}`).status() == 200
@@ -610,22 +588,13 @@ test "when two tablets set one route at once, the one that loses is told" with s
     Crew { bo, cy, round, .. } = set_up_crew()
     lists: List<List<Label>> = [["a", "b"], ["a", "c"]]
     replies = simulate(only: [], () => tasks.map_index(2, i => {
-      set_red(if i == 0 { bo } else { cy }, round, lists[i])
+      set_route(if i == 0 { bo } else { cy }, round, "red", lists[i])
     }))
 
     winner = if bo.get(round).json_at("routes.red.pieces") == json.encode(lists[0]) { 0 } else { 1 }
     expect replies[winner].status() == 200
     expect is_refused(replies[1 - winner], 409, "route_changed")
   })
-}
-
-// Returns each clash's piece and kind, from a receipt or the chief's list.
-fn clashes_in(reply: Reply) -> List<Text> {
-  List
-    .filled_by(reply.int_at("clashes.size"), at => {
-      "{reply.text_at("clashes.{at}.piece")}: {reply.text_at("clashes.{at}.kind")}"
-    })
-    .sorted()
 }
 
 // Returns the path of the first open clash over `piece`.
@@ -669,8 +638,7 @@ test "a hold doesn't land in another setter's route when its block is held back"
   with_server(() => {
     Crew { ann, bo, cy, round } = set_up_crew()
     _ = upload(bo, round, [("box", none, on_wall(10, 10)), ("a", none, on_block("box", 0))])
-    _ = set_red(bo, round, ["a"])
-    test_red(bo, round)
+    set_and_test(bo, round, "red", "a")
 
     receipt = upload(cy, round, [("box", none, on_wall(80, 10)), ("b", none, on_block("box", 1))])
     expect receipt.json_at("merged") == `[]` and receipt.json_at("withdrawn") == `[]`
@@ -796,9 +764,7 @@ fn set_up_gym(semi_plan: Layout, final_plan: Layout, routes: [(Label, Label)] = 
   }
 
   (semi, final) = ("{cup}/rounds/semi", "{cup}/rounds/final")
-  for (name, piece) in routes {
-    expect ann.put("{final}/routes/{name}", "\{\"pieces\":[\"{piece}\"]}").status() == 200
-  }
+  for (name, piece) in routes { expect set_route(ann, final, name, [piece]).status() == 200 }
 
   (job, bo, cy) = ("{final}/job", hire(ann, cup, "bo"), hire(ann, cup, "cy"))
   Gym { ann, bo, cy, cup, semi, final, job }
@@ -825,35 +791,8 @@ fn semi_holds() -> Layout {
 fn set_up_holds() -> Gym {
   plan = layout_of([("c", at_column(12)), ("a", at_column(52)), ("d", at_column(90))])
   gym = set_up_job(semi_holds(), plan, [("red", "c"), ("blue", "a"), ("green", "d")])
-  report = "\{\"pieces\":[\"d\"],\"placements\":{json.encode(plan)}}"
-  expect gym.bo.post("{gym.final}/routes/green/tests", report).status() == 200
+  expect report_test(gym.bo, gym.final, "green", ["d"], plan).status() == 200
   gym
-}
-
-fn record_in(view: Reply) -> Layout { json.decode<Layout>(view.json_at("placements")) }
-
-// Returns a view's steps, as in "remove a at 10, install a on box".
-fn steps_in(view: Reply) -> Text {
-  List
-    .filled_by(view.int_at("steps.size"), at => {
-      place = match json.decode<Placement>(view.json_at("steps.{at}.placement")).mount {
-        :wall(on) => "at {on.column}"
-        :block(on) => "on {on.block}"
-      }
-
-      "{view.text_at("steps.{at}.action")} {view.text_at("steps.{at}.piece")} {place}"
-    })
-    .join(", ")
-}
-
-// Returns one field of each of a view's steps, as in "true false -", where a dash is a missing one.
-fn each_step(view: Reply, field: Str) -> Text {
-  List
-    .filled_by(view.int_at("steps.size"), at => {
-      path = "steps.{at}.{field}"
-      if view.json_at("steps.{at}").contains(field) { view.json_at(path) } else { "-" }
-    })
-    .join(" ")
 }
 
 test "a job's steps lead from its own record to the plan as it is now" with scenarios {
@@ -873,7 +812,7 @@ test "a job's steps lead from its own record to the plan as it is now" with scen
     }
 
     view = bo.get(job)
-    expect record_in(view) == semi_holds() and view.int_at("open_clashes") == 1
+    expect placements_in(view) == semi_holds() and view.int_at("open_clashes") == 1
     expect steps_in(view).starts_with("remove d at 90, remove c at 52")
   })
 }
@@ -885,7 +824,7 @@ test "a route needs the steps within its reach, and those that they wait for" wi
     expect steps_in(red) == "remove c at 52, remove a at 10, install c at 12"
     expect each_step(red, "ready") == "true true false"
     expect each_step(red, "goes_back") == "true true -"
-    expect record_in(red) == semi_holds() and red.json_at("built") == `["green"]`
+    expect placements_in(red) == semi_holds() and red.json_at("built") == `["green"]`
     expect steps_in(bo.get("{job}?route=blue"))
       == "remove c at 52, remove b at 50, remove a at 10, install a at 52"
     expect bo.get("{job}?route=green").json_at("steps") == `[]`
@@ -893,10 +832,6 @@ test "a route needs the steps within its reach, and those that they wait for" wi
       expect bo.get("{job}?route={unknown}").status() == 404
     }
   })
-}
-
-fn mark(setter: TestClient, job: Str, steps: [Step]) -> Reply {
-  setter.post("{job}/marks", "\{\"steps\":{json.encode(steps)}}")
 }
 
 test "the chief starts and ends a competition's one job, which outlasts its source and a restart"
@@ -969,7 +904,7 @@ test "two setters may mark the same steps, and the last mark leaves the plan's w
     expect steps_in(next) == "remove b at 50" and next.json_at("built") == `["green","red"]`
 
     last = mark(cy, job, [remove("b", at_column(50))])
-    expect last.json_at("steps") == `[]` and record_in(last) == record_in(bo.get(final))
+    expect last.json_at("steps") == `[]` and placements_in(last) == placements_in(bo.get(final))
     expect last.json_at("built") == `["blue","green","red"]`
   })
 }
@@ -1044,7 +979,7 @@ test "a block that's taken down early keeps its holds, and waits to go back up" 
   with_server(() => {
     Gym { bo, job, .. } = set_up_box()
     early = mark(bo, job, [remove("box", at_column(10))])
-    expect record_in(early) == layout_of([("a", on_block("box", 0)), ("b", on_block("box", 1))])
+    expect placements_in(early) == layout_of([("a", on_block("box", 0)), ("b", on_block("box", 1))])
     expect steps_in(early) == "remove b on box, install box at 30, install c on box"
     expect each_step(early, "ready") == "true false false"
     expect each_step(mark(bo, job, [remove("b", on_block("box", 1))]), "ready") == "true false"
@@ -1107,7 +1042,7 @@ test "when two setters mark one hole at once, just one gets it" with scenarios {
 
     winner = if replies[0].status() == 200 { 0 } else { 1 }
     expect is_refused(replies[1 - winner], 409, "in_the_way")
-    expect record_in(bo.get(job)) == layout_of([(pieces[winner], at_column(10))])
+    expect placements_in(bo.get(job)) == layout_of([(pieces[winner], at_column(10))])
   })
 }
 
@@ -1119,7 +1054,7 @@ test "whatever fails, each request's marks are kept whole or not at all" with sc
       mark(bo, job, [remove(piece, at_column(column)), install(piece, at_column(column + 1))])
     }))
 
-    record = record_in(bo.get(job))
+    record = placements_in(bo.get(job))
     for at, (piece, column) in moves {
       expect record.get(piece) == at_column(column + 1)
         or (record.get(piece) == at_column(column) and replies[at].end is not :status(200))
@@ -1146,20 +1081,8 @@ test "when a job's start races with its round's deletion, just one of them happe
   })
 }
 
-fn correct(caller: TestClient, cup: Str, piece: Label, shape: Shape) -> Reply {
-  caller.put("{cup}/pieces/{piece}", json.encode(shape))
-}
-
 fn stock_of(member: TestClient, cup: Str) -> Stock {
   json.decode<Stock>(member.get("{cup}/pieces").json_at("pieces"))
-}
-
-// Sets a route of one piece, and reports a test of it just as it is in the plan.
-fn set_and_test(setter: TestClient, round: Str, name: Label, piece: Label) {
-  own = "\"pieces\":[\"{piece}\"]"
-  expect setter.put("{round}/routes/{name}", "\{{own}}").status() == 200
-  report = "\{{own},\"placements\":{setter.get(round).json_at("placements")}}"
-  expect setter.post("{round}/routes/{name}/tests", report).status() == 200
 }
 
 test "the chief corrects a piece, which outlasts a restart and is what adding it compares with"
@@ -1340,7 +1263,7 @@ test "a correction waits for a job's record to have a place for it too" with sce
 
     expect mark(bo, job, [remove("b", at_column(13))]).status() == 200
     expect correct(ann, cup, "box", wide_box()).status() == 204
-    expect record_in(bo.get(job)) == plan and bo.get(job).json_at("built") == `["red"]`
+    expect placements_in(bo.get(job)) == plan and bo.get(job).json_at("built") == `["red"]`
     expect is_refused(mark(bo, job, [install("b", at_column(13))]), 409, "in_the_way")
   })
 }
@@ -1369,7 +1292,7 @@ test "a correction can't renumber a block's holes, so an offline test still mean
   with_server(() => {
     plan = layout_of([("box", at_column(10)), ("a", on_block("box", 0)), ("b", at_column(13))])
     Gym { ann, bo, cup, semi, .. } = set_up_gym(plan, Map())
-    expect set_red(bo, semi, ["a"]).status() == 200
+    expect set_route(bo, semi, "red", ["a"]).status() == 200
     before = stock_of(ann, cup)
 
     // The last is also wide enough to cover b.
@@ -1389,8 +1312,7 @@ test "a correction can't renumber a block's holes, so an offline test still mean
     }
 
     expect bo.get(semi).json_at("positions.a") == `{"x":2250,"y":2000,"angle":0}`
-    report = "\{\"pieces\":[\"a\"],\"placements\":{json.encode(plan)}}"
-    expect bo.post("{semi}/routes/red/tests", report).status() == 200
+    expect report_test(bo, semi, "red", ["a"], plan).status() == 200
   })
 }
 
@@ -1471,9 +1393,9 @@ test "naming a hold somewhere else doesn't store its block, and moving a block n
     with scenarios {
   with_server(() => {
     Gym { bo, cy, semi, .. } = set_up_unseen_hold()
-    plan = record_in(bo.get(semi))
+    plan = placements_in(bo.get(semi))
     receipt = upload(bo, semi, [("box", at_column(10), none), ("a", at_column(30), at_column(32))])
-    expect clashes_in(receipt) == ["a: hold", "box: block"] and record_in(bo.get(semi)) == plan
+    expect clashes_in(receipt) == ["a: hold", "box: block"] and placements_in(bo.get(semi)) == plan
 
     expect upload(cy, semi, [("box", at_column(10), at_column(50))]).json_at("merged") == `["box"]`
     expect bo.get(semi).json_at("positions.a") == `{"x":10200,"y":2000,"angle":0}`
@@ -1558,7 +1480,7 @@ test "an accept doesn't take down holds that were put on a block after the chief
       == `{"removed":["box"],"carried":["a","b"],"withdrawn":[]}`
     settled = ann.get(semi)
     expect settled.json_at("positions") == `{"d":{"x":2200,"y":2000,"angle":0}}`
-    expect record_in(settled)
+    expect placements_in(settled)
       == layout_of([("a", on_block("box", 0)), ("b", on_block("box", 1)), ("d", at_column(11))])
   })
 }
@@ -1574,7 +1496,7 @@ test "accepting a block into storage needs the chief to name its holds" with sce
     expect ann.post(accept, accepting(at_column(10), ["a"])).body
       == `{"removed":[],"carried":["a"],"withdrawn":[]}`
     plan = ann.get(semi)
-    expect record_in(plan) == layout_of([("a", on_block("box", 0))])
+    expect placements_in(plan) == layout_of([("a", on_block("box", 0))])
     expect plan.json_at("positions") == `{}` and costs_in(ann, semi) == ["d [] []"]
   })
 }
@@ -1805,10 +1727,8 @@ test "the server keeps the round that Round's methods make" (actions: Actions, s
         :test_route => if rng.choice(survey(kit, model.layout).keys()) is some(piece) {
           model.set_route(kit, piece, [piece], seen: none)
           model.record_test(kit, piece, [piece], model.layout, stamp)
-          own = "\"pieces\":[\"{piece}\"]"
-          expect setter.put("{path}/routes/{piece}", "\{{own}}").status() == 200
-          report = "\{{own},\"placements\":{json.encode(model.layout)}}"
-          expect setter.post("{path}/routes/{piece}/tests", report).status() == 200
+          expect set_route(setter, path, piece, [piece]).status() == 200
+          expect report_test(setter, path, piece, [piece], model.layout).status() == 200
         }
         :copy_round => {
           new = json.object().put("name", "r{turn}").put("copy_of", path.cut_last('/').1 else "")
@@ -1875,10 +1795,11 @@ test "an outsider can't tell what a team does with its plan" with scenarios {
       expect upload(ann, round, [("jug", none, on_wall(1, 1))]).status() == 200
       expect ann.post("{round}/job", `{}`).status() == 201
       expect mark(ann, "{round}/job", [install("jug", on_wall(1, 1))]).status() == 200
-      ann.put("{round}/routes/jug", `{"pieces":["jug"]}`)
+      set_route(ann, round, "jug", ["jug"])
     })
 
-    expect report_test(bo, "{round}/routes/jug", [("jug", on_wall(1, 1))]).status() == 404
+    expect report_test(bo, round, "jug", ["jug"], layout_of([("jug", on_wall(1, 1))])).status()
+      == 404
   })
 }
 
@@ -1910,8 +1831,10 @@ fn set_up_customer(name: Str) -> Customer {
   }
 
   expect upload(setter, round, [(name, none, on_wall(20, 9))]).status() == 200
-  expect setter.put("{round}/routes/{name}-red", `{"pieces":["jug"]}`).status() == 200
-  expect report_test(setter, "{round}/routes/{name}-red", [("jug", on_wall(1, 1))]).status() == 200
+  expect set_route(setter, round, "{name}-red", ["jug"]).status() == 200
+  expect report_test(setter, round, "{name}-red", ["jug"], layout_of([("jug", on_wall(1, 1))]))
+      .status()
+    == 200
 
   from = json.object().put("from", "{name}-semi").finish()
   expect chief.post("{round}/job", from).status() == 201
