@@ -17,13 +17,12 @@ import ./samples {
 }
 import ./scene { survey }
 import ./server_tests/replies { clashes_in, each_step, is_refused, placements_in, steps_in }
-import ./server_tests/requests { correct, mark, report_test, set_and_test, set_route, upload }
+import ./server_tests/requests {
+  accept, add_pieces, add_round, clash_over, correct, hire, join, log_in, mark, reject, report_test,
+  set_and_test, set_route, sign_up, start_job, status_of, stock_of, upload,
+}
 
 fn with_server(scenario: fn()) { scenarios.run(main, scenario) }
-
-fn sign_up(name: Str) -> TestClient {
-  as_user(name).with_login(anonymous().post("/join", "name={name}&password={name}+password", :form))
-}
 
 // The wall is 10 m by 4 m, with a hole every 100 mm, and reach is half a metre.
 fn new_competition(name: Str) -> Text {
@@ -36,15 +35,8 @@ fn found(chief: TestClient, name: Str) -> Text {
   "/competitions/{chief.post("/competitions", new_competition(name)).text_at("id")}"
 }
 
-const stock = `{"pieces":{"jug":{"kind":"hold"},"crimp":{"kind":"hold"},"sloper":{"kind":"hold"},`
-  + `"box":{"kind":"block","width":600,"height":200,"holes":[{"x":250,"y":0},{"x":0,"y":50}]}}}`
-
-// Signs up a new setter, and has the chief add them to the competition at `path`.
-fn hire(chief: TestClient, path: Str, name: Str) -> TestClient {
-  setter = sign_up(name)
-  expect chief.put("{path}/setters/{name}", "").status() == 204
-  setter
-}
+const stock = `{"jug":{"kind":"hold"},"crimp":{"kind":"hold"},"sloper":{"kind":"hold"},`
+  + `"box":{"kind":"block","width":600,"height":200,"holes":[{"x":250,"y":0},{"x":0,"y":50}]}}`
 
 test "a competition is created once for each idempotency key, even across a crash" with scenarios {
   with_server(() => {
@@ -79,15 +71,10 @@ test "the chief chooses the team, and a setter may leave it" with scenarios {
   })
 }
 
-fn join_as(name: Str) -> Reply {
-  anonymous()
-    .post("/join", json.object().put("name", name).put("password", "chalk bag 7a").finish())
-}
-
 test "an email address isn't taken as a name, since no chief could add it to a team"
     with scenarios {
   with_server(() => {
-    refused = join_as("bo@gym.example")
+    refused = join("bo@gym.example")
     expect refused.status() == 400 and refused.text_at("error") == "bad_name"
   })
 }
@@ -103,7 +90,7 @@ test "whoever can sign up can be added to a team, and dismissed, by that name" w
     for mark in punctuation + "ëİß😀".char_list() {
       for name in ["{mark}bo", "b{mark}o", "bo{mark}"] {
         wait(10m)  // Sign-ups have a rate limit.
-        joined = join_as(name)
+        joined = join(name)
         if joined.status() == 400 {
           expect mark is '/' | '\\' | '@' | ' '
           continue
@@ -118,18 +105,13 @@ test "whoever can sign up can be added to a team, and dismissed, by that name" w
   })
 }
 
-// Sends Dee's name and password to `path`, along with `more` fields of JSON.
-fn as_dee(path: Str, more: Str = "") -> Reply {
-  anonymous().post(path, "\{\"name\":\"dee\",\"password\":\"chalk bag 7a\"{more}}")
-}
-
 test "once a join code is set, signing up needs it, and logging in doesn't" with scenarios {
   with_server(() => {
-    expect join_as("ann").status() == 200
+    expect join("ann").status() == 200
     start(["JOIN_CODE=chalk-2027"])
-    expect anonymous().post("/login", `{"name":"ann","password":"chalk bag 7a"}`).status() == 200
+    expect log_in("ann").status() == 200
 
-    expect is_refused(as_dee("/join"), 403, "bad_code")
+    expect is_refused(join("dee"), 403, "bad_code")
     for wrong in [
       `"Chalk-2027"`,
       `"chalk-202"`,
@@ -142,15 +124,15 @@ test "once a join code is set, signing up needs it, and logging in doesn't" with
       `2027`,
       `["chalk-2027"]`,
     ] {
-      expect is_refused(as_dee("/join", ",\"code\":{wrong}"), 403, "bad_code")
+      expect is_refused(join("dee", ",\"code\":{wrong}"), 403, "bad_code")
     }
 
-    expect as_dee("/login").status() == 401
+    expect log_in("dee").status() == 401
 
     // A stranger doesn't learn that a name is taken.
-    expect is_refused(join_as("ann"), 403, "bad_code")
+    expect is_refused(join("ann"), 403, "bad_code")
 
-    dee = as_user("dee").with_login(as_dee("/join", `,"code":"chalk-2027"`))
+    dee = as_user("dee").with_login(join("dee", `,"code":"chalk-2027"`))
     expect dee.get("/competitions").status() == 200
     form = "name=eve&password=chalk+bag+7a"
     expect is_refused(anonymous().post("/join", form, :form), 403, "bad_code")
@@ -161,7 +143,8 @@ test "once a join code is set, signing up needs it, and logging in doesn't" with
 test "with no join code, or an empty one, a sign-up's code is ignored" with scenarios {
   with_server(() => {
     start(each<List<Text>>([], ["JOIN_CODE="]))
-    expect as_dee("/join", each("", `,"code":"anything"`, `,"code":7`)).status() == 200
+    expect join("dee", each("", `,"code":"anything"`, `,"code":7`)).status() == 200
+    expect anonymous().post("/join", "name=eve&password=chalk+bag+7a", :form).status() == 200
   })
 }
 
@@ -203,12 +186,12 @@ test "setters share one stock of pieces" with scenarios {
   with_server(() => {
     ann = sign_up("ann")
     cup = found(ann, "Cup")
-    expect hire(ann, cup, "bo").post("{cup}/pieces", stock).status() == 204
+    expect add_pieces(hire(ann, cup, "bo"), cup, stock).status() == 204
     expect ann.get("{cup}/pieces").int_at("pieces.box.holes.0.x") == 250
 
-    taken = ann.post("{cup}/pieces", `{"pieces":{"box":{"kind":"hold"}}}`)
+    taken = add_pieces(ann, cup, `{"box":{"kind":"hold"}}`)
     expect taken.status() == 409 and taken.text_at("field") == "pieces.box"
-    expect ann.post("{cup}/pieces", `{"pieces":{"a b":{"kind":"hold"}}}`).status() == 400
+    expect add_pieces(ann, cup, `{"a b":{"kind":"hold"}}`).status() == 400
   })
 }
 
@@ -218,8 +201,8 @@ data Team { ann: TestClient, bo: TestClient, cup: Text, semi: Text }
 fn set_up_team() -> Team {
   ann = sign_up("ann")
   cup = found(ann, "Cup")
-  expect ann.post("{cup}/pieces", stock).status() == 204
-  expect ann.post("{cup}/rounds", `{"name":"semi"}`).status() == 201
+  expect add_pieces(ann, cup, stock).status() == 204
+  expect add_round(ann, cup, "semi").status() == 201
   Team { ann, bo: hire(ann, cup, "bo"), cup, semi: "{cup}/rounds/semi" }
 }
 
@@ -227,10 +210,10 @@ test "the chief adds rounds, which may start as copies and then go their own way
   with_server(() => {
     Team { ann, bo, cup, semi } = set_up_team()
     _ = upload(bo, semi, [("box", none, on_wall(10, 10)), ("jug", none, on_block("box", 0))])
-    expect bo.post("{cup}/rounds", `{"name":"final"}`).status() == 403
-    expect ann.post("{cup}/rounds", `{"name":"semi"}`).status() == 409
-    expect ann.post("{cup}/rounds", `{"name":"final","copy_of":"heats"}`).status() == 404
-    expect ann.post("{cup}/rounds", `{"name":"final","copy_of":"semi"}`).status() == 201
+    expect add_round(bo, cup, "final").status() == 403
+    expect add_round(ann, cup, "semi").status() == 409
+    expect add_round(ann, cup, "final", copy_of: "heats").status() == 404
+    expect add_round(ann, cup, "final", copy_of: "semi").status() == 201
 
     _ = upload(bo, "{cup}/rounds/final", [("jug", on_block("box", 0), on_wall(1, 1))])
     expect bo.get("{cup}/rounds/final").text_at("placements.jug.mount.on") == "wall"
@@ -336,16 +319,12 @@ test "the chief gets clashes over holds and holes, and settles them" with scenar
       and open.json_at("clashes.1.in_the_way") == `["jug"]`
     expect ann.get("{semi}/clashes?skip=1").text_at("clashes.0.piece") == "crimp"
 
-    (hold, hole) = (
-      "{semi}/clashes/{open.text_at("clashes.0.id")}",
-      "{semi}/clashes/{open.text_at("clashes.1.id")}",
-    )
+    (hold, hole) = (open.text_at("clashes.0.id"), open.text_at("clashes.1.id"))
     expect bo.get("{semi}/clashes").status() == 403
-    expect bo.post("{hold}/reject", "").status() == 403
-      and bo.post("{hold}/accept", `{}`).status() == 403
-    expect ann.post("{hold}/reject", "").status() == 204
-    expect ann.post("{hole}/accept", `{}`).text_at("field") == "placements.jug"
-    expect ann.post("{hole}/accept", `{"remove":["jug"]}`).json_at("removed") == `["jug"]`
+    expect reject(bo, semi, hold).status() == 403 and accept(bo, semi, hold).status() == 403
+    expect reject(ann, semi, hold).status() == 204
+    expect accept(ann, semi, hole).text_at("field") == "placements.jug"
+    expect accept(ann, semi, hole, remove: ["jug"]).json_at("removed") == `["jug"]`
 
     plan = bo.get(semi)
     expect plan.json_at("placements") == json.encode(layout_of([("crimp", on_wall(1, 1))]))
@@ -359,9 +338,8 @@ test "an accept can't list more pieces than a stock can have" with scenarios {
     _ = upload(ann, semi, [("jug", none, on_wall(1, 1))])
     id = upload(bo, semi, [("crimp", none, on_wall(1, 1))]).text_at("clashes.0.id")
     (count, status) = each((2_000, 200), (2_001, 400))
-    remove = List.filled_by(count - 1, i => "h{i}") + ["jug"]
-    consent = json.object().put("remove", remove).finish()
-    expect ann.post("{semi}/clashes/{id}/accept", consent).status() == status
+    named: List<Label> = List.filled_by(count, i => if i < count - 1 { "h{i}" } else { "jug" })
+    expect accept(ann, semi, id, remove: named).status() == status
   })
 }
 
@@ -371,9 +349,8 @@ test "when an accept races with a reject, the clash is settled once" with scenar
     _ = upload(ann, semi, [("jug", none, on_wall(1, 1))])
     id = upload(bo, semi, [("jug", none, on_wall(2, 2))]).text_at("clashes.0.id")
     statuses = simulate(only: [], () => tasks.map_index(2, i => {
-      verb = if i == 0 { "accept" } else { "reject" }
-      ann.post("{semi}/clashes/{id}/{verb}", if i == 0 { accepting(on_wall(1, 1)) } else { "" })
-        .status()
+      if i == 0 { return accept(ann, semi, id, on_wall(1, 1)).status() }
+      reject(ann, semi, id).status()
     }))
 
     column = ann.get(semi).int_at("placements.jug.mount.column")
@@ -461,17 +438,12 @@ fn set_up_crew() -> Crew {
   ann = sign_up("ann")
   new = `{"name":"Cup","wall":{"columns":100,"rows":23,"spacing":200},"reach":2000}`
   cup = "/competitions/{ann.post("/competitions", new).text_at("id")}"
-  pieces = `{"pieces":{"a":{"kind":"hold","radius":50},"b":{"kind":"hold","radius":50},`
+  pieces = `{"a":{"kind":"hold","radius":50},"b":{"kind":"hold","radius":50},`
     + `"c":{"kind":"hold","radius":50},"box":{"kind":"block","width":800,"height":600,`
-    + `"holes":[{"x":200,"y":0},{"x":-200,"y":0}]}}}`
-  expect ann.post("{cup}/pieces", pieces).status() == 204
-  expect ann.post("{cup}/rounds", `{"name":"semi"}`).status() == 201
+    + `"holes":[{"x":200,"y":0},{"x":-200,"y":0}]}}`
+  expect add_pieces(ann, cup, pieces).status() == 204
+  expect add_round(ann, cup, "semi").status() == 201
   Crew { ann, bo: hire(ann, cup, "bo"), cy: hire(ann, cup, "cy"), round: "{cup}/rounds/semi" }
-}
-
-// Returns the body of an accept by a chief who saw the clash's piece at `current`.
-fn accepting(current: Placement?, remove: [Label] = []) -> Text {
-  "\{\"current\":{json.encode(current)},\"remove\":{json.encode(remove)}}"
 }
 
 test "accepting a clash doesn't wipe an edit that the chief never saw" with scenarios {
@@ -481,17 +453,21 @@ test "accepting a clash doesn't wipe an edit that the chief never saw" with scen
     _ = upload(cy, round, [("a", on_wall(10, 10), on_wall(12, 10))])
     expect upload(bo, round, [("a", on_wall(10, 10), on_wall(14, 10))]).text_at("clashes.0.kind")
       == "hold"
-    accept = "{round}/clashes/{ann.get("{round}/clashes").text_at("clashes.0.id")}/accept"
+    id = clash_over(ann, round, "a")
     _ = upload(cy, round, [("a", on_wall(12, 10), on_wall(12, 10, 30))])
 
-    for stale in [`{}`, accepting(none), accepting(on_wall(12, 10))] {
-      expect is_refused(ann.post(accept, stale), 409, "piece_changed")
-      plan = ann.get(round)
-      expect plan.json_at("placements.a") == json.encode(on_wall(12, 10, 30))
-      expect plan.int_at("open_clashes") == 1
+    stale = match each(0..3) {
+      0 => accept(ann, round, id, on_wall(12, 10))
+      1 => accept(ann, round, id)
+      else => ann.post("{round}/clashes/{id}/accept", `{"current":null,"remove":[]}`)
     }
 
-    expect ann.post(accept, accepting(on_wall(12, 10, 30))).status() == 200
+    expect is_refused(stale, 409, "piece_changed")
+    plan = ann.get(round)
+    expect plan.json_at("placements.a") == json.encode(on_wall(12, 10, 30))
+    expect plan.int_at("open_clashes") == 1
+
+    expect accept(ann, round, id, on_wall(12, 10, 30)).status() == 200
     expect ann.get(round).json_at("placements.a") == json.encode(on_wall(14, 10))
   })
 }
@@ -501,13 +477,13 @@ test "an accept's current is checked before its remove, and may be storage" with
     Crew { ann, bo, cy, round } = set_up_crew()
     _ = upload(cy, round, [("a", none, on_wall(10, 10)), ("b", none, on_wall(12, 10))])
     id = upload(bo, round, [("a", on_wall(10, 10), on_wall(12, 10))]).text_at("clashes.0.id")
-    accept = "{round}/clashes/{id}/accept"
     _ = upload(cy, round, [("a", on_wall(10, 10), none)])
 
-    expect is_refused(ann.post(accept, accepting(on_wall(10, 10))), 409, "piece_changed")
-    expect is_refused(ann.post(accept, accepting(on_wall(10, 10), ["b"])), 409, "piece_changed")
-    expect is_refused(ann.post(accept, accepting(none)), 409, "in_the_way")
-    expect ann.post(accept, accepting(none, ["b"])).json_at("removed") == `["b"]`
+    expect is_refused(accept(ann, round, id, on_wall(10, 10)), 409, "piece_changed")
+    expect is_refused(accept(ann, round, id, on_wall(10, 10), ["b"]), 409, "piece_changed")
+    expect is_refused(accept(ann, round, id), 409, "in_the_way")
+    with_null = ann.post("{round}/clashes/{id}/accept", `{"current":null,"remove":["b"]}`)
+    expect with_null.json_at("removed") == `["b"]`
   })
 }
 
@@ -517,9 +493,7 @@ test "when an accept races with a turn of its piece, the turn isn't lost" with s
     _ = upload(cy, round, [("a", none, on_wall(12, 10))])
     id = upload(bo, round, [("a", none, on_wall(14, 10))]).text_at("clashes.0.id")
     replies = simulate(only: [], () => tasks.map_index(2, i => {
-      if i == 0 {
-        return ann.post("{round}/clashes/{id}/accept", accepting(on_wall(12, 10)))
-      }
+      if i == 0 { return accept(ann, round, id, on_wall(12, 10)) }
 
       upload(cy, round, [("a", on_wall(12, 10), on_wall(12, 10, 30))])
     }))
@@ -597,16 +571,6 @@ test "when two tablets set one route at once, the one that loses is told" with s
   })
 }
 
-// Returns the path of the first open clash over `piece`.
-fn clash_over(chief: TestClient, round: Str, piece: Label) -> Text {
-  open = json.parse(chief.get("{round}/clashes").body)
-  for clash in open.at("clashes").items() {
-    if clash.at("piece").text() == piece { return "{round}/clashes/{clash.at("id").text()}" }
-  }
-
-  panic("the piece has no open clash")
-}
-
 test "a hold doesn't vanish onto a block that someone has just stored" with scenarios {
   with_server(() => {
     Crew { ann, bo, cy, round } = set_up_crew()
@@ -626,7 +590,7 @@ test "a hold doesn't vanish onto a block that someone has just stored" with scen
 
     kill()
     start([])
-    accepted = ann.post("{clash_over(ann, round, "a")}/accept", accepting(on_wall(20, 10)))
+    accepted = accept(ann, round, clash_over(ann, round, "a"), on_wall(20, 10))
     expect accepted.status() == 200
     plan = ann.get(round)
     expect plan.json_at("placements.a") == json.encode(on_block("box", 0))
@@ -646,14 +610,18 @@ test "a hold doesn't land in another setter's route when its block is held back"
     expect bo.get(round).text_at("routes.red.status.is") == "tested"
 
     // Either way of settling the block's clash leaves the hold's open.
-    (verb, body, status) =
-      each<(Text, Text, Int)>(("reject", "", 204), ("accept", accepting(on_wall(10, 10)), 200))
-    expect ann.post("{clash_over(ann, round, "box")}/{verb}", body).status() == status
+    (id, is_accepted) = (clash_over(ann, round, "box"), each(false, true))
+    if is_accepted {
+      expect accept(ann, round, id, on_wall(10, 10)).status() == 200
+    } else {
+      expect reject(ann, round, id).status() == 204
+    }
+
     expect clashes_in(ann.get("{round}/clashes")) == ["b: block"]
 
     // The hold goes on the block wherever that is by then.
-    expect ann.post("{clash_over(ann, round, "b")}/accept", `{}`).status() == 200
-    expect ann.get(round).int_at("positions.b.x") == if verb == "reject" { 1_800 } else { 15_800 }
+    expect accept(ann, round, clash_over(ann, round, "b")).status() == 200
+    expect ann.get(round).int_at("positions.b.x") == if is_accepted { 15_800 } else { 1_800 }
   })
 }
 
@@ -687,7 +655,7 @@ test "the chief gets the steps from one round's wall to the next" with scenarios
       ("jug", none, on_block("box", 0)),
       ("crimp", none, on_wall(1, 1)),
     ])
-    _ = ann.post("{cup}/rounds", `{"name":"final","copy_of":"semi"}`)
+    _ = add_round(ann, cup, "final", copy_of: "semi")
     final = "{cup}/rounds/final"
     expect ann.get("{final}/changeover").json_at("steps") == `[]`
 
@@ -711,9 +679,7 @@ test "the chief gets the steps from one round's wall to the next" with scenarios
 test "a changeover starts from the round before, even after one is deleted" with scenarios {
   with_server(() => {
     Team { ann, bo, cup, semi } = set_up_team()
-    for name in ["small", "big"] {
-      expect ann.post("{cup}/rounds", json.object().put("name", name).finish()).status() == 201
-    }
+    for name in ["small", "big"] { expect add_round(ann, cup, name).status() == 201 }
 
     _ = upload(bo, semi, [("jug", none, on_wall(1, 1))])
     _ = upload(bo, "{cup}/rounds/small", [("crimp", none, on_wall(1, 1))])
@@ -748,13 +714,13 @@ fn set_up_gym(semi_plan: Layout, final_plan: Layout, routes: [(Label, Label)] = 
   ann = sign_up("ann")
   new = `{"name":"Cup","wall":{"columns":100,"rows":23,"spacing":200},"reach":1000}`
   cup = "/competitions/{ann.post("/competitions", new).text_at("id")}"
-  pieces = `{"pieces":{"a":{"kind":"hold","radius":50},"b":{"kind":"hold","radius":50},`
+  pieces = `{"a":{"kind":"hold","radius":50},"b":{"kind":"hold","radius":50},`
     + `"c":{"kind":"hold","radius":50},"d":{"kind":"hold","radius":50},`
     + `"big":{"kind":"hold","radius":600},"box":{"kind":"block","width":800,"height":600,`
-    + `"holes":[{"x":200,"y":0},{"x":-200,"y":0}]}}}`
-  expect ann.post("{cup}/pieces", pieces).status() == 204
+    + `"holes":[{"x":200,"y":0},{"x":-200,"y":0}]}}`
+  expect add_pieces(ann, cup, pieces).status() == 204
   for (name, plan) in [("semi", semi_plan), ("final", final_plan)] {
-    expect ann.post("{cup}/rounds", json.object().put("name", name).finish()).status() == 201
+    expect add_round(ann, cup, name).status() == 201
 
     // This names the stored pieces too, so that a hold may go on a stored box.
     labels: List<Label> = ["a", "b", "c", "d", "big", "box"]
@@ -773,7 +739,7 @@ fn set_up_gym(semi_plan: Layout, final_plan: Layout, routes: [(Label, Label)] = 
 // The same, and Ann starts a job on the second round.
 fn set_up_job(semi_plan: Layout, final_plan: Layout, routes: [(Label, Label)] = []) -> Gym {
   gym = set_up_gym(semi_plan, final_plan, routes)
-  started = gym.ann.post(gym.job, `{}`)
+  started = start_job(gym.ann, gym.job)
   expect started.status() == 201 and started.body == gym.bo.get(gym.job).body
   gym
 }
@@ -839,11 +805,11 @@ test "the chief starts and ends a competition's one job, which outlasts its sour
   with_server(() => {
     Gym { ann, bo, cup, semi, final, job, .. } = set_up_holds()
     expect bo.get(cup).text_at("job") == "final"
-    expect bo.post(job, `{}`).status() == 403 and bo.delete(job).status() == 403
+    expect start_job(bo, job).status() == 403 and bo.delete(job).status() == 403
     dee = sign_up("dee")
     expect dee.get(job).status() == 404 and mark(dee, job, []).status() == 404
-    expect is_refused(ann.post("{semi}/job", `{}`), 409, "job_open")
-    expect is_refused(ann.post(job, `{}`), 409, "job_open")
+    expect is_refused(start_job(ann, "{semi}/job"), 409, "job_open")
+    expect is_refused(start_job(ann, job), 409, "job_open")
     expect is_refused(ann.delete(final), 409, "job_open")
     expect ann.get("{semi}/job").status() == 404 and ann.delete("{semi}/job").status() == 404
     expect mark(ann, "{semi}/job", []).status() == 404
@@ -867,8 +833,8 @@ test "a job starts from a bare wall, or from the round that's named" with scenar
   with_server(() => {
     Gym { ann, cup, semi, job, .. } = set_up_holds()
     expect ann.delete(job).status() == 204
-    expect ann.post("{cup}/rounds/heats/job", `{}`).status() == 404
-    expect ann.post("{semi}/job", `{"from":"heats"}`).status() == 404
+    expect start_job(ann, "{cup}/rounds/heats/job").status() == 404
+    expect start_job(ann, "{semi}/job", from: "heats").status() == 404
     expect ann.post("{semi}/job", `{"form":"final"}`).status() == 400
 
     for body in ["", `{}`, `{"from":null}`] {
@@ -1074,15 +1040,11 @@ test "when a job's start races with its round's deletion, just one of them happe
     Gym { ann, final, job, .. } = set_up_holds()
     expect ann.delete(job).status() == 204
     statuses = simulate(only: [], () => tasks.map_index(2, i => {
-      if i == 0 { ann.post(job, `{}`).status() } else { ann.delete(final).status() }
+      if i == 0 { start_job(ann, job).status() } else { ann.delete(final).status() }
     }))
 
     expect statuses == if ann.get(job).status() == 200 { [201, 409] } else { [404, 204] }
   })
-}
-
-fn stock_of(member: TestClient, cup: Str) -> Stock {
-  json.decode<Stock>(member.get("{cup}/pieces").json_at("pieces"))
 }
 
 test "the chief corrects a piece, which outlasts a restart and is what adding it compares with"
@@ -1099,9 +1061,9 @@ test "the chief corrects a piece, which outlasts a restart and is what adding it
       expect stock_of(ann, cup) == expected
     }
 
-    added = `{"pieces":{"a":{"kind":"hold","radius":50}}}`
-    expect is_refused(ann.post("{cup}/pieces", added), 409, "label_taken")
-    expect ann.post("{cup}/pieces", added.replace("50", "120")).status() == 204
+    added = `{"a":{"kind":"hold","radius":50}}`
+    expect is_refused(add_pieces(ann, cup, added), 409, "label_taken")
+    expect add_pieces(ann, cup, added.replace("50", "120")).status() == 204
     expect ann.put("{cup}/pieces/b", `{"kind":"hold"}`).status() == 204
     expect stock_of(ann, cup)["b"] == hold_of(0)
   })
@@ -1186,16 +1148,12 @@ test "a correction needs the chief, a piece of that kind, and a shape that could
       ),
     ] {
       refused = ann.put("{cup}/pieces/{piece}", body)
-      added = ann.post("{cup}/pieces", "\{\"pieces\":\{\"new\":{body}}}")
+      added = add_pieces(ann, cup, "\{\"new\":{body}}")
       expect added.status() == 400 and is_refused(refused, 400, added.text_at("error"))
     }
 
     expect stock_of(ann, cup) == before
   })
-}
-
-fn status_of(member: TestClient, round: Str, route: Label) -> Text {
-  member.get(round).text_at("routes.{route}.status.is")
 }
 
 test "a correction withdraws the tests that it disturbs, in every round, and a repeat withdraws none"
@@ -1462,13 +1420,13 @@ test "an accept doesn't take down holds that were put on a block after the chief
     Gym { ann, bo, cy, semi, .. } = set_up_gym(layout_of([("box", at_column(10))]), Map())
     expect clashes_in(upload(bo, semi, [("d", none, at_column(11))])) == ["d: hole"]
     seen = ann.get("{semi}/clashes")
-    accept = "{clash_over(ann, semi, "d")}/accept"
+    id = clash_over(ann, semi, "d")
     _ = upload(cy, semi, [("b", none, on_block("box", 1)), ("a", none, on_block("box", 0))])
     plan = ann.get(semi).body
 
     too_few: List<(List<Label>, Label)> = [(["box"], "a"), (["box", "a"], "b"), (["a"], "box")]
     for (named, missing) in too_few {
-      refused = ann.post(accept, accepting(none, named))
+      refused = accept(ann, semi, id, remove: named)
       expect is_refused(refused, 409, "in_the_way") and ann.get(semi).body == plan
       expect refused.text_at("field") == "placements.{missing}"
     }
@@ -1476,7 +1434,7 @@ test "an accept doesn't take down holds that were put on a block after the chief
     expect seen.json_at("clashes.0.in_the_way") == `["box"]`
     expect seen.json_at("clashes.0.carried") == `[]`
     expect costs_in(ann, semi) == [`d ["box"] ["a","b"]`]
-    expect ann.post(accept, accepting(none, ["box", "a", "b"])).body
+    expect accept(ann, semi, id, remove: ["box", "a", "b"]).body
       == `{"removed":["box"],"carried":["a","b"],"withdrawn":[]}`
     settled = ann.get(semi)
     expect settled.json_at("positions") == `{"d":{"x":2200,"y":2000,"angle":0}}`
@@ -1489,11 +1447,11 @@ test "accepting a block into storage needs the chief to name its holds" with sce
   with_server(() => {
     Gym { ann, bo, semi, .. } = set_up_unseen_hold()
     _ = upload(bo, semi, [("box", at_column(10), none), ("d", none, at_column(11))])
-    accept = "{clash_over(ann, semi, "box")}/accept"
-    expect is_refused(ann.post(accept, accepting(at_column(10))), 409, "in_the_way")
+    id = clash_over(ann, semi, "box")
+    expect is_refused(accept(ann, semi, id, at_column(10)), 409, "in_the_way")
     expect costs_in(ann, semi) == [`box [] ["a"]`, `d ["box"] ["a"]`]
 
-    expect ann.post(accept, accepting(at_column(10), ["a"])).body
+    expect accept(ann, semi, id, at_column(10), ["a"]).body
       == `{"removed":[],"carried":["a"],"withdrawn":[]}`
     plan = ann.get(semi)
     expect placements_in(plan) == layout_of([("a", on_block("box", 0))])
@@ -1506,8 +1464,8 @@ test "a hold that takes its own block's room isn't carried off on it" with scena
     Gym { ann, bo, semi, .. } = set_up_gym(full_box(), Map())
     expect clashes_in(upload(bo, semi, [("a", on_block("box", 0), at_column(11))])) == ["a: hole"]
     expect costs_in(ann, semi) == [`a ["box"] ["b"]`]
-    consent = accepting(on_block("box", 0), ["box", "b"])
-    expect ann.post("{clash_over(ann, semi, "a")}/accept", consent).status() == 200
+    expect accept(ann, semi, clash_over(ann, semi, "a"), on_block("box", 0), ["box", "b"]).status()
+      == 200
     plan = ann.get(semi)
     expect plan.json_at("placements.a") == json.encode(at_column(11))
     expect plan.json_at("positions") == `{"a":{"x":2200,"y":2000,"angle":0}}`
@@ -1521,9 +1479,7 @@ test "when an accept races with a hold for the block in its way, the hold stays 
       set_up_gym(layout_of([("box", at_column(10)), ("a", at_column(30))]), Map())
     id = upload(bo, semi, [("d", none, at_column(11))]).text_at("clashes.0.id")
     replies = simulate(only: [], () => tasks.map_index(2, i => {
-      if i == 0 {
-        return ann.post("{semi}/clashes/{id}/accept", accepting(none, ["box"]))
-      }
+      if i == 0 { return accept(ann, semi, id, remove: ["box"]) }
 
       upload(cy, semi, [("a", at_column(30), on_block("box", 0))])
     }))
@@ -1548,7 +1504,7 @@ test "a round that the next changeover starts from is deleted only if the chief 
     expect bo.delete("{semi}?next=final").status() == 403
     expect steps_in(ann.get("{final}/changeover")) == "remove b at 31, install c at 30"
 
-    expect ann.post("{cup}/rounds", `{"name":"extra","copy_of":"final"}`).status() == 201
+    expect add_round(ann, cup, "extra", copy_of: "final").status() == 201
     expect ann.delete("{cup}/rounds/extra").status() == 204
     expect ann.delete("{semi}?next=final").status() == 204
   })
@@ -1559,7 +1515,7 @@ test "next is ignored for an empty or a last round, and older refusals come firs
     query = each("", "?next=heats", "?next=no%20label", "?next=%ff", "?next=a&next=b")
     Gym { ann, bo, cup, semi, final, job, .. } =
       set_up_job(Map(), layout_of([("c", at_column(30))]))
-    expect ann.post("{cup}/rounds", `{"name":"extra","copy_of":"final"}`).status() == 201
+    expect add_round(ann, cup, "extra", copy_of: "final").status() == 201
     expect bo.delete("{final}{query}").status() == 403
     expect ann.delete("{cup}/rounds/heats{query}").status() == 404
     expect is_refused(ann.delete("{final}{query}"), 409, "job_open")
@@ -1582,7 +1538,7 @@ test "no changeover loses its removals to a deletion, unless the chief names its
     var rng = random.new(seed), names: List<Label> = ["jug", "crimp", "sloper"]
     rng.shuffle(edit names)
     for name in names {
-      expect ann.post("{cup}/rounds", json.object().put("name", name).finish()).status() == 201
+      expect add_round(ann, cup, name).status() == 201
       placements: List<Placement?> = [none, on_wall(1, 1), on_block("box", 0)]
       placement = placements[rng.below(placements.size)]
       receipt = upload(ann, "{cup}/rounds/{name}", [("box", none, none), (name, none, placement)])
@@ -1615,12 +1571,12 @@ test "a competition has at most 30 rounds and 2,000 pieces" with scenarios {
   with_server(() => {
     Team { ann, cup, .. } = set_up_team()
     for i in 2..=31 {
-      reply = ann.post("{cup}/rounds", json.object().put("name", "r{i}").finish())
+      reply = add_round(ann, cup, "r{i}")
       expect reply.status() == if i <= 30 { 201 } else { 409 }
     }
 
     more = List.filled_by(1_997, i => "\"h{i}\":\{\"kind\":\"hold\"}").join(",")
-    expect ann.post("{cup}/pieces", "\{\"pieces\":\{{more}}}").text_at("error") == "over_quota"
+    expect add_pieces(ann, cup, "\{{more}}").text_at("error") == "over_quota"
   })
 }
 
@@ -1691,7 +1647,7 @@ test "the server keeps the round that Round's methods make" (actions: Actions, s
     Team { ann, bo, cup, semi } = set_up_team()
     pieces = holds + blocks
     var kit = sample_kit(), earlier = List<(Text, Round)>()
-    expect ann.post("{cup}/pieces", "\{\"pieces\":{json.encode(kit.pieces)}}").status() == 204
+    expect add_pieces(ann, cup, json.encode(kit.pieces)).status() == 204
     var rng = random.new(seed), model = Round(), path = copy semi
     var seen: List<Layout> = [Map()]
     opening: List<Action> = [:upload, :upload, :test_route]
@@ -1714,14 +1670,14 @@ test "the server keeps the round that Round's methods make" (actions: Actions, s
         :accept | :reject => if not model.clashes.is_empty() {
           at = rng.below(model.clashes.size)
           id = copy model.clashes[at].id
-          clash = "{path}/clashes/{ann.get("{path}/clashes").text_at("clashes.{at}.id")}"
+          listed_id = ann.get("{path}/clashes").text_at("clashes.{at}.id")
           if action is :accept {
             current: Placement? = model.layout.get(model.clashes[at].piece)
-            reply = ann.post("{clash}/accept", accepting(current, pieces))
+            reply = accept(ann, path, listed_id, current, pieces)
             expect reply.body == json.encode(model.accept(kit, id, current, pieces, stamp))
           } else {
             model.reject(id)
-            expect ann.post("{clash}/reject", "").status() == 204
+            expect reject(ann, path, listed_id).status() == 204
           }
         }
         :test_route => if rng.choice(survey(kit, model.layout).keys()) is some(piece) {
@@ -1731,8 +1687,7 @@ test "the server keeps the round that Round's methods make" (actions: Actions, s
           expect report_test(setter, path, piece, [piece], model.layout).status() == 200
         }
         :copy_round => {
-          new = json.object().put("name", "r{turn}").put("copy_of", path.cut_last('/').1 else "")
-          expect ann.post("{cup}/rounds", new.finish()).status() == 201
+          expect add_round(ann, cup, "r{turn}", copy_of: path.cut_last('/').1).status() == 201
           earlier.push((path, model))
           model = model.successor()
           path = "{cup}/rounds/r{turn}"
@@ -1790,10 +1745,10 @@ test "an outsider can't tell what a team does with its plan" with scenarios {
     expect ann.delete("{cup}/setters/bo").status() == 204
     round = "{cup}/rounds/jug"
     _ = worlds.secretly(owner: ann, outsiders: [bo], () => {
-      expect ann.post("{cup}/pieces", `{"pieces":{"jug":{"kind":"hold"}}}`).status() == 204
-      expect ann.post("{cup}/rounds", `{"name":"jug"}`).status() == 201
+      expect add_pieces(ann, cup, `{"jug":{"kind":"hold"}}`).status() == 204
+      expect add_round(ann, cup, "jug").status() == 201
       expect upload(ann, round, [("jug", none, on_wall(1, 1))]).status() == 200
-      expect ann.post("{round}/job", `{}`).status() == 201
+      expect start_job(ann, "{round}/job").status() == 201
       expect mark(ann, "{round}/job", [install("jug", on_wall(1, 1))]).status() == 200
       set_route(ann, round, "jug", ["jug"])
     })
@@ -1810,7 +1765,7 @@ fn set_up_customer(name: Str) -> Customer {
   cup = found(chief, "{name}'s cup")
   (setter, spare) = (hire(chief, cup, "{name}-setter"), hire(chief, cup, "{name}-spare"))
   for pieces in [stock, stock.replace("jug", name)] {
-    expect setter.post("{cup}/pieces", pieces).status() == 204
+    expect add_pieces(setter, cup, pieces).status() == 204
   }
 
   // It's put back, so that adding the stock still works. The access test finds no request that
@@ -1819,9 +1774,8 @@ fn set_up_customer(name: Str) -> Customer {
     expect correct(chief, cup, "jug", hold_of(radius)).status() == 204
   }
 
-  first = json.object().put("name", "{name}-semi").finish()
-  second = json.object().put("name", "{name}-final").put("copy_of", "{name}-semi").finish()
-  for new in [first, second] { expect chief.post("{cup}/rounds", new).status() == 201 }
+  expect add_round(chief, cup, "{name}-semi").status() == 201
+  expect add_round(chief, cup, "{name}-final", copy_of: "{name}-semi").status() == 201
 
   round = "{cup}/rounds/{name}-semi"
 
@@ -1836,16 +1790,14 @@ fn set_up_customer(name: Str) -> Customer {
       .status()
     == 200
 
-  from = json.object().put("from", "{name}-semi").finish()
-  expect chief.post("{round}/job", from).status() == 201
+  expect start_job(chief, "{round}/job", from: "{name}-semi").status() == 201
   moved = [remove("jug", on_wall(1, 1)), install("jug", on_block("box", 0))]
   expect mark(setter, "{round}/job", moved).status() == 200
 
   // An accept only works once, so it comes last.
   expect upload(setter, round, [("crimp", none, on_wall(50, 9))]).status() == 200
   id = upload(setter, round, [("crimp", none, on_wall(60, 9))]).text_at("clashes.0.id")
-  consent = accepting(on_wall(50, 9), ["sloper"])
-  expect chief.post("{round}/clashes/{id}/accept", consent).status() == 200
+  expect accept(chief, round, id, on_wall(50, 9), ["sloper"]).status() == 200
 
   Customer {
     people: [chief, setter],
