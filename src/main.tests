@@ -16,24 +16,15 @@ import ./samples {
   sample_kit,
 }
 import ./scene { survey }
+import ./server_tests/gym { at_column, full_box, Gym, set_up_gym, set_up_job, set_up_unseen_hold }
 import ./server_tests/replies { clashes_in, each_step, is_refused, placements_in, steps_in }
 import ./server_tests/requests {
-  accept, add_pieces, add_round, clash_over, correct, hire, join, log_in, mark, reject, report_test,
-  set_and_test, set_route, sign_up, start_job, status_of, stock_of, upload,
+  accept, add_pieces, add_round, clash_over, correct, create_competition, found, hire, join, log_in,
+  mark, reject, report_test, set_and_test, set_route, sign_up, start_job, status_of, stock_of,
+  upload,
 }
 
 fn with_server(scenario: fn()) { scenarios.run(main, scenario) }
-
-// The wall is 10 m by 4 m, with a hole every 100 mm, and reach is half a metre.
-fn new_competition(name: Str) -> Text {
-  wall = json.object().put("columns", 100).put("rows", 40).put("spacing", 100)
-  json.object().put("name", name).object("wall", wall).put("reach", 500).finish()
-}
-
-// Creates a competition, and returns its path.
-fn found(chief: TestClient, name: Str) -> Text {
-  "/competitions/{chief.post("/competitions", new_competition(name)).text_at("id")}"
-}
 
 const stock = `{"jug":{"kind":"hold"},"crimp":{"kind":"hold"},"sloper":{"kind":"hold"},`
   + `"box":{"kind":"block","width":600,"height":200,"holes":[{"x":250,"y":0},{"x":0,"y":50}]}}`
@@ -41,11 +32,11 @@ const stock = `{"jug":{"kind":"hold"},"crimp":{"kind":"hold"},"sloper":{"kind":"
 test "a competition is created once for each idempotency key, even across a crash" with scenarios {
   with_server(() => {
     ann = sign_up("ann").with_header("idempotency-key", "k")
-    id = ann.post("/competitions", new_competition("Cup")).text_at("id")
+    id = create_competition(ann, "Cup").text_at("id")
     kill()
     start([])
-    expect ann.post("/competitions", new_competition("Cup")).text_at("id") == id
-    expect anonymous().post("/competitions", new_competition("Cup")).status() == 401
+    expect create_competition(ann, "Cup").text_at("id") == id
+    expect create_competition(anonymous(), "Cup").status() == 401
   })
 }
 
@@ -176,7 +167,7 @@ test "a chief has at most 100 competitions, which are listed in pages" with scen
   with_server(() => {
     ann = sign_up("ann")
     for i in 0..100 { _ = found(ann, "Cup {i}") }
-    expect ann.post("/competitions", new_competition("Cup")).text_at("error") == "over_quota"
+    expect create_competition(ann, "Cup").text_at("error") == "over_quota"
     next = ann.get("/competitions").text_at("next")
     expect ann.get("/competitions?from={next}").text_at("competitions.49.name") == "Cup 99"
   })
@@ -430,128 +421,108 @@ test "when a test races with a nearby edit, the route doesn't end up tested" wit
   })
 }
 
-// Ann is the chief, Bo and Cy are setters, and `round` is the path of an empty round.
-data Crew { ann: TestClient, bo: TestClient, cy: TestClient, round: Text }
-
-// The wall has a hole every 200 mm. The stock is the holds a, b and c, and a box with two holes.
-fn set_up_crew() -> Crew {
-  ann = sign_up("ann")
-  new = `{"name":"Cup","wall":{"columns":100,"rows":23,"spacing":200},"reach":2000}`
-  cup = "/competitions/{ann.post("/competitions", new).text_at("id")}"
-  pieces = `{"a":{"kind":"hold","radius":50},"b":{"kind":"hold","radius":50},`
-    + `"c":{"kind":"hold","radius":50},"box":{"kind":"block","width":800,"height":600,`
-    + `"holes":[{"x":200,"y":0},{"x":-200,"y":0}]}}`
-  expect add_pieces(ann, cup, pieces).status() == 204
-  expect add_round(ann, cup, "semi").status() == 201
-  Crew { ann, bo: hire(ann, cup, "bo"), cy: hire(ann, cup, "cy"), round: "{cup}/rounds/semi" }
-}
-
 test "accepting a clash doesn't wipe an edit that the chief never saw" with scenarios {
   with_server(() => {
-    Crew { ann, bo, cy, round } = set_up_crew()
-    _ = upload(ann, round, [("a", none, on_wall(10, 10))])
-    _ = upload(cy, round, [("a", on_wall(10, 10), on_wall(12, 10))])
-    expect upload(bo, round, [("a", on_wall(10, 10), on_wall(14, 10))]).text_at("clashes.0.kind")
+    Gym { ann, bo, cy, semi, .. } = set_up_gym()
+    _ = upload(ann, semi, [("a", none, on_wall(10, 10))])
+    _ = upload(cy, semi, [("a", on_wall(10, 10), on_wall(12, 10))])
+    expect upload(bo, semi, [("a", on_wall(10, 10), on_wall(14, 10))]).text_at("clashes.0.kind")
       == "hold"
-    id = clash_over(ann, round, "a")
-    _ = upload(cy, round, [("a", on_wall(12, 10), on_wall(12, 10, 30))])
+    id = clash_over(ann, semi, "a")
+    _ = upload(cy, semi, [("a", on_wall(12, 10), on_wall(12, 10, 30))])
 
     stale = match each(0..3) {
-      0 => accept(ann, round, id, on_wall(12, 10))
-      1 => accept(ann, round, id)
-      else => ann.post("{round}/clashes/{id}/accept", `{"current":null,"remove":[]}`)
+      0 => accept(ann, semi, id, on_wall(12, 10))
+      1 => accept(ann, semi, id)
+      else => ann.post("{semi}/clashes/{id}/accept", `{"current":null,"remove":[]}`)
     }
 
     expect is_refused(stale, 409, "piece_changed")
-    plan = ann.get(round)
+    plan = ann.get(semi)
     expect plan.json_at("placements.a") == json.encode(on_wall(12, 10, 30))
     expect plan.int_at("open_clashes") == 1
 
-    expect accept(ann, round, id, on_wall(12, 10, 30)).status() == 200
-    expect ann.get(round).json_at("placements.a") == json.encode(on_wall(14, 10))
+    expect accept(ann, semi, id, on_wall(12, 10, 30)).status() == 200
+    expect ann.get(semi).json_at("placements.a") == json.encode(on_wall(14, 10))
   })
 }
 
 test "an accept's current is checked before its remove, and may be storage" with scenarios {
   with_server(() => {
-    Crew { ann, bo, cy, round } = set_up_crew()
-    _ = upload(cy, round, [("a", none, on_wall(10, 10)), ("b", none, on_wall(12, 10))])
-    id = upload(bo, round, [("a", on_wall(10, 10), on_wall(12, 10))]).text_at("clashes.0.id")
-    _ = upload(cy, round, [("a", on_wall(10, 10), none)])
+    Gym { ann, bo, cy, semi, .. } = set_up_gym()
+    _ = upload(cy, semi, [("a", none, on_wall(10, 10)), ("b", none, on_wall(12, 10))])
+    id = upload(bo, semi, [("a", on_wall(10, 10), on_wall(12, 10))]).text_at("clashes.0.id")
+    _ = upload(cy, semi, [("a", on_wall(10, 10), none)])
 
-    expect is_refused(accept(ann, round, id, on_wall(10, 10)), 409, "piece_changed")
-    expect is_refused(accept(ann, round, id, on_wall(10, 10), ["b"]), 409, "piece_changed")
-    expect is_refused(accept(ann, round, id), 409, "in_the_way")
-    with_null = ann.post("{round}/clashes/{id}/accept", `{"current":null,"remove":["b"]}`)
+    expect is_refused(accept(ann, semi, id, on_wall(10, 10)), 409, "piece_changed")
+    expect is_refused(accept(ann, semi, id, on_wall(10, 10), ["b"]), 409, "piece_changed")
+    expect is_refused(accept(ann, semi, id), 409, "in_the_way")
+    with_null = ann.post("{semi}/clashes/{id}/accept", `{"current":null,"remove":["b"]}`)
     expect with_null.json_at("removed") == `["b"]`
   })
 }
 
 test "when an accept races with a turn of its piece, the turn isn't lost" with scenarios {
   with_server(() => {
-    Crew { ann, bo, cy, round } = set_up_crew()
-    _ = upload(cy, round, [("a", none, on_wall(12, 10))])
-    id = upload(bo, round, [("a", none, on_wall(14, 10))]).text_at("clashes.0.id")
+    Gym { ann, bo, cy, semi, .. } = set_up_gym()
+    _ = upload(cy, semi, [("a", none, on_wall(12, 10))])
+    id = upload(bo, semi, [("a", none, on_wall(14, 10))]).text_at("clashes.0.id")
     replies = simulate(only: [], () => tasks.map_index(2, i => {
-      if i == 0 { return accept(ann, round, id, on_wall(12, 10)) }
+      if i == 0 { return accept(ann, semi, id, on_wall(12, 10)) }
 
-      upload(cy, round, [("a", on_wall(12, 10), on_wall(12, 10, 30))])
+      upload(cy, semi, [("a", on_wall(12, 10), on_wall(12, 10, 30))])
     }))
 
     column = if is_refused(replies[0], 409, "piece_changed") { 12 } else { 14 }
-    expect ann.get(round).json_at("placements.a") == json.encode(on_wall(column, 10, 30))
+    expect ann.get(semi).json_at("placements.a") == json.encode(on_wall(column, 10, 30))
   })
 }
 
 test "a stale tablet doesn't replace a route's list, or lose its test" with scenarios {
   with_server(() => {
-    Crew { bo, cy, round, .. } = set_up_crew()
-    _ = upload(bo, round, [
+    Gym { bo, cy, semi, .. } = set_up_gym()
+    _ = upload(bo, semi, [
       ("a", none, on_wall(10, 10)),
       ("b", none, on_wall(12, 10)),
       ("c", none, on_wall(14, 10)),
     ])
-    expect set_route(bo, round, "red", ["a"]).status() == 200
-    expect set_route(bo, round, "red", ["a", "b"], was: ["a"]).status() == 200
-    expect report_test(bo, round, "red", ["a", "b"], placements_in(bo.get(round))).status() == 200
-    tested = bo.get(round).json_at("routes.red")
+    expect set_route(bo, semi, "red", ["a"]).status() == 200
+    expect set_route(bo, semi, "red", ["a", "b"], was: ["a"]).status() == 200
+    expect report_test(bo, semi, "red", ["a", "b"], placements_in(bo.get(semi))).status() == 200
+    tested = bo.get(semi).json_at("routes.red")
     expect tested.starts_with(`{"pieces":["a","b"],"status":{"is":"tested"`)
 
-    expect is_refused(set_route(cy, round, "red", ["a", "c"]), 409, "route_changed")
-    expect is_refused(set_route(cy, round, "red", ["a", "c"], was: ["a"]), 409, "route_changed")
-    expect is_refused(
-      set_route(cy, round, "red", ["a", "c"], was: ["b", "a"]),
-      409,
-      "route_changed",
-    )
-    expect bo.get(round).json_at("routes.red") == tested
-    expect set_route(cy, round, "red", ["a", "b"], was: ["a"]).status() == 200
-    expect bo.get(round).json_at("routes.red") == tested
+    expect is_refused(set_route(cy, semi, "red", ["a", "c"]), 409, "route_changed")
+    expect is_refused(set_route(cy, semi, "red", ["a", "c"], was: ["a"]), 409, "route_changed")
+    expect is_refused(set_route(cy, semi, "red", ["a", "c"], was: ["b", "a"]), 409, "route_changed")
+    expect bo.get(semi).json_at("routes.red") == tested
+    expect set_route(cy, semi, "red", ["a", "b"], was: ["a"]).status() == 200
+    expect bo.get(semi).json_at("routes.red") == tested
 
-    expect set_route(cy, round, "red", ["a", "b", "c"], was: ["a", "b"]).status() == 200
-    expect bo.get(round).json_at("routes.red")
+    expect set_route(cy, semi, "red", ["a", "b", "c"], was: ["a", "b"]).status() == 200
+    expect bo.get(semi).json_at("routes.red")
       == `{"pieces":["a","b","c"],"status":{"is":"untested"}}`
   })
 }
 
 test "a stale tablet doesn't bring back a deleted route" with scenarios {
   with_server(() => {
-    Crew { bo, cy, round, .. } = set_up_crew()
-    expect set_route(bo, round, "red", ["a"]).status() == 200
-    expect bo.delete("{round}/routes/red").status() == 204
-    expect is_refused(set_route(cy, round, "red", ["a", "c"], was: ["a"]), 409, "route_changed")
-    expect bo.get(round).json_at("routes") == `{}`
-    expect set_route(cy, round, "red", ["a", "c"]).status() == 200
+    Gym { bo, cy, semi, .. } = set_up_gym()
+    expect set_route(bo, semi, "red", ["a"]).status() == 200
+    expect bo.delete("{semi}/routes/red").status() == 204
+    expect is_refused(set_route(cy, semi, "red", ["a", "c"], was: ["a"]), 409, "route_changed")
+    expect bo.get(semi).json_at("routes") == `{}`
+    expect set_route(cy, semi, "red", ["a", "c"]).status() == 200
   })
 }
 
 test "a route's mistakes are reported before its was, and only null means no route" with scenarios {
   with_server(() => {
-    Crew { bo, round, .. } = set_up_crew()
-    expect is_refused(set_route(bo, round, "red", ["z"], was: ["a"]), 400, "unknown_piece")
-    expect set_route(bo, round, "red", [], was: ["a"]).status() == 400
-    expect is_refused(set_route(bo, round, "red", ["a"], was: ["z"]), 409, "route_changed")
-    red = "{round}/routes/red"
+    Gym { bo, semi, .. } = set_up_gym()
+    expect is_refused(set_route(bo, semi, "red", ["z"], was: ["a"]), 400, "unknown_piece")
+    expect set_route(bo, semi, "red", [], was: ["a"]).status() == 400
+    expect is_refused(set_route(bo, semi, "red", ["a"], was: ["z"]), 409, "route_changed")
+    red = "{semi}/routes/red"
     expect is_refused(bo.put(red, `{"pieces":["a"],"was":[]}`), 409, "route_changed")
     expect bo.put(red, `{"pieces":["a"],"was":null}`).status() == 200
   })
@@ -559,13 +530,13 @@ test "a route's mistakes are reported before its was, and only null means no rou
 
 test "when two tablets set one route at once, the one that loses is told" with scenarios {
   with_server(() => {
-    Crew { bo, cy, round, .. } = set_up_crew()
+    Gym { bo, cy, semi, .. } = set_up_gym()
     lists: List<List<Label>> = [["a", "b"], ["a", "c"]]
     replies = simulate(only: [], () => tasks.map_index(2, i => {
-      set_route(if i == 0 { bo } else { cy }, round, "red", lists[i])
+      set_route(if i == 0 { bo } else { cy }, semi, "red", lists[i])
     }))
 
-    winner = if bo.get(round).json_at("routes.red.pieces") == json.encode(lists[0]) { 0 } else { 1 }
+    winner = if bo.get(semi).json_at("routes.red.pieces") == json.encode(lists[0]) { 0 } else { 1 }
     expect replies[winner].status() == 200
     expect is_refused(replies[1 - winner], 409, "route_changed")
   })
@@ -573,26 +544,23 @@ test "when two tablets set one route at once, the one that loses is told" with s
 
 test "a hold doesn't vanish onto a block that someone has just stored" with scenarios {
   with_server(() => {
-    Crew { ann, bo, cy, round } = set_up_crew()
-    _ = upload(bo, round, [("box", none, on_wall(10, 10)), ("a", none, on_wall(20, 10))])
-    _ = upload(bo, round, [("box", on_wall(10, 10), none)])
+    Gym { ann, bo, cy, semi, .. } = set_up_gym()
+    _ = upload(bo, semi, [("box", none, on_wall(10, 10)), ("a", none, on_wall(20, 10))])
+    _ = upload(bo, semi, [("box", on_wall(10, 10), none)])
     for _ in 0..2 {
-      receipt = upload(cy, round, [
-        ("a", on_wall(20, 10), on_block("box", 0)),
-        ("b", none, on_wall(20, 10)),
-      ])
+      receipt =
+        upload(cy, semi, [("a", on_wall(20, 10), on_block("box", 0)), ("b", none, on_wall(20, 10))])
       expect receipt.json_at("merged") == `[]`
       expect clashes_in(receipt) == ["a: block", "b: hole"]
-      expect clashes_in(ann.get("{round}/clashes")) == ["a: block", "b: hole"]
-      expect ann.get(round).json_at("placements")
-        == json.encode(layout_of([("a", on_wall(20, 10))]))
+      expect clashes_in(ann.get("{semi}/clashes")) == ["a: block", "b: hole"]
+      expect ann.get(semi).json_at("placements") == json.encode(layout_of([("a", on_wall(20, 10))]))
     }
 
     kill()
     start([])
-    accepted = accept(ann, round, clash_over(ann, round, "a"), on_wall(20, 10))
+    accepted = accept(ann, semi, clash_over(ann, semi, "a"), on_wall(20, 10))
     expect accepted.status() == 200
-    plan = ann.get(round)
+    plan = ann.get(semi)
     expect plan.json_at("placements.a") == json.encode(on_block("box", 0))
     expect plan.json_at("positions") == `{}`
   })
@@ -600,50 +568,50 @@ test "a hold doesn't vanish onto a block that someone has just stored" with scen
 
 test "a hold doesn't land in another setter's route when its block is held back" with scenarios {
   with_server(() => {
-    Crew { ann, bo, cy, round } = set_up_crew()
-    _ = upload(bo, round, [("box", none, on_wall(10, 10)), ("a", none, on_block("box", 0))])
-    set_and_test(bo, round, "red", "a")
+    Gym { ann, bo, cy, semi, .. } = set_up_gym()
+    _ = upload(bo, semi, [("box", none, on_wall(10, 10)), ("a", none, on_block("box", 0))])
+    set_and_test(bo, semi, "red", "a")
 
-    receipt = upload(cy, round, [("box", none, on_wall(80, 10)), ("b", none, on_block("box", 1))])
+    receipt = upload(cy, semi, [("box", none, on_wall(80, 10)), ("b", none, on_block("box", 1))])
     expect receipt.json_at("merged") == `[]` and receipt.json_at("withdrawn") == `[]`
     expect clashes_in(receipt) == ["b: block", "box: hold"]
-    expect bo.get(round).text_at("routes.red.status.is") == "tested"
+    expect bo.get(semi).text_at("routes.red.status.is") == "tested"
 
     // Either way of settling the block's clash leaves the hold's open.
-    (id, is_accepted) = (clash_over(ann, round, "box"), each(false, true))
+    (id, is_accepted) = (clash_over(ann, semi, "box"), each(false, true))
     if is_accepted {
-      expect accept(ann, round, id, on_wall(10, 10)).status() == 200
+      expect accept(ann, semi, id, on_wall(10, 10)).status() == 200
     } else {
-      expect reject(ann, round, id).status() == 204
+      expect reject(ann, semi, id).status() == 204
     }
 
-    expect clashes_in(ann.get("{round}/clashes")) == ["b: block"]
+    expect clashes_in(ann.get("{semi}/clashes")) == ["b: block"]
 
     // The hold goes on the block wherever that is by then.
-    expect accept(ann, round, clash_over(ann, round, "b")).status() == 200
-    expect ann.get(round).int_at("positions.b.x") == if is_accepted { 15_800 } else { 1_800 }
+    expect accept(ann, semi, clash_over(ann, semi, "b")).status() == 200
+    expect ann.get(semi).int_at("positions.b.x") == if is_accepted { 15_800 } else { 1_800 }
   })
 }
 
 test "a hold goes on a stored block only if the upload names the block as stored" with scenarios {
   with_server(() => {
-    Crew { cy, round, .. } = set_up_crew()
-    both = upload(cy, round, [("box", none, none), ("a", none, on_block("box", 0))])
+    Gym { cy, semi, .. } = set_up_gym()
+    both = upload(cy, semi, [("box", none, none), ("a", none, on_block("box", 0))])
     expect both.json_at("merged") == `["box","a"]`
-    turned = upload(cy, round, [("a", on_block("box", 0), on_block("box", 0, 45))])
+    turned = upload(cy, semi, [("a", on_block("box", 0), on_block("box", 0, 45))])
     expect turned.json_at("merged") == `["a"]`
-    moved = upload(cy, round, [("a", on_block("box", 0, 45), on_block("box", 1, 45))])
+    moved = upload(cy, semi, [("a", on_block("box", 0, 45), on_block("box", 1, 45))])
     expect clashes_in(moved) == ["a: block"]
   })
 }
 
 test "a hold still goes on a block that someone else has moved on the wall" with scenarios {
   with_server(() => {
-    Crew { bo, cy, round, .. } = set_up_crew()
-    _ = upload(bo, round, [("box", none, on_wall(10, 10))])
-    _ = upload(bo, round, [("box", on_wall(10, 10), on_wall(30, 10))])
-    expect upload(cy, round, [("a", none, on_block("box", 0))]).json_at("merged") == `["a"]`
-    expect cy.get(round).json_at("positions.a") == `{"x":6200,"y":2000,"angle":0}`
+    Gym { bo, cy, semi, .. } = set_up_gym()
+    _ = upload(bo, semi, [("box", none, on_wall(10, 10))])
+    _ = upload(bo, semi, [("box", on_wall(10, 10), on_wall(30, 10))])
+    expect upload(cy, semi, [("a", none, on_block("box", 0))]).json_at("merged") == `["a"]`
+    expect cy.get(semi).json_at("positions.a") == `{"x":6200,"y":2000,"angle":0}`
   })
 }
 
@@ -693,55 +661,6 @@ test "a changeover starts from the round before, even after one is deleted" with
     expect later.text_at("from") == "semi" and later.text_at("steps.0.piece") == "jug"
     expect later.int_at("open_clashes") == 0
   })
-}
-
-// Ann is the chief, and Bo and Cy are setters. The rest are paths, and `job` is final's.
-data Gym {
-  ann: TestClient,
-  bo: TestClient,
-  cy: TestClient,
-  cup: Text,
-  semi: Text,
-  final: Text,
-  job: Text,
-}
-
-fn at_column(column: Index) -> Placement { on_wall(column, 10) }
-
-// Plans two rounds. The wall has a hole every 200 mm, and reach is a metre. Each route is a name
-// and its one piece, and is in the second round.
-fn set_up_gym(semi_plan: Layout, final_plan: Layout, routes: [(Label, Label)] = []) -> Gym {
-  ann = sign_up("ann")
-  new = `{"name":"Cup","wall":{"columns":100,"rows":23,"spacing":200},"reach":1000}`
-  cup = "/competitions/{ann.post("/competitions", new).text_at("id")}"
-  pieces = `{"a":{"kind":"hold","radius":50},"b":{"kind":"hold","radius":50},`
-    + `"c":{"kind":"hold","radius":50},"d":{"kind":"hold","radius":50},`
-    + `"big":{"kind":"hold","radius":600},"box":{"kind":"block","width":800,"height":600,`
-    + `"holes":[{"x":200,"y":0},{"x":-200,"y":0}]}}`
-  expect add_pieces(ann, cup, pieces).status() == 204
-  for (name, plan) in [("semi", semi_plan), ("final", final_plan)] {
-    expect add_round(ann, cup, name).status() == 201
-
-    // This names the stored pieces too, so that a hold may go on a stored box.
-    labels: List<Label> = ["a", "b", "c", "d", "big", "box"]
-    receipt =
-      upload(ann, "{cup}/rounds/{name}", labels.map(piece => (piece, none, plan.get(piece))))
-    expect receipt.json_at("clashes") == `[]`
-  }
-
-  (semi, final) = ("{cup}/rounds/semi", "{cup}/rounds/final")
-  for (name, piece) in routes { expect set_route(ann, final, name, [piece]).status() == 200 }
-
-  (job, bo, cy) = ("{final}/job", hire(ann, cup, "bo"), hire(ann, cup, "cy"))
-  Gym { ann, bo, cy, cup, semi, final, job }
-}
-
-// The same, and Ann starts a job on the second round.
-fn set_up_job(semi_plan: Layout, final_plan: Layout, routes: [(Label, Label)] = []) -> Gym {
-  gym = set_up_gym(semi_plan, final_plan, routes)
-  started = start_job(gym.ann, gym.job)
-  expect started.status() == 201 and started.body == gym.bo.get(gym.job).body
-  gym
 }
 
 fn semi_holds() -> Layout {
@@ -1000,7 +919,7 @@ test "a request marks at most 4,000 steps" with scenarios {
 
 test "when two setters mark one hole at once, just one gets it" with scenarios {
   with_server(() => {
-    Gym { bo, cy, job, .. } = set_up_job(Map(), Map())
+    Gym { bo, cy, job, .. } = set_up_job()
     pieces: List<Label> = ["a", "b"]
     replies = simulate(only: [], () => tasks.map_index(2, i => {
       mark(if i == 0 { bo } else { cy }, job, [install(pieces[i], at_column(10))])
@@ -1050,7 +969,7 @@ test "when a job's start races with its round's deletion, just one of them happe
 test "the chief corrects a piece, which outlasts a restart and is what adding it compares with"
     with scenarios {
   with_server(() => {
-    Gym { ann, cup, .. } = set_up_gym(Map(), Map())
+    Gym { ann, cup, .. } = set_up_gym()
     var expected = stock_of(ann, cup)
     expected["a"] = hold_of(120)
     for _ in 0..2 {
@@ -1093,7 +1012,7 @@ test "a corrected hole moves its hold in every round, and changes nothing else" 
 
 test "a hole that was missed takes a hold once it's corrected" with scenarios {
   with_server(() => {
-    Gym { ann, bo, cup, semi, .. } = set_up_gym(layout_of([("box", at_column(10))]), Map())
+    Gym { ann, bo, cup, semi, .. } = set_up_gym(layout_of([("box", at_column(10))]))
     expect is_refused(upload(bo, semi, [("b", none, on_block("box", 2))]), 400, "no_such_hole")
     three_holes = block_of(800, 600, [(200, 0), (-200, 0), (0, 200)])
     expect correct(ann, cup, "box", three_holes).status() == 204
@@ -1104,7 +1023,7 @@ test "a hole that was missed takes a hold once it's corrected" with scenarios {
 
 test "a block takes the holes that its corrected width covers" with scenarios {
   with_server(() => {
-    Gym { ann, bo, cup, semi, .. } = set_up_gym(layout_of([("box", at_column(10))]), Map())
+    Gym { ann, bo, cup, semi, .. } = set_up_gym(layout_of([("box", at_column(10))]))
     (width, column, clashes) =
       each<(Int, Index, List<Text>)>((600, 12, []), (1_400, 13, ["b: hole"]))
     expect correct(ann, cup, "box", block_of(width, 600, [(200, 0), (-200, 0)])).status() == 204
@@ -1116,7 +1035,7 @@ test "a block takes the holes that its corrected width covers" with scenarios {
 test "reach is measured to a hold's corrected edge" with scenarios {
   with_server(() => {
     plan = layout_of([("a", at_column(10)), ("b", at_column(17))])
-    Gym { ann, bo, cup, semi, .. } = set_up_gym(plan, Map())
+    Gym { ann, bo, cup, semi, .. } = set_up_gym(plan)
     is_corrected = each(true, false)
     if is_corrected { expect correct(ann, cup, "b", hold_of(400)).status() == 204 }
     set_and_test(bo, semi, "red", "a")
@@ -1128,7 +1047,7 @@ test "reach is measured to a hold's corrected edge" with scenarios {
 test "a correction needs the chief, a piece of that kind, and a shape that could be added"
     with scenarios {
   with_server(() => {
-    Gym { ann, bo, cup, .. } = set_up_gym(Map(), Map())
+    Gym { ann, bo, cup, .. } = set_up_gym()
     before = stock_of(ann, cup)
     for radius in [120, 50] {
       expect is_refused(correct(bo, cup, "a", hold_of(radius)), 403, "chief_only")
@@ -1228,7 +1147,7 @@ test "a correction waits for a job's record to have a place for it too" with sce
 
 test "a correction can't drop a hole that a plan, a job's record or a clash uses" with scenarios {
   with_server(() => {
-    Gym { ann, bo, cup, semi, job, .. } = set_up_job(Map(), Map())
+    Gym { ann, bo, cup, semi, job, .. } = set_up_job()
     hole = on_block("box", 1)
     used = match each(0..3) {
       0 => upload(bo, semi, [("box", none, none), ("b", none, hole)])
@@ -1249,7 +1168,7 @@ test "a correction can't renumber a block's holes, so an offline test still mean
     with scenarios {
   with_server(() => {
     plan = layout_of([("box", at_column(10)), ("a", on_block("box", 0)), ("b", at_column(13))])
-    Gym { ann, bo, cup, semi, .. } = set_up_gym(plan, Map())
+    Gym { ann, bo, cup, semi, .. } = set_up_gym(plan)
     expect set_route(bo, semi, "red", ["a"]).status() == 200
     before = stock_of(ann, cup)
 
@@ -1276,7 +1195,7 @@ test "a correction can't renumber a block's holes, so an offline test still mean
 
 test "a correction can't drop a free hole, which an offline tablet may be using" with scenarios {
   with_server(() => {
-    Gym { ann, bo, cup, semi, .. } = set_up_gym(Map(), Map())
+    Gym { ann, bo, cup, semi, .. } = set_up_gym()
     one_hole = block_of(800, 600, [(200, 0)])
     expect is_refused(correct(ann, cup, "box", one_hole), 409, "holes_changed")
     no_holes = `{"kind":"block","width":800,"height":600}`
@@ -1296,7 +1215,7 @@ test "a correction can't drop a free hole, which an offline tablet may be using"
 test "when a block's correction races with an upload beside it, just one gets the room"
     with scenarios {
   with_server(() => {
-    Gym { ann, bo, cup, semi, .. } = set_up_gym(layout_of([("box", at_column(10))]), Map())
+    Gym { ann, bo, cup, semi, .. } = set_up_gym(layout_of([("box", at_column(10))]))
     replies = simulate(only: [], () => tasks.map_index(2, i => {
       if i == 0 { return correct(ann, cup, "box", wide_box()) }
       upload(bo, semi, [("b", none, at_column(13))])
@@ -1326,14 +1245,6 @@ test "whatever fails, a correction and its withdrawals are kept together or not 
   })
 }
 
-// Cy has moved a onto the box, and Bo's tablet still has it at column 30.
-fn set_up_unseen_hold() -> Gym {
-  gym = set_up_gym(layout_of([("box", at_column(10)), ("a", at_column(30))]), Map())
-  moved = upload(gym.cy, gym.semi, [("a", at_column(30), on_block("box", 0))])
-  expect moved.json_at("merged") == `["a"]`
-  gym
-}
-
 test "storing a block doesn't take down a hold that the tablet never saw on it" with scenarios {
   with_server(() => {
     Gym { ann, bo, semi, .. } = set_up_unseen_hold()
@@ -1360,14 +1271,9 @@ test "naming a hold somewhere else doesn't store its block, and moving a block n
   })
 }
 
-// The box is at column 10, with a and b on it.
-fn full_box() -> Layout {
-  layout_of([("box", at_column(10)), ("a", on_block("box", 0)), ("b", on_block("box", 1))])
-}
-
 test "a block is stored once the upload names every hold on it" with scenarios {
   with_server(() => {
-    Gym { bo, semi, .. } = set_up_gym(full_box(), Map())
+    Gym { bo, semi, .. } = set_up_gym(full_box())
     set_and_test(bo, semi, "red", "a")
     changes: List<(Label, Placement?, Placement?)> = [
       ("box", at_column(10), none),
@@ -1389,8 +1295,7 @@ test "a block is stored once the upload names every hold on it" with scenarios {
 test "when storing a block races with putting a hold on it, the hold stays on the wall"
     with scenarios {
   with_server(() => {
-    Gym { bo, cy, semi, .. } =
-      set_up_gym(layout_of([("box", at_column(10)), ("a", at_column(30))]), Map())
+    Gym { bo, cy, semi, .. } = set_up_gym(layout_of([("box", at_column(10)), ("a", at_column(30))]))
     replies = simulate(only: [], () => tasks.map_index(2, i => {
       if i == 0 { return upload(bo, semi, [("box", at_column(10), none)]) }
       upload(cy, semi, [("a", at_column(30), on_block("box", 0))])
@@ -1417,7 +1322,7 @@ fn costs_in(chief: TestClient, round: Str) -> List<Text> {
 test "an accept doesn't take down holds that were put on a block after the chief looked"
     with scenarios {
   with_server(() => {
-    Gym { ann, bo, cy, semi, .. } = set_up_gym(layout_of([("box", at_column(10))]), Map())
+    Gym { ann, bo, cy, semi, .. } = set_up_gym(layout_of([("box", at_column(10))]))
     expect clashes_in(upload(bo, semi, [("d", none, at_column(11))])) == ["d: hole"]
     seen = ann.get("{semi}/clashes")
     id = clash_over(ann, semi, "d")
@@ -1461,7 +1366,7 @@ test "accepting a block into storage needs the chief to name its holds" with sce
 
 test "a hold that takes its own block's room isn't carried off on it" with scenarios {
   with_server(() => {
-    Gym { ann, bo, semi, .. } = set_up_gym(full_box(), Map())
+    Gym { ann, bo, semi, .. } = set_up_gym(full_box())
     expect clashes_in(upload(bo, semi, [("a", on_block("box", 0), at_column(11))])) == ["a: hole"]
     expect costs_in(ann, semi) == [`a ["box"] ["b"]`]
     expect accept(ann, semi, clash_over(ann, semi, "a"), on_block("box", 0), ["box", "b"]).status()
@@ -1476,7 +1381,7 @@ test "when an accept races with a hold for the block in its way, the hold stays 
     with scenarios {
   with_server(() => {
     Gym { ann, bo, cy, semi, .. } =
-      set_up_gym(layout_of([("box", at_column(10)), ("a", at_column(30))]), Map())
+      set_up_gym(layout_of([("box", at_column(10)), ("a", at_column(30))]))
     id = upload(bo, semi, [("d", none, at_column(11))]).text_at("clashes.0.id")
     replies = simulate(only: [], () => tasks.map_index(2, i => {
       if i == 0 { return accept(ann, semi, id, remove: ["box"]) }

@@ -3,9 +3,10 @@
 import json
 import server/scenarios { Reply, TestClient, anonymous, as_user }
 import ../changeover { Step }
-import ../kit { Label, Shape, Stock }
+import ../kit { Kit, Label, Shape, Stock }
 import ../layout { Layout, Placement }
 import ../merge { Change }
+import ../samples { sample_kit }
 import ./replies { placements_in }
 
 fn credentials(name: Str) -> Text {
@@ -20,6 +21,17 @@ pub fn join(name: Str, more: Str = "") -> Reply {
 pub fn log_in(name: Str) -> Reply { anonymous().post("/login", "\{{credentials(name)}}") }
 
 pub fn sign_up(name: Str) -> TestClient { as_user(name).with_login(join(name)) }
+
+// The competition has the kit's wall and reach, and no pieces yet.
+pub fn create_competition(chief: TestClient, name: Str, kit: Kit = sample_kit()) -> Reply {
+  body = json.object().put("name", name).put("wall", kit.wall).put("reach", kit.reach)
+  chief.post("/competitions", body.finish())
+}
+
+// Creates a competition, and returns its path.
+pub fn found(chief: TestClient, name: Str, kit: Kit = sample_kit()) -> Text {
+  "/competitions/{create_competition(chief, name, kit).text_at("id")}"
+}
 
 // Signs up a new setter, and has the chief add them to the team.
 pub fn hire(chief: TestClient, cup: Str, name: Str) -> TestClient {
