@@ -186,32 +186,21 @@ test "setters share one stock of pieces" with scenarios {
   })
 }
 
-// Ann is the chief and Bo is a setter. `cup` is their competition's path, and `semi` its round's.
-data Team { ann: TestClient, bo: TestClient, cup: Text, semi: Text }
-
-fn set_up_team() -> Team {
-  ann = sign_up("ann")
-  cup = found(ann, "Cup")
-  expect add_pieces(ann, cup, stock).status() == 204
-  expect add_round(ann, cup, "semi").status() == 201
-  Team { ann, bo: hire(ann, cup, "bo"), cup, semi: "{cup}/rounds/semi" }
-}
-
 test "the chief adds rounds, which may start as copies and then go their own ways" with scenarios {
   with_server(() => {
-    Team { ann, bo, cup, semi } = set_up_team()
-    _ = upload(bo, semi, [("box", none, on_wall(10, 10)), ("jug", none, on_block("box", 0))])
-    expect add_round(bo, cup, "final").status() == 403
+    Gym { ann, bo, cup, semi, .. } = set_up_gym()
+    _ = upload(bo, semi, [("box", none, on_wall(10, 10)), ("a", none, on_block("box", 0))])
+    expect add_round(bo, cup, "extra").status() == 403
     expect add_round(ann, cup, "semi").status() == 409
-    expect add_round(ann, cup, "final", copy_of: "heats").status() == 404
-    expect add_round(ann, cup, "final", copy_of: "semi").status() == 201
+    expect add_round(ann, cup, "extra", copy_of: "heats").status() == 404
+    expect add_round(ann, cup, "extra", copy_of: "semi").status() == 201
 
-    _ = upload(bo, "{cup}/rounds/final", [("jug", on_block("box", 0), on_wall(1, 1))])
-    expect bo.get("{cup}/rounds/final").text_at("placements.jug.mount.on") == "wall"
-    expect bo.get(semi).text_at("placements.jug.mount.on") == "block"
+    _ = upload(bo, "{cup}/rounds/extra", [("a", on_block("box", 0), on_wall(1, 1))])
+    expect bo.get("{cup}/rounds/extra").text_at("placements.a.mount.on") == "wall"
+    expect bo.get(semi).text_at("placements.a.mount.on") == "block"
 
     expect bo.delete(semi).status() == 403 and ann.delete("{semi}?next=final").status() == 204
-    expect bo.get(semi).status() == 404 and bo.get(cup).json_at("rounds") == `["final"]`
+    expect bo.get(semi).status() == 404 and bo.get(cup).json_at("rounds") == `["final","extra"]`
     expect ann.delete(cup).status() == 204
   })
 }
@@ -219,32 +208,31 @@ test "the chief adds rounds, which may start as copies and then go their own way
 test "a hold that's added offline goes along with a block that someone else has moved"
     with scenarios {
   with_server(() => {
-    Team { ann, bo, semi, .. } = set_up_team()
+    Gym { ann, bo, semi, .. } = set_up_gym()
     _ = upload(ann, semi, [("box", none, on_wall(10, 10))])
     _ = upload(ann, semi, [("box", on_wall(10, 10), on_wall(20, 5, 90))])
-    _ = upload(bo, semi, [("jug", none, on_block("box", 0, 15))])
-    expect ann.get(semi).json_at("positions.jug") == `{"x":2000,"y":750,"angle":105}`
+    _ = upload(bo, semi, [("a", none, on_block("box", 0, 15))])
+    expect ann.get(semi).json_at("positions.a") == `{"x":4000,"y":1200,"angle":105}`
 
     // It stays on the block in storage.
-    jug = on_block("box", 0, 15)
-    _ = upload(ann, semi, [("box", on_wall(20, 5, 90), none), ("jug", jug, jug)])
+    a = on_block("box", 0, 15)
+    _ = upload(ann, semi, [("box", on_wall(20, 5, 90), none), ("a", a, a)])
     expect ann.get(semi).json_at("positions") == `{}`
     _ = upload(ann, semi, [("box", none, on_wall(10, 10))])
-    expect ann.get(semi).json_at("positions.jug") == `{"x":1250,"y":1000,"angle":15}`
+    expect ann.get(semi).json_at("positions.a") == `{"x":2200,"y":2000,"angle":15}`
   })
 }
 
 test "an upload with a mistake in it changes nothing" with scenarios {
   with_server(() => {
-    Team { bo, semi, .. } = set_up_team()
-    refused = upload(bo, semi, [("jug", none, on_wall(1, 1)), ("crimp", none, on_wall(100, 1))])
-    expect refused.text_at("error") == "no_such_hole"
-      and refused.text_at("field") == "changes.crimp"
+    Gym { bo, semi, .. } = set_up_gym()
+    refused = upload(bo, semi, [("a", none, on_wall(1, 1)), ("b", none, on_wall(100, 1))])
+    expect refused.text_at("error") == "no_such_hole" and refused.text_at("field") == "changes.b"
     expect upload(bo, semi, [("box", none, on_block("box", 0))]).text_at("error")
       == "block_on_block"
 
     here = `{"now":{"mount":{"on":"wall","column":1,"row":1}}}`
-    twice = "\{\"changes\":\{\"jug\":{here},\"jug\":{here.replace("1", "2")}}}"
+    twice = "\{\"changes\":\{\"a\":{here},\"a\":{here.replace("1", "2")}}}"
     expect bo.post("{semi}/uploads", twice).status() == 400
     expect bo.get(semi).json_at("placements") == `{}`
   })
@@ -252,13 +240,13 @@ test "an upload with a mistake in it changes nothing" with scenarios {
 
 test "when two tablets place one hold at once, one wins and the other clashes" with scenarios {
   with_server(() => {
-    Team { ann, bo, semi, .. } = set_up_team()
+    Gym { ann, bo, semi, .. } = set_up_gym()
     replies = simulate(only: [], () => tasks.map_index(2, i => {
-      upload(if i == 0 { ann } else { bo }, semi, [("jug", none, on_wall(i, 0))])
+      upload(if i == 0 { ann } else { bo }, semi, [("a", none, on_wall(i, 0))])
     }))
 
-    winner = ann.get(semi).int_at("placements.jug.mount.column")
-    expect replies[winner].json_at("merged") == `["jug"]`
+    winner = ann.get(semi).int_at("placements.a.mount.column")
+    expect replies[winner].json_at("merged") == `["a"]`
     expect replies[1 - winner].text_at("clashes.0.kind") == "hold"
   })
 }
@@ -266,13 +254,13 @@ test "when two tablets place one hold at once, one wins and the other clashes" w
 test "whatever fails, an acknowledged upload is kept, and a retry opens no second clash"
     with scenarios {
   with_server(() => {
-    Team { bo, semi, .. } = set_up_team()
-    pieces: List<Label> = ["jug", "crimp"]
+    Gym { bo, semi, .. } = set_up_gym()
+    pieces: List<Label> = ["a", "b"]
     replies =
       simulate(() => tasks.map(pieces, piece => upload(bo, semi, [(piece, none, on_wall(1, 1))])))
 
     saved = bo.get(semi)
-    kept = pieces.count(piece => saved.contains(piece)) + saved.int_at("open_clashes")
+    kept = pieces.count(piece => placements_in(saved).has(piece)) + saved.int_at("open_clashes")
     expect kept >= replies.count(reply => reply.end is :status(200))
 
     for piece in pieces {
@@ -280,79 +268,81 @@ test "whatever fails, an acknowledged upload is kept, and a retry opens no secon
     }
 
     plan = bo.get(semi)
-    expect pieces.count(piece => plan.contains(piece)) == 1 and plan.int_at("open_clashes") == 1
+    expect pieces.count(piece => placements_in(plan).has(piece)) == 1
+      and plan.int_at("open_clashes") == 1
   })
 }
 
 test "a change that's sent again gets its clash, even after a restart" with scenarios {
   with_server(() => {
-    Team { ann, bo, semi, .. } = set_up_team()
-    _ = upload(ann, semi, [("jug", none, on_wall(1, 1, 90)), ("crimp", none, on_wall(2, 2))])
-    first = upload(bo, semi, [("jug", on_wall(1, 1), on_wall(2, 2))])
+    Gym { ann, bo, semi, .. } = set_up_gym()
+    _ = upload(ann, semi, [("a", none, on_wall(1, 1, 90)), ("b", none, on_wall(2, 2))])
+    first = upload(bo, semi, [("a", on_wall(1, 1), on_wall(2, 2))])
     expect first.json_at("clashes.0.wanted") == json.encode(on_wall(2, 2, 90))
     kill()
     start([])
-    expect upload(bo, semi, [("jug", on_wall(1, 1), on_wall(2, 2))]).body == first.body
+    expect upload(bo, semi, [("a", on_wall(1, 1), on_wall(2, 2))]).body == first.body
   })
 }
 
 test "the chief gets clashes over holds and holes, and settles them" with scenarios {
   with_server(() => {
-    Team { ann, bo, semi, .. } = set_up_team()
-    _ = upload(ann, semi, [("jug", none, on_wall(1, 1))])
-    _ = upload(bo, semi, [("jug", none, on_wall(2, 2)), ("crimp", none, on_wall(1, 1))])
+    Gym { ann, bo, semi, .. } = set_up_gym()
+    _ = upload(ann, semi, [("a", none, on_wall(1, 1))])
+    _ = upload(bo, semi, [("a", none, on_wall(2, 2)), ("b", none, on_wall(1, 1))])
 
     open = ann.get("{semi}/clashes")
     expect open.text_at("clashes.0.kind") == "hold"
       and open.text_at("clashes.0.uploaded.by") == "bo"
     expect open.json_at("clashes.0.current") == json.encode(on_wall(1, 1))
     expect open.text_at("clashes.1.kind") == "hole"
-      and open.json_at("clashes.1.in_the_way") == `["jug"]`
-    expect ann.get("{semi}/clashes?skip=1").text_at("clashes.0.piece") == "crimp"
+      and open.json_at("clashes.1.in_the_way") == `["a"]`
+    expect ann.get("{semi}/clashes?skip=1").text_at("clashes.0.piece") == "b"
 
     (hold, hole) = (open.text_at("clashes.0.id"), open.text_at("clashes.1.id"))
     expect bo.get("{semi}/clashes").status() == 403
     expect reject(bo, semi, hold).status() == 403 and accept(bo, semi, hold).status() == 403
     expect reject(ann, semi, hold).status() == 204
-    expect accept(ann, semi, hole).text_at("field") == "placements.jug"
-    expect accept(ann, semi, hole, remove: ["jug"]).json_at("removed") == `["jug"]`
+    expect accept(ann, semi, hole).text_at("field") == "placements.a"
+    expect accept(ann, semi, hole, remove: ["a"]).json_at("removed") == `["a"]`
 
     plan = bo.get(semi)
-    expect plan.json_at("placements") == json.encode(layout_of([("crimp", on_wall(1, 1))]))
+    expect plan.json_at("placements") == json.encode(layout_of([("b", on_wall(1, 1))]))
     expect plan.int_at("open_clashes") == 0
   })
 }
 
 test "an accept can't list more pieces than a stock can have" with scenarios {
   with_server(() => {
-    Team { ann, bo, semi, .. } = set_up_team()
-    _ = upload(ann, semi, [("jug", none, on_wall(1, 1))])
-    id = upload(bo, semi, [("crimp", none, on_wall(1, 1))]).text_at("clashes.0.id")
+    Gym { ann, bo, semi, .. } = set_up_gym()
+    _ = upload(ann, semi, [("a", none, on_wall(1, 1))])
+    id = upload(bo, semi, [("b", none, on_wall(1, 1))]).text_at("clashes.0.id")
     (count, status) = each((2_000, 200), (2_001, 400))
-    named: List<Label> = List.filled_by(count, i => if i < count - 1 { "h{i}" } else { "jug" })
+    named: List<Label> = List.filled_by(count, i => if i < count - 1 { "h{i}" } else { "a" })
     expect accept(ann, semi, id, remove: named).status() == status
   })
 }
 
 test "when an accept races with a reject, the clash is settled once" with scenarios {
   with_server(() => {
-    Team { ann, bo, semi, .. } = set_up_team()
-    _ = upload(ann, semi, [("jug", none, on_wall(1, 1))])
-    id = upload(bo, semi, [("jug", none, on_wall(2, 2))]).text_at("clashes.0.id")
+    Gym { ann, bo, semi, .. } = set_up_gym()
+    _ = upload(ann, semi, [("a", none, on_wall(1, 1))])
+    id = upload(bo, semi, [("a", none, on_wall(2, 2))]).text_at("clashes.0.id")
     statuses = simulate(only: [], () => tasks.map_index(2, i => {
       if i == 0 { return accept(ann, semi, id, on_wall(1, 1)).status() }
       reject(ann, semi, id).status()
     }))
 
-    column = ann.get(semi).int_at("placements.jug.mount.column")
+    column = ann.get(semi).int_at("placements.a.mount.column")
     expect statuses == if column == 2 { [200, 404] } else { [404, 204] }
   })
 }
 
+// In the sample kit, five columns are exactly the reach.
 test "a nearby edit withdraws a test, and a distant one doesn't, even after a restart"
     with scenarios {
   with_server(() => {
-    Team { ann, bo, semi, .. } = set_up_team()
+    Gym { ann, bo, semi, .. } = set_up_gym(kit: sample_kit())
     _ = upload(bo, semi, [("jug", none, on_wall(10, 10))])
     expect set_route(bo, semi, "red", ["jug"]).text_at("status.is") == "untested"
     expect report_test(bo, semi, "red", ["jug"], layout_of([("jug", on_wall(10, 10))])).status()
@@ -372,48 +362,41 @@ test "a nearby edit withdraws a test, and a distant one doesn't, even after a re
 test "a test from a tablet that's out of date counts only if the route's surroundings are the same"
     with scenarios {
   with_server(() => {
-    Team { ann, bo, semi, .. } = set_up_team()
-    jug = ("jug", on_wall(10, 10))
-    crimp = ("crimp", on_wall(12, 10))
-    expect report_test(bo, semi, "red", ["jug"], layout_of([jug])).status() == 404
-    expect set_route(bo, semi, "red", ["jug", "nothing"]).text_at("field") == "pieces[1]"
-    _ = set_route(bo, semi, "red", ["jug"])
-    expect report_test(bo, semi, "red", ["jug"], Map()).text_at("error") == "route_incomplete"
+    Gym { ann, bo, semi, .. } = set_up_gym()
+    a = ("a", on_wall(10, 10))
+    b = ("b", on_wall(12, 10))
+    expect report_test(bo, semi, "red", ["a"], layout_of([a])).status() == 404
+    expect set_route(bo, semi, "red", ["a", "nothing"]).text_at("field") == "pieces[1]"
+    _ = set_route(bo, semi, "red", ["a"])
+    expect report_test(bo, semi, "red", ["a"], Map()).text_at("error") == "route_incomplete"
 
-    _ = upload(ann, semi, [
-      ("jug", none, jug.1),
-      ("crimp", none, crimp.1),
-      ("box", none, on_wall(50, 10)),
-    ])
-    expect report_test(bo, semi, "red", ["jug"], layout_of([jug])).text_at("field")
-      == "placements.crimp"
-    expect report_test(bo, semi, "red", ["jug"], layout_of([jug, crimp, ("sloper", on_wall(9, 9))]))
+    _ = upload(ann, semi, [("a", none, a.1), ("b", none, b.1), ("box", none, on_wall(50, 10))])
+    expect report_test(bo, semi, "red", ["a"], layout_of([a])).text_at("field") == "placements.b"
+    expect report_test(bo, semi, "red", ["a"], layout_of([a, b, ("c", on_wall(9, 9))]))
         .text_at("field")
-      == "placements.sloper"
-    expect report_test(bo, semi, "red", ["jug"], layout_of([jug, ("crimp", on_block("jug", 0))]))
-        .status()
+      == "placements.c"
+    expect report_test(bo, semi, "red", ["a"], layout_of([a, ("b", on_block("a", 0))])).status()
       == 400
     expect bo.get(semi).text_at("routes.red.status.is") == "untested"
-    expect report_test(bo, semi, "red", ["jug"], layout_of([jug, crimp])).text_at("status.is")
-      == "tested"
+    expect report_test(bo, semi, "red", ["a"], layout_of([a, b])).text_at("status.is") == "tested"
 
-    _ = set_route(ann, semi, "red", ["jug", "crimp"], was: ["jug"])
-    expect report_test(bo, semi, "red", ["jug"], layout_of([jug, crimp])).text_at("error")
+    _ = set_route(ann, semi, "red", ["a", "b"], was: ["a"])
+    expect report_test(bo, semi, "red", ["a"], layout_of([a, b])).text_at("error")
       == "route_differs"
   })
 }
 
 test "when a test races with a nearby edit, the route doesn't end up tested" with scenarios {
   with_server(() => {
-    Team { ann, bo, semi, .. } = set_up_team()
-    _ = upload(bo, semi, [("jug", none, on_wall(10, 10))])
-    _ = set_route(bo, semi, "red", ["jug"])
+    Gym { ann, bo, semi, .. } = set_up_gym()
+    _ = upload(bo, semi, [("a", none, on_wall(10, 10))])
+    _ = set_route(bo, semi, "red", ["a"])
     replies = simulate(only: [], () => tasks.map_index(2, i => {
       if i == 0 {
-        return report_test(bo, semi, "red", ["jug"], layout_of([("jug", on_wall(10, 10))]))
+        return report_test(bo, semi, "red", ["a"], layout_of([("a", on_wall(10, 10))]))
       }
 
-      upload(ann, semi, [("crimp", none, on_wall(11, 10))])
+      upload(ann, semi, [("b", none, on_wall(11, 10))])
     }))
 
     expected = if replies[0].status() == 200 { "withdrawn" } else { "untested" }
@@ -617,14 +600,14 @@ test "a hold still goes on a block that someone else has moved on the wall" with
 
 test "the chief gets the steps from one round's wall to the next" with scenarios {
   with_server(() => {
-    Team { ann, bo, cup, semi } = set_up_team()
+    Gym { ann, bo, cup, semi, final, .. } = set_up_gym()
     _ = upload(bo, semi, [
       ("box", none, on_wall(10, 10)),
-      ("jug", none, on_block("box", 0)),
-      ("crimp", none, on_wall(1, 1)),
+      ("a", none, on_block("box", 0)),
+      ("b", none, on_wall(1, 1)),
     ])
+    _ = ann.delete(final)
     _ = add_round(ann, cup, "final", copy_of: "semi")
-    final = "{cup}/rounds/final"
     expect ann.get("{final}/changeover").json_at("steps") == `[]`
 
     _ = upload(bo, final, [("box", on_wall(10, 10), on_wall(20, 10))])
@@ -634,7 +617,7 @@ test "the chief gets the steps from one round's wall to the next" with scenarios
       and list.int_at("steps.0.placement.mount.column") == 10
     expect list.text_at("steps.1.action") == "install"
       and list.int_at("steps.1.placement.mount.column") == 20
-    expect list.text_at("steps.1.piece") == "box" and list.json_at("steps.1.carries") == `["jug"]`
+    expect list.text_at("steps.1.piece") == "box" and list.json_at("steps.1.carries") == `["a"]`
 
     // The first round starts from a bare wall.
     expect ann.get("{semi}/changeover").int_at("steps.size") == 3
@@ -646,19 +629,18 @@ test "the chief gets the steps from one round's wall to the next" with scenarios
 
 test "a changeover starts from the round before, even after one is deleted" with scenarios {
   with_server(() => {
-    Team { ann, bo, cup, semi } = set_up_team()
-    for name in ["small", "big"] { expect add_round(ann, cup, name).status() == 201 }
-
-    _ = upload(bo, semi, [("jug", none, on_wall(1, 1))])
-    _ = upload(bo, "{cup}/rounds/small", [("crimp", none, on_wall(1, 1))])
-    _ = upload(bo, "{cup}/rounds/small", [("crimp", none, on_wall(2, 2))])
-    list = ann.get("{cup}/rounds/big/changeover")
-    expect list.text_at("from") == "small" and list.text_at("steps.0.piece") == "crimp"
+    Gym { ann, bo, cup, semi, final, .. } = set_up_gym()
+    expect add_round(ann, cup, "extra").status() == 201
+    _ = upload(bo, semi, [("a", none, on_wall(1, 1))])
+    _ = upload(bo, final, [("b", none, on_wall(1, 1))])
+    _ = upload(bo, final, [("b", none, on_wall(2, 2))])
+    list = ann.get("{cup}/rounds/extra/changeover")
+    expect list.text_at("from") == "final" and list.text_at("steps.0.piece") == "b"
     expect list.int_at("open_clashes") == 1
 
-    expect ann.delete("{cup}/rounds/small?next=big").status() == 204
-    later = ann.get("{cup}/rounds/big/changeover")
-    expect later.text_at("from") == "semi" and later.text_at("steps.0.piece") == "jug"
+    expect ann.delete("{final}?next=extra").status() == 204
+    later = ann.get("{cup}/rounds/extra/changeover")
+    expect later.text_at("from") == "semi" and later.text_at("steps.0.piece") == "a"
     expect later.int_at("open_clashes") == 0
   })
 }
@@ -1438,9 +1420,9 @@ test "no changeover loses its removals to a deletion, unless the chief names its
     with scenarios {
   set_time_limit(5m)
   with_server(() => {
-    Team { ann, cup, semi, .. } = set_up_team()
-    expect ann.delete(semi).status() == 204
-    var rng = random.new(seed), names: List<Label> = ["jug", "crimp", "sloper"]
+    Gym { ann, cup, semi, final, .. } = set_up_gym()
+    for round in [semi, final] { expect ann.delete(round).status() == 204 }
+    var rng = random.new(seed), names: List<Label> = ["a", "b", "c"]
     rng.shuffle(edit names)
     for name in names {
       expect add_round(ann, cup, name).status() == 201
@@ -1474,13 +1456,15 @@ test "no changeover loses its removals to a deletion, unless the chief names its
 
 test "a competition has at most 30 rounds and 2,000 pieces" with scenarios {
   with_server(() => {
-    Team { ann, cup, .. } = set_up_team()
-    for i in 2..=31 {
+    Gym { ann, cup, .. } = set_up_gym()
+    for i in 3..=31 {
       reply = add_round(ann, cup, "r{i}")
       expect reply.status() == if i <= 30 { 201 } else { 409 }
     }
 
-    more = List.filled_by(1_997, i => "\"h{i}\":\{\"kind\":\"hold\"}").join(",")
+    more = List
+      .filled_by(2_001 - stock_of(ann, cup).size, i => "\"h{i}\":\{\"kind\":\"hold\"}")
+      .join(",")
     expect add_pieces(ann, cup, "\{{more}}").text_at("error") == "over_quota"
   })
 }
@@ -1549,10 +1533,9 @@ test "the server keeps the round that Round's methods make" (actions: Actions, s
     with scenarios {
   set_time_limit(5m)
   with_server(() => {
-    Team { ann, bo, cup, semi } = set_up_team()
+    Gym { ann, bo, cup, semi, .. } = set_up_gym(kit: sample_kit())
     pieces = holds + blocks
     var kit = sample_kit(), earlier = List<(Text, Round)>()
-    expect add_pieces(ann, cup, json.encode(kit.pieces)).status() == 204
     var rng = random.new(seed), model = Round(), path = copy semi
     var seen: List<Layout> = [Map()]
     opening: List<Action> = [:upload, :upload, :test_route]
@@ -1567,7 +1550,7 @@ test "the server keeps the round that Round's methods make" (actions: Actions, s
           changes =
             Map.of(pieces, piece => (piece, Change { was: was.get(piece), now: now.get(piece) }))
           receipt = model.upload(kit, changes, "{turn}", stamp)
-          reply = setter.post("{path}/uploads", "\{\"changes\":{json.encode(changes)}}")
+          reply = upload(setter, path, changes.map((piece, it) => (piece, it.was, it.now)))
           expect reply.json_at("merged") == json.encode(receipt.merged)
           expect reply.json_at("withdrawn") == json.encode(receipt.withdrawn)
           expect reply.int_at("clashes.size") == receipt.clashes.size
@@ -1629,13 +1612,13 @@ test "the server keeps the round that Round's methods make" (actions: Actions, s
 
 test "someone who has been dismissed can't upload, even by repeating a request" with scenarios {
   with_server(() => {
-    Team { ann, bo, cup, semi } = set_up_team()
+    Gym { ann, bo, cup, semi, .. } = set_up_gym()
     tablet = bo.with_header("idempotency-key", "k")
-    expect upload(tablet, semi, [("jug", none, on_wall(1, 1))]).status() == 200
+    expect upload(tablet, semi, [("a", none, on_wall(1, 1))]).status() == 200
     expect ann.delete("{cup}/setters/bo").status() == 204
-    expect upload(tablet, semi, [("jug", none, on_wall(1, 1))]).text_at("error") == "already_done"
-    expect upload(bo, semi, [("crimp", none, on_wall(2, 2))]).status() == 404
-    expect not ann.get(semi).contains("crimp")
+    expect upload(tablet, semi, [("a", none, on_wall(1, 1))]).text_at("error") == "already_done"
+    expect upload(bo, semi, [("b", none, on_wall(2, 2))]).status() == 404
+    expect not placements_in(ann.get(semi)).has("b")
   })
 }
 
