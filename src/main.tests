@@ -16,7 +16,9 @@ import ./samples {
   sample_kit,
 }
 import ./scene { survey }
-import ./server_tests/gym { at_column, full_box, Gym, set_up_gym, set_up_job, set_up_unseen_hold }
+import ./server_tests/gym {
+  at_column, full_box, Gym, set_up_gym, set_up_job, set_up_unseen_hold, stock,
+}
 import ./server_tests/replies { clashes_in, each_step, is_refused, placements_in, steps_in }
 import ./server_tests/requests {
   accept, add_pieces, add_round, clash_over, correct, create_competition, found, hire, join, log_in,
@@ -24,167 +26,7 @@ import ./server_tests/requests {
   upload,
 }
 
-fn with_server(scenario: fn()) { scenarios.run(main, scenario) }
-
-const stock = `{"jug":{"kind":"hold"},"crimp":{"kind":"hold"},"sloper":{"kind":"hold"},`
-  + `"box":{"kind":"block","width":600,"height":200,"holes":[{"x":250,"y":0},{"x":0,"y":50}]}}`
-
-test "a competition is created once for each idempotency key, even across a crash" with scenarios {
-  with_server(() => {
-    ann = sign_up("ann").with_header("idempotency-key", "k")
-    id = create_competition(ann, "Cup").text_at("id")
-    kill()
-    start([])
-    expect create_competition(ann, "Cup").text_at("id") == id
-    expect create_competition(anonymous(), "Cup").status() == 401
-  })
-}
-
-test "the chief chooses the team, and a setter may leave it" with scenarios {
-  with_server(() => {
-    (ann, cy) = (sign_up("ann"), sign_up("cy"))
-    cup = found(ann, "Cup")
-    bo = hire(ann, cup, "bo")
-    expect bo.get("/competitions").text_at("competitions.0.role") == "setter"
-    expect bo.get(cup).int_at("team.size") == 2
-    expect cy.get(cup).status() == 404
-    expect bo.put("{cup}/setters/cy", "").status() == 403
-    expect bo.delete("{cup}/setters/ann").status() == 403
-    expect ann.put("{cup}/setters/nobody", "").status() == 404
-
-    // The chief can't give up the role, even by naming themselves as a setter.
-    expect ann.delete("{cup}/setters/ann").status() == 409
-    expect ann.put("{cup}/setters/ann", "").status() == 204
-    expect ann.get("/competitions").text_at("competitions.0.role") == "chief"
-
-    expect bo.delete("{cup}/setters/bo").status() == 204
-    expect bo.get(cup).status() == 404
-  })
-}
-
-test "an email address isn't taken as a name, since no chief could add it to a team"
-    with scenarios {
-  with_server(() => {
-    refused = join("bo@gym.example")
-    expect refused.status() == 400 and refused.text_at("error") == "bad_name"
-  })
-}
-
-test "whoever can sign up can be added to a team, and dismissed, by that name" with scenarios {
-  set_time_limit(5m)
-  with_server(() => {
-    ann = sign_up("ann")
-    cup = found(ann, "Cup")
-    punctuation = List
-      .filled_by(95, i => Char(u8(32 + i)))
-      .filter(c => c is not 'a'..='z' | 'A'..='Z' | '0'..='9')
-    for mark in punctuation + "ëİß😀".char_list() {
-      for name in ["{mark}bo", "b{mark}o", "bo{mark}"] {
-        wait(10m)  // Sign-ups have a rate limit.
-        joined = join(name)
-        if joined.status() == 400 {
-          expect mark is '/' | '\\' | '@' | ' '
-          continue
-        }
-
-        setter = as_user("bo").with_login(joined)
-        seat = "{cup}/setters/{name.percent_encode()}"
-        expect ann.put(seat, "").status() == 204 and setter.get(cup).status() == 200
-        expect ann.delete(seat).status() == 204 and setter.get(cup).status() == 404
-      }
-    }
-  })
-}
-
-test "once a join code is set, signing up needs it, and logging in doesn't" with scenarios {
-  with_server(() => {
-    expect join("ann").status() == 200
-    start(["JOIN_CODE=chalk-2027"])
-    expect log_in("ann").status() == 200
-
-    expect is_refused(join("dee"), 403, "bad_code")
-    for wrong in [
-      `"Chalk-2027"`,
-      `"chalk-202"`,
-      `"chalk-20270"`,
-      `"chalk-2027 "`,
-      `"chalk-2027\u0000"`,
-      `""`,
-      `null`,
-      `true`,
-      `2027`,
-      `["chalk-2027"]`,
-    ] {
-      expect is_refused(join("dee", ",\"code\":{wrong}"), 403, "bad_code")
-    }
-
-    expect log_in("dee").status() == 401
-
-    // A stranger doesn't learn that a name is taken.
-    expect is_refused(join("ann"), 403, "bad_code")
-
-    dee = as_user("dee").with_login(join("dee", `,"code":"chalk-2027"`))
-    expect dee.get("/competitions").status() == 200
-    form = "name=eve&password=chalk+bag+7a"
-    expect is_refused(anonymous().post("/join", form, :form), 403, "bad_code")
-    expect anonymous().post("/join", "{form}&code=chalk-2027", :form).status() == 200
-  })
-}
-
-test "with no join code, or an empty one, a sign-up's code is ignored" with scenarios {
-  with_server(() => {
-    start(each<List<Text>>([], ["JOIN_CODE="]))
-    expect join("dee", each("", `,"code":"anything"`, `,"code":7`)).status() == 200
-    expect anonymous().post("/join", "name=eve&password=chalk+bag+7a", :form).status() == 200
-  })
-}
-
-test "a team has at most 100 people" with scenarios {
-  set_time_limit(120s)
-  with_server(() => {
-    ann = sign_up("ann")
-    cup = found(ann, "Cup")
-    for i in 2..=101 {
-      wait(10m)  // Sign-ups have a rate limit.
-      _ = sign_up("setter{i}")
-      expect ann.put("{cup}/setters/setter{i}", "").status() == if i <= 100 { 204 } else { 409 }
-    }
-  })
-}
-
-test "only the chief deletes a competition" with scenarios {
-  with_server(() => {
-    ann = sign_up("ann")
-    cup = found(ann, "Cup")
-    bo = hire(ann, cup, "bo")
-    expect bo.delete(cup).status() == 403
-    expect ann.delete(cup).status() == 204
-    expect ann.get(cup).status() == 404 and bo.get("/competitions").int_at("competitions.size") == 0
-  })
-}
-
-test "a chief has at most 100 competitions, which are listed in pages" with scenarios {
-  with_server(() => {
-    ann = sign_up("ann")
-    for i in 0..100 { _ = found(ann, "Cup {i}") }
-    expect create_competition(ann, "Cup").text_at("error") == "over_quota"
-    next = ann.get("/competitions").text_at("next")
-    expect ann.get("/competitions?from={next}").text_at("competitions.49.name") == "Cup 99"
-  })
-}
-
-test "setters share one stock of pieces" with scenarios {
-  with_server(() => {
-    ann = sign_up("ann")
-    cup = found(ann, "Cup")
-    expect add_pieces(hire(ann, cup, "bo"), cup, stock).status() == 204
-    expect ann.get("{cup}/pieces").int_at("pieces.box.holes.0.x") == 250
-
-    taken = add_pieces(ann, cup, `{"box":{"kind":"hold"}}`)
-    expect taken.status() == 409 and taken.text_at("field") == "pieces.box"
-    expect add_pieces(ann, cup, `{"a b":{"kind":"hold"}}`).status() == 400
-  })
-}
+pub fn with_server(scenario: fn()) { scenarios.run(main, scenario) }
 
 test "the chief adds rounds, which may start as copies and then go their own ways" with scenarios {
   with_server(() => {
@@ -1451,21 +1293,6 @@ test "no changeover loses its removals to a deletion, unless the chief names its
 
       expect ann.get(cup).json_at("rounds") == json.encode(names)
     }
-  })
-}
-
-test "a competition has at most 30 rounds and 2,000 pieces" with scenarios {
-  with_server(() => {
-    Gym { ann, cup, .. } = set_up_gym()
-    for i in 3..=31 {
-      reply = add_round(ann, cup, "r{i}")
-      expect reply.status() == if i <= 30 { 201 } else { 409 }
-    }
-
-    more = List
-      .filled_by(2_001 - stock_of(ann, cup).size, i => "\"h{i}\":\{\"kind\":\"hold\"}")
-      .join(",")
-    expect add_pieces(ann, cup, "\{{more}}").text_at("error") == "over_quota"
   })
 }
 

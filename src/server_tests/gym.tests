@@ -31,6 +31,10 @@ fn gym_kit() -> Kit {
   kit
 }
 
+// A stock as a client would spell it, for the tests that start from no competition.
+pub const stock = `{"jug":{"kind":"hold"},"crimp":{"kind":"hold"},"sloper":{"kind":"hold"},`
+  + `"box":{"kind":"block","width":600,"height":200,"holes":[{"x":250,"y":0},{"x":0,"y":50}]}}`
+
 pub fn at_column(column: Index) -> Placement { on_wall(column, 10) }
 
 // Plans the rounds semi and final. Each route is a name and its one piece, and is in final.
