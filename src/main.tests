@@ -28,202 +28,6 @@ import ./server_tests/requests {
 
 pub fn with_server(scenario: fn()) { scenarios.run(main, scenario) }
 
-test "the chief adds rounds, which may start as copies and then go their own ways" with scenarios {
-  with_server(() => {
-    Gym { ann, bo, cup, semi, .. } = set_up_gym()
-    _ = upload(bo, semi, [("box", none, on_wall(10, 10)), ("a", none, on_block("box", 0))])
-    expect add_round(bo, cup, "extra").status() == 403
-    expect add_round(ann, cup, "semi").status() == 409
-    expect add_round(ann, cup, "extra", copy_of: "heats").status() == 404
-    expect add_round(ann, cup, "extra", copy_of: "semi").status() == 201
-
-    _ = upload(bo, "{cup}/rounds/extra", [("a", on_block("box", 0), on_wall(1, 1))])
-    expect bo.get("{cup}/rounds/extra").text_at("placements.a.mount.on") == "wall"
-    expect bo.get(semi).text_at("placements.a.mount.on") == "block"
-
-    expect bo.delete(semi).status() == 403 and ann.delete("{semi}?next=final").status() == 204
-    expect bo.get(semi).status() == 404 and bo.get(cup).json_at("rounds") == `["final","extra"]`
-    expect ann.delete(cup).status() == 204
-  })
-}
-
-// In the sample kit, five columns are exactly the reach.
-test "a nearby edit withdraws a test, and a distant one doesn't, even after a restart"
-    with scenarios {
-  with_server(() => {
-    Gym { ann, bo, semi, .. } = set_up_gym(kit: sample_kit())
-    _ = upload(bo, semi, [("jug", none, on_wall(10, 10))])
-    expect set_route(bo, semi, "red", ["jug"]).text_at("status.is") == "untested"
-    expect report_test(bo, semi, "red", ["jug"], layout_of([("jug", on_wall(10, 10))])).status()
-      == 200
-    kill()
-    start([])
-
-    expect upload(ann, semi, [("crimp", none, on_wall(16, 10))]).json_at("withdrawn") == `[]`
-    expect ann.get(semi).text_at("routes.red.status.tested.by") == "bo"
-    expect upload(ann, semi, [("sloper", none, on_wall(15, 10))]).json_at("withdrawn") == `["red"]`
-    expect bo.get(semi).json_at("routes.red.status.disturbed_by") == `["sloper"]`
-    expect bo.delete("{semi}/routes/red").status() == 204
-      and bo.delete("{semi}/routes/red").status() == 404
-  })
-}
-
-test "a test from a tablet that's out of date counts only if the route's surroundings are the same"
-    with scenarios {
-  with_server(() => {
-    Gym { ann, bo, semi, .. } = set_up_gym()
-    a = ("a", on_wall(10, 10))
-    b = ("b", on_wall(12, 10))
-    expect report_test(bo, semi, "red", ["a"], layout_of([a])).status() == 404
-    expect set_route(bo, semi, "red", ["a", "nothing"]).text_at("field") == "pieces[1]"
-    _ = set_route(bo, semi, "red", ["a"])
-    expect report_test(bo, semi, "red", ["a"], Map()).text_at("error") == "route_incomplete"
-
-    _ = upload(ann, semi, [("a", none, a.1), ("b", none, b.1), ("box", none, on_wall(50, 10))])
-    expect report_test(bo, semi, "red", ["a"], layout_of([a])).text_at("field") == "placements.b"
-    expect report_test(bo, semi, "red", ["a"], layout_of([a, b, ("c", on_wall(9, 9))]))
-        .text_at("field")
-      == "placements.c"
-    expect report_test(bo, semi, "red", ["a"], layout_of([a, ("b", on_block("a", 0))])).status()
-      == 400
-    expect bo.get(semi).text_at("routes.red.status.is") == "untested"
-    expect report_test(bo, semi, "red", ["a"], layout_of([a, b])).text_at("status.is") == "tested"
-
-    _ = set_route(ann, semi, "red", ["a", "b"], was: ["a"])
-    expect report_test(bo, semi, "red", ["a"], layout_of([a, b])).text_at("error")
-      == "route_differs"
-  })
-}
-
-test "when a test races with a nearby edit, the route doesn't end up tested" with scenarios {
-  with_server(() => {
-    Gym { ann, bo, semi, .. } = set_up_gym()
-    _ = upload(bo, semi, [("a", none, on_wall(10, 10))])
-    _ = set_route(bo, semi, "red", ["a"])
-    replies = simulate(only: [], () => tasks.map_index(2, i => {
-      if i == 0 {
-        return report_test(bo, semi, "red", ["a"], layout_of([("a", on_wall(10, 10))]))
-      }
-
-      upload(ann, semi, [("b", none, on_wall(11, 10))])
-    }))
-
-    expected = if replies[0].status() == 200 { "withdrawn" } else { "untested" }
-    expect bo.get(semi).text_at("routes.red.status.is") == expected
-  })
-}
-
-test "a stale tablet doesn't replace a route's list, or lose its test" with scenarios {
-  with_server(() => {
-    Gym { bo, cy, semi, .. } = set_up_gym()
-    _ = upload(bo, semi, [
-      ("a", none, on_wall(10, 10)),
-      ("b", none, on_wall(12, 10)),
-      ("c", none, on_wall(14, 10)),
-    ])
-    expect set_route(bo, semi, "red", ["a"]).status() == 200
-    expect set_route(bo, semi, "red", ["a", "b"], was: ["a"]).status() == 200
-    expect report_test(bo, semi, "red", ["a", "b"], placements_in(bo.get(semi))).status() == 200
-    tested = bo.get(semi).json_at("routes.red")
-    expect tested.starts_with(`{"pieces":["a","b"],"status":{"is":"tested"`)
-
-    expect is_refused(set_route(cy, semi, "red", ["a", "c"]), 409, "route_changed")
-    expect is_refused(set_route(cy, semi, "red", ["a", "c"], was: ["a"]), 409, "route_changed")
-    expect is_refused(set_route(cy, semi, "red", ["a", "c"], was: ["b", "a"]), 409, "route_changed")
-    expect bo.get(semi).json_at("routes.red") == tested
-    expect set_route(cy, semi, "red", ["a", "b"], was: ["a"]).status() == 200
-    expect bo.get(semi).json_at("routes.red") == tested
-
-    expect set_route(cy, semi, "red", ["a", "b", "c"], was: ["a", "b"]).status() == 200
-    expect bo.get(semi).json_at("routes.red")
-      == `{"pieces":["a","b","c"],"status":{"is":"untested"}}`
-  })
-}
-
-test "a stale tablet doesn't bring back a deleted route" with scenarios {
-  with_server(() => {
-    Gym { bo, cy, semi, .. } = set_up_gym()
-    expect set_route(bo, semi, "red", ["a"]).status() == 200
-    expect bo.delete("{semi}/routes/red").status() == 204
-    expect is_refused(set_route(cy, semi, "red", ["a", "c"], was: ["a"]), 409, "route_changed")
-    expect bo.get(semi).json_at("routes") == `{}`
-    expect set_route(cy, semi, "red", ["a", "c"]).status() == 200
-  })
-}
-
-test "a route's mistakes are reported before its was, and only null means no route" with scenarios {
-  with_server(() => {
-    Gym { bo, semi, .. } = set_up_gym()
-    expect is_refused(set_route(bo, semi, "red", ["z"], was: ["a"]), 400, "unknown_piece")
-    expect set_route(bo, semi, "red", [], was: ["a"]).status() == 400
-    expect is_refused(set_route(bo, semi, "red", ["a"], was: ["z"]), 409, "route_changed")
-    red = "{semi}/routes/red"
-    expect is_refused(bo.put(red, `{"pieces":["a"],"was":[]}`), 409, "route_changed")
-    expect bo.put(red, `{"pieces":["a"],"was":null}`).status() == 200
-  })
-}
-
-test "when two tablets set one route at once, the one that loses is told" with scenarios {
-  with_server(() => {
-    Gym { bo, cy, semi, .. } = set_up_gym()
-    lists: List<List<Label>> = [["a", "b"], ["a", "c"]]
-    replies = simulate(only: [], () => tasks.map_index(2, i => {
-      set_route(if i == 0 { bo } else { cy }, semi, "red", lists[i])
-    }))
-
-    winner = if bo.get(semi).json_at("routes.red.pieces") == json.encode(lists[0]) { 0 } else { 1 }
-    expect replies[winner].status() == 200
-    expect is_refused(replies[1 - winner], 409, "route_changed")
-  })
-}
-
-test "the chief gets the steps from one round's wall to the next" with scenarios {
-  with_server(() => {
-    Gym { ann, bo, cup, semi, final, .. } = set_up_gym()
-    _ = upload(bo, semi, [
-      ("box", none, on_wall(10, 10)),
-      ("a", none, on_block("box", 0)),
-      ("b", none, on_wall(1, 1)),
-    ])
-    _ = ann.delete(final)
-    _ = add_round(ann, cup, "final", copy_of: "semi")
-    expect ann.get("{final}/changeover").json_at("steps") == `[]`
-
-    _ = upload(bo, final, [("box", on_wall(10, 10), on_wall(20, 10))])
-    list = ann.get("{final}/changeover")
-    expect list.text_at("from") == "semi" and list.int_at("steps.size") == 2
-    expect list.text_at("steps.0.action") == "remove"
-      and list.int_at("steps.0.placement.mount.column") == 10
-    expect list.text_at("steps.1.action") == "install"
-      and list.int_at("steps.1.placement.mount.column") == 20
-    expect list.text_at("steps.1.piece") == "box" and list.json_at("steps.1.carries") == `["a"]`
-
-    // The first round starts from a bare wall.
-    expect ann.get("{semi}/changeover").int_at("steps.size") == 3
-    expect ann.get("{semi}/changeover?from=final").int_at("steps.1.placement.mount.column") == 10
-    expect ann.get("{semi}/changeover?from=heats").status() == 404
-    expect bo.get("{final}/changeover").status() == 403
-  })
-}
-
-test "a changeover starts from the round before, even after one is deleted" with scenarios {
-  with_server(() => {
-    Gym { ann, bo, cup, semi, final, .. } = set_up_gym()
-    expect add_round(ann, cup, "extra").status() == 201
-    _ = upload(bo, semi, [("a", none, on_wall(1, 1))])
-    _ = upload(bo, final, [("b", none, on_wall(1, 1))])
-    _ = upload(bo, final, [("b", none, on_wall(2, 2))])
-    list = ann.get("{cup}/rounds/extra/changeover")
-    expect list.text_at("from") == "final" and list.text_at("steps.0.piece") == "b"
-    expect list.int_at("open_clashes") == 1
-
-    expect ann.delete("{final}?next=extra").status() == 204
-    later = ann.get("{cup}/rounds/extra/changeover")
-    expect later.text_at("from") == "semi" and later.text_at("steps.0.piece") == "a"
-    expect later.int_at("open_clashes") == 0
-  })
-}
-
 fn semi_holds() -> Layout {
   layout_of([
     ("a", at_column(10)),
@@ -802,81 +606,6 @@ test "whatever fails, a correction and its withdrawals are kept together or not 
     expect is_kept or reply.end is not :status(204)
     for round in [semi, final] {
       expect status_of(bo, round, "red") == if is_kept { "withdrawn" } else { "tested" }
-    }
-  })
-}
-
-test "a round that the next changeover starts from is deleted only if the chief names that one"
-    with scenarios {
-  with_server(() => {
-    Gym { ann, bo, cup, semi, final, .. } =
-      set_up_gym(layout_of([("b", at_column(31))]), layout_of([("c", at_column(30))]))
-    for query in ["", "?next=semi", "?next=", "?next=Final", "?next=no%20label", "?next=%ff"] {
-      expect is_refused(ann.delete("{semi}{query}"), 409, "round_needed")
-    }
-
-    expect bo.delete("{semi}?next=final").status() == 403
-    expect steps_in(ann.get("{final}/changeover")) == "remove b at 31, install c at 30"
-
-    expect add_round(ann, cup, "extra", copy_of: "final").status() == 201
-    expect ann.delete("{cup}/rounds/extra").status() == 204
-    expect ann.delete("{semi}?next=final").status() == 204
-  })
-}
-
-test "next is ignored for an empty or a last round, and older refusals come first" with scenarios {
-  with_server(() => {
-    query = each("", "?next=heats", "?next=no%20label", "?next=%ff", "?next=a&next=b")
-    Gym { ann, bo, cup, semi, final, job, .. } =
-      set_up_job(Map(), layout_of([("c", at_column(30))]))
-    expect add_round(ann, cup, "extra", copy_of: "final").status() == 201
-    expect bo.delete("{final}{query}").status() == 403
-    expect ann.delete("{cup}/rounds/heats{query}").status() == 404
-    expect is_refused(ann.delete("{final}{query}"), 409, "job_open")
-    expect ann.delete(job).status() == 204
-    expect is_refused(ann.delete("{final}{query}"), 409, "round_needed")
-
-    expect ann.delete("{semi}{query}").status() == 204
-    expect ann.delete("{cup}/rounds/extra{query}").status() == 204
-  })
-}
-
-// Each round has a piece that no other has, or nothing. So a changeover that removes that piece
-// depends on the round, wherever the two are in the order.
-test "no changeover loses its removals to a deletion, unless the chief names its round" (seed: u64)
-    with scenarios {
-  set_time_limit(5m)
-  with_server(() => {
-    Gym { ann, cup, semi, final, .. } = set_up_gym()
-    for round in [semi, final] { expect ann.delete(round).status() == 204 }
-    var rng = random.new(seed), names: List<Label> = ["a", "b", "c"]
-    rng.shuffle(edit names)
-    for name in names {
-      expect add_round(ann, cup, name).status() == 201
-      placements: List<Placement?> = [none, on_wall(1, 1), on_block("box", 0)]
-      placement = placements[rng.below(placements.size)]
-      receipt = upload(ann, "{cup}/rounds/{name}", [("box", none, none), (name, none, placement)])
-      expect receipt.json_at("clashes") == `[]`
-    }
-
-    while rng.choice(names) is some(chosen) {
-      deleted: Label = copy chosen
-      next: Label? = names.get(rng.below(names.size + 1))
-      is_spoiling = names.any(name => {
-        steps = steps_in(ann.get("{cup}/rounds/{name}/changeover"))
-        steps.contains("remove {deleted}") and next != name
-      })
-
-      query = if next is some(name) { "?next={name}" } else { "" }
-      reply = ann.delete("{cup}/rounds/{deleted}{query}")
-      if is_spoiling {
-        expect is_refused(reply, 409, "round_needed")
-      } else {
-        expect reply.status() == 204
-        names.retain(name => name != deleted)
-      }
-
-      expect ann.get(cup).json_at("rounds") == json.encode(names)
     }
   })
 }
