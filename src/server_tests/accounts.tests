@@ -1,6 +1,7 @@
 // Signing up, and logging in and out.
-import server/scenarios { anonymous, as_user, start, wait }
+import server/scenarios { anonymous, as_user, kill, start, wait }
 import ../main { with_server }
+import ./gym { Gym, set_up_gym }
 import ./replies { is_refused }
 import ./requests { found, join, log_in, sign_up }
 
@@ -78,5 +79,18 @@ test "whoever can sign up can be added to a team, and dismissed, by that name" w
         expect ann.delete(seat).status() == 204 and setter.get(cup).status() == 404
       }
     }
+  })
+}
+
+test "logging out ends just that tablet's session, even after a restart" with scenarios {
+  with_server(() => {
+    Gym { bo, cup, .. } = set_up_gym()
+    second_tablet = as_user("bo").with_login(log_in("bo"))
+    expect second_tablet.get(cup).status() == 200
+    expect second_tablet.post("/logout", "").status() == 204
+    expect second_tablet.get(cup).status() == 401 and bo.get(cup).status() == 200
+    kill()
+    start([])
+    expect second_tablet.get(cup).status() == 401 and bo.get(cup).status() == 200
   })
 }

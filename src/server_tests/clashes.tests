@@ -48,6 +48,28 @@ test "the chief gets clashes over holds and holes, and settles them" with scenar
   })
 }
 
+test "a repeat reopens a rejected clash, which stays open even once its change is merged"
+    with scenarios {
+  with_server(() => {
+    Gym { ann, bo, cy, semi, .. } = set_up_gym(layout_of([("a", at_column(10))]))
+    first = upload(bo, semi, [("b", none, at_column(10))])
+    expect clashes_in(first) == ["b: hole"]
+    expect reject(ann, semi, first.text_at("clashes.0.id")).status() == 204
+
+    second = upload(bo, semi, [("b", none, at_column(10))])
+    expect clashes_in(second) == ["b: hole"]
+    expect second.text_at("clashes.0.id") != first.text_at("clashes.0.id")
+
+    expect upload(cy, semi, [("a", at_column(10), none)]).json_at("merged") == `["a"]`
+    expect upload(bo, semi, [("b", none, at_column(10))]).json_at("merged") == `["b"]`
+    open = ann.get("{semi}/clashes")
+    expect clashes_in(open) == ["b: hole"]
+    expect open.text_at("clashes.0.id") == second.text_at("clashes.0.id")
+    expect open.json_at("clashes.0.current") == json.encode(at_column(10))
+    expect open.json_at("clashes.0.in_the_way") == `[]`
+  })
+}
+
 test "accepting a clash doesn't wipe an edit that the chief never saw" with scenarios {
   with_server(() => {
     Gym { ann, bo, cy, semi, .. } = set_up_gym()

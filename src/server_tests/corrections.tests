@@ -121,6 +121,23 @@ test "a correction withdraws the tests that it disturbs, in every round, and a r
   })
 }
 
+test "a correction changes what's in a clash's way, and undoing it restores no test"
+    with scenarios {
+  with_server(() => {
+    Gym { ann, bo, cup, semi, .. } = set_up_gym(layout_of([("box", at_column(10))]))
+    set_and_test(bo, semi, "red", "box")
+    expect clashes_in(upload(bo, semi, [("b", none, at_column(12))])) == ["b: hole"]
+    expect ann.get("{semi}/clashes").json_at("clashes.0.in_the_way") == `["box"]`
+
+    for (width, blockers) in [(600, `[]`), (800, `["box"]`)] {
+      expect correct(ann, cup, "box", block_of(width, 600, [(200, 0), (-200, 0)])).status() == 204
+      expect status_of(bo, semi, "red") == "withdrawn"
+      open = ann.get("{semi}/clashes")
+      expect clashes_in(open) == ["b: hole"] and open.json_at("clashes.0.in_the_way") == blockers
+    }
+  })
+}
+
 test "a correction needs the chief, a piece of that kind, and a shape that could be added"
     with scenarios {
   with_server(() => {

@@ -6,7 +6,7 @@ import ../kit { Label }
 import ../layout { Index, Layout }
 import ../main { with_server }
 import ../samples { install, layout_of, on_block, remove }
-import ./gym { at_column, Gym, set_up_job }
+import ./gym { at_column, Gym, set_up_gym, set_up_job }
 import ./replies { each_step, is_refused, placements_in, steps_in }
 import ./requests { mark, report_test, sign_up, start_job, upload }
 
@@ -99,6 +99,21 @@ test "a job starts from a bare wall, or from the round that's named" with scenar
       expect each_step(back, "ready") == "true true false true false"
       expect ann.delete("{semi}/job").status() == 204
     }
+  })
+}
+
+test "a job takes the body's from before the query's, and refusals come in their order"
+    with scenarios {
+  with_server(() => {
+    plan = layout_of([("a", at_column(12))])
+    Gym { ann, bo, semi, job, .. } = set_up_gym(layout_of([("a", at_column(10))]), plan)
+    expect bo.delete(job).status() == 403
+
+    started = start_job(ann, "{job}?from=semi", from: "final")
+    expect started.status() == 201
+    expect placements_in(started) == plan and started.json_at("steps") == `[]`
+    expect start_job(ann, job, from: "heats").status() == 404
+    expect is_refused(ann.delete(semi), 409, "round_needed")
   })
 }
 
@@ -261,6 +276,24 @@ test "a refusal names its step and records nothing, and a slip can be undone" wi
     expect bo.get(final).body == plan and plan.contains(`"is":"tested"`)
     expect mark(bo, job, [install("d", at_column(90))]).status() == 200
     expect bo.get(job).body == view
+  })
+}
+
+test "a job lists a changeover's step with ready, and a mark can't have those extra fields"
+    with scenarios {
+  with_server(() => {
+    Gym { ann, bo, semi, final, job, .. } = set_up_job(Map(), layout_of([("a", at_column(12))]))
+    fields = `"action":"install","piece":"a",`
+      + `"placement":{"mount":{"on":"wall","column":12,"row":10},"angle":0},"carries":[]`
+    steps = bo.get(job).json_at("steps")
+    expect steps == "[\{{fields},\"ready\":true}]"
+    expect ann.get("{final}/changeover").json_at("steps") == "[\{{fields}}]"
+
+    expect bo.post("{job}/marks", "\{\"steps\":{steps}}").status() == 400
+    expect placements_in(bo.get(job)).is_empty()
+    unknown = [remove("z", at_column(10))]
+    expect is_refused(mark(bo, job, unknown), 400, "unknown_piece")
+    expect mark(bo, "{semi}/job", unknown).status() == 404
   })
 }
 

@@ -5,9 +5,9 @@ import server/scenarios { kill, start }
 import ../kit { Label }
 import ../main { with_server }
 import ../samples { layout_of, on_block, on_wall, sample_kit }
-import ./gym { Gym, set_up_gym }
-import ./replies { is_refused, placements_in }
-import ./requests { report_test, set_route, upload }
+import ./gym { at_column, Gym, set_up_gym }
+import ./replies { clashes_in, is_refused, placements_in }
+import ./requests { report_test, set_route, status_of, upload }
 
 test "a stale tablet doesn't replace a route's list, or lose its test" with scenarios {
   with_server(() => {
@@ -97,6 +97,21 @@ test "a test from a tablet that's out of date counts only if the route's surroun
     _ = set_route(ann, semi, "red", ["a", "b"], was: ["a"])
     expect report_test(bo, semi, "red", ["a"], layout_of([a, b])).text_at("error")
       == "route_differs"
+  })
+}
+
+test "an open clash doesn't prevent a test, but reordering the route's pieces does" with scenarios {
+  with_server(() => {
+    plan = layout_of([("a", at_column(10)), ("b", at_column(12))])
+    Gym { bo, cy, semi, .. } = set_up_gym(plan)
+    expect set_route(bo, semi, "red", ["a", "b"]).status() == 200
+    expect clashes_in(upload(cy, semi, [("c", none, at_column(10))])) == ["c: hole"]
+    expect report_test(bo, semi, "red", ["a", "b"], plan).status() == 200
+    expect bo.get(semi).int_at("open_clashes") == 1
+
+    expect set_route(bo, semi, "red", ["b", "a"], was: ["a", "b"]).status() == 200
+    expect status_of(bo, semi, "red") == "untested"
+    expect is_refused(report_test(bo, semi, "red", ["a", "b"], plan), 409, "route_differs")
   })
 }
 

@@ -101,6 +101,20 @@ test "a hold still goes on a block that someone else has moved on the wall" with
   })
 }
 
+test "a turn merges with a move onto a block, and is then relative to the block" with scenarios {
+  with_server(() => {
+    plan = layout_of([("box", on_wall(10, 10, 90)), ("a", at_column(30))])
+    Gym { bo, cy, semi, .. } = set_up_gym(plan)
+    _ = upload(cy, semi, [("a", at_column(30), on_block("box", 0))])
+
+    turn = upload(bo, semi, [("a", at_column(30), on_wall(30, 10, 45))])
+    expect turn.json_at("merged") == `["a"]`
+    merged = bo.get(semi)
+    expect placements_in(merged).get("a") == on_block("box", 0, 45)
+    expect merged.json_at("positions.a") == `{"x":2000,"y":2200,"angle":135}`
+  })
+}
+
 test "a hold goes on a stored block only if the upload names the block as stored" with scenarios {
   with_server(() => {
     Gym { cy, semi, .. } = set_up_gym()
@@ -110,6 +124,21 @@ test "a hold goes on a stored block only if the upload names the block as stored
     expect turned.json_at("merged") == `["a"]`
     moved = upload(cy, semi, [("a", on_block("box", 0, 45), on_block("box", 1, 45))])
     expect clashes_in(moved) == ["a: block"]
+  })
+}
+
+test "a hold for a block that's named as stored goes on the wall if someone has put it up"
+    with scenarios {
+  with_server(() => {
+    Gym { bo, cy, semi, .. } = set_up_gym()
+    _ = upload(cy, semi, [("box", none, at_column(10)), ("a", none, on_block("box", 0))])
+    set_and_test(cy, semi, "red", "a")
+
+    receipt = upload(bo, semi, [("box", none, none), ("b", none, on_block("box", 1))])
+    expect receipt.body == `{"merged":["box","b"],"clashes":[],"withdrawn":["red"]}`
+    plan = bo.get(semi)
+    expect placements_in(plan).get("box") == at_column(10)
+    expect plan.json_at("positions.b") == `{"x":1800,"y":2000,"angle":0}`
   })
 }
 
