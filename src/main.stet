@@ -12,13 +12,13 @@ import server/members
 import server/private_rows
 import server/saved_state
 import ./access
-import ./accounts
-import ./clashes
-import ./competitions
-import ./corrections
-import ./jobs
-import ./rounds
-import ./routes
+import ./handlers/accounts
+import ./handlers/clashes
+import ./handlers/competitions
+import ./handlers/corrections
+import ./handlers/jobs
+import ./handlers/rounds
+import ./handlers/routes
 import ./state { database }
 
 // A competition's rows can only be read for a member of its team. That takes this claim and the two
@@ -29,20 +29,20 @@ claim never uses private_rows.read_as except [
   state.State.rules,
 ]
 
-// Accounts are only made by the route that checks the join code.
+// Accounts are only made by the handler that checks the join code.
 claim never uses account.sign_up_with_rules except [accounts.join]
 claim never uses members.add_account
 claim never uses members.sign_up_as_guest
 claim never uses members.sign_up_with_identity
 
-fn add_routes(edit router: http.Router<Text>) {
-  accounts.add_routes(edit router)
-  competitions.add_routes(edit router)
-  corrections.add_routes(edit router)
-  rounds.add_routes(edit router)
-  clashes.add_routes(edit router)
-  routes.add_routes(edit router)
-  jobs.add_routes(edit router)
+fn add_handlers(edit router: http.Router<Text>) {
+  accounts.add_handlers(edit router)
+  competitions.add_handlers(edit router)
+  corrections.add_handlers(edit router)
+  rounds.add_handlers(edit router)
+  clashes.add_handlers(edit router)
+  routes.add_handlers(edit router)
+  jobs.add_handlers(edit router)
   router.health("/healthz", () => true)
 }
 
@@ -69,7 +69,7 @@ fn main() {
         http_config,
         sign_in,
         http.coded_errors,
-        add_routes,
+        add_handlers,
         store: database.upkeep(),
       )
     })

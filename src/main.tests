@@ -51,8 +51,8 @@ test "an outsider can't tell what a team does with its plan" with scenarios {
   })
 }
 
-// One customer is a competition's team. The next two tests find each route by themselves. If they
-// can't make a request work, send that route one here.
+// One customer is a competition's team. The next two tests find each handler by themselves. If they
+// can't make a request work, send that handler one here.
 fn set_up_customer(name: Str) -> Customer {
   chief = sign_up(name)
   cup = found(chief, "{name}'s cup")
@@ -103,7 +103,7 @@ fn set_up_customer(name: Str) -> Customer {
   }
 }
 
-test "each route keeps teams apart" with scenarios {
+test "each handler keeps teams apart" with scenarios {
   set_time_limit(5m)
 
   // A setter may work on several teams, so a chief may name anyone's account.

@@ -74,7 +74,7 @@ fn remeasured(
   rounds
 }
 
-// The proofs end at Round's methods. This covers what the routes pass to them, save and reply.
+// The proofs end at Round's methods. This covers what the handlers pass to them, save and reply.
 test "the server keeps the round that Round's methods make" (actions: Actions, seed: u64)
     with scenarios {
   set_time_limit(5m)

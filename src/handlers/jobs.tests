@@ -1,11 +1,11 @@
 // These check a job's view on random walls, against a slow model of README.md's rules for it, and
 // with a crew that follows it.
 import random
-import ./layout { in_the_way }
-import ./merge { Change }
-import ./route { Stamp }
-import ./samples { blocks, holds, random_layout, sample_kit }
-import ./scene { Spot, survey }
+import ../layout { in_the_way }
+import ../merge { Change }
+import ../route { Stamp }
+import ../samples { blocks, holds, random_layout, sample_kit }
+import ../scene { Spot, survey }
 
 const stamp = Stamp { by: "bo", at: Moment.epoch() }
 

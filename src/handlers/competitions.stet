@@ -1,15 +1,15 @@
-// The routes for competitions, their teams and their stock of pieces.
+// The handlers for competitions, their teams and their stock of pieces.
 import error
 import json { Json }
 import server/http { Created, Request, Response, SignedIn }
 import server/private_rows { Private }
 import server/verbs { Verbs }
-import ./access
-import ./kit { Kit, Label, Reach, Stock, StockRefusal, Wall }
+import ../access
+import ../kit { Kit, Label, Reach, Stock, StockRefusal, Wall }
 import ./limits
-import ./state { Competition, database, max_competitions_per_chief, max_team_size, Role, Title }
+import ../state { Competition, database, max_competitions_per_chief, max_team_size, Role, Title }
 
-pub fn add_routes(edit router: http.Router<Text>) {
+pub fn add_handlers(edit router: http.Router<Text>) {
   router.write("POST /competitions", create)
   router.read("GET /competitions", list)
   router.read("GET /competitions/:id", show)

@@ -1,15 +1,15 @@
-// The HTTP routes for climbing routes and their tests.
+// The handlers for routes and their tests.
 import json { Json }
 import server/http { Request, Response, SignedIn }
 import server/verbs { Verbs }
-import ./access
-import ./kit { Label }
-import ./layout { Layout }
+import ../access
+import ../kit { Label }
+import ../layout { Layout }
 import ./limits
-import ./route { Pieces, Route, Status }
-import ./state { database }
+import ../route { Pieces, Route, Status }
+import ../state { database }
 
-pub fn add_routes(edit router: http.Router<Text>) {
+pub fn add_handlers(edit router: http.Router<Text>) {
   router.write("PUT /competitions/:id/rounds/:name/routes/:route", set)
   router.write("DELETE /competitions/:id/rounds/:name/routes/:route", delete)
   router.with(limits.whole_wall, group => {

@@ -1,4 +1,4 @@
-// Signing up, and logging in and out.
+// The handlers for signing up, and logging in and out.
 import error
 import settings
 import sha256
@@ -6,9 +6,9 @@ import server/account
 import server/http { Anyone, NoLimit, Request, Response, SignedIn }
 import server/members
 import server/verbs { Verbs }
-import ./state { database }
+import ../state { database }
 
-pub fn add_routes(edit router: http.Router<Text>) {
+pub fn add_handlers(edit router: http.Router<Text>) {
   router.write("POST /logout", log_out)
 
   // These hash a password, so they get a longer time limit.

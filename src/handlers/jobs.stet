@@ -1,23 +1,23 @@
-// The routes by which a crew works through a changeover together.
+// The handlers by which a crew works through a changeover together.
 import error
 import format
 import json { Json }
 import server/http { Created, Request, Response, SignedIn }
 import server/private_rows { Private }
 import server/verbs { Verbs }
-import ./access { Viewer }
-import ./changeover { Action, carried_by, changeover, rides_on, Step }
-import ./job { Job, Marks }
-import ./kit { Kit, Label }
-import ./layout { all_fit, Layout, Placement }
+import ../access { Viewer }
+import ../changeover { Action, carried_by, changeover, rides_on, Step }
+import ../job { Job, Marks }
+import ../kit { Kit, Label }
+import ../layout { all_fit, Layout, Placement }
 import ./limits
-import ./round { Round }
+import ../round { Round }
 import ./rounds { Start, starting_point }
-import ./route { Pieces }
-import ./state { database, State }
-import ./work { are_needed, built_routes, is_built, is_ready, needed_by, Task, tasks_left }
+import ../route { Pieces }
+import ../state { database, State }
+import ../work { are_needed, built_routes, is_built, is_ready, needed_by, Task, tasks_left }
 
-pub fn add_routes(edit router: http.Router<Text>) {
+pub fn add_handlers(edit router: http.Router<Text>) {
   router.with(limits.job_view, group => {
     group.write("POST /competitions/:id/rounds/:name/job", start)
     group.read("GET /competitions/:id/rounds/:name/job", show)

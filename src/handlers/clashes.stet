@@ -1,17 +1,17 @@
-// The routes by which the chief setter sees and settles clashes.
+// The handlers by which the chief setter sees and settles clashes.
 import json { Json }
 import server/http { Request, Response, SignedIn }
 import server/verbs { Verbs }
-import ./access
-import ./kit { Label }
-import ./layout { displaced_by, Placement }
+import ../access
+import ../kit { Label }
+import ../layout { displaced_by, Placement }
 import ./limits
-import ./merge { ClashKind }
-import ./round { Removals }
-import ./route { Stamp }
-import ./state { database }
+import ../merge { ClashKind }
+import ../round { Removals }
+import ../route { Stamp }
+import ../state { database }
 
-pub fn add_routes(edit router: http.Router<Text>) {
+pub fn add_handlers(edit router: http.Router<Text>) {
   router.read("GET /competitions/:id/rounds/:name/clashes", list)
   router.write("POST /competitions/:id/rounds/:name/clashes/:clash/reject", reject)
   router.with(limits.whole_wall, group => {

@@ -1,21 +1,21 @@
-// The routes for rounds, the uploads that edit them, and the changeovers between them.
+// The handlers for rounds, the uploads that edit them, and the changeovers between them.
 import error
 import json { Json }
 import server/http { Created, Request, Response, SignedIn }
 import server/private_rows { Private }
 import server/verbs { Verbs }
-import ./access { Viewer }
-import ./changeover { Action, carried_by, changeover, rides_on, Step }
-import ./kit { Kit, Label }
-import ./layout { Layout, Placement }
+import ../access { Viewer }
+import ../changeover { Action, carried_by, changeover, rides_on, Step }
+import ../kit { Kit, Label }
+import ../layout { Layout, Placement }
 import ./limits
-import ./merge { Upload }
-import ./round { Round }
+import ../merge { Upload }
+import ../round { Round }
 import ./routes { RouteView, view_of }
-import ./scene { survey }
-import ./state { database, max_rounds, State }
+import ../scene { survey }
+import ../state { database, max_rounds, State }
 
-pub fn add_routes(edit router: http.Router<Text>) {
+pub fn add_handlers(edit router: http.Router<Text>) {
   router.write("POST /competitions/:id/rounds", create)
   router.read("GET /competitions/:id/rounds/:name", show)
   router.write("DELETE /competitions/:id/rounds/:name", delete)

@@ -1,15 +1,15 @@
-// The route by which the chief setter corrects a piece's measurements.
+// The handler by which the chief setter corrects a piece's measurements.
 import server/http { Request, Response, SignedIn }
 import server/private_rows { Private }
 import server/saved_state { Tx }
 import server/verbs { Verbs }
-import ./access
+import ../access
 import ./competitions { stock_error }
-import ./kit { Kit, Label, Shape }
+import ../kit { Kit, Label, Shape }
 import ./limits
-import ./state { database, State }
+import ../state { database, State }
 
-pub fn add_routes(edit router: http.Router<Text>) {
+pub fn add_handlers(edit router: http.Router<Text>) {
   router.with(limits.all_rounds, group => {
     group.write("PUT /competitions/:id/pieces/:label", correct)
   })
