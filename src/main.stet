@@ -13,12 +13,14 @@ import server/private_rows
 import server/saved_state
 import ./access
 import ./handlers/accounts
+import ./handlers/changeovers
 import ./handlers/clashes
 import ./handlers/competitions
 import ./handlers/corrections
 import ./handlers/jobs
 import ./handlers/rounds
 import ./handlers/routes
+import ./handlers/uploads
 import ./state { database }
 
 // A competition's rows can only be read for a member of its team. That takes this claim and the two
@@ -40,6 +42,8 @@ fn add_handlers(edit router: http.Router<Text>) {
   competitions.add_handlers(edit router)
   corrections.add_handlers(edit router)
   rounds.add_handlers(edit router)
+  changeovers.add_handlers(edit router)
+  uploads.add_handlers(edit router)
   clashes.add_handlers(edit router)
   routes.add_handlers(edit router)
   jobs.add_handlers(edit router)

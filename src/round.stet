@@ -8,7 +8,7 @@ import ./layout {
   misfit, Placement, with_room_made, would_carry, would_collide,
 }
 import ./merge {
-  aim, Change, ClashKind, edited, have_blocks, have_room, HeldBack, is_disputed, merge, objection,
+  Change, ClashKind, edited, have_blocks, have_room, HeldBack, is_disputed, merge, objection,
   Upload,
 }
 import ./route { Pieces, Route, Stamp }

@@ -5,7 +5,7 @@ import ./changeover { carried_by, changeover, is_listed, rides_on, stage, Step }
 import ./job { are_accepted, is_blocked, marked }
 import ./kit { Kit, Label }
 import ./layout {
-  all_fit, fits, Footprint, footprint, is_bolted_to, is_clear, is_footprint, Layout, Placement,
+  all_fit, Footprint, footprint, is_bolted_to, is_clear, is_footprint, Layout, Placement,
   would_collide,
 }
 import ./round { Round }

@@ -6,13 +6,13 @@ import server/http { Created, Request, Response, SignedIn }
 import server/private_rows { Private }
 import server/verbs { Verbs }
 import ../access { Viewer }
-import ../changeover { Action, carried_by, changeover, rides_on, Step }
+import ../changeover { changeover, rides_on, Step }
 import ../job { Job, Marks }
 import ../kit { Kit, Label }
-import ../layout { all_fit, Layout, Placement }
+import ../layout { all_fit, Layout }
 import ./limits
 import ../round { Round }
-import ./rounds { Start, starting_point }
+import ./steps { Start, starting_point, StepView }
 import ../route { Pieces }
 import ../state { database, State }
 import ../work { are_needed, built_routes, is_built, is_ready, needed_by, Task, tasks_left }
@@ -27,20 +27,6 @@ pub fn add_handlers(edit router: http.Router<Text>) {
   router.with(limits.whole_wall, group => {
     group.write("POST /competitions/:id/rounds/:name/job/marks", mark)
   })
-}
-
-// Only a removal has `goes_back`.
-data StepView {
-  action: Action,
-  piece: Label,
-  placement: Placement,
-  carries: List<Label>,
-  goes_back: Bool?,
-  ready: Bool,
-}
-
-fn StepView.step(self) -> Step {
-  Step { action: @action, piece: @piece, placement: @placement }
 }
 
 data View is Json {
@@ -86,14 +72,8 @@ fn view_of(kit: Kit, record: Layout, round: Round, route: Pieces? = none) -> Vie
 }
 
 fn step_view(step: Step, ready: Bool, record: Layout, plan: Layout) -> StepView {
-  StepView {
-    action: step.action,
-    piece: step.piece,
-    placement: step.placement,
-    carries: carried_by(step.piece, record, plan),
-    goes_back: if step.action is :remove { plan.has(step.piece) } else { none },
-    ready,
-  }
+  goes_back: Bool? = if step.action is :remove { plan.has(step.piece) } else { none }
+  StepView { ..StepView(step, record, plan), goes_back, ready }
 }
 
 // Fails with 404 unless the competition's job is on this round.

@@ -100,7 +100,7 @@ test "a crew that takes ready steps in any order ends with the plan" (seed: u64)
     (record, round) = random_job(edit rng)
     var job = Job("final", record), left = view_of(kit, record, round).steps
     while not left.is_empty() {
-      done = rng.choice(left.filter(step => step.ready)) else panic("no step is ready")
+      done = rng.choice(left.filter(step => step.ready == true)) else panic("no step is ready")
       expect job.mark(kit, [done.step()]).is_empty()
       others = left.filter(step => step != done)
       left = view_of(kit, job.record, round).steps

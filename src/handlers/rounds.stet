@@ -1,28 +1,23 @@
-// The handlers for rounds, the uploads that edit them, and the changeovers between them.
+// The handlers that add, show and delete rounds.
 import error
 import json { Json }
 import server/http { Created, Request, Response, SignedIn }
 import server/private_rows { Private }
 import server/verbs { Verbs }
-import ../access { Viewer }
-import ../changeover { Action, carried_by, changeover, rides_on, Step }
+import ../access
+import ../changeover { changeover }
 import ../kit { Kit, Label }
-import ../layout { Layout, Placement }
-import ./limits
-import ../merge { Upload }
+import ../layout { Layout }
+import ../merge
 import ../round { Round }
 import ./routes { RouteView, view_of }
 import ../scene { survey }
-import ../state { database, max_rounds, State }
+import ../state { database, max_rounds }
 
 pub fn add_handlers(edit router: http.Router<Text>) {
   router.write("POST /competitions/:id/rounds", create)
   router.read("GET /competitions/:id/rounds/:name", show)
   router.write("DELETE /competitions/:id/rounds/:name", delete)
-  router.read("GET /competitions/:id/rounds/:name/changeover", show_changeover)
-  router.with(limits.whole_wall, group => {
-    group.write("POST /competitions/:id/rounds/:name/uploads", upload)
-  })
 }
 
 data Position { x: Int, y: Int, angle: Int }
@@ -119,103 +114,5 @@ fn delete(
     state.competitions.put(id, Private(id, competition))
     state.rounds.remove((id, name))
     http.empty(204)
-  })
-}
-
-data Changes is Json { changes: Upload }
-
-fn upload(caller: SignedIn<Text>, request: Request, id: Str, name: Str, sent: Changes) -> Response {
-  database.write(request, caller, (state, tx) => {
-    viewer = access.writer_for(state, tx, id)
-    upload_id = tx.new_id()
-    receipt = viewer.edit_round(edit state, name, (round, kit) => {
-      round.upload(kit, sent.changes, upload_id, access.stamp(tx))
-    })
-
-    http.json_of(200, receipt)
-  })
-}
-
-pub data Start is http.Query { from: Label? }
-data StepView { action: Action, piece: Label, placement: Placement, carries: List<Label> }
-
-// `open_clashes` counts those of both rounds. Settling one may change the steps.
-data Changeover is Json { from: Label?, to: Text, steps: List<StepView>, open_clashes: Int }
-
-fn show_changeover(
-  caller: SignedIn<Text>,
-  request: Request,
-  id: Str,
-  name: Str,
-  start: Start,
-) -> Changeover {
-  database.read(request, state => {
-    changeover_to(state, access.viewer_for(state, caller, id), name, start.from)
-  })
-}
-
-// Returns the round that a changeover to `name` starts from, and its name. Unless the chief names
-// another, that's the round before, or else a bare wall.
-pub fn starting_point(state: State, viewer: Viewer, name: Str, start: Label?) -> (Label?, Round) {
-  claim if succeeds and state.is_valid() { result.1.is_sound(viewer.competition(state).kit) }
-
-  order = viewer.competition(state).rounds
-  position = error.found(order.find_where(round => round == name))
-  from_name: Label? = start else order.get(position - 1)
-  (from_name, if from_name is some(earlier) { viewer.round(state, earlier) } else { Round() })
-}
-
-fn changeover_to(state: State, viewer: Viewer, name: Str, start: Label?) -> Changeover {
-  claim if succeeds { viewer.role is :chief and result.to == name }
-  claim if succeeds {
-    order = viewer.competition(state).rounds
-    if start is not none {
-      result.from == start
-    } else if result.from is some(earlier) {
-      any i in 1..order.size { order[i - 1] == earlier and order[i] == name }
-    } else {
-      order.first() is some(first) and first == name
-    }
-  }
-
-  claim if succeeds {
-    from: Layout = if result.from is some(earlier) {
-      viewer.round(state, earlier).layout
-    } else {
-      Map()
-    }
-
-    lists_changeover(result.steps, from, viewer.round(state, name).layout)
-  }
-
-  viewer.require_chief()
-  (from_name, from) = starting_point(state, viewer, name, start)
-  to = viewer.round(state, name)
-  Changeover {
-    from: from_name,
-    to: name,
-    steps: steps_between(from.layout, to.layout),
-    open_clashes: from.clashes.size + to.clashes.size,
-  }
-}
-
-spec fn lists_changeover(views: [StepView], from: Layout, to: Layout) -> Bool {
-  steps = changeover(from, to)
-  views.size == steps.size and every i, view in views {
-    Step { action: view.action, piece: view.piece, placement: view.placement } == steps[i]
-      and every hold: Label {
-        view.carries.has(hold) == rides_on(view.piece, hold, from, to)
-      }
-  }
-}
-
-fn steps_between(from: Layout, to: Layout) -> List<StepView> {
-  claim lists_changeover(result, from, to)
-
-  changeover(from, to).map(step => StepView {
-    action: step.action,
-    piece: step.piece,
-    placement: step.placement,
-    carries: carried_by(step.piece, from, to),
   })
 }
