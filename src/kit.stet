@@ -74,7 +74,7 @@ pub Kit is store.Row
 
 pub fn Kit.new(wall: Wall, reach: Reach) -> Kit { Kit { wall, reach, pieces: Map() } }
 
-pub type StockRefusal = label_taken(Label) | too_many | unknown_piece | kind_differs | holes_changed
+pub type AdditionRefusal = label_taken(Label) | too_many
 
 // Adds all of the pieces, or none. A piece that's already there with the same shape is skipped.
 pub fn Kit.add_pieces(edit self, added: Stock) {
@@ -86,11 +86,13 @@ pub fn Kit.add_pieces(edit self, added: Stock) {
   }
 
   for label, shape in added {
-    if @pieces.get(label) is some(known) and known != shape { fail StockRefusal.label_taken(label) }
+    if @pieces.get(label) is some(known) and known != shape {
+      fail AdditionRefusal.label_taken(label)
+    }
   }
 
   if @pieces.size + added.count((label, _) => not @pieces.has(label)) > max_pieces {
-    fail StockRefusal.too_many
+    fail AdditionRefusal.too_many
   }
 
   for label, shape in added {
@@ -116,6 +118,8 @@ pub spec fn Kit.corrects(self, was: Kit, piece: Label) -> Bool {
     }
 }
 
+pub type CorrectionRefusal = unknown_piece | kind_differs | holes_changed
+
 // Returns the kit with new measurements for one piece.
 pub fn Kit.corrected(self, piece: Label, shape: Shape) -> Kit {
   claim succeeds == match (@pieces.get(piece), shape) {
@@ -128,9 +132,9 @@ pub fn Kit.corrected(self, piece: Label, shape: Shape) -> Kit {
     result.pieces.get(piece) == shape and result.corrects(self, piece)
   }
 
-  known = @pieces.get(piece) else fail StockRefusal.unknown_piece
-  if not shape.is_same_kind(known) { fail StockRefusal.kind_differs }
-  if not shape.keeps_holes(known) { fail StockRefusal.holes_changed }
+  known = @pieces.get(piece) else fail CorrectionRefusal.unknown_piece
+  if not shape.is_same_kind(known) { fail CorrectionRefusal.kind_differs }
+  if not shape.keeps_holes(known) { fail CorrectionRefusal.holes_changed }
   var kit = copy self
   kit.pieces[piece] = shape
   kit

@@ -5,7 +5,7 @@ import server/http { Created, Request, Response, SignedIn }
 import server/private_rows { Private }
 import server/verbs { Verbs }
 import ../access
-import ../kit { Kit, Label, Reach, Stock, StockRefusal, Wall }
+import ../kit { AdditionRefusal, Kit, Label, Reach, Stock, Wall }
 import ./limits
 import ../state { Competition, database, max_competitions_per_chief, max_team_size, Role, Title }
 
@@ -123,34 +123,29 @@ fn remove_setter(caller: SignedIn<Text>, request: Request, id: Str, name: Str) -
   })
 }
 
-data Pieces is Json { pieces: Stock }
+data StockBody is Json { pieces: Stock }
 
-fn list_pieces(caller: SignedIn<Text>, request: Request, id: Str) -> Pieces {
+fn list_pieces(caller: SignedIn<Text>, request: Request, id: Str) -> StockBody {
   database.read(request, state => {
-    Pieces { pieces: access.viewer_for(state, caller, id).competition(state).kit.pieces }
+    StockBody { pieces: access.viewer_for(state, caller, id).competition(state).kit.pieces }
   })
 }
 
-fn add_pieces(caller: SignedIn<Text>, request: Request, id: Str, added: Pieces) -> Response {
+fn add_pieces(caller: SignedIn<Text>, request: Request, id: Str, added: StockBody) -> Response {
   database.write(request, caller, (state, tx) => {
     var competition = access.writer_for(state, tx, id).competition(state)
-    competition.kit.add_pieces(added.pieces) catch refusal { fail stock_error(refusal) }
+    competition.kit.add_pieces(added.pieces) catch refusal { fail refusal_error(refusal) }
     state.competitions.put(id, Private(id, competition))
     http.empty(204)
   })
 }
 
-pub fn stock_error(refusal: StockRefusal) -> error.Error {
+fn refusal_error(refusal: AdditionRefusal) -> error.Error {
   match refusal {
     :label_taken(label) => {
       taken = error.conflict("another piece has that label", code: "label_taken")
       error.with_field(taken, "pieces.{label}")
     }
     :too_many => error.conflict("the competition has too many pieces", code: "over_quota")
-    :unknown_piece => error.not_found()
-    :kind_differs =>
-      error.conflict("a hold can't become a block, or a block a hold", code: "kind_differs")
-    :holes_changed =>
-      error.conflict("a block's holes can't be dropped or renumbered", code: "holes_changed")
   }
 }

@@ -1,11 +1,11 @@
 // The handler by which the chief setter corrects a piece's measurements.
+import error
 import server/http { Request, Response, SignedIn }
 import server/private_rows { Private }
 import server/saved_state { Tx }
 import server/verbs { Verbs }
 import ../access
-import ./competitions { stock_error }
-import ../kit { Kit, Label, Shape }
+import ../kit { CorrectionRefusal, Kit, Label, Shape }
 import ./limits
 import ../state { database, State }
 
@@ -82,7 +82,7 @@ fn correct_piece(edit state: State, tx: Tx, id: Str, piece: Label, shape: Shape)
   viewer.require_chief()
   var competition = viewer.competition(state)
   if competition.kit.pieces.get(piece) == shape { return }
-  kit = competition.kit.corrected(piece, shape) catch refusal { fail stock_error(refusal) }
+  kit = competition.kit.corrected(piece, shape) catch refusal { fail refusal_error(refusal) }
   stamp = access.stamp(tx)
   keys = state.rounds.keys_in(:under(id))
   for done, key in keys {
@@ -110,4 +110,14 @@ fn correct_piece(edit state: State, tx: Tx, id: Str, piece: Label, shape: Shape)
   if viewer.job(state) is some(job) { job.check_correction(kit, piece) }
   competition.kit = kit
   state.competitions.put(id, Private(id, competition))
+}
+
+fn refusal_error(refusal: CorrectionRefusal) -> error.Error {
+  match refusal {
+    :unknown_piece => error.not_found()
+    :kind_differs =>
+      error.conflict("a hold can't become a block, or a block a hold", code: "kind_differs")
+    :holes_changed =>
+      error.conflict("a block's holes can't be dropped or renumbered", code: "holes_changed")
+  }
 }
