@@ -39,7 +39,7 @@ pub data Block { width: Side, height: Side, holes: List<BlockHole> = [] }
 pub type Shape = hold(Hold) | block(Block)
 pub Shape is Json { tag = :member("kind") }
 
-fn Shape.is_same_kind(self, other: Shape) -> Bool { (self is :hold(_)) == (other is :hold(_)) }
+pub fn Shape.is_same_kind(self, other: Shape) -> Bool { (self is :hold(_)) == (other is :hold(_)) }
 
 spec fn has_same_numbers(was: [BlockHole], now: [BlockHole]) -> Bool {
   now.size >= was.size and every i, hole in was {
@@ -49,7 +49,7 @@ spec fn has_same_numbers(was: [BlockHole], now: [BlockHole]) -> Bool {
 
 // Tablets that are offline know a hole only by its number. So a hole may be remeasured and more may
 // follow the last, but none may go, or have its position given to another number.
-fn Shape.keeps_holes(self, earlier: Shape) -> Bool {
+pub fn Shape.keeps_holes(self, earlier: Shape) -> Bool {
   claim if self is :block(now) and earlier is :block(was) {
     result == has_same_numbers(was.holes, now.holes)
   }
@@ -105,19 +105,6 @@ pub fn Kit.add_pieces(edit self, added: Stock) {
   }
 }
 
-// The two kits differ in nothing but this piece's measurements, and its holes keep their numbers.
-pub spec fn Kit.corrects(self, was: Kit, piece: Label) -> Bool {
-  @wall == was.wall
-    and @reach == was.reach
-    and @pieces.get(piece) is some(shape)
-    and was.pieces.get(piece) is some(known)
-    and shape.is_same_kind(known)
-    and shape.keeps_holes(known)
-    and every other: Label {
-      other == piece or @pieces.get(other) == was.pieces.get(other)
-    }
-}
-
 pub type CorrectionRefusal = unknown_piece | kind_differs | holes_changed
 
 // Returns the kit with new measurements for one piece.
@@ -140,21 +127,30 @@ pub fn Kit.corrected(self, piece: Label, shape: Shape) -> Kit {
   kit
 }
 
+pub fn Kit.keeps_wall_and_reach(self, earlier: Kit) -> Bool {
+  @wall == earlier.wall and @reach == earlier.reach
+}
+
+// Each of the earlier kit's pieces is still in the stock, and `is_kept(was, now)` of its shapes.
+pub fn Kit.keeps_pieces(self, earlier: Kit, is_kept: fn(Shape, Shape) -> Bool) -> Bool {
+  earlier.pieces.all((label, was) => @pieces.get(label) is some(now) and is_kept(was, now))
+}
+
+// What adding to the stock does: the two kits differ in nothing but this one's new pieces.
 pub fn Kit.extends(self, earlier: Kit) -> Bool {
-  @wall == earlier.wall
-    and @reach == earlier.reach
-    and earlier.pieces.all((label, shape) => @pieces.get(label) == shape)
+  @keeps_wall_and_reach(earlier) and @keeps_pieces(earlier, (was, now) => now == was)
 }
 
-// The same, except that the pieces' measurements may differ.
-pub fn Kit.extends_or_corrects(self, earlier: Kit) -> Bool {
-  @wall == earlier.wall and @reach == earlier.reach and earlier.pieces.all((label, shape) => {
-    @pieces.get(label) is some(now) and now.is_same_kind(shape)
-  })
-}
-
-pub fn Kit.keeps_holes(self, earlier: Kit) -> Bool {
-  earlier.pieces.all((label, shape) => {
-    @pieces.get(label) is some(now) and (now == shape or now.keeps_holes(shape))
-  })
+// What a correction does: the two kits differ in nothing but this piece's measurements, and its
+// holes keep their numbers.
+pub spec fn Kit.corrects(self, was: Kit, piece: Label) -> Bool {
+  @wall == was.wall
+    and @reach == was.reach
+    and @pieces.get(piece) is some(shape)
+    and was.pieces.get(piece) is some(known)
+    and shape.is_same_kind(known)
+    and shape.keeps_holes(known)
+    and every other: Label {
+      other == piece or @pieces.get(other) == was.pieces.get(other)
+    }
 }

@@ -1,4 +1,6 @@
 // The stored data, and the rules that every change to it follows.
+part state_rules
+
 import server/private_rows { Private }
 import server/saved_state { Tx }
 import server/store
@@ -114,139 +116,16 @@ spec fn State.has_no_mismeasured_test(self, before: State) -> Bool {
   }
 }
 
-fn is_correction(before: Competition?, after: Competition?) -> Bool {
-  before is some(was) and after is some(now) and not now.kit.extends(was.kit)
-}
-
 pub proof fn new_state_is_valid() { claim State {}.is_valid() }
 
 pub State is saved_state.Stored {
   keeps_members = true
 
   fn rules(before: State, after: State, edit tx: Tx) {
-    // A new table won't compile until it's listed here.
-    State { competitions, rounds, jobs, roles } = after
-
-    true_owner = competitions.all_changes(
-      before.competitions,
-      (id, _, row) => (row?.owner else id) == id,
-    )
-      and rounds.all_changes(before.rounds, ((id, _), _, row) => (row?.owner else id) == id)
-      and jobs.all_changes(before.jobs, (id, _, row) => (row?.owner else id) == id)
-    kept_true_owner = tx.keeps_rule("a row belongs to the competition in its key", true_owner)
-    proved require kept_true_owner
-
-    by_team = competitions.all_changes(before.competitions, (id, old_row, _) => {
-      old_row is none or before.role(id, tx.user_id) is not none
-    })
-
-    kept_by_team = tx.keeps_rule("only its team changes a competition", by_team)
-    proved require kept_by_team
-
-    rounds_by_team =
-      rounds.all_changes(before.rounds, ((id, _), _, _) => before.role(id, tx.user_id) is not none)
-    kept_rounds_by_team = tx.keeps_rule("only its team changes a round", rounds_by_team)
-    proved require kept_rounds_by_team
-
-    settled_by_chief = rounds.all_changes(before.rounds, ((id, _), old_row, new_row) => {
-      if before.role(id, tx.user_id) == :chief { return true }
-      reader = private_rows.read_as(id)
-      was = old_row?.read(reader) else return true
-      now = new_row?.read(reader) else return false
-      was.clashes == now.clashes.first_items(was.clashes.size)
-    })
-
-    kept_settled_by_chief =
-      tx.keeps_rule("only the chief closes a clash or deletes a round", settled_by_chief)
-    proved require kept_settled_by_chief
-
-    none_left = competitions.all_changes(before.competitions, (id, _, row) => {
-      row is not none
-        or (rounds.count_under(id) == 0 and roles.count_under(id) == 0 and not jobs.has(id))
-    })
-
-    kept_none_left = tx.keeps_rule("a competition's rows are deleted with it", none_left)
-    proved require kept_none_left
-
-    kit_stays = competitions.all_changes(before.competitions, (id, old_row, new_row) => {
-      reader = private_rows.read_as(id)
-      was = old_row?.read(reader) else return true
-      now = new_row?.read(reader) else return true
-      now.kit.extends_or_corrects(was.kit)
-    })
-
-    kept_kit_stays =
-      tx.keeps_rule("the wall, the reach and the pieces' labels and kinds never change", kit_stays)
-    proved require kept_kit_stays
-
-    holes_stay = competitions.all_changes(before.competitions, (id, old_row, new_row) => {
-      reader = private_rows.read_as(id)
-      was = old_row?.read(reader) else return true
-      now = new_row?.read(reader) else return true
-      now.kit.keeps_holes(was.kit)
-    })
-
-    kept_holes_stay = tx.keeps_rule("a block's holes are never dropped or renumbered", holes_stay)
-    proved require kept_holes_stay
-
-    corrected_by_chief = competitions.all_changes(before.competitions, (id, old_row, new_row) => {
-      reader = private_rows.read_as(id)
-      before.role(id, tx.user_id) == :chief
-        or not is_correction(old_row?.read(reader), new_row?.read(reader))
-    })
-
-    kept_corrected_by_chief = tx.keeps_rule("only the chief corrects a piece", corrected_by_chief)
-    proved require kept_corrected_by_chief
-
-    same_plans = competitions.all_changes(before.competitions, (id, old_row, new_row) => {
-      reader = private_rows.read_as(id)
-      if not is_correction(old_row?.read(reader), new_row?.read(reader)) { return true }
-      rounds.all_changes(before.rounds, (_, old_round, new_round) => {
-        old_round?.read(reader) is some(was)
-          and new_round?.read(reader) is some(now)
-          and now.has_same_plan(was)
-      })
-    })
-
-    kept_same_plans = tx.keeps_rule("a correction changes only a round's tests", same_plans)
-    proved require kept_same_plans
-
-    by_chief = roles.all_changes(before.roles, ((id, member), _, role) => {
-      is_founding = not before.competitions.has(id) and member == tx.user_id
-      is_leaving = role is none and member == tx.user_id
-      before.role(id, tx.user_id) == :chief or is_founding or is_leaving
-    })
-
-    kept_by_chief = tx.keeps_rule("only the chief chooses the team", by_chief)
-    proved require kept_by_chief
-
-    run_by_chief = jobs.all_changes(before.jobs, (id, old_row, new_row) => {
-      role = before.role(id, tx.user_id) else return false
-      reader = private_rows.read_as(id)
-      role is :chief or old_row?.read(reader)?.round == new_row?.read(reader)?.round
-    })
-
-    kept_run_by_chief = tx.keeps_rule(
-      "only its team marks a job, and only the chief starts or ends one",
-      run_by_chief,
-    )
-    proved require kept_run_by_chief
-
-    round_stays = rounds.all_changes(before.rounds, ((id, name), _, row) => {
-      if row is not none { return true }
-      job = jobs.get(id)?.read(private_rows.read_as(id)) else return true
-      job.round != name
-    })
-
-    kept_round_stays = tx.keeps_rule("a round isn't deleted while it has a job", round_stays)
-    proved require kept_round_stays
-
-    plans_untouched = jobs.all_changes(before.jobs, (id, _, _) => {
-      not competitions.has(id) or rounds.all_changes(before.rounds, (_, _, _) => false)
-    })
-
-    kept_plans_untouched = tx.keeps_rule("a job never changes a round", plans_untouched)
-    proved require kept_plans_untouched
+    row_rules(before, after, edit tx)
+    team_rules(before, after, edit tx)
+    correction_rules(before, after, edit tx)
+    job_rules(before, after, edit tx)
 
     // These are proved of every change, and never run. The first two are steps toward the third.
     if not tx.skips_proof {

@@ -56,9 +56,19 @@ test "a row belongs to the competition in its key" {
   expect not is_allowed("ann", state => state.competitions.put("open", competition("cup", "Open")))
 }
 
+test "a competition's rows are deleted with it" {
+  expect not is_allowed("ann", state => state.competitions.remove("cup"))
+}
+
 test "only its team changes a competition" {
   expect is_allowed("bo", state => state.competitions.put("cup", competition("cup", "Final")))
   expect not is_allowed("cy", state => state.competitions.put("cup", competition("cup", "Final")))
+}
+
+test "only its team changes a round" {
+  expect is_allowed("bo", state => state.rounds.put(("cup", "final"), Private("cup", Round())))
+  expect not is_allowed("cy", state => state.rounds.put(("cup", "final"), Private("cup", Round())))
+  expect not is_allowed("bo", state => state.rounds.put(("cup", "final"), Private("open", Round())))
 }
 
 test "only the chief chooses the team" {
@@ -68,6 +78,15 @@ test "only the chief chooses the team" {
   expect not is_allowed("bo", state => state.roles.put(("cup", "bo"), :chief))
   expect not is_allowed("bo", state => state.roles.remove(("cup", "ann")))
   expect not is_allowed("cy", state => state.roles.put(("cup", "cy"), :chief))
+}
+
+test "only the chief closes a clash or deletes a round" {
+  var settled = round_with_clashes()
+  settled.reject("1-jug")
+  (user, is_chief) = each(("ann", true), ("bo", false))
+  expect is_allowed(user, state => state.rounds.put(("cup", "semi"), Private("cup", settled)))
+    == is_chief
+  expect is_allowed(user, state => state.rounds.remove(("cup", "semi"))) == is_chief
 }
 
 test "the wall, the reach and the pieces' labels and kinds never change" {
@@ -101,23 +120,23 @@ test "only the chief corrects a piece" {
   expect not is_allowed(each("bo", "cy"), state => correct_jug(edit state))
 }
 
-test "only its team changes a round" {
-  expect is_allowed("bo", state => state.rounds.put(("cup", "final"), Private("cup", Round())))
-  expect not is_allowed("cy", state => state.rounds.put(("cup", "final"), Private("cup", Round())))
-  expect not is_allowed("bo", state => state.rounds.put(("cup", "final"), Private("open", Round())))
-}
+test "a correction changes only a round's tests" {
+  var round = round_with_clashes()
+  stamp = Stamp { by: "ann", at: Moment.epoch() }
+  match each(0..3) {
+    0 => round.reject("1-jug")
+    1 => round.set_route(sample_kit(), "red", ["jug"], seen: none)
+    else => {
+      box: Upload = Map.of_pairs([("box", Change { was: none, now: on_wall(50, 5) })])
+      _ = round.upload(sample_kit(), box, "2", stamp)
+    }
+  }
 
-test "a competition's rows are deleted with it" {
-  expect not is_allowed("ann", state => state.competitions.remove("cup"))
-}
-
-test "only the chief closes a clash or deletes a round" {
-  var settled = round_with_clashes()
-  settled.reject("1-jug")
-  (user, is_chief) = each(("ann", true), ("bo", false))
-  expect is_allowed(user, state => state.rounds.put(("cup", "semi"), Private("cup", settled)))
-    == is_chief
-  expect is_allowed(user, state => state.rounds.remove(("cup", "semi"))) == is_chief
+  is_corrected = each(false, true)
+  expect is_corrected != is_allowed("ann", state => {
+    if is_corrected { correct_jug(edit state) }
+    state.rounds.put(("cup", "semi"), Private("cup", round))
+  })
 }
 
 fn put_job(edit state: State, round: Label, owner: Str = "cup") {
@@ -142,24 +161,5 @@ test "a job never changes a round" {
   expect not is_allowed_in_job("ann", state => {
     put_job(edit state, "semi")
     state.rounds.put(("cup", each("semi", "final")), Private("cup", Round()))
-  })
-}
-
-test "a correction changes only a round's tests" {
-  var round = round_with_clashes()
-  stamp = Stamp { by: "ann", at: Moment.epoch() }
-  match each(0..3) {
-    0 => round.reject("1-jug")
-    1 => round.set_route(sample_kit(), "red", ["jug"], seen: none)
-    else => {
-      box: Upload = Map.of_pairs([("box", Change { was: none, now: on_wall(50, 5) })])
-      _ = round.upload(sample_kit(), box, "2", stamp)
-    }
-  }
-
-  is_corrected = each(false, true)
-  expect is_corrected != is_allowed("ann", state => {
-    if is_corrected { correct_jug(edit state) }
-    state.rounds.put(("cup", "semi"), Private("cup", round))
   })
 }
