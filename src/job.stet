@@ -4,7 +4,7 @@ import server/store
 import ./changeover { Step }
 import ./kit { Kit, Label }
 import ./layout { all_fit, fits, in_the_way, is_clear, Layout, Placement, would_collide }
-import ./round { check_correction, check_fits }
+import ./layout_checks { check_correction, check_fits }
 
 // `round` is the one that's being put up.
 pub type Job { pub readonly round: Label, pub readonly record: Layout }
