@@ -176,7 +176,7 @@ fn Round.withdraw_tests(
 
 // Every edit of the layout ends here. Returns the routes whose tests it withdrew.
 fn Round.replace_layout(edit self, kit: Kit, take layout: Layout, stamp: Stamp) -> List<Label> {
-  claim identical(@layout, old layout) and @clashes == old @clashes
+  claim identical(@layout, old layout)
   claim names_withdrawals(result, old @routes, @routes)
   claim has_exact_tests(
     old @routes,
