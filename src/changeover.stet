@@ -191,9 +191,8 @@ fn working_order(layout: Layout) -> List<Label> {
 pub fn carried_by(block: Label, from: Layout, to: Layout) -> List<Label> {
   claim every hold: Label { result.has(hold) == rides_on(block, hold, from, to) }
 
-  riders = from.filter((piece, placement) => {
-    placement.mount is :block(on) and on.block == block and to.get(piece) == placement
-  })
+  riders =
+    from.filter((piece, placement) => { placement.is_on(block) and to.get(piece) == placement })
 
   riders.keys().sorted()
 }

@@ -32,6 +32,12 @@ pub spec fn is_bolted_to(placement: Placement?, block: Label) -> Bool {
   placement?.mount is some(:block(on)) and on.block == block
 }
 
+pub fn Placement.is_on(self, block: Label) -> Bool {
+  claim result == is_bolted_to(self, block)
+
+  @mount is :block(on) and on.block == block
+}
+
 // The piece is bolted to the wall, or to a block that is.
 spec fn is_on_wall(layout: Layout, piece: Label) -> Bool {
   placement = layout.get(piece) else return false

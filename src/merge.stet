@@ -305,16 +305,15 @@ fn blocks_with_unseen_holds(current: Layout, upload: Upload) -> Set<Label> {
   var blocks = Set<Label>()
   for hold, placement in current {
     :block(on) = placement.mount else continue
-    is_seen = upload.get(hold) is some(change)
-      and (block_under(change.was) == on.block or block_under(change.now) == on.block)
+    is_seen = upload.get(hold) is some(change) and change.names_block(on.block)
     if not is_seen { blocks.add(on.block) }
   }
 
   blocks
 }
 
-fn block_under(placement: Placement?) -> Label? {
-  if placement?.mount is some(:block(on)) { on.block } else { none }
+fn Change.names_block(self, block: Label) -> Bool {
+  (@was is some(was) and was.is_on(block)) or (@now is some(now) and now.is_on(block))
 }
 
 // Returns the pieces that may take a new hold, if they're blocks and find room themselves.

@@ -84,14 +84,10 @@ fn Task.waits_for(self, other: Task) -> Bool {
   }
 
   is_installation = @step.action is :install
-  if is_installation and is_on(@step, other.step.piece) { return true }
+  if is_installation and @step.placement.is_on(other.step.piece) { return true }
   if other.step.action is :install { return false }
-  is_on(other.step, @step.piece)
+  other.step.placement.is_on(@step.piece)
     or (is_installation and (other.step.piece == @step.piece or @room.collides(other.room)))
-}
-
-fn is_on(step: Step, block: Label) -> Bool {
-  step.placement.mount is :block(on) and on.block == block
 }
 
 pub fn Task.is_ready(self, left: [Task]) -> Bool { not left.any(other => @waits_for(other)) }
