@@ -53,7 +53,7 @@ spec fn is_skipped(step: Step, earlier: [Step], start: Layout) -> Bool {
 }
 
 // It installs a piece that has another placement, or whose room is taken.
-pub spec fn is_blocked(kit: Kit, step: Step, earlier: [Step], start: Layout) -> Bool {
+pub spec fn is_refused(kit: Kit, step: Step, earlier: [Step], start: Layout) -> Bool {
   found = marked(start, earlier, step.piece)
   step.action is :install
     and found != step.placement
@@ -65,7 +65,7 @@ pub spec fn is_blocked(kit: Kit, step: Step, earlier: [Step], start: Layout) -> 
 pub spec fn are_accepted(kit: Kit, steps: [Step], start: Layout) -> Bool {
   every i in 0..steps.size {
     fits(kit, steps[i].piece, steps[i].placement)
-      and not is_blocked(kit, steps[i], steps[..i], start)
+      and not is_refused(kit, steps[i], steps[..i], start)
   }
 }
 
@@ -93,7 +93,7 @@ pub fn Job.mark(edit self, kit: Kit, steps: Marks) -> List<Int> {
   for at, step in steps {
     invariant if @is_sound(kit) { all_fit(kit, record) and is_clear(kit, record) }
     invariant every piece: Label { record.get(piece) == marked(@record, steps[..at], piece) }
-    invariant every i in 0..at { not is_blocked(kit, steps[i], steps[..i], @record) }
+    invariant every i in 0..at { not is_refused(kit, steps[i], steps[..i], @record) }
     invariant every i: Int {
       skipped.has(i) == (0 <= i < at and is_skipped(steps[i], steps[..i], @record))
     }

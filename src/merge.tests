@@ -158,6 +158,15 @@ test "an unseen hold doesn't matter to a block that's disputed, or already store
   expect merged.layout == current and kinds(merged) == expected
 }
 
+test "disputes and stored blocks are held back in the upload's order, and stopped moves after them" {
+  upload: Upload = Map.of_pairs([
+    ("crimp", Change { was: none, now: on_wall(10, 10) }),
+    ("box", Change { was: on_wall(10, 10), now: none }),
+    ("jug", Change { was: none, now: on_wall(1, 1) }),
+  ])
+  expect merge(sample_kit(), box_with_jug(), upload).held_back.keys() == ["box", "jug", "crimp"]
+}
+
 test "a tablet that's up to date, and names its stored blocks and their holds, gets what it drew" (
   seed: u64,
 ) {

@@ -2,7 +2,7 @@
 part work_proofs
 
 import ./changeover { carried_by, changeover, is_listed, rides_on, stage, Step }
-import ./job { are_accepted, is_blocked, marked }
+import ./job { are_accepted, is_refused, marked }
 import ./kit { Kit, Label }
 import ./layout {
   all_fit, Footprint, footprint, is_bolted_to, is_clear, is_footprint, Layout, Placement,

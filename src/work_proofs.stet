@@ -109,7 +109,7 @@ proof fn step_in_order_is_free(kit: Kit, steps: [Step], record: Layout, plan: La
     are_self_contained(kit, steps, record, plan),
     are_in_order(kit, steps)
   require 0 <= at < steps.size
-  claim not is_blocked(kit, steps[at], steps[..at], record)
+  claim not is_refused(kit, steps[at], steps[..at], record)
 
   prove every piece: Label {
     marked(record, steps[..at], piece) == once_done(steps[..at], record, plan, piece)
@@ -141,7 +141,7 @@ pub proof fn needed_steps_build_the_route(
   claim are_accepted(kit, steps, record)
   claim if route.all(own => survey(kit, plan).has(own)) { is_built(kit, after, plan, route) }
 
-  prove every at in 0..steps.size { not is_blocked(kit, steps[at], steps[..at], record) } by {
+  prove every at in 0..steps.size { not is_refused(kit, steps[at], steps[..at], record) } by {
     step_in_order_is_free(kit, steps, record, plan, at)
   }
 
