@@ -5,11 +5,11 @@ import server/verbs { Verbs }
 import ../access
 import ../kit { Label }
 import ../layout { displaced_by, Placement }
-import ./limits
 import ../merge { ClashKind }
 import ../round { Removals }
 import ../route { Stamp }
 import ../state { database }
+import ./limits
 
 pub fn add_handlers(edit router: http.Router<Text>) {
   router.read("GET /competitions/:id/rounds/:name/clashes", list)

@@ -6,8 +6,8 @@ import server/private_rows { Private }
 import server/verbs { Verbs }
 import ../access
 import ../kit { AdditionRefusal, Kit, Label, Reach, Stock, Wall }
-import ./limits
 import ../state { Competition, database, max_competitions_per_chief, max_team_size, Role, Title }
+import ./limits
 
 pub fn add_handlers(edit router: http.Router<Text>) {
   router.write("POST /competitions", create)

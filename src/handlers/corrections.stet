@@ -6,8 +6,8 @@ import server/saved_state { Tx }
 import server/verbs { Verbs }
 import ../access
 import ../kit { CorrectionRefusal, Kit, Label, Shape }
-import ./limits
 import ../state { database, State }
+import ./limits
 
 pub fn add_handlers(edit router: http.Router<Text>) {
   router.with(limits.all_rounds, group => {

@@ -10,12 +10,12 @@ import ../changeover { changeover, rides_on, Step }
 import ../job { Job, Marks }
 import ../kit { Kit, Label }
 import ../layout { all_fit, Layout }
-import ./limits
 import ../round { Round }
-import ./steps { Start, starting_point, StepView }
 import ../route { Pieces }
 import ../state { database, State }
 import ../work { are_needed, built_routes, is_built, is_ready, needed_by, Task, tasks_left }
+import ./limits
+import ./steps { Start, starting_point, StepView }
 
 pub fn add_handlers(edit router: http.Router<Text>) {
   router.with(limits.job_view, group => {

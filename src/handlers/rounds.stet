@@ -5,14 +5,12 @@ import server/http { Created, Request, Response, SignedIn }
 import server/private_rows { Private }
 import server/verbs { Verbs }
 import ../access
-import ../changeover { changeover }
 import ../kit { Kit, Label }
 import ../layout { Layout }
-import ../merge
 import ../round { Round }
-import ./routes { RouteView, view_of }
 import ../scene { survey }
 import ../state { database, max_rounds }
+import ./routes { RouteView, view_of }
 
 pub fn add_handlers(edit router: http.Router<Text>) {
   router.write("POST /competitions/:id/rounds", create)

@@ -5,9 +5,9 @@ import server/verbs { Verbs }
 import ../access
 import ../kit { Label }
 import ../layout { Layout }
-import ./limits
 import ../route { Pieces, Route, Status }
 import ../state { database }
+import ./limits
 
 pub fn add_handlers(edit router: http.Router<Text>) {
   router.write("PUT /competitions/:id/rounds/:name/routes/:route", set)
