@@ -80,17 +80,6 @@ fn all_held_back(proposal: Proposal, merged: Layout, usable: Set<Label>) -> Map<
 
   var held_back = copy proposal.objections
   for piece, wanted in proposal.layout {
-    invariant every other: Label {
-      held_back.get(other)
-        == if proposal.layout.get(other) is some(its)
-            and merged.get(other) != its
-            and not _rest.has(other) {
-              HeldBack { kind: why_stopped(its, proposal.layout, merged, usable), wanted: its }
-            } else {
-              proposal.objections.get(other)
-            }
-    }
-
     if merged.get(piece) != wanted {
       held_back[piece] = HeldBack {
         kind: why_stopped(wanted, proposal.layout, merged, usable),

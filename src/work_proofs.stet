@@ -281,8 +281,9 @@ proof fn near_record_is_cleared(
     if placement.mount is :block(on)
         and record.get(on.block) is some(carrier)
         and plan.get(piece) == placement {
-      // The hold has no step, but its block's removal carries it away from the route.
       its_block = Step { action: :remove, piece: on.block, placement: carrier }
+
+      // The hold has no step, but its block's removal carries it away from the route.
       prove comes_near(kit, its_block, record, plan, route)
       prove plan.get(on.block) == carrier or steps.has(its_block)
     }

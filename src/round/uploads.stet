@@ -21,7 +21,7 @@ pub fn Round.upload(edit self, kit: Kit, upload: Upload, upload_id: Str, stamp: 
   claim if (old self).is_sound(kit) { @is_sound(kit) }
   claim if succeeds { @layout == merge(kit, old @layout, upload).layout }
 
-  // The harms that mustn't happen. These don't mention `merge`, so they'd catch a bad rule there.
+  // The harms that mustn't happen. The last claim would hold even if `merge` had a bad rule.
   claim if succeeds {
     loses_no_work(upload, stamp.by, old @layout, @layout, result)
   }
